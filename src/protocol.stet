@@ -1,0 +1,40 @@
+// Parses a researcher's line into a request. README.md lists the commands.
+import time
+import ./rejection { Rejection }
+import ./strings { SensorString }
+import ./units { Depth, Name, Temperature }
+
+pub type Request = query(Query) | command(Command)
+
+pub type Query = strings
+
+pub type Command = install(name: Name, string: SensorString)
+
+pub fn parse(line: [u8]) -> Request {
+  text = line.utf8() else fail Rejection.unknown
+  words = text.words().list()
+  match words[..] {
+    ["INSTALL", name, date, freezing_point, ..] => {
+      depths = words[4..].map(word => parse_depth(word))
+      string = SensorString(parse_date(date), parse_temperature(freezing_point), depths)
+      :command(:install(parse_name(name), string))
+    }
+    ["STRINGS"] => :query(:strings)
+    [word, ..] if is_command(word) => fail Rejection.args
+    else => fail Rejection.unknown
+  }
+}
+
+fn is_command(word: Str) -> Bool { word is "INSTALL" | "STRINGS" }
+
+fn parse_name(word: Str) -> Name { Name.of(word) else fail Rejection.bad }
+
+fn parse_date(word: Str) -> time.Date { time.Date.parse(word) else fail Rejection.bad }
+
+fn parse_number(word: Str) -> Int { units.parse_thousandths(word) else fail Rejection.bad }
+
+fn parse_depth(word: Str) -> Depth { Depth.of(parse_number(word)) else fail Rejection.bad }
+
+fn parse_temperature(word: Str) -> Temperature {
+  Temperature.of(parse_number(word)) else fail Rejection.bad
+}

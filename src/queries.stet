@@ -1,0 +1,10 @@
+// The commands that only read.
+import ./protocol { Query }
+import ./state { State }
+
+// Returns the lines of the reply.
+pub fn run(state: State, query: Query) -> List<Text> {
+  match query {
+    :strings => state.strings.all().map(row => "{row.key()}")
+  }
+}
