@@ -1,11 +1,12 @@
 // thaw --listen HOST:PORT [--data DIR]
 //
 // Tracks the frozen and thawed ground around strings of buried thermometers. README.md has the
-// protocol.
+// protocol. TOKENS holds the researchers' tokens, as `name:token,name:token`.
 import cli
 import net
 import system
 import tasks
+import server/config
 import server/listener
 import server/saved_state
 import ./state { database }
@@ -16,13 +17,13 @@ data Options is cli.Cli {
   data: cli.File?,      // the folder that holds the data (data by default)
 }
 
-fn serve_researchers(address: net.Address) {
+fn serve_researchers(address: net.Address, tokens: config.Tokens) {
   has_listened = listener.serve(
     address.host,
     address.port,
     talk.options,
     port => Console.line("listening on {address.line_with_port(port)}"),
-    connection => talk.handle_connection(edit connection),
+    connection => talk.handle_connection(edit connection, tokens),
     talk.send_goodbye,
   )
   if not has_listened { tasks.quit(1) }
@@ -33,8 +34,9 @@ fn serve_researchers(address: net.Address) {
 fn main() {
   system.private_file_modes()  // so that this machine's other users can't read what it saves
   options = cli.read<Options>("thaw")
+  tokens = config.tokens_from_env("TOKENS")
   data: Path = options.data?.path() else "data"
   with saved_state.Store = database.open_in(data) {
-    database.upkeep().run(() => serve_researchers(options.listen))
+    database.upkeep().run(() => serve_researchers(options.listen, tokens))
   }
 }

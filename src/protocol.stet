@@ -10,6 +10,9 @@ pub type Query = strings
 
 pub type Command = install(name: Name, string: SensorString)
 
+// Returns the token in a connection's first line.
+pub fn parse_greeting(line: [u8]) -> Str? { (try line.utf8()).strip_prefix("AUTH ") }
+
 pub fn parse(line: [u8]) -> Request {
   text = line.utf8() else fail Rejection.unknown
   words = text.words().list()

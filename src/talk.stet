@@ -1,6 +1,8 @@
 // Handles one researcher's connection. A write gets its reply only once it's safely on disk.
 import error
 import net
+import server/auth_throttle
+import server/config
 import server/listener
 import server/rules
 import ./commands
@@ -17,7 +19,21 @@ pub const options: listener.Options = listener.Options {
   shutdown_timeout: 4s,
 }
 
-pub fn handle_connection(edit connection: listener.Connection) {
+pub fn handle_connection(edit connection: listener.Connection, tokens: config.Tokens) {
+  // No request is carried out for a client whose token wasn't accepted.
+  claim before respond(_) {
+    auth_throttle.verify_token_text(tokens: tokens) returned :valid(_)
+  }
+
+  connection.mark_idle()
+  greeting = connection.read_line(max_line_size)
+  token = protocol.parse_greeting(greeting) else return connection.send("ERR denied\n")
+  match auth_throttle.verify_token_text(connection.socket, token, tokens) {
+    :valid(_) => connection.send(listing([]))
+    :invalid => return connection.send("ERR denied\n")
+    :try_later => return connection.send("ERR busy\n")
+  }
+
   loop {
     connection.mark_idle()  // A shutdown doesn't wait for a connection that is between requests.
     line = connection.read_line(max_line_size)
