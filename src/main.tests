@@ -1,12 +1,27 @@
 // These tests run the real main on a simulated network, disk and clock.
-import server/scenarios { checkpoint, close, power_loss, send_sigterm, start, write_bytes }
+import codec
+import sha256
+import tasks
+import server/scenarios {
+  checkpoint, close, power_loss, send_sigterm, set_disk_fault, start, udp_connect_to, write_bytes,
+}
 
 with scenarios
 
 const token = "0123456789abcdef0123"
+const logger_key = "the loggers' own secret"
 
 fn with_server(scenario: fn()) {
-  scenarios.run(main, settings: ["--listen", "127.0.0.1:8090", "TOKENS=ann:{token}"], scenario)
+  scenarios.run(
+    main,
+    settings: [
+      "--listen=127.0.0.1:8090",
+      "--collect=127.0.0.1:8091",
+      "TOKENS=ann:{token}",
+      "LOGGER_KEY={logger_key}",
+    ],
+    scenario,
+  )
 }
 
 // Sends text on the named connection, which stays open, and returns what arrives.
@@ -22,6 +37,31 @@ fn ask(request: Str) -> Text {
   reply
 }
 
+fn signed(body: Str, key: Str = logger_key) -> Text {
+  "{codec.hex(sha256.hmac(key, body).to_send())} {body}"
+}
+
+// Sends one datagram, and returns the reply, which is empty if there wasn't one.
+fn transmit(logger: Str, datagram: Str) -> Text {
+  udp_connect_to(logger, 8091)
+  write_bytes(logger, datagram, 10s).bytes().utf8_lossy()
+}
+
+// Sends readings for the string "yana". It checks that the reply is signed and names this batch,
+// and returns the rest of it.
+fn report(lines: Str, logger: Str = "logger") -> Text {
+  datagram = signed("BATCH yana\n{lines}")
+  reply = transmit(logger, datagram)
+  if reply.is_empty() { return "" }
+  expect reply == signed(reply[65..])
+  expect reply[69..85] == datagram[..16]
+  "{reply[65..68]}{reply[85..].trim_end()}"
+}
+
+fn install_yana(depths: Str) { expect ask("INSTALL yana 2010-01-01 0 {depths}") == "OK 0" }
+
+// ## Researchers
+
 test "without a token, nothing is read or changed" {
   with_server(() => {
     greeting = each("", "AUTH\n", "AUTH \n", "AUTH ann\n", "AUTH {token}4\n", "STRINGS\n")
@@ -36,7 +76,7 @@ test "an installed string survives a power failure" {
     expect ask("INSTALL yana 2020-01-01 0 0 0.5 1 2") == "OK 0"
     power_loss()
     start([])
-    expect ask("STRINGS") == "OK 1\nyana"
+    expect ask("STRINGS") == "OK 1\nyana never"
   })
 }
 
@@ -69,5 +109,81 @@ test "a shutdown doesn't wait for an idle client" {
     since = checkpoint()
     send_sigterm()
     expect since.exit_codes() == [0] and checkpoint().at - since.at < 1000
+  })
+}
+
+// ## Loggers
+
+const two_readings = "2011-07-01T00:00:00Z 1.000 -\n2011-07-01T01:00:00Z 85.000 -2.000"
+const all_readings = "READINGS yana 2010-01-01T00:00:00Z"
+
+test "a batch is acknowledged each time that it comes, and stored once" {
+  with_server(() => {
+    install_yana("0 1")
+    expect report(two_readings) == "ACK 2"
+    expect report(two_readings) == "ACK 0"
+    expect ask(all_readings) == "OK 2\n{two_readings}"
+    expect ask("READINGS yana 2011-07-01T01:00:01Z") == "OK 0"
+    expect ask("STRINGS") == "OK 1\nyana 2011-07-01T01:00:00Z"
+  })
+}
+
+test "a batch with one wrong line stores nothing" {
+  with_server(() => {
+    expect report(two_readings) == "ERR missing 1"
+    install_yana("0 1")
+    expect report("{two_readings}\n2011-07-01T00:00:00Z 1 1") == "ERR conflict 4"
+    expect report("{two_readings}\n9999-01-01T00:00:00Z 1 1") == "ERR future 4"
+    expect ask(all_readings) == "OK 0"
+  })
+}
+
+test "a datagram that isn't a signed batch is ignored" {
+  with_server(() => {
+    install_yana("0 1")
+    body = "BATCH yana\n{two_readings}"
+    forgeries: List<Text> = [
+      body,
+      " {body}",
+      signed(body, key: "someone else's secret"),
+      signed(body).replace("85.000", "84.000"),
+      "{signed(body)[..2]} {body}",
+      signed("ACK 0123456789abcdef 2\n"),
+    ]
+    for datagram in forgeries { expect transmit("stranger", datagram) == "" }
+    expect ask(all_readings) == "OK 0"
+  })
+}
+
+test "a batch that can't be saved isn't acknowledged" {
+  with_server(() => {
+    install_yana("0 1")
+    set_disk_fault(:full)
+    expect report(two_readings) == "ERR down"
+    expect ask(all_readings) == "OK 0"
+  })
+}
+
+test "when loggers disagree about one time at once, only one is acknowledged" {
+  with_server(() => {
+    install_yana("0 1")
+    lines = List.filled_by(3, i => "2011-07-01T00:00:00Z {i}.000 -")
+    replies = simulate(only: [], () => tasks.map_index(3, i => report(lines[i], "logger-{i}")))
+    expect replies.sorted() == ["ACK 1", "ERR conflict 2", "ERR conflict 2"]
+    winner = replies.find("ACK 1") else panic("one was acknowledged")
+    expect ask(all_readings) == "OK 1\n{lines[winner]}"
+  })
+}
+
+// This runs many times, each with a different crash, power loss or disk fault inside `simulate`.
+test "whatever fails, a batch is stored whole or not at all, and an acknowledged one is kept" {
+  with_server(() => {
+    install_yana("0 1")
+    reply = simulate(() => report(two_readings))
+
+    power_loss()
+    start([])
+    listing = ask(all_readings)
+    expect listing == "OK 2\n{two_readings}" or (listing == "OK 0" and not reply.starts_with("ACK"))
   })
 }

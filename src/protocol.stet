@@ -6,7 +6,7 @@ import ./units { Depth, Name, Temperature }
 
 pub type Request = query(Query) | command(Command)
 
-pub type Query = strings
+pub type Query = strings | readings(name: Name, from: Moment)
 
 pub type Command = install(name: Name, string: SensorString)
 
@@ -23,16 +23,19 @@ pub fn parse(line: [u8]) -> Request {
       :command(:install(parse_name(name), string))
     }
     ["STRINGS"] => :query(:strings)
+    ["READINGS", name, from] => :query(:readings(parse_name(name), parse_time(from)))
     [word, ..] if is_command(word) => fail Rejection.args
     else => fail Rejection.unknown
   }
 }
 
-fn is_command(word: Str) -> Bool { word is "INSTALL" | "STRINGS" }
+fn is_command(word: Str) -> Bool { word is "INSTALL" | "STRINGS" | "READINGS" }
 
 fn parse_name(word: Str) -> Name { Name.of(word) else fail Rejection.bad }
 
 fn parse_date(word: Str) -> time.Date { time.Date.parse(word) else fail Rejection.bad }
+
+fn parse_time(word: Str) -> Moment { time.parse(word) else fail Rejection.bad }
 
 fn parse_number(word: Str) -> Int { units.parse_thousandths(word) else fail Rejection.bad }
 

@@ -5,4 +5,5 @@ pub type Rejection =
   | bad      // An argument is malformed or out of range.
   | spacing  // The sensors are too few, too many, too close together or out of order.
   | missing  // There's no such string.
+  | exists   // A string with that name already has readings.
   | full     // There's no room for another string.

@@ -1,14 +1,17 @@
 // The stored data, and the rules that every change to it has to follow.
 import server/saved_state
 import server/store
+import ./batches { Batch, Fault, Reading, Refusal }
 import ./rejection { Rejection }
 import ./strings { SensorString }
 import ./units { Name }
 
 const max_strings = 10_000
+const max_clock_lead = 24h  // How far ahead of the server a logger's clock may run.
 
 pub type State {
   pub readonly strings: store.Table<Name, SensorString> = store.Table(max_rows: max_strings),
+  readings: store.Table<(Name, Moment), Reading, store.OnDisk> = store.Table(),
 }
 
 pub State is store.Tables
@@ -16,12 +19,68 @@ pub State is store.Tables
 pub const database = saved_state.Database<State>.new()
 
 pub State is saved_state.Stored {
-  fn rules(_before: State, _after: State, edit _tx: saved_state.Tx) {}
+  // This runs after every change, and nothing is saved if a rule is broken.
+  fn rules(before: State, after: State, edit tx: saved_state.Tx) {
+    readings_are_fixed = after.readings.all_old_rows(before.readings, _ => false)
+    tx.guard_rule("a reading is never changed or removed", readings_are_fixed)
+  }
 }
 
 // ## Strings
 
+pub fn State.string(self, name: Name) -> SensorString {
+  @strings.get(name) else fail Rejection.missing
+}
+
+// A mistake can be put right by installing the string again, until it has a reading.
 pub fn State.install(edit self, name: Name, string: SensorString) {
+  if @latest_reading(name) is not none { fail Rejection.exists }
   if not @strings.has(name) and @strings.size() >= max_strings { fail Rejection.full }
   @strings.put(name, string)
+}
+
+// ## Readings
+
+// Returns the number of readings that were new. If this fails, discard the State.
+pub fn State.add_batch(edit self, batch: Batch, now: Moment) -> Int {
+  string = @strings.get(batch.string) else fail Refusal { fault: :missing, line: 1 }
+  var added = 0
+  for entry in batch.entries {
+    is_new = @add_reading(batch.string, string, entry, now) catch fault {
+      fail Refusal { fault, line: entry.line }
+    }
+
+    if is_new { added += 1 }
+  }
+
+  added
+}
+
+// Returns false if the same reading is already stored.
+fn State.add_reading(
+  edit self,
+  name: Name,
+  string: SensorString,
+  entry: batches.Entry,
+  now: Moment,
+) -> Bool fails Fault {
+  if entry.reading.values.size != string.depths.size { fail :sensors }
+  if entry.at < string.installed.start_of_day() { fail :early }
+  if entry.at > now + max_clock_lead { fail :future }
+  if @readings.get((name, entry.at)) is some(stored) {
+    if stored != entry.reading { fail :conflict }
+    return false
+  }
+
+  @readings.insert((name, entry.at), entry.reading)
+  true
+}
+
+pub fn State.latest_reading(self, name: Name) -> (Moment, Reading)? {
+  row = try @readings.all().under(name).reversed().first()
+  (row.key().1, row.value())
+}
+
+pub fn State.readings_from(self, name: Name, from: Moment, limit: Int) -> List<(Moment, Reading)> {
+  @readings.all().under(name).from((name, from)).limit(limit).map(row => (row.key().1, row.value()))
 }

@@ -5,6 +5,7 @@ import server/auth_throttle
 import server/config
 import server/listener
 import server/rules
+import server/store
 import ./commands
 import ./protocol
 import ./queries
@@ -63,7 +64,7 @@ pub fn send_goodbye(socket: net.Conn, reason: listener.EndReason) {
 
 fn respond(line: [u8]) -> Text {
   match protocol.parse(line) {
-    :query(query) => listing(queries.run(database.state(), query))
+    :query(query) => store.read_state(database.state(), state => listing(queries.run(state, query)))
     :command(command) => {
       database.change(rules.no_caller(), (state, _) => commands.run(edit state, command))
       listing([])

@@ -1,5 +1,6 @@
 // Depths, temperatures and names. Each one's range is part of its type, so it's checked once, where
 // it's read from a request or from the disk.
+import time
 
 pub const max_depth = 1_000_000
 
@@ -21,6 +22,9 @@ type ThreePlaces = Decimal(3)
 pub fn parse_thousandths(word: Str) -> Int? { (try ThreePlaces.read(word)).units }
 
 pub fn format_thousandths(thousandths: Int) -> Text { ThreePlaces.units(thousandths).text() }
+
+// Readings are timed in whole seconds.
+pub fn format_time(at: Moment) -> Text { time.format(at).replace(".000Z", "Z") }
 
 expect parse_thousandths("-1.5") == -1_500
 expect parse_thousandths("0.0005") is none
