@@ -6,7 +6,7 @@ import ./units { Depth, Name, Temperature }
 
 pub type Request = query(Query) | command(Command)
 
-pub type Query = strings | readings(name: Name, from: Moment)
+pub type Query = strings | readings(name: Name, from: Moment) | layers(name: Name, as_of: Moment?)
 
 pub type Command = install(name: Name, string: SensorString)
 
@@ -24,12 +24,14 @@ pub fn parse(line: [u8]) -> Request {
     }
     ["STRINGS"] => :query(:strings)
     ["READINGS", name, from] => :query(:readings(parse_name(name), parse_time(from)))
+    ["LAYERS", name] => :query(:layers(parse_name(name), none))
+    ["LAYERS", name, as_of] => :query(:layers(parse_name(name), parse_time(as_of)))
     [word, ..] if is_command(word) => fail Rejection.args
     else => fail Rejection.unknown
   }
 }
 
-fn is_command(word: Str) -> Bool { word is "INSTALL" | "STRINGS" | "READINGS" }
+fn is_command(word: Str) -> Bool { word is "INSTALL" | "STRINGS" | "READINGS" | "LAYERS" }
 
 fn parse_name(word: Str) -> Name { Name.of(word) else fail Rejection.bad }
 

@@ -6,4 +6,5 @@ pub type Rejection =
   | spacing  // The sensors are too few, too many, too close together or out of order.
   | missing  // There's no such string.
   | exists   // A string with that name already has readings.
+  | empty    // The string has no reading from that time or before.
   | full     // There's no room for another string.

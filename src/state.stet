@@ -81,6 +81,11 @@ pub fn State.latest_reading(self, name: Name) -> (Moment, Reading)? {
   (row.key().1, row.value())
 }
 
+pub fn State.reading_as_of(self, name: Name, at: Moment) -> (Moment, Reading)? {
+  row = try @readings.all().under(name).through((name, at)).reversed().first()
+  (row.key().1, row.value())
+}
+
 pub fn State.readings_from(self, name: Name, from: Moment, limit: Int) -> List<(Moment, Reading)> {
   @readings.all().under(name).from((name, from)).limit(limit).map(row => (row.key().1, row.value()))
 }

@@ -1,6 +1,8 @@
 // One string of buried thermometers, as the researchers describe it.
 import time
 import server/store
+import ./batches { Reading }
+import ./layers { Point, Profile, Warmth }
 import ./rejection { Rejection }
 import ./units { Depth, Temperature }
 
@@ -27,4 +29,22 @@ pub fn SensorString.new(
 ) -> SensorString {
   if not are_well_spaced(depths) { fail Rejection.spacing }
   SensorString { installed, freezing_point, depths }
+}
+
+// Returns none for a value that no working sensor gives, such as a DS18B20's 85 °C or -127 °C.
+pub fn plausible(value: Int?) -> Temperature? { Temperature.of(try value) }
+
+pub fn SensorString.warmth(self, temperature: Temperature) -> Warmth {
+  temperature - @freezing_point
+}
+
+// Returns none if no sensor was working.
+pub fn SensorString.profile(self, reading: Reading) -> Profile? {
+  var points = List<Point>()
+  for sensor, depth in @depths {
+    temperature = plausible(reading.values[sensor]) else continue
+    points.push(Point { depth, warmth: @warmth(temperature) })
+  }
+
+  if points.is_empty() { none } else { Profile { points } }
 }
