@@ -5,5 +5,7 @@ import ./state { State }
 pub fn run(edit state: State, command: Command) {
   match command {
     :install(name, string) => state.install(name, string)
+    :retire(name, sensor, from) => state.string_to_edit(name).retire(sensor, from)
+    :lift(name, year, lift) => state.string_to_edit(name).record_lift(year, lift)
   }
 }

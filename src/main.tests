@@ -224,3 +224,37 @@ test "salty ground is thawed below 0 °C" {
     expect ask("LAYERS yana").ends_with("thawed 0.000 0.500\nfrozen 0.500 1.000")
   })
 }
+
+// ## Corrections
+
+test "a retired sensor is left out from that day on, until that's undone" {
+  with_server(() => {
+    install_yana("0 1 2")
+    expect report("2011-07-31T23:59:59Z 9 1 -1\n2011-08-01T00:00:00Z 9 1 -1") == "ACK 2"
+    expect ask("RETIRE yana {each(0, 4)} 2011-08-01") == "ERR bad"
+    expect ask("RETIRE yana 3 2011-08-01") == "OK 0"
+    expect ask("LAYERS yana").ends_with("thawed 0.000 >=1.000")
+    expect ask("LAYERS yana 2011-07-31T23:59:59Z").ends_with("frozen 1.500 2.000")
+    expect ask("DESCRIBE yana").ends_with("sensor 2 1.000\nsensor 3 2.000 retired 2011-08-01")
+
+    expect ask("RETIRE yana 3 -") == "OK 0"
+    expect ask("LAYERS yana").ends_with("frozen 1.500 2.000")
+  })
+}
+
+test "a measured lift corrects depths from its year on, and a sensor in the air is left out" {
+  with_server(() => {
+    install_yana("0 1 2")
+    for year in 2011..=2014 { expect report("{year}-08-01T00:00:00Z 9 1 -1") == "ACK 1" }
+    for lift in ["2014 0.3", "2012 0.1"] { expect ask("LIFT yana {lift}") == "OK 0" }
+    expect ask("LIFT yana 2009 0.1") == "ERR bad"
+
+    expect ask("LAYERS yana 2011-09-01T00:00:00Z").contains("Z\nthawed 0.000 1.500\n")
+    expect ask("LAYERS yana 2013-09-01T00:00:00Z").contains("Z\nthawed 0.900 1.400\n")
+    expect ask("LAYERS yana").contains("Z\nthawed 0.700 1.200\n")
+    expect ask("DESCRIBE yana").ends_with("lift 2012 0.100\nlift 2014 0.300")
+
+    expect ask("LIFT yana 2014 -") == "OK 0"
+    expect ask("LAYERS yana").contains("Z\nthawed 0.900 1.400\n")
+  })
+}

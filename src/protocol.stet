@@ -6,9 +6,16 @@ import ./units { Depth, Name, Temperature }
 
 pub type Request = query(Query) | command(Command)
 
-pub type Query = strings | readings(name: Name, from: Moment) | layers(name: Name, as_of: Moment?)
+pub type Query =
+  | strings
+  | describe(name: Name)
+  | readings(name: Name, from: Moment)
+  | layers(name: Name, as_of: Moment?)
 
-pub type Command = install(name: Name, string: SensorString)
+pub type Command =
+  | install(name: Name, string: SensorString)
+  | retire(name: Name, sensor: Int, from: time.Date?)
+  | lift(name: Name, year: time.Year, lift: Depth?)
 
 // Returns the token in a connection's first line.
 pub fn parse_greeting(line: [u8]) -> Str? { (try line.utf8()).strip_prefix("AUTH ") }
@@ -22,7 +29,14 @@ pub fn parse(line: [u8]) -> Request {
       string = SensorString(parse_date(date), parse_temperature(freezing_point), depths)
       :command(:install(parse_name(name), string))
     }
+    ["RETIRE", name, sensor, "-"] => :command(:retire(parse_name(name), parse_sensor(sensor), none))
+    ["RETIRE", name, sensor, from] =>
+      :command(:retire(parse_name(name), parse_sensor(sensor), parse_date(from)))
+    ["LIFT", name, year, "-"] => :command(:lift(parse_name(name), parse_year(year), none))
+    ["LIFT", name, year, lift] =>
+      :command(:lift(parse_name(name), parse_year(year), parse_depth(lift)))
     ["STRINGS"] => :query(:strings)
+    ["DESCRIBE", name] => :query(:describe(parse_name(name)))
     ["READINGS", name, from] => :query(:readings(parse_name(name), parse_time(from)))
     ["LAYERS", name] => :query(:layers(parse_name(name), none))
     ["LAYERS", name, as_of] => :query(:layers(parse_name(name), parse_time(as_of)))
@@ -31,9 +45,18 @@ pub fn parse(line: [u8]) -> Request {
   }
 }
 
-fn is_command(word: Str) -> Bool { word is "INSTALL" | "STRINGS" | "READINGS" | "LAYERS" }
+fn is_command(word: Str) -> Bool {
+  word is "INSTALL" | "RETIRE" | "LIFT" | "STRINGS" | "DESCRIBE" | "READINGS" | "LAYERS"
+}
 
 fn parse_name(word: Str) -> Name { Name.of(word) else fail Rejection.bad }
+
+fn parse_digits(word: Str) -> Int { word.parse_digits(10) else fail Rejection.bad }
+
+// People count sensors from 1.
+fn parse_sensor(word: Str) -> Int { parse_digits(word) - 1 }
+
+fn parse_year(word: Str) -> time.Year { time.Year.of(parse_digits(word)) else fail Rejection.bad }
 
 fn parse_date(word: Str) -> time.Date { time.Date.parse(word) else fail Rejection.bad }
 

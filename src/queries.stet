@@ -1,9 +1,11 @@
 // The commands that only read.
+import time
 import ./layers
 import ./protocol { Query }
 import ./rejection { Rejection }
 import ./state { State }
-import ./units { Name }
+import ./strings { SensorString }
+import ./units { format_thousandths, Name }
 
 const readings_per_page = 1_000
 
@@ -11,6 +13,7 @@ const readings_per_page = 1_000
 pub fn run(state: State, query: Query) -> List<Text> {
   match query {
     :strings => state.strings.all().keys().map(name => string_line(state, name))
+    :describe(name) => description(state.string(name))
     :readings(name, from) => {
       _ = state.string(name)
       page = state.readings_from(name, from, readings_per_page)
@@ -25,13 +28,30 @@ fn string_line(state: State, name: Name) -> Text {
   "{name} {units.format_time(at)}"
 }
 
+fn description(string: SensorString) -> List<Text> {
+  var lines: List<Text> = [
+    "installed {string.installed}",
+    "freezes {format_thousandths(string.freezing_point)}",
+  ]
+  for sensor, depth in string.depths {
+    retirement = if string.retirements.get(sensor) is some(from) { " retired {from}" } else { "" }
+    lines.push("sensor {sensor + 1} {format_thousandths(depth)}{retirement}")
+  }
+
+  for year in string.lifts.keys().sorted() {
+    lines.push("lift {year} {format_thousandths(string.lifts[year])}")
+  }
+
+  lines
+}
+
 fn layer_lines(state: State, name: Name, as_of: Moment?) -> List<Text> {
   string = state.string(name)
   found = if as_of is some(at) { state.reading_as_of(name, at) } else { state.latest_reading(name) }
   (taken, reading) = found else fail Rejection.empty
 
   var lines: List<Text> = ["at {units.format_time(taken)}"]
-  if string.profile(reading) is some(profile) {
+  if string.profile(time.date(taken), reading) is some(profile) {
     for layer in layers.find(profile) { lines.push(layer.text()) }
   }
 

@@ -32,6 +32,11 @@ pub fn State.string(self, name: Name) -> SensorString {
   @strings.get(name) else fail Rejection.missing
 }
 
+pub fn State.string_to_edit(edit self, name: Name) -> edit SensorString fails Rejection {
+  edit string = @strings.get_to_edit(name) else fail Rejection.missing
+  string
+}
+
 // A mistake can be put right by installing the string again, until it has a reading.
 pub fn State.install(edit self, name: Name, string: SensorString) {
   if @latest_reading(name) is not none { fail Rejection.exists }

@@ -13,6 +13,12 @@ pub type SensorString {
   pub readonly installed: time.Date,
   pub readonly freezing_point: Temperature,  // Salty ground freezes below 0 °C.
   pub readonly depths: List<Depth>,          // Where the sensors were installed, from the top down.
+
+  // The first day on which a sensor isn't to be believed, by its position in `depths`.
+  pub readonly retirements: Map<Int, time.Date> = Map(),
+
+  // How far the string was measured to have risen since it was installed, by the year.
+  pub readonly lifts: Map<Int, Depth> = Map(),
 } where are_well_spaced(depths)
 
 pub SensorString is store.Row
@@ -31,6 +37,41 @@ pub fn SensorString.new(
   SensorString { installed, freezing_point, depths }
 }
 
+// ## Corrections
+
+// With no date, the sensor is believed again.
+pub fn SensorString.retire(edit self, sensor: Int, from: time.Date?) {
+  if not (0 <= sensor < @depths.size) { fail Rejection.bad }
+  if from is some(date) {
+    @retirements[sensor] = date
+  } else {
+    _ = @retirements.swap_remove(sensor)
+  }
+}
+
+// With no lift, that year's measurement is forgotten.
+pub fn SensorString.record_lift(edit self, year: time.Year, lift: Depth?) {
+  if year < @installed.year { fail Rejection.bad }
+  if lift is some(height) { @lifts[year] = height } else { _ = @lifts.swap_remove(year) }
+}
+
+pub fn SensorString.is_retired(self, sensor: Int, date: time.Date) -> Bool {
+  @retirements.get(sensor) is some(from) and date >= from
+}
+
+// Returns the year of the measurement that a year's depths are corrected by.
+pub fn SensorString.latest_survey(self, year: time.Year) -> Int? {
+  @lifts.keys().filter(surveyed => surveyed <= year).max()
+}
+
+// Returns each sensor's depth in a year. One that has been lifted out of the ground is below zero.
+pub fn SensorString.depths_in(self, year: time.Year) -> List<Int> {
+  lift = if @latest_survey(year) is some(surveyed) { @lifts[surveyed] } else { 0 }
+  @depths.map(depth => depth - lift)
+}
+
+// ## Readings
+
 // Returns none for a value that no working sensor gives, such as a DS18B20's 85 °C or -127 °C.
 pub fn plausible(value: Int?) -> Temperature? { Temperature.of(try value) }
 
@@ -38,10 +79,12 @@ pub fn SensorString.warmth(self, temperature: Temperature) -> Warmth {
   temperature - @freezing_point
 }
 
-// Returns none if no sensor was working.
-pub fn SensorString.profile(self, reading: Reading) -> Profile? {
+// Returns none if no sensor was working in the ground.
+pub fn SensorString.profile(self, date: time.Date, reading: Reading) -> Profile? {
   var points = List<Point>()
-  for sensor, depth in @depths {
+  for sensor, position in @depths_in(date.year) {
+    if @is_retired(sensor, date) { continue }
+    depth = Depth.of(position) else continue
     temperature = plausible(reading.values[sensor]) else continue
     points.push(Point { depth, warmth: @warmth(temperature) })
   }
