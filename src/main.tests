@@ -2,6 +2,7 @@
 import codec
 import sha256
 import tasks
+import time
 import server/scenarios {
   checkpoint, close, power_loss, send_sigterm, set_disk_fault, start, udp_connect_to, write_bytes,
 }
@@ -256,5 +257,31 @@ test "a measured lift corrects depths from its year on, and a sensor in the air 
 
     expect ask("LIFT yana 2014 -") == "OK 0"
     expect ask("LAYERS yana").contains("Z\nthawed 0.900 1.400\n")
+  })
+}
+
+// ## Seasons and years
+
+// Reports the same values on every `step`th day from `first` through `last`.
+fn report_days(first: Str, last: Str, values: Str, step: Size = 1) {
+  from = time.Date.parse(first) else panic("that's a date")
+  dates = from.through(time.Date.parse(last) else panic("that's a date"))
+  lines = dates.chunks(step).map(chunk => "{chunk[0]}T12:00:00Z {values}")
+  expect report(lines.join("\n")) == "ACK {lines.size}"
+}
+
+test "a pause that runs over New Year is listed whole in both years" {
+  with_server(() => {
+    install_yana("0 1 2")
+    expect ask("PAUSES yana 2011") == "OK 0"
+    report_days("2012-01-11", "2012-01-20", "-20 -1 -1")
+    report_days("2011-12-01", "2011-12-09", "-20 0.3 -1")
+    report_days("2011-12-10", "2012-01-10", "-20 -0.02 -1")
+
+    expect ask("PAUSES yana {each(2011, 2012)}")
+      == "OK 1\n1.000 2011-12-10 2012-01-10 32 thawed frozen"
+    expect ask("PAUSES yana 2013") == "OK 0"
+    expect ask("RETIRE yana 2 2012-01-01") == "OK 0"
+    expect ask("PAUSES yana 2011") == "OK 1\n1.000 2011-12-10 2011-12-31 22 thawed unknown"
   })
 }

@@ -11,6 +11,7 @@ pub type Query =
   | describe(name: Name)
   | readings(name: Name, from: Moment)
   | layers(name: Name, as_of: Moment?)
+  | pauses(name: Name, year: time.Year)
 
 pub type Command =
   | install(name: Name, string: SensorString)
@@ -40,13 +41,14 @@ pub fn parse(line: [u8]) -> Request {
     ["READINGS", name, from] => :query(:readings(parse_name(name), parse_time(from)))
     ["LAYERS", name] => :query(:layers(parse_name(name), none))
     ["LAYERS", name, as_of] => :query(:layers(parse_name(name), parse_time(as_of)))
+    ["PAUSES", name, year] => :query(:pauses(parse_name(name), parse_year(year)))
     [word, ..] if is_command(word) => fail Rejection.args
     else => fail Rejection.unknown
   }
 }
 
 fn is_command(word: Str) -> Bool {
-  word is "INSTALL" | "RETIRE" | "LIFT" | "STRINGS" | "DESCRIBE" | "READINGS" | "LAYERS"
+  word is "INSTALL" | "RETIRE" | "LIFT" | "STRINGS" | "DESCRIBE" | "READINGS" | "LAYERS" | "PAUSES"
 }
 
 fn parse_name(word: Str) -> Name { Name.of(word) else fail Rejection.bad }

@@ -1,6 +1,7 @@
 // The commands that only read.
 import time
 import ./layers
+import ./pauses
 import ./protocol { Query }
 import ./rejection { Rejection }
 import ./state { State }
@@ -20,6 +21,7 @@ pub fn run(state: State, query: Query) -> List<Text> {
       page.map(((at, reading)) => "{units.format_time(at)} {reading.text()}")
     }
     :layers(name, as_of) => layer_lines(state, name, as_of)
+    :pauses(name, year) => pause_lines(state, name, year)
   }
 }
 
@@ -53,6 +55,32 @@ fn layer_lines(state: State, name: Name, as_of: Moment?) -> List<Text> {
   var lines: List<Text> = ["at {units.format_time(taken)}"]
   if string.profile(time.date(taken), reading) is some(profile) {
     for layer in layers.find(profile) { lines.push(layer.text()) }
+  }
+
+  lines
+}
+
+// Lists the pauses that touch a year, each in full.
+fn pause_lines(state: State, name: Name, year: time.Year) -> List<Text> {
+  depths = state.string(name).depths_in(year)
+  var finders = List.filled(depths.size, pauses.Finder())
+  for recorded in state.years(name) {
+    for day in state.days_in(name, recorded) {
+      for sensor, span in day.spans {
+        if span is some(known) { finders[sensor].add(day.date, known) }
+      }
+    }
+  }
+
+  var lines = List<Text>()
+  for sensor, finder in take finders {
+    if depths[sensor] < 0 { continue }
+    for pause in finder.finish().filter(it => it.first.year <= year <= it.last.year) {
+      dates = "{pause.first} {pause.last} {pause.days()}"
+      lines.push(
+        "{format_thousandths(depths[sensor])} {dates} {pause.before.name} {pause.after.name}"
+      )
+    }
   }
 
   lines

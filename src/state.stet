@@ -1,7 +1,9 @@
 // The stored data, and the rules that every change to it has to follow.
+import time
 import server/saved_state
 import server/store
 import ./batches { Batch, Fault, Reading, Refusal }
+import ./days { Day, Summary }
 import ./rejection { Rejection }
 import ./strings { SensorString }
 import ./units { Name }
@@ -12,6 +14,7 @@ const max_clock_lead = 24h  // How far ahead of the server a logger's clock may 
 pub type State {
   pub readonly strings: store.Table<Name, SensorString> = store.Table(max_rows: max_strings),
   readings: store.Table<(Name, Moment), Reading, store.OnDisk> = store.Table(),
+  summaries: store.Table<(Name, time.Date), Summary, store.OnDisk> = store.Table(),
 }
 
 pub State is store.Tables
@@ -78,6 +81,10 @@ fn State.add_reading(
   }
 
   @readings.insert((name, entry.at), entry.reading)
+  day = (name, time.date(entry.at))
+  var summary = @summaries.get(day) else Summary(string.depths.size)
+  summary.add(entry.reading)
+  @summaries.put(day, summary)
   true
 }
 
@@ -93,4 +100,24 @@ pub fn State.reading_as_of(self, name: Name, at: Moment) -> (Moment, Reading)? {
 
 pub fn State.readings_from(self, name: Name, from: Moment, limit: Int) -> List<(Moment, Reading)> {
   @readings.all().under(name).from((name, from)).limit(limit).map(row => (row.key().1, row.value()))
+}
+
+// ## Days
+
+// Returns the years from a string's first reading to its latest.
+pub fn State.years(self, name: Name) -> List<time.Year> {
+  first = @summaries.all().under(name).first() else return []
+  last = @summaries.all().under(name).reversed().first() else panic("there's a first row")
+  var years = List<time.Year>()
+  for year in first.key().1.year..=last.key().1.year { years.push(year) }
+  years
+}
+
+// Returns a year's days that have readings, in order.
+pub fn State.days_in(self, name: Name, year: time.Year) -> List<Day> {
+  string = @string(name)
+  @summaries.all()
+    .from((name, time.Date { year, month: 1, day: 1 }))
+    .through((name, time.Date { year, month: 12, day: 31 }))
+    .map(row => row.value().corrected(string, row.key().1))
 }

@@ -1,4 +1,4 @@
-import time
+import ./units { Temperature }
 
 fn moment(text: Str) -> Moment { time.parse(text) else panic("that's a time") }
 
@@ -56,4 +56,30 @@ test "the store refuses a change to a reading" {
 
   saved_state.run_rules(before, after, edit tx)
   expect tx.broken_rule is not none
+}
+
+data Sample { hour: Int where 0 <= it < 72, top: Temperature?, bottom: Temperature? }
+
+fn line_of(sample: Sample) -> Text {
+  at = moment("2021-12-30T00:00:00Z") + 1h * sample.hour
+  "{at} {Reading { values: [sample.top.map(it => Int(it)), sample.bottom.map(it => Int(it))] }.text()}"
+}
+
+test "days are the same whatever order readings come in, and however often" (drawn: List<Sample>) {
+  samples =
+    drawn.sorted_by(sample => sample.hour).chunks_by(sample => sample.hour).map(same => same[0])
+  var in_order = state_with_string(), muddled = state_with_string()
+  for sample in samples { _ = in_order.add(line_of(sample)) }
+  for sample in samples.reversed() + samples { _ = muddled.add(line_of(sample)) }
+
+  for year in 2021..=2022 {
+    expect in_order.days_in("yana", year) == muddled.days_in("yana", year)
+  }
+
+  // December 31 is hours 24 to 47.
+  tops = samples.filter(sample => 24 <= sample.hour < 48).filter_map(sample => sample.top)
+  span = muddled.days_in("yana", 2021).first_where(day => day.date.day == 31)?.spans[0]
+  expect span?.coldest == tops.min().map(it => Int(it))
+    and span?.warmest == tops.max().map(it => Int(it))
+  expect (span?.readings else 0) == tops.size
 }
