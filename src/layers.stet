@@ -11,7 +11,7 @@ pub fn is_thawed(warmth: Warmth) -> Bool { warmth > 0 }
 pub data Point { depth: Depth, warmth: Warmth }
 
 // There has to be a whole millimeter between two sensors for a boundary to lie on.
-const min_gap = 2
+pub const min_gap = 2
 
 // The working sensors, from the top down.
 pub data Profile { points: List<Point> }

@@ -285,3 +285,35 @@ test "a pause that runs over New Year is listed whole in both years" {
     expect ask("PAUSES yana 2011") == "OK 1\n1.000 2011-12-10 2011-12-31 22 thawed unknown"
   })
 }
+
+fn report_summer(year: Int, values: Str) { report_days("{year}-07-01", "{year}-12-31", values, 10) }
+
+test "a year's thaw counts autumn's deepest thaw, but not a pocket inside the permafrost" {
+  with_server(() => {
+    install_yana("0 1 2 3 4")
+    report_days("2011-07-01", "2011-09-30", "9 -1 -2 1 -1", 10)
+    report_days("2011-10-01", "2011-12-31", "-9 1 -1 1 -1", 10)
+    expect ask("THAW yana") == "OK 1\n2011 1.500"
+  })
+}
+
+test "a year's thaw is a minimum unless its bottom was watched all summer" {
+  with_server(() => {
+    install_yana("0 1 2")
+    expect ask("THAW yana") == "OK 0"
+    report_summer(2011, "9 3 1")
+    report_summer(2012, "9 3 -")
+    report_days("2013-07-01", "2013-07-31", "9 3 -1", 10)  // The deepest sensor dies.
+    report_days("2013-08-01", "2013-12-31", "9 3 -127", 10)
+    report_summer(2015, "- - -1")
+    report_summer(2016, "9 3 -1")
+    report_days("2017-07-01", "2017-09-01", "9 3 -1", 10)  // The summer isn't over.
+    expect ask("THAW yana")
+      == "OK 6\n2011 >=2.000\n2012 >=1.000\n2013 >=1.000\n2015 >=0.000\n2016 1.750\n2017 >=1.000"
+
+    // The rest of the summer arrives late, and the string turns out to have risen.
+    report_days("2017-09-02", "2017-12-31", "9 3 -1", 10)
+    expect ask("LIFT yana 2017 0.05") == "OK 0"
+    expect ask("THAW yana").ends_with("2016 1.750\n2017 1.700")
+  })
+}

@@ -12,6 +12,7 @@ pub type Query =
   | readings(name: Name, from: Moment)
   | layers(name: Name, as_of: Moment?)
   | pauses(name: Name, year: time.Year)
+  | thaw(name: Name)
 
 pub type Command =
   | install(name: Name, string: SensorString)
@@ -42,6 +43,7 @@ pub fn parse(line: [u8]) -> Request {
     ["LAYERS", name] => :query(:layers(parse_name(name), none))
     ["LAYERS", name, as_of] => :query(:layers(parse_name(name), parse_time(as_of)))
     ["PAUSES", name, year] => :query(:pauses(parse_name(name), parse_year(year)))
+    ["THAW", name] => :query(:thaw(parse_name(name)))
     [word, ..] if is_command(word) => fail Rejection.args
     else => fail Rejection.unknown
   }
@@ -49,6 +51,7 @@ pub fn parse(line: [u8]) -> Request {
 
 fn is_command(word: Str) -> Bool {
   word is "INSTALL" | "RETIRE" | "LIFT" | "STRINGS" | "DESCRIBE" | "READINGS" | "LAYERS" | "PAUSES"
+    | "THAW"
 }
 
 fn parse_name(word: Str) -> Name { Name.of(word) else fail Rejection.bad }

@@ -1,11 +1,13 @@
 // The commands that only read.
 import time
+import ./history { Year }
 import ./layers
 import ./pauses
 import ./protocol { Query }
 import ./rejection { Rejection }
 import ./state { State }
 import ./strings { SensorString }
+import ./thaw
 import ./units { format_thousandths, Name }
 
 const readings_per_page = 1_000
@@ -22,6 +24,7 @@ pub fn run(state: State, query: Query) -> List<Text> {
     }
     :layers(name, as_of) => layer_lines(state, name, as_of)
     :pauses(name, year) => pause_lines(state, name, year)
+    :thaw(name) => state.history(name).filter_map(year => thaw_line(year))
   }
 }
 
@@ -85,3 +88,5 @@ fn pause_lines(state: State, name: Name, year: time.Year) -> List<Text> {
 
   lines
 }
+
+fn thaw_line(year: Year) -> Text? { "{year.number} {thaw.depth(try year.summer).text()}" }

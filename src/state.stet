@@ -4,6 +4,7 @@ import server/saved_state
 import server/store
 import ./batches { Batch, Fault, Reading, Refusal }
 import ./days { Day, Summary }
+import ./history { Year }
 import ./rejection { Rejection }
 import ./strings { SensorString }
 import ./units { Name }
@@ -120,4 +121,10 @@ pub fn State.days_in(self, name: Name, year: time.Year) -> List<Day> {
     .from((name, time.Date { year, month: 1, day: 1 }))
     .through((name, time.Date { year, month: 12, day: 31 }))
     .map(row => row.value().corrected(string, row.key().1))
+}
+
+// Returns every year from a string's first reading to its latest, in order.
+pub fn State.history(self, name: Name) -> List<Year> {
+  string = @string(name)
+  @years(name).map(year => Year(string, year, @days_in(name, year)))
 }

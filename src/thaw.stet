@@ -1,0 +1,42 @@
+// How deep a summer's thaw went.
+import ./layers { Reach }
+import ./seasons { Season }
+
+// The thaw ends above the first sensor that stayed frozen all summer. So it includes what's still
+// thawing under autumn's new frost, but not a pocket that's sealed inside the permafrost.
+pub fn depth(summer: Season) -> Reach {
+  spec sensors = summer.records
+
+  // **Minimum.** Thaw that reached every sensor is a minimum, at the deepest one's depth.
+  claim if every sensor in sensors { sensor.warmest > 0 } {
+    result.is_minimum and result.depth == sensors[sensors.size - 1].depth
+  }
+
+  // A depth is exact just when it's between a thawed and a frozen sensor that were both watched.
+  claim (not result.is_minimum) == any i in 1..sensors.size {
+    sensors[i].warmest <= 0
+      and sensors[i].was_watched
+      and sensors[i - 1].was_watched
+      and every j in 0..i { sensors[j].warmest > 0 }
+  }
+
+  // It never stops short of thaw that was seen to come down from the top, or passes lasting frost.
+  claim every i in 0..sensors.size {
+    if every j in 0..=i { sensors[j].warmest > 0 } { sensors[i].depth <= result.depth }
+  }
+
+  claim every sensor in sensors {
+    if sensor.warmest <= 0 { result.depth <= sensor.depth }
+  }
+
+  records = summer.records
+  thawed = records.find_where(record => not layers.is_thawed(record.warmest)) else records.size
+  if thawed == 0 { return Reach { depth: 0, is_minimum: true } }
+
+  above = records[thawed - 1]
+  if records.get(thawed) is some(below) and above.was_watched and below.was_watched {
+    Reach { depth: layers.boundary(above.at_warmest(), below.at_warmest()), is_minimum: false }
+  } else {
+    Reach { depth: above.depth, is_minimum: true }
+  }
+}
