@@ -4,12 +4,13 @@ import ./days { Day }
 import ./seasons { Season }
 import ./strings { SensorString }
 
-pub data Year { number: time.Year, winter: Season?, summer: Season? }
+pub data Year { number: time.Year, depths: List<Int>, winter: Season?, summer: Season? }
 
 pub fn Year.new(string: SensorString, number: time.Year, days: [Day]) -> Year {
   depths = string.depths_in(number)
   Year {
     number,
+    depths,
     winter: seasons.summarize(number, :winter, depths, days),
     summer: seasons.summarize(number, :summer, depths, days),
   }

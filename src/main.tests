@@ -317,3 +317,47 @@ test "a year's thaw is a minimum unless its bottom was watched all summer" {
     expect ask("THAW yana").ends_with("2016 1.750\n2017 1.700")
   })
 }
+
+fn report_winter(year: Int, values: Str) { report_days("{year}-01-01", "{year}-06-30", values, 10) }
+
+test "ground that no longer freezes through is noticed, with the last winter in which it did" {
+  with_server(() => {
+    install_yana("0 1 2 3")
+    report_winter(2011, "-20 -5 -1 1")
+    report_winter(2012, "-20 -1 -1 -1")
+    report_winter(2013, "-3 1 -1 -1")
+    report_winter(2014, "-3 1 -1 1")
+    expect ask("WINTERS yana").lines() == [
+      "OK 5",
+      "2011 unfrozen 2.500 >=3.000 never-seen-frozen",
+      "2012 frozen-through 0.000 3.000",
+      "2013 unfrozen 0.750 1.500 last-froze 2012",
+      "2014 unfrozen 0.750 1.500 last-froze 2012",
+      "2014 unfrozen 2.500 >=3.000 last-froze 2013",
+    ]
+  })
+}
+
+test "a winter is unsure if thawed ground stalls near freezing, or its sensor falls silent" {
+  with_server(() => {
+    install_yana("0 1 2")
+    report_summer(2011, "9 1 -0.05")
+    report_winter(2012, "-20 {each("-0.1", "-")} -0.05")
+    expect ask("WINTERS yana") == "OK 1\n2012 unsure 0.000 2.000"
+
+    // Neither permafrost that's barely frozen nor a sensor that's now in the air leaves any doubt.
+    expect report("2012-04-01T00:00:00Z - -0.101 -") == "ACK 1"
+    expect ask("LIFT yana 2012 0.1") == "OK 0"
+    expect ask("WINTERS yana") == "OK 1\n2012 frozen-through 0.900 1.900"
+  })
+}
+
+test "ground that hasn't frozen yet raises no alarm until the winter is over" {
+  with_server(() => {
+    install_yana("0 1 2")
+    report_days("2012-01-01", "2012-03-31", "-3 1 -1", 10)
+    expect ask("WINTERS yana") == "OK 1\n2012 unsure 0.000 2.000"
+    report_days("2012-04-01", "2012-06-30", "-3 1 -1", 10)
+    expect ask("WINTERS yana") == "OK 1\n2012 unfrozen 0.750 1.500 never-seen-frozen"
+  })
+}

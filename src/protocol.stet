@@ -13,6 +13,7 @@ pub type Query =
   | layers(name: Name, as_of: Moment?)
   | pauses(name: Name, year: time.Year)
   | thaw(name: Name)
+  | winters(name: Name)
 
 pub type Command =
   | install(name: Name, string: SensorString)
@@ -44,6 +45,7 @@ pub fn parse(line: [u8]) -> Request {
     ["LAYERS", name, as_of] => :query(:layers(parse_name(name), parse_time(as_of)))
     ["PAUSES", name, year] => :query(:pauses(parse_name(name), parse_year(year)))
     ["THAW", name] => :query(:thaw(parse_name(name)))
+    ["WINTERS", name] => :query(:winters(parse_name(name)))
     [word, ..] if is_command(word) => fail Rejection.args
     else => fail Rejection.unknown
   }
@@ -51,7 +53,7 @@ pub fn parse(line: [u8]) -> Request {
 
 fn is_command(word: Str) -> Bool {
   word is "INSTALL" | "RETIRE" | "LIFT" | "STRINGS" | "DESCRIBE" | "READINGS" | "LAYERS" | "PAUSES"
-    | "THAW"
+    | "THAW" | "WINTERS"
 }
 
 fn parse_name(word: Str) -> Name { Name.of(word) else fail Rejection.bad }

@@ -9,6 +9,7 @@ import ./state { State }
 import ./strings { SensorString }
 import ./thaw
 import ./units { format_thousandths, Name }
+import ./winters
 
 const readings_per_page = 1_000
 
@@ -25,6 +26,7 @@ pub fn run(state: State, query: Query) -> List<Text> {
     :layers(name, as_of) => layer_lines(state, name, as_of)
     :pauses(name, year) => pause_lines(state, name, year)
     :thaw(name) => state.history(name).filter_map(year => thaw_line(year))
+    :winters(name) => winter_lines(state.history(name))
   }
 }
 
@@ -90,3 +92,31 @@ fn pause_lines(state: State, name: Name, year: time.Year) -> List<Text> {
 }
 
 fn thaw_line(year: Year) -> Text? { "{year.number} {thaw.depth(try year.summer).text()}" }
+
+fn winter_lines(years: [Year]) -> List<Text> {
+  var lines = List<Text>()
+  for index, year in years {
+    winter = year.winter else continue
+    earlier = years[..index]
+    top = format_thousandths(winter.records[0].depth)
+    bottom = format_thousandths(winter.records[winter.records.size - 1].depth)
+    findings: List<Text> = match winters.judge(
+      winter,
+      winters.thawed_before(earlier, year.depths),
+    ) {
+      :frozen_through => ["frozen-through {top} {bottom}"]
+      :unsure => ["unsure {top} {bottom}"]
+      :unfrozen => winters.taliks(winter, earlier).map(talik => talik_text(talik))
+    }
+
+    for finding in findings { lines.push("{year.number} {finding}") }
+  }
+
+  lines
+}
+
+fn talik_text(talik: winters.Talik) -> Text {
+  extent = "{format_thousandths(talik.layer.top)} {talik.layer.bottom.text()}"
+  past = if talik.last_froze is some(year) { "last-froze {year}" } else { "never-seen-frozen" }
+  "unfrozen {extent} {past}"
+}

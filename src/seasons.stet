@@ -16,6 +16,7 @@ const max_missing_days = 10
 // One sensor's season. It was watched if it worked from start to end, with no long silence.
 pub data Record { sensor: Int, depth: Depth, coldest: Warmth, warmest: Warmth, was_watched: Bool }
 
+pub fn Record.at_coldest(self) -> Point { Point { depth: @depth, warmth: @coldest } }
 pub fn Record.at_warmest(self) -> Point { Point { depth: @depth, warmth: @warmest } }
 
 // The sensors that were in the ground and worked at all, from the top down.
