@@ -361,3 +361,33 @@ test "ground that hasn't frozen yet raises no alarm until the winter is over" {
     expect ask("WINTERS yana") == "OK 1\n2012 unfrozen 0.750 1.500 never-seen-frozen"
   })
 }
+
+// Reports July's days and nights. The top sensor's wave is 8 °C, and the next one's is given.
+fn report_waves(year: Int, lower_wave: Int) {
+  var lines = List<Text>()
+  for day in 10..=30 {
+    for hour in ["00", "12", "18"] { lines.push("{year}-07-{day}T{hour}:00:00Z 2 1 -1") }
+    lines.push("{year}-07-{day}T06:00:00Z 10 {1 + lower_wave} -1")
+  }
+
+  expect report(lines.join("\n")) == "ACK {lines.size}"
+}
+
+test "heave is detected, and taints the years that follow until the string is measured" {
+  with_server(() => {
+    install_yana("0 0.3 1")
+    for (year, lower_wave) in [(2011, 1), (2012, 1), (2013, 2), (2015, 2)] {
+      report_waves(year, lower_wave)
+    }
+
+    report_summer(2014, "9 3 -1")
+    expect ask("HEAVE yana").lines()[1..]
+      == ["2011 baseline", "2012 steady", "2013 lifted 0.100", "2014 unknown", "2015 lifted 0.100"]
+    expect ask("THAW yana").lines()[2..5]
+      == ["2012 >=0.300", "2013 >=0.300 heaved", "2014 0.825 heaved"]
+
+    expect ask("LIFT yana 2014 0.1") == "OK 0"
+    expect ask("HEAVE yana").ends_with("2013 lifted 0.100\n2014 unknown\n2015 baseline")
+    expect ask("THAW yana").ends_with("2013 >=0.300 heaved\n2014 0.725\n2015 >=0.200")
+  })
+}

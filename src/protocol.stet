@@ -14,6 +14,7 @@ pub type Query =
   | pauses(name: Name, year: time.Year)
   | thaw(name: Name)
   | winters(name: Name)
+  | heave(name: Name)
 
 pub type Command =
   | install(name: Name, string: SensorString)
@@ -46,6 +47,7 @@ pub fn parse(line: [u8]) -> Request {
     ["PAUSES", name, year] => :query(:pauses(parse_name(name), parse_year(year)))
     ["THAW", name] => :query(:thaw(parse_name(name)))
     ["WINTERS", name] => :query(:winters(parse_name(name)))
+    ["HEAVE", name] => :query(:heave(parse_name(name)))
     [word, ..] if is_command(word) => fail Rejection.args
     else => fail Rejection.unknown
   }
@@ -53,7 +55,7 @@ pub fn parse(line: [u8]) -> Request {
 
 fn is_command(word: Str) -> Bool {
   word is "INSTALL" | "RETIRE" | "LIFT" | "STRINGS" | "DESCRIBE" | "READINGS" | "LAYERS" | "PAUSES"
-    | "THAW" | "WINTERS"
+    | "THAW" | "WINTERS" | "HEAVE"
 }
 
 fn parse_name(word: Str) -> Name { Name.of(word) else fail Rejection.bad }

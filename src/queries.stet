@@ -27,6 +27,7 @@ pub fn run(state: State, query: Query) -> List<Text> {
     :pauses(name, year) => pause_lines(state, name, year)
     :thaw(name) => state.history(name).filter_map(year => thaw_line(year))
     :winters(name) => winter_lines(state.history(name))
+    :heave(name) => state.history(name).map(year => heave_line(year))
   }
 }
 
@@ -91,7 +92,13 @@ fn pause_lines(state: State, name: Name, year: time.Year) -> List<Text> {
   lines
 }
 
-fn thaw_line(year: Year) -> Text? { "{year.number} {thaw.depth(try year.summer).text()}" }
+fn heave_warning(is_heaved: Bool) -> Text {
+  if is_heaved { " heaved" } else { "" }
+}
+
+fn thaw_line(year: Year) -> Text? {
+  "{year.number} {thaw.depth(try year.summer).text()}{heave_warning(year.is_heaved)}"
+}
 
 fn winter_lines(years: [Year]) -> List<Text> {
   var lines = List<Text>()
@@ -109,7 +116,9 @@ fn winter_lines(years: [Year]) -> List<Text> {
       :unfrozen => winters.taliks(winter, earlier).map(talik => talik_text(talik))
     }
 
-    for finding in findings { lines.push("{year.number} {finding}") }
+    for finding in findings {
+      lines.push("{year.number} {finding}{heave_warning(year.is_heaved)}")
+    }
   }
 
   lines
@@ -119,4 +128,13 @@ fn talik_text(talik: winters.Talik) -> Text {
   extent = "{format_thousandths(talik.layer.top)} {talik.layer.bottom.text()}"
   past = if talik.last_froze is some(year) { "last-froze {year}" } else { "never-seen-frozen" }
   "unfrozen {extent} {past}"
+}
+
+fn heave_line(year: Year) -> Text {
+  match year.heave {
+    :unknown => "{year.number} unknown"
+    :baseline => "{year.number} baseline"
+    :steady => "{year.number} steady"
+    :lifted(lift) => "{year.number} lifted {format_thousandths(lift)}"
+  }
 }

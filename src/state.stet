@@ -126,5 +126,11 @@ pub fn State.days_in(self, name: Name, year: time.Year) -> List<Day> {
 // Returns every year from a string's first reading to its latest, in order.
 pub fn State.history(self, name: Name) -> List<Year> {
   string = @string(name)
-  @years(name).map(year => Year(string, year, @days_in(name, year)))
+  var years = List<Year>()
+  for number in @years(name) {
+    year = Year(string, number, @days_in(name, number), years)
+    years.push(year)
+  }
+
+  years
 }
