@@ -7,5 +7,6 @@ pub fn run(edit state: State, command: Command) {
     :install(name, string) => state.install(name, string)
     :retire(name, sensor, from) => state.string_to_edit(name).retire(sensor, from)
     :lift(name, year, lift) => state.string_to_edit(name).record_lift(year, lift)
+    :mark(name, label, mark) => state.set_mark(name, label, mark)
   }
 }

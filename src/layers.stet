@@ -61,6 +61,9 @@ pub fn find(profile: Profile) -> List<Layer> {
   claim result[result.size - 1].bottom.depth == deepest.depth
   claim every i in 1..result.size { result[i].top == result[i - 1].bottom.depth }
   claim every layer in result { layer.top < layer.bottom.depth or sensors.size == 1 }
+  claim every sensor in sensors {
+    any layer in result { layer.holds(sensor) }
+  }
 
   // **Pockets.** No layer takes in a sensor of the other kind, so a pocket is never merged with the
   // frost around it. Layers alternate, and every thawed one but the top is called a pocket.
@@ -88,6 +91,10 @@ pub fn find(profile: Profile) -> List<Layer> {
     invariant top <= points[i - 1].depth
     invariant every j in 0..i {
       if top <= points[j].depth { (ground is :frozen) == (points[j].warmth <= 0) }
+    }
+
+    invariant every sensor in points {
+      top <= sensor.depth or any layer in found { layer.holds(sensor) }
     }
 
     invariant every layer in found {

@@ -385,9 +385,34 @@ test "heave is detected, and taints the years that follow until the string is me
       == ["2011 baseline", "2012 steady", "2013 lifted 0.100", "2014 unknown", "2015 lifted 0.100"]
     expect ask("THAW yana").lines()[2..5]
       == ["2012 >=0.300", "2013 >=0.300 heaved", "2014 0.825 heaved"]
+    expect ask("FORECAST yana") == "OK 1\ntrend unknown heaved"
 
     expect ask("LIFT yana 2014 0.1") == "OK 0"
     expect ask("HEAVE yana").ends_with("2013 lifted 0.100\n2014 unknown\n2015 baseline")
     expect ask("THAW yana").ends_with("2013 >=0.300 heaved\n2014 0.725\n2015 >=0.200")
+  })
+}
+
+test "each marked layer gets a forecast" {
+  with_server(() => {
+    expect ask("MARK yana calf 2.5 3") == "ERR missing"
+    install_yana("0 1 2")
+    for mark in ["calf 2.5 3", "hair 1.25 1.25", "tusk 4 5", "tusk -"] {
+      expect ask("MARK yana {mark}") == "OK 0"
+    }
+
+    for depths in ["0 1", "2 1"] { expect ask("MARK yana calf {depths}") == "ERR bad" }
+    expect ask("FORECAST yana")
+      == "OK 3\ntrend unknown\ncalf 2.500 3.000 unknown\nhair 1.250 1.250 unknown"
+
+    for i in 1..=3 { report_summer(2010 + i, "9 {i} {i - 10}") }
+    expect ask("FORECAST yana").lines()[1..] == [
+      "trend 0.1000 3",
+      "calf 2.500 3.000 expected 2025 earliest 2025",
+      "hair 1.250 1.250 reached 2013",
+    ]
+
+    report_summer(2014, "9 5 1")
+    expect ask("FORECAST yana").contains("calf 2.500 3.000 expected 2025 earliest 2019 or-sooner")
   })
 }

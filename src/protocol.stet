@@ -1,5 +1,6 @@
 // Parses a researcher's line into a request. README.md lists the commands.
 import time
+import ./forecast { Mark }
 import ./rejection { Rejection }
 import ./strings { SensorString }
 import ./units { Depth, Name, Temperature }
@@ -15,11 +16,13 @@ pub type Query =
   | thaw(name: Name)
   | winters(name: Name)
   | heave(name: Name)
+  | forecast(name: Name)
 
 pub type Command =
   | install(name: Name, string: SensorString)
   | retire(name: Name, sensor: Int, from: time.Date?)
   | lift(name: Name, year: time.Year, lift: Depth?)
+  | mark(name: Name, label: Name, mark: Mark?)
 
 // Returns the token in a connection's first line.
 pub fn parse_greeting(line: [u8]) -> Str? { (try line.utf8()).strip_prefix("AUTH ") }
@@ -39,6 +42,9 @@ pub fn parse(line: [u8]) -> Request {
     ["LIFT", name, year, "-"] => :command(:lift(parse_name(name), parse_year(year), none))
     ["LIFT", name, year, lift] =>
       :command(:lift(parse_name(name), parse_year(year), parse_depth(lift)))
+    ["MARK", name, label, "-"] => :command(:mark(parse_name(name), parse_name(label), none))
+    ["MARK", name, label, top, bottom] =>
+      :command(:mark(parse_name(name), parse_name(label), parse_mark(top, bottom)))
     ["STRINGS"] => :query(:strings)
     ["DESCRIBE", name] => :query(:describe(parse_name(name)))
     ["READINGS", name, from] => :query(:readings(parse_name(name), parse_time(from)))
@@ -48,14 +54,15 @@ pub fn parse(line: [u8]) -> Request {
     ["THAW", name] => :query(:thaw(parse_name(name)))
     ["WINTERS", name] => :query(:winters(parse_name(name)))
     ["HEAVE", name] => :query(:heave(parse_name(name)))
+    ["FORECAST", name] => :query(:forecast(parse_name(name)))
     [word, ..] if is_command(word) => fail Rejection.args
     else => fail Rejection.unknown
   }
 }
 
 fn is_command(word: Str) -> Bool {
-  word is "INSTALL" | "RETIRE" | "LIFT" | "STRINGS" | "DESCRIBE" | "READINGS" | "LAYERS" | "PAUSES"
-    | "THAW" | "WINTERS" | "HEAVE"
+  word is "INSTALL" | "RETIRE" | "LIFT" | "MARK" | "STRINGS" | "DESCRIBE" | "READINGS" | "LAYERS"
+    | "PAUSES" | "THAW" | "WINTERS" | "HEAVE" | "FORECAST"
 }
 
 fn parse_name(word: Str) -> Name { Name.of(word) else fail Rejection.bad }
@@ -77,4 +84,11 @@ fn parse_depth(word: Str) -> Depth { Depth.of(parse_number(word)) else fail Reje
 
 fn parse_temperature(word: Str) -> Temperature {
   Temperature.of(parse_number(word)) else fail Rejection.bad
+}
+
+fn parse_mark(top_word: Str, bottom_word: Str) -> Mark {
+  top = parse_depth(top_word)
+  bottom = parse_depth(bottom_word)
+  if not (0 < top <= bottom) { fail Rejection.bad }
+  Mark { top, bottom }
 }

@@ -1,5 +1,6 @@
 // The commands that only read.
 import time
+import ./forecast { Outlook }
 import ./history { Year }
 import ./layers
 import ./pauses
@@ -28,6 +29,7 @@ pub fn run(state: State, query: Query) -> List<Text> {
     :thaw(name) => state.history(name).filter_map(year => thaw_line(year))
     :winters(name) => winter_lines(state.history(name))
     :heave(name) => state.history(name).map(year => heave_line(year))
+    :forecast(name) => forecast_lines(state, name)
   }
 }
 
@@ -136,5 +138,34 @@ fn heave_line(year: Year) -> Text {
     :baseline => "{year.number} baseline"
     :steady => "{year.number} steady"
     :lifted(lift) => "{year.number} lifted {format_thousandths(lift)}"
+  }
+}
+
+fn forecast_lines(state: State, name: Name) -> List<Text> {
+  years = state.history(name)
+  summary = forecast.find_trend(years).map(found => {
+    "{(found.line.millimeters_per_year() / 1_000.0).to_fixed(4)} {found.exact.size}"
+  })
+
+  warning = heave_warning(years.any(year => year.is_heaved))
+
+  var lines: List<Text> = ["trend {summary else "unknown"}{warning}"]
+  for (label, mark) in state.marks_of(name) {
+    extent = "{format_thousandths(mark.top)} {format_thousandths(mark.bottom)}"
+    lines.push("{label} {extent} {outlook_text(forecast.outlook(years, mark))}")
+  }
+
+  lines
+}
+
+fn outlook_text(outlook: Outlook) -> Text {
+  match outlook {
+    :reached(year) => "reached {year}"
+    :approaching(exposure) => {
+      doubt = if exposure.or_sooner { " or-sooner" } else { "" }
+      "expected {exposure.expected} earliest {exposure.earliest}{doubt}"
+    }
+    :not_approaching => "not-approaching"
+    :unknown => "unknown"
   }
 }

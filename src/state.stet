@@ -4,16 +4,19 @@ import server/saved_state
 import server/store
 import ./batches { Batch, Fault, Reading, Refusal }
 import ./days { Day, Summary }
+import ./forecast { Mark }
 import ./history { Year }
 import ./rejection { Rejection }
 import ./strings { SensorString }
 import ./units { Name }
 
 const max_strings = 10_000
+const max_marks = 1_000     // For each string.
 const max_clock_lead = 24h  // How far ahead of the server a logger's clock may run.
 
 pub type State {
   pub readonly strings: store.Table<Name, SensorString> = store.Table(max_rows: max_strings),
+  marks: store.Table<(Name, Name), Mark> = store.Table(),
   readings: store.Table<(Name, Moment), Reading, store.OnDisk> = store.Table(),
   summaries: store.Table<(Name, time.Date), Summary, store.OnDisk> = store.Table(),
 }
@@ -46,6 +49,20 @@ pub fn State.install(edit self, name: Name, string: SensorString) {
   if @latest_reading(name) is not none { fail Rejection.exists }
   if not @strings.has(name) and @strings.size() >= max_strings { fail Rejection.full }
   @strings.put(name, string)
+}
+
+// ## Marks
+
+// With no mark, any that has that label is removed.
+pub fn State.set_mark(edit self, name: Name, label: Name, mark: Mark?) {
+  if not @strings.has(name) { fail Rejection.missing }
+  new = mark else return @marks.remove((name, label))
+  if not @marks.has((name, label)) and @marks.count_under(name) >= max_marks { fail Rejection.full }
+  @marks.put((name, label), new)
+}
+
+pub fn State.marks_of(self, name: Name) -> List<(Name, Mark)> {
+  @marks.all().under(name).map(row => (row.key().1, row.value()))
 }
 
 // ## Readings
