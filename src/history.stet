@@ -1,6 +1,7 @@
 // What a string saw in each year. Every report on years starts from a list of these.
 import time
 import ./days { Day }
+import ./freezing
 import ./heave
 import ./seasons { Season }
 import ./strings { SensorString }
@@ -18,18 +19,25 @@ pub data Year {
   is_heaved: Bool,
 }
 
-// `earlier` has the years before this one, in order.
-pub fn Year.new(string: SensorString, number: time.Year, days: [Day], earlier: [Year]) -> Year {
+// `earlier` has the years before this one, in order, and `memory` has seen their days.
+pub fn Year.new(
+  string: SensorString,
+  number: time.Year,
+  days: [Day],
+  earlier: [Year],
+  edit memory: freezing.Memory,
+) -> Year {
   depths = string.depths_in(number)
   survey = string.latest_survey(number)
   wave = heave.measure(depths, survey, days)
   finding = heave.judge(wave, earlier.filter_map(year => year.wave))
   was_heaved = earlier.last() is some(previous) and previous.is_heaved
+  adjusted = days.map(day => memory.observe(day))
   Year {
     number,
     depths,
-    winter: seasons.summarize(number, :winter, depths, days),
-    summer: seasons.summarize(number, :summer, depths, days),
+    winter: seasons.summarize(number, :winter, depths, adjusted),
+    summer: seasons.summarize(number, :summer, depths, adjusted),
     wave,
     heave: finding,
     is_heaved: finding is :lifted(_) or (was_heaved and survey != number),

@@ -5,6 +5,7 @@ import ./units { Depth }
 pub type Warmth = Int where -150_000 <= it <= 150_000
 
 // Ground at exactly its freezing point counts as frozen, as it does in permafrost's definition.
+// freezing.stet gives a warmth above zero to ground that's still on its way there from a thaw.
 pub fn is_thawed(warmth: Warmth) -> Bool { warmth > 0 }
 
 // What one working sensor measured.

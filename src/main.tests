@@ -338,10 +338,25 @@ test "ground that no longer freezes through is noticed, with the last winter in 
   })
 }
 
-test "a winter is unsure if thawed ground stalls near freezing, or its sensor falls silent" {
+test "thawed ground that sits near freezing all winter is a pocket, and hasn't frozen through" {
+  with_server(() => {
+    install_yana("0 1 2 3 4")
+    report_summer(2011, "9 1 1 -0.05 -1")
+    report_winter(2012, "-20 0 -0.1 -0.05 -1")
+    expect ask("WINTERS yana") == "OK 1\n2012 unfrozen 0.999 2.020 never-seen-frozen"
+    expect ask("LAYERS yana")
+      .ends_with("frozen 0.000 0.999\npocket 0.999 2.020\nfrozen 2.020 4.000")
+
+    // Later days don't change what an earlier reading showed.
+    report_days("2012-07-01", "2012-07-02", "-20 -1 -1 -1 -1")
+    expect ask("LAYERS yana 2012-03-01T00:00:00Z").contains("pocket 0.999 2.020")
+  })
+}
+
+test "a winter is unsure if barely thawed ground stalls near freezing, or its sensor falls silent" {
   with_server(() => {
     install_yana("0 1 2")
-    report_summer(2011, "9 1 -0.05")
+    report_summer(2011, "9 0.1 -0.05")
     report_winter(2012, "-20 {each("-0.1", "-")} -0.05")
     expect ask("WINTERS yana") == "OK 1\n2012 unsure 0.000 2.000"
 

@@ -1,6 +1,7 @@
 // The commands that only read.
 import time
 import ./forecast { Outlook }
+import ./freezing
 import ./history { Year }
 import ./layers
 import ./pauses
@@ -60,8 +61,14 @@ fn layer_lines(state: State, name: Name, as_of: Moment?) -> List<Text> {
   found = if as_of is some(at) { state.reading_as_of(name, at) } else { state.latest_reading(name) }
   (taken, reading) = found else fail Rejection.empty
 
+  date = time.date(taken)
+  var memory = freezing.Memory(string.depths.size)
+  state.each_day(name, day => {
+    if day.date < date { _ = memory.observe(day) }
+  })
+
   var lines: List<Text> = ["at {units.format_time(taken)}"]
-  if string.profile(time.date(taken), reading) is some(profile) {
+  if string.profile(date, reading, memory) is some(profile) {
     for layer in layers.find(profile) { lines.push(layer.text()) }
   }
 
@@ -72,13 +79,11 @@ fn layer_lines(state: State, name: Name, as_of: Moment?) -> List<Text> {
 fn pause_lines(state: State, name: Name, year: time.Year) -> List<Text> {
   depths = state.string(name).depths_in(year)
   var finders = List.filled(depths.size, pauses.Finder())
-  for recorded in state.years(name) {
-    for day in state.days_in(name, recorded) {
-      for sensor, span in day.spans {
-        if span is some(known) { finders[sensor].add(day.date, known) }
-      }
+  state.each_day(name, day => {
+    for sensor, span in day.spans {
+      if span is some(known) { finders[sensor].add(day.date, known) }
     }
-  }
+  })
 
   var lines = List<Text>()
   for sensor, finder in take finders {

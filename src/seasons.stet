@@ -11,7 +11,7 @@ pub table Half | first_month: time.Month | last_month: time.Month {
 }
 
 // A sensor that's silent for longer than this may have missed the season's extreme.
-const max_missing_days = 10
+pub const max_missing_days = 10
 
 // One sensor's season. It was watched if it worked from start to end, with no long silence.
 pub data Record { sensor: Int, depth: Depth, coldest: Warmth, warmest: Warmth, was_watched: Bool }

@@ -5,6 +5,7 @@ import server/store
 import ./batches { Batch, Fault, Reading, Refusal }
 import ./days { Day, Summary }
 import ./forecast { Mark }
+import ./freezing
 import ./history { Year }
 import ./rejection { Rejection }
 import ./strings { SensorString }
@@ -123,7 +124,7 @@ pub fn State.readings_from(self, name: Name, from: Moment, limit: Int) -> List<(
 // ## Days
 
 // Returns the years from a string's first reading to its latest.
-pub fn State.years(self, name: Name) -> List<time.Year> {
+fn State.years(self, name: Name) -> List<time.Year> {
   first = @summaries.all().under(name).first() else return []
   last = @summaries.all().under(name).reversed().first() else panic("there's a first row")
   var years = List<time.Year>()
@@ -132,7 +133,7 @@ pub fn State.years(self, name: Name) -> List<time.Year> {
 }
 
 // Returns a year's days that have readings, in order.
-pub fn State.days_in(self, name: Name, year: time.Year) -> List<Day> {
+fn State.days_in(self, name: Name, year: time.Year) -> List<Day> {
   string = @string(name)
   @summaries.all()
     .from((name, time.Date { year, month: 1, day: 1 }))
@@ -140,12 +141,19 @@ pub fn State.days_in(self, name: Name, year: time.Year) -> List<Day> {
     .map(row => row.value().corrected(string, row.key().1))
 }
 
+// Calls `visit` with each day that has readings, in order. It holds only a year of them at a time.
+pub fn State.each_day(self, name: Name, visit: fn(Day)) {
+  for year in @years(name) {
+    for day in @days_in(name, year) { visit(day) }
+  }
+}
+
 // Returns every year from a string's first reading to its latest, in order.
 pub fn State.history(self, name: Name) -> List<Year> {
   string = @string(name)
-  var years = List<Year>()
+  var years = List<Year>(), memory = freezing.Memory(string.depths.size)
   for number in @years(name) {
-    year = Year(string, number, @days_in(name, number), years)
+    year = Year(string, number, @days_in(name, number), years, edit memory)
     years.push(year)
   }
 

@@ -2,6 +2,7 @@
 import time
 import server/store
 import ./batches { Reading }
+import ./freezing
 import ./layers { Point, Profile, Warmth }
 import ./rejection { Rejection }
 import ./units { Depth, Temperature }
@@ -79,14 +80,19 @@ pub fn SensorString.warmth(self, temperature: Temperature) -> Warmth {
   temperature - @freezing_point
 }
 
-// Returns none if no sensor was working in the ground.
-pub fn SensorString.profile(self, date: time.Date, reading: Reading) -> Profile? {
+// Returns none if no sensor was working in the ground. `memory` has seen the days before `date`.
+pub fn SensorString.profile(
+  self,
+  date: time.Date,
+  reading: Reading,
+  memory: freezing.Memory,
+) -> Profile? {
   var points = List<Point>()
   for sensor, position in @depths_in(date.year) {
     if @is_retired(sensor, date) { continue }
     depth = Depth.of(position) else continue
     temperature = plausible(reading.values[sensor]) else continue
-    points.push(Point { depth, warmth: @warmth(temperature) })
+    points.push(Point { depth, warmth: memory.adjust(sensor, date, @warmth(temperature)) })
   }
 
   if points.is_empty() { none } else { Profile { points } }
