@@ -5,7 +5,8 @@ import ./state { State }
 pub fn run(edit state: State, command: Command) {
   match command {
     :install(name, string) => state.install(name, string)
-    :retire(name, sensor, from) => state.string_to_edit(name).retire(sensor, from)
+    :retire(name, retirement) => state.string_to_edit(name).retire(retirement)
+    :reinstate(name, sensor) => state.string_to_edit(name).reinstate(sensor)
     :lift(name, year, lift) => state.string_to_edit(name).record_lift(year, lift)
     :mark(name, label, mark) => state.set_mark(name, label, mark)
   }

@@ -431,3 +431,19 @@ test "each marked layer gets a forecast" {
     expect ask("FORECAST yana").contains("calf 2.500 3.000 expected 2025 earliest 2019 or-sooner")
   })
 }
+
+test "a sensor's one wild day can be set aside without losing the rest" {
+  with_server(() => {
+    install_yana("0 1 2")
+    expect ask("MARK yana calf 1.9 2.1") == "OK 0"
+    report_summer(2011, "9 3 -1")
+    expect report("2011-08-02T00:00:00Z 9 3 25") == "ACK 1"
+    expect ask("FORECAST yana").ends_with("reached 2011")
+
+    expect ask("RETIRE yana 3 2011-08-02 2011-08-01") == "ERR bad"
+    for _ in 0..2 { expect ask("RETIRE yana 3 2011-08-02 2011-08-02") == "OK 0" }
+    expect ask("DESCRIBE yana").ends_with("sensor 3 2.000 retired 2011-08-02..2011-08-02")
+    expect ask("THAW yana") == "OK 1\n2011 1.750"
+    expect ask("FORECAST yana").ends_with("calf 1.900 2.100 unknown")
+  })
+}

@@ -2,7 +2,7 @@
 import time
 import ./forecast { Mark }
 import ./rejection { Rejection }
-import ./strings { SensorString }
+import ./strings { Retirement, SensorString }
 import ./units { Depth, Name, Temperature }
 
 pub type Request = query(Query) | command(Command)
@@ -20,7 +20,8 @@ pub type Query =
 
 pub type Command =
   | install(name: Name, string: SensorString)
-  | retire(name: Name, sensor: Int, from: time.Date?)
+  | retire(name: Name, retirement: Retirement)
+  | reinstate(name: Name, sensor: Int)
   | lift(name: Name, year: time.Year, lift: Depth?)
   | mark(name: Name, label: Name, mark: Mark?)
 
@@ -36,9 +37,11 @@ pub fn parse(line: [u8]) -> Request {
       string = SensorString(parse_date(date), parse_temperature(freezing_point), depths)
       :command(:install(parse_name(name), string))
     }
-    ["RETIRE", name, sensor, "-"] => :command(:retire(parse_name(name), parse_sensor(sensor), none))
-    ["RETIRE", name, sensor, from] =>
-      :command(:retire(parse_name(name), parse_sensor(sensor), parse_date(from)))
+    ["RETIRE", name, sensor, "-"] => :command(:reinstate(parse_name(name), parse_sensor(sensor)))
+    ["RETIRE", name, sensor, first] =>
+      :command(:retire(parse_name(name), parse_retirement(sensor, first, none)))
+    ["RETIRE", name, sensor, first, last] =>
+      :command(:retire(parse_name(name), parse_retirement(sensor, first, parse_date(last))))
     ["LIFT", name, year, "-"] => :command(:lift(parse_name(name), parse_year(year), none))
     ["LIFT", name, year, lift] =>
       :command(:lift(parse_name(name), parse_year(year), parse_depth(lift)))
@@ -91,4 +94,8 @@ fn parse_mark(top_word: Str, bottom_word: Str) -> Mark {
   bottom = parse_depth(bottom_word)
   if not (0 < top <= bottom) { fail Rejection.bad }
   Mark { top, bottom }
+}
+
+fn parse_retirement(sensor: Str, first: Str, last: time.Date?) -> Retirement {
+  Retirement { sensor: parse_sensor(sensor), first: parse_date(first), last }
 }

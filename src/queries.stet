@@ -45,8 +45,13 @@ fn description(string: SensorString) -> List<Text> {
     "freezes {format_thousandths(string.freezing_point)}",
   ]
   for sensor, depth in string.depths {
-    retirement = if string.retirements.get(sensor) is some(from) { " retired {from}" } else { "" }
-    lines.push("sensor {sensor + 1} {format_thousandths(depth)}{retirement}")
+    var line = "sensor {sensor + 1} {format_thousandths(depth)}"
+    for retirement in string.retirements.filter(it => it.sensor == sensor) {
+      line.add(" retired {retirement.first}")
+      if retirement.last is some(last) { line.add("..{last}") }
+    }
+
+    lines.push(line)
   }
 
   for year in string.lifts.keys().sorted() {

@@ -7,16 +7,19 @@ import ./layers { Point, Profile, Warmth }
 import ./rejection { Rejection }
 import ./units { Depth, Temperature }
 
-pub const max_sensors = 64
+const max_sensors = 64
+const max_retirements = 1_000
 const min_spacing = 10  // In millimeters.
+
+// The days on which a sensor isn't to be believed. `sensor` is its position, counting from 0.
+pub data Retirement { sensor: Int, first: time.Date, last: time.Date? }
 
 pub type SensorString {
   pub readonly installed: time.Date,
   pub readonly freezing_point: Temperature,  // Salty ground freezes below 0 °C.
   pub readonly depths: List<Depth>,          // Where the sensors were installed, from the top down.
 
-  // The first day on which a sensor isn't to be believed, by its position in `depths`.
-  pub readonly retirements: Map<Int, time.Date> = Map(),
+  pub readonly retirements: List<Retirement> = [],
 
   // How far the string was measured to have risen since it was installed, by the year.
   pub readonly lifts: Map<Int, Depth> = Map(),
@@ -40,14 +43,22 @@ pub fn SensorString.new(
 
 // ## Corrections
 
-// With no date, the sensor is believed again.
-pub fn SensorString.retire(edit self, sensor: Int, from: time.Date?) {
+pub fn SensorString.retire(edit self, retirement: Retirement) {
+  @check_sensor(retirement.sensor)
+  if retirement.last is some(last) and last < retirement.first { fail Rejection.bad }
+  if @retirements.has(retirement) { return }
+  if @retirements.size >= max_retirements { fail Rejection.full }
+  @retirements.push(retirement)
+}
+
+// Undoes all of a sensor's retirements.
+pub fn SensorString.reinstate(edit self, sensor: Int) {
+  @check_sensor(sensor)
+  @retirements.retain(retirement => retirement.sensor != sensor)
+}
+
+fn SensorString.check_sensor(self, sensor: Int) {
   if not (0 <= sensor < @depths.size) { fail Rejection.bad }
-  if from is some(date) {
-    @retirements[sensor] = date
-  } else {
-    _ = @retirements.swap_remove(sensor)
-  }
 }
 
 // With no lift, that year's measurement is forgotten.
@@ -57,7 +68,7 @@ pub fn SensorString.record_lift(edit self, year: time.Year, lift: Depth?) {
 }
 
 pub fn SensorString.is_retired(self, sensor: Int, date: time.Date) -> Bool {
-  @retirements.get(sensor) is some(from) and date >= from
+  @retirements.any(it => it.sensor == sensor and it.first <= date <= (it.last else date))
 }
 
 // Returns the year of the measurement that a year's depths are corrected by.
