@@ -4,6 +4,7 @@
 - **How is frost heave to be seen?** The spec names no instrument but thermometers. The server infers heave from the daily temperature wave, and only warns. Depths change when a researcher enters a measured lift.
 - **What does "exposed" mean?** It's taken to mean that thaw touches the marked layer. Erosion and a sinking surface aren't modeled.
 - **Are the thresholds right for this station?** The spec gives none. A "long pause" is 7 days within 0.1 °C of freezing, winter is January to June, and a sensor that's silent for over 10 days has missed its season.
+- **Is ground at 0 °C frozen?** One reading can't say. It counts as frozen, unless it was thawed before and hasn't yet cooled past the pause near freezing.
 
 ## Rules that must always hold
 1. A thawed pocket under frozen ground is always listed as a layer of its own, however thin it is.
@@ -13,3 +14,20 @@
 5. I'm never told that the ground froze through in a winter when a sensor stayed thawed.
 6. I'm never told that a marked layer has years left when thaw has already reached it.
 7. Nobody adds readings without the loggers' key, or reads or changes anything without a researcher's token.
+
+## Other rules
+- A sensor isn't working if it gave no value, gave one outside -80 to 70 °C, is retired, or has been lifted out of the ground. One that's stuck or drifting is believed until it's retired.
+- The measured depth runs from the top working sensor to the deepest. With one sensor it's a layer of no thickness, and with none there are no layers.
+- A boundary is interpolated in a straight line between the nearest working sensors, to the millimeter, and is never on a sensor. A pocket that lies wholly between two sensors can't be seen.
+- A sensor that was over 0.1 °C above freezing counts as thawed on the days that follow, until it's over 0.1 °C below freezing or is silent for over 10 days.
+- Winter is January to June, and summer is July to December. A sensor was watched if it had no silence of over 10 days in the season, counting both ends.
+- A year's thaw depth comes from each sensor's warmest reading of the summer, and ends above the first sensor that never thawed. Thaw at the top sensor is taken to reach the surface. If the top sensor never thawed, the answer is `>=0.000`.
+- A winter is `unsure` if an unwatched sensor never froze, or if one that thawed in the summer before wasn't seen over 0.1 °C below freezing.
+- A pause is 7 or more days with every reading within 0.1 °C of freezing. It may span silences of up to 2 days.
+- Heave shows only once the top sensor is out of the ground. It takes 14 frost-free days in July and August with 4 readings each, and a second sensor at least 10 cm down that still feels the daily wave. A loss of over a quarter of the damping between the two is a lift.
+- A `LIFT` ends the `heaved` warning from its year on, and starts a new baseline. Repeating the last lift clears a false alarm.
+- The trend is a least-squares line through at least 3 exact thaw depths, including `heaved` ones. `earliest` moves the line to pass through the year that was furthest beyond it. No forecast is earlier than the year after the last exact one.
+- A minimum after the first exact year that's deeper than the line, or that passed every sensor, adds `or-sooner` to a forecast and turns `not-approaching` into `unknown`.
+- A mark is also `reached` if a pocket overlapped it at a season's warmest, but the trend doesn't follow pockets.
+- Every researcher may do everything, and all loggers share one key.
+- There's room for 10,000 strings, each with 1,000 marks and 1,000 retirements. Readings are kept for good, and only the disk limits them.

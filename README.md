@@ -1,2 +1,86 @@
 # How Deep the Thaw Went
-A server that tracks the frozen and thawed ground around strings of buried thermometers.
+A server for strings of buried thermometers. Loggers send it batches of readings over UDP. Researchers ask it over TCP for the frozen and thawed layers, yearly thaw depths, ground that no longer freezes through, pauses near freezing, frost heave, and how soon thaw could reach a marked layer.
+
+## Running it
+Build it with `stet build`. Then, in bash, with secrets of your own:
+
+    export TOKENS=ann:a-long-random-token LOGGER_KEY=another-long-random-secret
+    tmp/main --listen 127.0.0.1:7400 --collect 127.0.0.1:7401 --data data &
+    sleep 1
+
+    # A researcher installs a string with sensors at 0, 1 and 2 m.
+    exec 3<>/dev/tcp/127.0.0.1/7400
+    printf 'AUTH a-long-random-token\nINSTALL yana 2025-06-01 0 0 1 2\n' >&3
+    head -n 2 <&3
+
+    # Its logger sends a reading.
+    batch=$'BATCH yana\n2025-11-01T00:00:00Z -3 1 -1'
+    signature=$(printf %s "$batch" | openssl dgst -sha256 -hmac "$LOGGER_KEY" -r | cut -c 1-64)
+    exec 4<>/dev/udp/127.0.0.1/7401
+    printf %s "$signature $batch" | cat >&4
+    head -n 1 <&4
+
+    echo 'LAYERS yana' >&3
+    head -n 5 <&3
+    kill %%
+
+The last reply is:
+
+    OK 4
+    at 2025-11-01T00:00:00Z
+    frozen 0.000 0.750
+    pocket 0.750 1.500
+    frozen 1.500 2.000
+
+Both secrets should have at least 16 random bytes. Nothing is encrypted, so reach the TCP port only through a trusted network or a tunnel.
+
+Depths are in meters and temperatures in °C, with up to three decimals. Times are RFC 3339 in whole seconds, and dates are in UTC. A name has 1 to 32 of `a-z`, `0-9` and `-`.
+
+## For loggers (UDP)
+A datagram in either direction is 64 hex digits, a space and a body. The digits are the body's HMAC-SHA-256 under LOGGER_KEY. Anything else gets no reply. A batch's body is `BATCH string`, and then a line for each reading: its time, and a temperature or `-` for each sensor from the top down.
+
+| Reply | Meaning |
+|-|-|
+| `ACK id n` | The whole batch is on disk, and n of its readings were new. `id` is the first 16 digits of the batch's signature, in lower case. |
+| `ERR id fault line` | Nothing was stored, because of that line. The fault is `bad` (malformed), `missing` (no such string), `sensors` (wrong count), `early` (before the installation), `future` (over a day ahead) or `conflict` (that time has another reading). |
+| `ERR id down`, or none | Send it again later. |
+
+Batches may come late, twice or in any order. One may fill a datagram, but under 1,200 bytes is safer on a poor link.
+
+## For researchers (TCP)
+Send `AUTH token`, and then a request on each line. The reply is `OK n` and n lines, or `ERR word`. src/rejection.stet explains most of the words. The server hangs up after `unknown`, `denied`, `busy`, `long` and `down`, and after `down` a write may or may not have been saved. Every write is safe to repeat.
+
+| Write | What it does |
+|-|-|
+| `INSTALL string date freezing-point depth…` | Describes a string of 2 to 64 sensors, at least 1 cm apart. It can be replaced until it has a reading. |
+| `RETIRE string sensor first-date [last-date]` | Disbelieves a sensor on those days, or from then on. The top sensor is 1. |
+| `LIFT string year meters` | Says how far the string has risen since its installation, and corrects depths from that year on. |
+| `MARK string label top bottom` | Marks a buried layer. |
+
+To undo, send `RETIRE string sensor -`, `LIFT string year -` or `MARK string label -`.
+
+| Read | Its lines |
+|-|-|
+| `STRINGS` | Each string, and the time of its latest reading. |
+| `DESCRIBE string` | Its installation, sensors, retirements and lifts. |
+| `READINGS string time` | Up to 1,000 readings from that time on, as they were sent. |
+| `LAYERS string [time]` | The time of the latest reading by then, and its layers: `frozen`, `thawed` or `pocket`, with a top and a bottom. |
+| `THAW string` | `2025 1.240` for each year, or `2025 >=1.000` for a minimum. |
+| `WINTERS string` | `2024 frozen-through 0.000 5.000` or `2024 unsure 0.000 5.000`, with the depths that were measured. Or, for each pocket that lasted all winter, `2025 unfrozen 1.100 1.600 last-froze 2024`, which may end in `never-seen-frozen` instead. |
+| `PAUSES string year` | `0.500 2025-10-03 2025-11-20 49 thawed frozen`: a depth, the first and last days, their count, and the ground's state before and after. |
+| `HEAVE string` | Each year, with `baseline`, `steady`, `unknown` or a rough `lifted 0.100`. |
+| `FORECAST string` | `trend 0.0210 12`, in meters a year from that many years, or `trend unknown`. Then each mark's label and depths, with `reached 2024`, `expected 2061 earliest 2055`, `not-approaching` or `unknown`. |
+
+`>=` always means a minimum. `or-sooner` after a forecast means that thaw has outrun the measurements. `heaved` at the end of a line means that the string seems to have risen, so its depths are probably too large: measure it, and send `LIFT`. NOTES.md says how each answer is worked out.
+
+## What's proved
+These hold for any sensors. Choosing the working sensors, correcting their depths, remembering which are still freezing, summarizing their seasons and writing the replies are only tested.
+- The layers run from the top working sensor to the deepest with no gap or overlap, and none takes in a sensor of the other kind. A thawed layer under a frozen one is always a separate pocket.
+- Thaw at the deepest working sensor is a minimum, in a reading's layers and in a year's thaw depth. A year's depth is exact only if the sensors on both sides of it were watched all summer.
+- A winter is never `frozen-through` while a sensor stayed thawed. It's `unfrozen` exactly when a sensor that was watched all winter never froze.
+- A marked layer is `reached` if a year's thaw depth got down to it, or a sensor inside it thawed.
+- A batch is stored only after its signature is verified, and a request is run only after its connection's token is accepted.
+
+Every change is checked as it runs, so that no stored reading is altered or removed.
+
+The rest is only tested. That includes that acknowledged batches survive crashes and disk faults, that their order doesn't matter, the interpolated depths, pauses, heave and the forecast's years. Thaw depths, winters and heave are also compared with simulated soil, but never yet with a real borehole.
