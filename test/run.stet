@@ -1,5 +1,6 @@
 // Runs the built server at its largest sizes, on real sockets and a real disk: thirty years of 64
-// sensors in full datagrams, and a thousand marks. It's killed before anything is read back.
+// sensors in full datagrams, and as many strings, marks and retirements as fit. It's killed before
+// anything is read back.
 //
 // PROGRAM is the server's path, and PORT is a free port.
 import codec
@@ -97,11 +98,13 @@ fn main() {
   depths = List.filled_by(64, i => "{i / 10}.{i % 10}").join(" ")
   _ = ask(port, ["INSTALL yana {first_year}-01-01 0 {depths}"])
   _ = ask(port, List.filled_by(1_000, i => "MARK yana bone-{i} 5 6"))
+  _ = ask(port, List.filled_by(1_000, i => "RETIRE yana 64 {3_000 + i}-01-01"))
+  _ = ask(port, List.filled_by(9_999, i => "INSTALL spare-{i} 2020-01-01 0 {depths}"))
   report_every_year(port)
   _ = exec.stop(first_run, :kill, 10s)
 
   server = start_server(port)
-  check(port, "STRINGS", 1, "yana 2020-12-31T23:00:00Z")
+  check(port, "STRINGS", 10_000, "yana 2020-12-31T23:00:00Z")
   check(port, "DESCRIBE yana", 66, "sensor 64 6.300")
   check(port, "READINGS yana 2000-01-01T00:00:00Z", 1_000, "2000-02-11T15:00:00Z -2.125")
   check(port, "LAYERS yana", 3, "frozen 3.950 6.300")
