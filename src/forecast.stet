@@ -81,7 +81,6 @@ fn touches(season: Season?, mark: Mark) -> Bool {
 
   known = season else return false
   warmest = Profile { points: known.records.map(record => record.at_warmest()) }
-  prove every record in known.records { warmest.points.has(record.at_warmest()) }
   layers.find(warmest).any(layer => {
     layer.ground is not :frozen and layer.top <= mark.bottom and mark.top <= layer.bottom.depth
   })
