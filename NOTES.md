@@ -19,7 +19,7 @@
 - A sensor isn't working if it gave no value, gave one outside -80 to 70 °C, is retired, or has been lifted out of the ground. One that's stuck or drifting is believed until it's retired.
 - The measured depth runs from the top working sensor to the deepest. With one sensor it's a layer of no thickness, and with none there are no layers.
 - A boundary is interpolated in a straight line between the nearest working sensors, to the millimeter, and is never on a sensor. A pocket that lies wholly between two sensors can't be seen.
-- A sensor that was over 0.1 °C above freezing counts as thawed on the days that follow, until it's over 0.1 °C below freezing or is silent for over 10 days.
+- A sensor that was over 0.1 °C above freezing counts as thawed on the days that follow, until it's over 0.1 °C below freezing or is silent for over 10 days. This goes by whole days, so a day with both clear thaw and clear frost leaves no thaw to remember.
 - Winter is January to June, and summer is July to December. A sensor was watched if it had no silence of over 10 days in the season, counting both ends.
 - A year's thaw depth comes from each sensor's warmest reading of the summer, and ends above the first sensor that never thawed. Thaw at the top sensor is taken to reach the surface. If the top sensor never thawed, the answer is `>=0.000`.
 - A winter is `unsure` if an unwatched sensor never froze, or if one that thawed in the summer before wasn't seen over 0.1 °C below freezing.

@@ -35,3 +35,10 @@ test "a silence of over ten days ends the memory" {
   expect states("+{" ".repeat(10)}00") == "TTT"
   expect states("+{" ".repeat(11)}00") == "TFF"
 }
+
+test "a day with both clear thaw and clear frost leaves nothing to remember" {
+  var memory = Memory(1)
+  date = time.Date { year: 2021, month: 1, day: 1 }
+  _ = memory.observe(Day { date, spans: [Span { coldest: -101, warmest: 101, readings: 2 }] })
+  expect memory.adjust(0, date.with_day(2), 0) == 0
+}
