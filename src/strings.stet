@@ -44,6 +44,10 @@ pub fn SensorString.new(
 // ## Corrections
 
 pub fn SensorString.retire(edit self, retirement: Retirement) {
+  // It takes effect, and every other retirement stays as it was.
+  claim if succeeds { @retirements.has(retirement) }
+  claim @retirements == old @retirements or @retirements == old @retirements + [retirement]
+
   @check_sensor(retirement.sensor)
   if retirement.last is some(last) and last < retirement.first { fail Rejection.bad }
   if @retirements.has(retirement) { return }
@@ -53,6 +57,10 @@ pub fn SensorString.retire(edit self, retirement: Retirement) {
 
 // Undoes all of a sensor's retirements.
 pub fn SensorString.reinstate(edit self, sensor: Int) {
+  claim if succeeds {
+    @retirements == (old @retirements).filter(it => it.sensor != sensor)
+  }
+
   @check_sensor(sensor)
   @retirements.retain(retirement => retirement.sensor != sensor)
 }
@@ -63,21 +71,49 @@ fn SensorString.check_sensor(self, sensor: Int) {
 
 // With no lift, that year's measurement is forgotten.
 pub fn SensorString.record_lift(edit self, year: time.Year, lift: Depth?) {
+  claim if succeeds { @lifts.get(year) == lift }
+  claim every other: Int {
+    other == year or @lifts.get(other) == (old @lifts).get(other)
+  }
+
   if year < @installed.year { fail Rejection.bad }
   if lift is some(height) { @lifts[year] = height } else { _ = @lifts.swap_remove(year) }
 }
 
+pub spec fn SensorString.trusts(self, sensor: Int, date: time.Date) -> Bool {
+  every retirement in @retirements {
+    retirement.sensor != sensor
+      or date < retirement.first
+      or (retirement.last is some(last) and last < date)
+  }
+}
+
 pub fn SensorString.is_retired(self, sensor: Int, date: time.Date) -> Bool {
+  claim result == not @trusts(sensor, date)
+
   @retirements.any(it => it.sensor == sensor and it.first <= date <= (it.last else date))
 }
 
 // Returns the year of the measurement that a year's depths are corrected by.
 pub fn SensorString.latest_survey(self, year: time.Year) -> Int? {
+  claim if result is some(latest) { @lifts.has(latest) and latest <= year }
+  claim every surveyed, _ in @lifts {
+    if surveyed <= year { result is some(latest) and surveyed <= latest }
+  }
+
   @lifts.keys().filter(surveyed => surveyed <= year).max()
+}
+
+pub spec fn SensorString.depth_in(self, year: time.Year, sensor: Int) -> Int {
+  surveyed = @latest_survey(year) else return @depths[sensor]
+  @depths[sensor] - (@lifts.get(surveyed) else 0)
 }
 
 // Returns each sensor's depth in a year. One that has been lifted out of the ground is below zero.
 pub fn SensorString.depths_in(self, year: time.Year) -> List<Int> {
+  claim result.size == @depths.size
+  claim every sensor, depth in result { depth == @depth_in(year, sensor) }
+
   lift = if @latest_survey(year) is some(surveyed) { @lifts[surveyed] } else { 0 }
   @depths.map(depth => depth - lift)
 }
@@ -91,6 +127,28 @@ pub fn SensorString.warmth(self, temperature: Temperature) -> Warmth {
   temperature - @freezing_point
 }
 
+// NOTES.md's definition of a working sensor.
+spec fn SensorString.works(self, sensor: Int, date: time.Date, reading: Reading) -> Bool {
+  reading.values.get(sensor) is some(some(value))
+    and -80_000 <= value <= 70_000
+    and @trusts(sensor, date)
+    and @depth_in(date.year, sensor) >= 0
+}
+
+spec fn SensorString.shows(
+  self,
+  point: Point,
+  sensor: Int,
+  date: time.Date,
+  reading: Reading,
+  memory: freezing.Memory,
+) -> Bool {
+  @works(sensor, date, reading)
+    and point.depth == @depth_in(date.year, sensor)
+    and reading.values.get(sensor) is some(some(value))
+    and point.warmth == memory.adjust(sensor, date, value - @freezing_point)
+}
+
 // Returns none if no sensor was working in the ground. `memory` has seen the days before `date`.
 pub fn SensorString.profile(
   self,
@@ -98,6 +156,21 @@ pub fn SensorString.profile(
   reading: Reading,
   memory: freezing.Memory,
 ) -> Profile? {
+  // Every working sensor has a point, at its corrected depth and with its own warmth.
+  claim every sensor in 0..@depths.size {
+    if @works(sensor, date, reading) {
+      result is some(found)
+        and any point in found.points { @shows(point, sensor, date, reading, memory) }
+    }
+  }
+
+  // There are no other points.
+  claim if result is some(found) {
+    every point in found.points {
+      any sensor in 0..@depths.size { @shows(point, sensor, date, reading, memory) }
+    }
+  }
+
   var points = List<Point>()
   for sensor, position in @depths_in(date.year) {
     if @is_retired(sensor, date) { continue }
