@@ -1,6 +1,6 @@
 // The coldest and the warmest that each sensor got in half a year.
 import time
-import ./days { Day }
+import ./days { Day, Span }
 import ./layers { Point, Warmth }
 import ./units { Depth }
 
@@ -24,9 +24,105 @@ pub data Season { records: List<Record> }
   where records.size > 0
     and every i in 1..records.size { records[i - 1].depth + layers.min_gap <= records[i].depth }
 
+// ## What a record means
+
+// These spell out NOTES.md's dates and silences, so that they don't move with the code's constants.
+pub spec fn Half.opens(self, year: time.Year) -> time.Date {
+  time.Date { year, month: if self is :winter { 1 } else { 7 }, day: 1 }
+}
+
+pub spec fn Half.closes(self, year: time.Year) -> time.Date {
+  match self {
+    :winter => time.Date { year, month: 6, day: 30 }
+    :summer => time.Date { year, month: 12, day: 31 }
+  }
+}
+
+// What a sensor measured on a day, if that's from `first` through `last`.
+pub spec fn seen(day: Day, sensor: Int, first: time.Date, last: time.Date) -> Span? {
+  if first <= day.date <= last { try day.spans.get(sensor) } else { none }
+}
+
+pub spec fn ever_worked(sensor: Int, days: [Day], first: time.Date, last: time.Date) -> Bool {
+  any day in days { seen(day, sensor, first, last) is not none }
+}
+
+// Says that a sensor worked on one of the eleven days that begin with the day numbered `start`.
+spec fn worked_near(
+  start: Int,
+  sensor: Int,
+  days: [Day],
+  first: time.Date,
+  last: time.Date,
+) -> Bool {
+  any day in days {
+    seen(day, sensor, first, last) is not none and start <= day.date.day_number() <= start + 10
+  }
+}
+
+spec fn never_fell_silent(sensor: Int, days: [Day], first: time.Date, last: time.Date) -> Bool {
+  every start in first.day_number()..=last.day_number() - 10 {
+    worked_near(start, sensor, days, first, last)
+  }
+}
+
+spec fn are_in_order(days: [Day]) -> Bool {
+  every i in 0..days.size {
+    every j in 0..i { days[j].date.day_number() < days[i].date.day_number() }
+  }
+}
+
+// Says that no day was colder or warmer than these, and that each was measured on some day.
+spec fn are_extremes(
+  coldest: Int,
+  warmest: Int,
+  sensor: Int,
+  days: [Day],
+  first: time.Date,
+  last: time.Date,
+) -> Bool {
+  every day in days {
+    if seen(day, sensor, first, last) is some(span) {
+      coldest <= span.coldest and span.warmest <= warmest
+    }
+  }
+    and any day in days {
+      seen(day, sensor, first, last) is some(span) and span.coldest == coldest
+    }
+    and any day in days {
+      seen(day, sensor, first, last) is some(span) and span.warmest == warmest
+    }
+}
+
+pub spec fn Record.sums_up(self, days: [Day], first: time.Date, last: time.Date) -> Bool {
+  was_heard = never_fell_silent(@sensor, days, first, last)
+  are_extremes(@coldest, @warmest, @sensor, days, first, last)
+    and (was_heard or not @was_watched)
+    and (@was_watched or not was_heard or not are_in_order(days))
+}
+
+// ## Summarizing
+
 // `depths` has each sensor's depth in that year, and `days` has that year's days, in order. Returns
 // none if no sensor worked.
 pub fn summarize(year: time.Year, half: Half, depths: [Int], days: [Day]) -> Season? {
+  spec opens = half.opens(year)
+  spec closes = half.closes(year)
+
+  // Every sensor that's in the ground and worked in the season has a record.
+  claim every sensor, depth in depths {
+    if 0 <= depth <= 1_000_000 and ever_worked(sensor, days, opens, closes) {
+      result is some(season) and any record in season.records { record.sensor == sensor }
+    }
+  }
+
+  // Each record has its sensor's depth and extremes, and is watched just if it never fell silent.
+  claim if result is some(season) {
+    every record in season.records {
+      depths.get(record.sensor) == Int(record.depth) and record.sums_up(days, opens, closes)
+    }
+  }
+
   first = time.Date { year, month: half.first_month, day: 1 }
   last = time.YearMonth { year, month: half.last_month }.last_day()
 
@@ -40,11 +136,42 @@ pub fn summarize(year: time.Year, half: Half, depths: [Int], days: [Day]) -> Sea
 }
 
 fn follow(sensor: Int, depth: Depth, first: time.Date, last: time.Date, days: [Day]) -> Record? {
+  claim (result is not none) == ever_worked(sensor, days, first, last)
+  claim if result is some(record) {
+    record.sensor == sensor and record.depth == depth and record.sums_up(days, first, last)
+  }
+
   var extremes: (Warmth, Warmth)? = none
   var longest_silence = 0, next_due: Int = first.day_number()
-  for day in days {
+  for at, day in days {
+    invariant (extremes is not none) == ever_worked(sensor, days[..at], first, last)
+    invariant if extremes is some((low, high)) {
+      are_extremes(low, high, sensor, days[..at], first, last)
+    }
+
+    invariant if longest_silence <= 10 {
+      every start in first.day_number()..next_due { worked_near(start, sensor, days, first, last) }
+    }
+
+    invariant if are_in_order(days) and never_fell_silent(sensor, days, first, last) {
+      longest_silence <= 10
+    }
+
+    invariant first.day_number() <= next_due
+    invariant if are_in_order(days) {
+      every i in 0..at {
+        if seen(days[i], sensor, first, last) is not none { days[i].date.day_number() < next_due }
+      }
+    }
+
+    proof time.epoch_day_is_monotonic(day.date, first)
+    proof time.epoch_day_is_monotonic(last, day.date)
     if not (first <= day.date <= last) { continue }
     span = day.spans[sensor] else continue
+    prove if are_in_order(days) and day.date.day_number() > next_due + 10 {
+      not worked_near(next_due, sensor, days, first, last)
+    }
+
     (coldest, warmest) = extremes else (span.coldest, span.warmest)
     extremes = (min(coldest, span.coldest), max(warmest, span.warmest))
     longest_silence = max(longest_silence, day.date.day_number() - next_due)
