@@ -38,6 +38,17 @@ spec fn Layer.holds(self, point: Point) -> Bool { @top <= point.depth <= @bottom
 
 spec fn Layer.suits(self, point: Point) -> Bool { (@ground is :frozen) == (point.warmth <= 0) }
 
+// The warmth at a depth on the straight line between two sensors, times the distance between them.
+spec fn scaled_warmth_at(upper: Point, lower: Point, depth: Int) -> Int {
+  upper.warmth * (lower.depth - depth) + lower.warmth * (depth - upper.depth)
+}
+
+spec fn crosses_between(upper: Point, lower: Point, top: Int, bottom: Int) -> Bool {
+  above = scaled_warmth_at(upper, lower, top)
+  below = scaled_warmth_at(upper, lower, bottom)
+  above >= 0 >= below or above <= 0 <= below
+}
+
 // Returns where a straight line between a thawed and a frozen sensor crosses the freezing point.
 // It's never on a sensor, so even one that's barely thawed gets a layer with some thickness.
 pub fn boundary(upper: Point, lower: Point) -> Depth {
@@ -45,10 +56,31 @@ pub fn boundary(upper: Point, lower: Point) -> Depth {
   require is_thawed(upper.warmth) != is_thawed(lower.warmth)
   claim upper.depth < result < lower.depth
 
+  // The line crosses the freezing point within a millimeter of it.
+  claim crosses_between(upper, lower, result - 1, result + 1)
+
   gap = lower.depth - upper.depth
   change = Int(upper.warmth).abs() + Int(lower.warmth).abs()
   offset = (2 * gap * Int(upper.warmth).abs() + change) / (2 * change)  // to the nearest millimeter
   upper.depth + offset.clamp(1, gap - 1)
+}
+
+spec fn is_thawed_between(upper: Point, lower: Point, depth: Int) -> Bool {
+  if not (upper.depth < depth < lower.depth) { return false }
+  if (upper.warmth > 0) == (lower.warmth > 0) { return upper.warmth > 0 }
+  if upper.warmth > 0 { depth <= boundary(upper, lower) } else { depth >= boundary(upper, lower) }
+}
+
+// Says whether the sensors show thaw at a depth, without dividing the ground into layers.
+pub spec fn is_thawed_at(sensors: [Point], depth: Int) -> Bool {
+  any i in 0..sensors.size {
+    (sensors[i].depth == depth and sensors[i].warmth > 0)
+      or (i > 0 and is_thawed_between(sensors[i - 1], sensors[i], depth))
+  }
+}
+
+pub spec fn Layer.has_thaw_at(self, depth: Int) -> Bool {
+  @ground is not :frozen and @top <= depth <= @bottom.depth
 }
 
 // Returns the layers from the top down.
@@ -80,6 +112,15 @@ pub fn find(profile: Profile) -> List<Layer> {
 
   claim result[0].ground is not :pocket
 
+  // **Extent.** No layer is made up, and the thawed ones are just where the sensors show thaw.
+  claim every layer in result {
+    any sensor in sensors { layer.holds(sensor) }
+  }
+
+  claim every depth: Depth {
+    is_thawed_at(sensors, depth) == any layer in result { layer.has_thaw_at(depth) }
+  }
+
   // **Minimum.** A bottom is a minimum exactly when it's that of thaw at the deepest sensor.
   claim every i, layer in result {
     layer.bottom.is_minimum == (i == result.size - 1 and deepest.warmth > 0)
@@ -102,6 +143,16 @@ pub fn find(profile: Profile) -> List<Layer> {
       layer.bottom.depth < points[i - 1].depth and every sensor in points {
         if layer.holds(sensor) { layer.suits(sensor) }
       }
+    }
+
+    invariant every layer in found {
+      any sensor in points { layer.holds(sensor) }
+    }
+
+    invariant every at: Depth {
+      is_thawed_at(points[..i], at)
+        == ((ground is not :frozen and top <= at <= points[i - 1].depth)
+          or any layer in found { layer.has_thaw_at(at) })
     }
 
     if is_thawed(points[i - 1].warmth) == is_thawed(points[i].warmth) { continue }

@@ -26,6 +26,8 @@ pub data Season { records: List<Record> }
 
 // ## What a record means
 
+pub spec fn Record.warmest_point(self) -> Point { Point { depth: @depth, warmth: @warmest } }
+
 // These spell out NOTES.md's dates and silences, so that they don't move with the code's constants.
 pub spec fn Half.opens(self, year: time.Year) -> time.Date {
   time.Date { year, month: if self is :winter { 1 } else { 7 }, day: 1 }

@@ -29,6 +29,20 @@ pub fn depth(summer: Season) -> Reach {
     if sensor.warmest <= 0 { result.depth <= sensor.depth }
   }
 
+  // An exact depth is the boundary between those two, and a minimum goes no deeper than was seen.
+  claim every i in 1..sensors.size {
+    if sensors[i].warmest <= 0 and every j in 0..i { sensors[j].warmest > 0 } {
+      result.depth
+        == if result.is_minimum {
+          sensors[i - 1].depth
+        } else {
+          layers.boundary(sensors[i - 1].warmest_point(), sensors[i].warmest_point())
+        }
+    }
+  }
+
+  claim if sensors[0].warmest <= 0 { result.depth == 0 }
+
   records = summer.records
   thawed = records.find_where(record => not layers.is_thawed(record.warmest)) else records.size
   if thawed == 0 { return Reach { depth: 0, is_minimum: true } }
