@@ -367,6 +367,32 @@ test "a winter is unsure if barely thawed ground stalls near freezing, or its se
   })
 }
 
+test "a pocket didn't last freeze in a winter when one of its sensors stayed thawed" {
+  with_server(() => {
+    install_yana("0 1 2 3 4")
+    report_winter(2011, "-20 -1 -1 -1 -1")
+    report_winter(2012, "-20 -1 1 -1 -1")
+    report_days("2013-01-01", "2013-03-31", "-3 1 1 1 -1", 10)
+    report_days("2013-04-01", "2013-06-30", "-3 1 - 1 -1", 10)  // The middle sensor dies.
+    expect ask("WINTERS yana").ends_with("2013 unfrozen 0.750 3.500 last-froze 2011")
+  })
+}
+
+test "a pocket didn't last freeze in a winter when it only stalled near freezing" {
+  with_server(() => {
+    install_yana("0 1 2")
+    report_winter(2011, "-20 -0.05 -1")
+    report_days("2011-07-01", "2011-11-30", "9 1 -1", 10)  // The logger misses December.
+    report_winter(2012, "-20 -0.1 -1")
+    report_winter(2013, "-3 1 -1")
+    expect ask("WINTERS yana").lines()[1..] == [
+      "2011 frozen-through 0.000 2.000",
+      "2012 unsure 0.000 2.000",
+      "2013 unfrozen 0.750 1.500 last-froze 2011",
+    ]
+  })
+}
+
 test "ground that hasn't frozen yet raises no alarm until the winter is over" {
   with_server(() => {
     install_yana("0 1 2")

@@ -28,13 +28,15 @@ pub fn judge(winter: Season, thawed_before: [Int]) -> Verdict {
 
   if winter.records.any(record => record.was_watched and not froze(record)) { return :unfrozen }
   refroze = thawed_before.all(sensor => {
-    winter.records.any(record => record.sensor == sensor and record.coldest < -near_freezing)
+    winter.records.any(record => record.sensor == sensor and froze_hard(record))
   })
 
   if refroze and winter.records.all(record => froze(record)) { :frozen_through } else { :unsure }
 }
 
 fn froze(record: Record) -> Bool { not layers.is_thawed(record.coldest) }
+
+fn froze_hard(record: Record) -> Bool { record.coldest < -near_freezing }
 
 // Returns the sensors that thawed in the summer before this year, and are still in the ground.
 pub fn thawed_before(earlier: [Year], depths: [Int]) -> List<Int> {
@@ -55,14 +57,28 @@ pub fn taliks(winter: Season, earlier: [Year]) -> List<Talik> {
 
   coldest = Profile { points: known.map(record => record.at_coldest()) }
   layers.find(coldest).filter(layer => layer.ground is not :frozen).map(layer => {
-    inside = known.filter(record => layer.top <= record.depth <= layer.bottom.depth)
-    Talik { layer, last_froze: earlier.last_where(year => all_froze(year, inside))?.number }
+    inside = winter.records.filter(record => layer.top <= record.depth <= layer.bottom.depth)
+    Talik { layer, last_froze: last_froze(inside, earlier) }
   })
 }
 
-// Says whether these same sensors froze in another year, leaving out any that weren't working.
-fn all_froze(year: Year, sensors: [Record]) -> Bool {
+fn last_froze(sensors: [Record], years: [Year]) -> time.Year? {
+  for index, year in reverse years {
+    if all_froze(sensors, year, years[..index]) { return year.number }
+  }
+
+  none
+}
+
+// Says whether these same sensors froze in another year, leaving out any that weren't working. As
+// in that winter's own verdict, one that had thawed has to get past the pause near freezing.
+fn all_froze(sensors: [Record], year: Year, earlier: [Year]) -> Bool {
   winter = year.winter else return false
+  thawed = thawed_before(earlier, year.depths)
   same = winter.records.filter(record => sensors.any(other => other.sensor == record.sensor))
-  not same.is_empty() and same.all(record => froze(record))
+  not same.is_empty() and same.all(record => if thawed.has(record.sensor) {
+    froze_hard(record)
+  } else {
+    froze(record)
+  })
 }
