@@ -126,6 +126,14 @@ pub fn find(profile: Profile) -> List<Layer> {
     layer.bottom.is_minimum == (i == result.size - 1 and deepest.warmth > 0)
   }
 
+  // So a thawed layer has an exact bottom just when there's a frozen sensor below it.
+  claim every layer in result {
+    if layer.ground is not :frozen {
+      layer.bottom.is_minimum
+        == every sensor in sensors { sensor.warmth > 0 or sensor.depth < layer.top }
+    }
+  }
+
   points = profile.points
   var found = List<Layer>(), top = points[0].depth
   var ground: Ground = if is_thawed(points[0].warmth) { :thawed } else { :frozen }
