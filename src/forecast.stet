@@ -58,6 +58,23 @@ pub fn outlook(years: [Year], mark: Mark) -> Outlook {
     }
   }
 
+  // Nor is it called reached while a frozen sensor above it kept all thaw out, in every season.
+  claim if every year in years {
+    is_shielded(year.winter, mark) and is_shielded(year.summer, mark)
+  } {
+    result is not :reached(_)
+  }
+
+  // It's reached exactly when some year's thaw got to it, and the year is the first of those.
+  claim (result is :reached(_)) == any year in years { got_to(year, mark) }
+  claim if result is :reached(number) {
+    any i in 0..years.size {
+      years[i].number == number
+        and got_to(years[i], mark)
+        and every j in 0..i { not got_to(years[j], mark) }
+    }
+  }
+
   if years.first_where(year => reaches(year, mark)) is some(year) { return :reached(year.number) }
   found = find_trend(years) else return :unknown
   if found.line.is_deepening() { return :approaching(found.exposure(mark)) }
@@ -70,7 +87,32 @@ spec fn thawed_inside(season: Season?, mark: Mark) -> Bool {
   }
 }
 
+// Says that a sensor above the mark never thawed, and nor did any below that one.
+spec fn is_shielded(season: Season?, mark: Mark) -> Bool {
+  known = season else return true
+  any shield in known.records {
+    shield.depth < mark.top
+      and every sensor in known.records { sensor.depth < shield.depth or sensor.warmest <= 0 }
+  }
+}
+
+// Says that the sensors, each at its warmest, show thaw at some depth of the mark.
+spec fn overlapped(season: Season?, mark: Mark) -> Bool {
+  season is some(known) and any depth in mark.top..=mark.bottom {
+    layers.is_thawed_at(known.records.map(record => record.warmest_point()), depth)
+  }
+}
+
+spec fn got_to(year: Year, mark: Mark) -> Bool {
+  (year.summer is some(summer) and thaw.depth(summer).depth >= mark.top)
+    or overlapped(year.winter, mark)
+    or overlapped(year.summer, mark)
+}
+
 fn reaches(year: Year, mark: Mark) -> Bool {
+  claim result == got_to(year, mark)
+  claim if is_shielded(year.winter, mark) and is_shielded(year.summer, mark) { not result }
+
   if year.summer is some(summer) and thaw.depth(summer).depth >= mark.top { return true }
   touches(year.winter, mark) or touches(year.summer, mark)
 }
@@ -78,10 +120,21 @@ fn reaches(year: Year, mark: Mark) -> Bool {
 // Says whether any thaw overlapped the mark, even that of a pocket which came at it from below.
 fn touches(season: Season?, mark: Mark) -> Bool {
   claim if thawed_inside(season, mark) { result }
+  claim if is_shielded(season, mark) { not result }
+  claim result == overlapped(season, mark)
 
   known = season else return false
   warmest = Profile { points: known.records.map(record => record.at_warmest()) }
-  layers.find(warmest).any(layer => {
+  prove warmest.points == known.records.map(record => record.warmest_point())
+  found = layers.find(warmest)
+  prove every layer in found {
+    if layer.ground is not :frozen and layer.top <= mark.bottom and mark.top <= layer.bottom.depth {
+      layer.has_thaw_at(max(layer.top, mark.top))
+        and layers.is_thawed_at(warmest.points, max(layer.top, mark.top))
+    }
+  }
+
+  found.any(layer => {
     layer.ground is not :frozen and layer.top <= mark.bottom and mark.top <= layer.bottom.depth
   })
 }
