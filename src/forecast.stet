@@ -15,10 +15,61 @@ pub data Mark { top: Depth, bottom: Depth } where 0 < top <= bottom
 pub data Trend { line: Line, exact: List<Sample>, minimums: List<Sample>, is_outrun: Bool }
   where exact.size > 0
 
+spec fn exact_sample(year: Year) -> Sample? {
+  reach = thaw.depth(try year.summer)
+  if reach.is_minimum { none } else { Sample { year: year.number, depth: reach.depth } }
+}
+
+// Returns the thaw depth of `years[index]`, if it's a minimum that comes after an exact one.
+spec fn late_minimum(years: [Year], index: Int) -> Sample? {
+  year = try years.get(index)
+  reach = thaw.depth(try year.summer)
+  has_started = any i in 0..index { exact_sample(years[i]) is not none }
+  if reach.is_minimum and has_started {
+    Sample { year: year.number, depth: reach.depth }
+  } else {
+    none
+  }
+}
+
+spec fn went_out_of_sight(years: [Year], index: Int) -> Bool {
+  late_minimum(years, index) is not none
+    and years[index].summer is some(summer)
+    and every sensor in summer.records { sensor.warmest > 0 }
+}
+
+// Says that `minimums` has just the late minimums among the first `count` years.
+spec fn are_late_minimums(minimums: [Sample], years: [Year], count: Int) -> Bool {
+  every i in 0..count {
+    if late_minimum(years, i) is some(sample) { minimums.has(sample) }
+  }
+    and every sample in minimums {
+      any i in 0..count { late_minimum(years, i) == sample }
+    }
+}
+
 // `years` is in order. Returns none if too few of them have an exact thaw depth.
 pub fn find_trend(years: [Year]) -> Trend? {
+  // The line is fitted to every exact depth, and to nothing else.
+  spec samples = years.filter_map(year => exact_sample(year))
+  claim (result is none) == (samples.size < 3)
+  claim if result is some(found) { found.exact == samples and found.line.fits_best(samples) }
+
+  // It's outrun just when a later minimum is deeper than the line, or passed every sensor.
+  claim if result is some(found) { are_late_minimums(found.minimums, years, years.size) }
+  claim if result is some(found) {
+    found.is_outrun
+      == (any i in 0..years.size { went_out_of_sight(years, i) }
+        or any sample in found.minimums { not found.line.is_as_deep(sample.year, sample.depth) })
+  }
+
   var exact = List<Sample>(), minimums = List<Sample>(), passed_every_sensor = false
-  for year in years {
+  for at, year in years {
+    invariant exact == years[..at].filter_map(it => exact_sample(it))
+    invariant (exact.size > 0) == any i in 0..at { exact_sample(years[i]) is not none }
+    invariant are_late_minimums(minimums, years, at)
+    invariant passed_every_sensor == any i in 0..at { went_out_of_sight(years, i) }
+
     summer = year.summer else continue
     reach = thaw.depth(summer)
     sample = Sample { year: year.number, depth: reach.depth }
@@ -72,6 +123,18 @@ pub fn outlook(years: [Year], mark: Mark) -> Outlook {
       years[i].number == number
         and got_to(years[i], mark)
         and every j in 0..i { not got_to(years[j], mark) }
+    }
+  }
+
+  // Otherwise it gets a date just when the trend deepens, and is safe only if nothing outran that.
+  claim if result is not :reached(_) {
+    match find_trend(years) {
+      none => result is :unknown
+      some(found) => match result {
+        :approaching(exposure) => found.line.slope > 0 and found.predicts(exposure, mark)
+        :not_approaching => found.line.slope <= 0 and not found.is_outrun
+        else => found.line.slope <= 0 and found.is_outrun
+      }
     }
   }
 
@@ -139,12 +202,37 @@ fn touches(season: Season?, mark: Mark) -> Bool {
   })
 }
 
+// Says whether the line, or one like it through any year's depth, is as deep as the mark in a year.
+spec fn Trend.could_reach(self, year: Int, mark: Mark) -> Bool {
+  @line.is_as_deep(year, mark.top) or any sample in @exact + @minimums {
+    @line.slope * (year - sample.year) >= @line.scale * (mark.top - sample.depth)
+  }
+}
+
+// Each is the first year after the last exact one in which the mark would be, or could be, reached.
+spec fn Trend.predicts(self, exposure: Exposure, mark: Mark) -> Bool {
+  next_year = @exact[@exact.size - 1].year + 1
+  next_year <= exposure.earliest <= exposure.expected
+    and @line.is_as_deep(exposure.expected, mark.top)
+    and (exposure.expected == next_year or not @line.is_as_deep(exposure.expected - 1, mark.top))
+    and @could_reach(exposure.earliest, mark)
+    and (exposure.earliest == next_year or not @could_reach(exposure.earliest - 1, mark))
+    and exposure.or_sooner == @is_outrun
+}
+
 fn Trend.exposure(self, mark: Mark) -> Exposure {
   require @line.is_deepening()
+  claim @predicts(result, mark)
 
   expected = @line.year_reaching(mark.top)
   var earliest = expected
-  for sample in @exact + @minimums {
+  samples = @exact + @minimums
+  for at, sample in samples {
+    invariant earliest <= expected and @could_reach(earliest, mark)
+    invariant every done in samples[..at] {
+      @line.slope * (earliest - 1 - done.year) < @line.scale * (mark.top - done.depth)
+    }
+
     earliest = min(earliest, @line.through(sample).year_reaching(mark.top))
   }
 

@@ -10,8 +10,24 @@ pub data Sample { year: time.Year, depth: Depth }
 // The depth in a year is (intercept + slope * year) / scale.
 pub data Line { intercept: i128, slope: i128, scale: i128 } where scale > 0
 
+// Only the least-squares line adds up to the samples' depths, both as they are and weighted by
+// year.
+pub spec fn Line.fits_best(self, samples: [Sample]) -> Bool {
+  years = samples.sum(it => it.year)
+  @intercept * samples.size + @slope * years == @scale * samples.sum(it => it.depth)
+    and @intercept * years + @slope * samples.sum(it => it.year * it.year)
+      == @scale * samples.sum(it => it.year * it.depth)
+}
+
+pub spec fn Line.is_as_deep(self, year: Int, depth: Int) -> Bool {
+  @intercept + @slope * year >= @scale * depth
+}
+
 // Each sample has to be from a different year. Returns none if there are too few.
 pub fn fit(samples: [Sample]) -> Line? {
+  claim (result is none) == (samples.size < 3)
+  claim if result is some(line) { line.fits_best(samples) }
+
   if samples.size < min_years { return none }
   count = i128(samples.size)
   years = samples.sum(it => i128(it.year))
