@@ -31,15 +31,16 @@ spec fn days_missed(earlier: time.Date, later: time.Date) -> Int {
   later.day_number() - earlier.day_number() - 1
 }
 
+// Ground in the pause near freezing is barely thawed if its thaw is remembered, and else frozen.
+pub spec fn Memory.judged(self, sensor: Int, date: time.Date, warmth: Int) -> Int {
+  if -100 <= warmth <= 0 and @remembers_thaw(sensor, date) { 1 } else { warmth }
+}
+
 // Returns the warmth that the analyses should go by. `date` is after every day that was observed.
 pub fn Memory.adjust(self, sensor: Int, date: time.Date, warmth: Warmth) -> Warmth {
   // Thaw is never hidden, and clear frost is never called thaw.
   claim if warmth > 0 or warmth < -100 { result == warmth }
-
-  // Ground in the pause near freezing is barely thawed if its thaw is remembered, and else frozen.
-  claim if -100 <= warmth <= 0 {
-    result == if @remembers_thaw(sensor, date) { 1 } else { warmth }
-  }
+  claim result == @judged(sensor, date, warmth)
 
   if @is_held(sensor, date) and warmth >= -near_freezing { max(warmth, 1) } else { warmth }
 }
@@ -88,8 +89,8 @@ spec fn is_adjusted(
 ) -> Bool {
   span = measured else return adjusted is none
   adjusted is some(found)
-    and found.coldest == memory.adjust(sensor, date, span.coldest)
-    and found.warmest == memory.adjust(sensor, date, span.warmest)
+    and found.coldest == memory.judged(sensor, date, span.coldest)
+    and found.warmest == memory.judged(sensor, date, span.warmest)
     and found.readings == span.readings
 }
 

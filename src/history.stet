@@ -3,7 +3,7 @@ import time
 import ./days { Day }
 import ./freezing
 import ./heave
-import ./seasons { Season }
+import ./seasons { Half, Season }
 import ./strings { SensorString }
 
 pub data Year {
@@ -19,6 +19,44 @@ pub data Year {
   is_heaved: Bool,
 }
 
+// Says that a season is true to the days as they were measured, whatever the memory held.
+spec fn Year.is_true_to(self, days: [Day], half: Half) -> Bool {
+  season = if half is :winter { @winter } else { @summer }
+  (opens, closes) = (half.opens(@number), half.closes(@number))
+
+  // Any sensor in the ground that worked on some day has a record that's at least as warm.
+  every day in days {
+    every sensor, depth in @depths {
+      if 0 <= depth and seasons.seen(day, sensor, opens, closes) is some(span) {
+        season is some(known) and any record in known.records {
+          record.sensor == sensor and record.depth == depth and record.warmest >= span.warmest
+        }
+      }
+    }
+  }
+    // A record is never colder than its sensor was on some day.
+    and if season is some(known) {
+      every record in known.records {
+        any day in days {
+          seasons.seen(day, record.sensor, opens, closes) is some(span)
+            and span.coldest <= record.coldest
+        }
+      }
+    }
+}
+
+// Says that a day has the same sensors as the measured one, and none of them is colder.
+spec fn is_no_colder(adjusted: Day, measured: Day) -> Bool {
+  adjusted.date == measured.date
+    and adjusted.spans.size == measured.spans.size
+    and every sensor, span in measured.spans {
+      (adjusted.spans[sensor] is none) == (span is none)
+        and if span is some(before) and adjusted.spans[sensor] is some(after) {
+          before.coldest <= after.coldest and before.warmest <= after.warmest
+        }
+    }
+}
+
 // `earlier` has the years before this one, in order, and `memory` has seen their days.
 pub fn Year.new(
   string: SensorString,
@@ -27,12 +65,23 @@ pub fn Year.new(
   earlier: [Year],
   edit memory: freezing.Memory,
 ) -> Year {
+  claim result.number == number and result.depths == string.depths_in(number)
+
+  // Thaw that was measured is never lost, and frost is never made up.
+  claim result.is_true_to(days, :winter) and result.is_true_to(days, :summer)
+
   depths = string.depths_in(number)
   survey = string.latest_survey(number)
   wave = heave.measure(depths, survey, days)
   finding = heave.judge(wave, earlier.filter_map(year => year.wave))
   was_heaved = earlier.last() is some(previous) and previous.is_heaved
-  adjusted = days.map(day => memory.observe(day))
+  var adjusted = List<Day>()
+  for at, day in days {
+    invariant adjusted.size == at and every i in 0..at { is_no_colder(adjusted[i], days[i]) }
+
+    adjusted.push(memory.observe(day))
+  }
+
   Year {
     number,
     depths,

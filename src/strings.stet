@@ -146,7 +146,7 @@ spec fn SensorString.shows(
   @works(sensor, date, reading)
     and point.depth == @depth_in(date.year, sensor)
     and reading.values.get(sensor) is some(some(value))
-    and point.warmth == memory.adjust(sensor, date, value - @freezing_point)
+    and point.warmth == memory.judged(sensor, date, value - @freezing_point)
 }
 
 // Returns none if no sensor was working in the ground. `memory` has seen the days before `date`.
