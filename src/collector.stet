@@ -6,6 +6,7 @@ import keys { Key, Keys }
 import net
 import tasks
 import server/rules
+import server/saved_state
 import ./batches { Refusal }
 import ./state { database }
 
@@ -58,6 +59,8 @@ fn handle_datagram(socket: net.Socket, key: Key, datagram: Datagram) {
 }
 
 fn answer(batch_id: Str, body: [u8]) -> Text {
+  claim result.starts_with("ACK") == (store_batch(body) returned _)
+
   added = store_batch(body) catch e {
     match e {
       Refusal(refusal) => return "ERR {batch_id} {refusal.fault.name} {refusal.line}\n"
@@ -73,6 +76,8 @@ fn answer(batch_id: Str, body: [u8]) -> Text {
 
 // Returns the number of new readings, once the whole batch is on disk.
 fn store_batch(body: [u8]) -> Int {
+  claim if succeeds { saved_state.Database.change returned _ }
+
   batch = batches.parse(body)
   database.change(rules.no_caller(), (state, tx) => state.add_batch(batch, tx.now))
 }

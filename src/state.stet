@@ -32,7 +32,9 @@ pub State is saved_state.Stored {
   // This runs after every change, and nothing is saved if a rule is broken.
   fn rules(before: State, after: State, edit tx: saved_state.Tx) {
     readings_are_fixed = after.readings.all_old_rows(before.readings, _ => false)
-    tx.guard_rule("a reading is never changed or removed", readings_are_fixed)
+    kept_readings_are_fixed =
+      tx.keeps_rule("a reading is never changed or removed", readings_are_fixed)
+    proved require kept_readings_are_fixed
   }
 }
 
@@ -70,11 +72,29 @@ pub fn State.marks_of(self, name: Name) -> List<(Name, Mark)> {
 
 // ## Readings
 
+spec fn State.keeps_readings_of(self, earlier: State) -> Bool {
+  @readings.has_same_origin(earlier.readings) and every key: (Name, Moment) {
+    earlier.readings.row(key) is none or identical(@readings.row(key), earlier.readings.row(key))
+  }
+}
+
 // Returns the number of readings that were new. If this fails, discard the State.
 pub fn State.add_batch(edit self, batch: Batch, now: Moment) -> Int {
+  // Every reading in it is stored, just as it was sent.
+  claim if succeeds {
+    every entry in batch.entries { @readings.row((batch.string, entry.at)) == entry.reading }
+  }
+
+  claim @keeps_readings_of(old self)
+
   string = @strings.get(batch.string) else fail Refusal { fault: :missing, line: 1 }
   var added = 0
-  for entry in batch.entries {
+  for at, entry in batch.entries {
+    invariant @keeps_readings_of(old self)
+    invariant every done in batch.entries[..at] {
+      @readings.row((batch.string, done.at)) == done.reading
+    }
+
     is_new = @add_reading(batch.string, string, entry, now) catch fault {
       fail Refusal { fault, line: entry.line }
     }
@@ -85,6 +105,10 @@ pub fn State.add_batch(edit self, batch: Batch, now: Moment) -> Int {
   added
 }
 
+spec fn extremes_of(summary: Summary?, sensor: Int) -> days.Extremes? {
+  try (try summary).sensors.get(sensor)
+}
+
 // Returns false if the same reading is already stored.
 fn State.add_reading(
   edit self,
@@ -93,6 +117,32 @@ fn State.add_reading(
   entry: batches.Entry,
   now: Moment,
 ) -> Bool fails Fault {
+  spec key = (name, entry.at)
+  spec day_key = (name, time.date(entry.at))
+  spec stored_before = (old @readings).row(key)
+
+  // It's accepted exactly when it fits its string and the calendar, and conflicts with nothing.
+  claim succeeds
+    == (entry.reading.values.size == string.depths.size
+      and string.installed.start_of_day() <= entry.at <= now + 24h
+      and (stored_before is none or stored_before == entry.reading))
+
+  claim if succeeds { @readings.row(key) == entry.reading }
+  claim @keeps_readings_of(old self)
+
+  // A new reading is taken into its own day's summary, and one that comes again changes nothing.
+  claim if succeeds { result == (stored_before is none) }
+  claim if succeeds and result {
+    @summaries.differs_only_at(old @summaries, day_key)
+      and @summaries.row(day_key) is some(after)
+      and every sensor, value in entry.reading.values {
+        after.sensors.get(sensor) is some(extremes)
+          and days.takes_in(extremes, extremes_of((old @summaries).row(day_key), sensor), value)
+      }
+  } else {
+    identical(self, old self)
+  }
+
   if entry.reading.values.size != string.depths.size { fail :sensors }
   if entry.at < string.installed.start_of_day() { fail :early }
   if entry.at > now + max_clock_lead { fail :future }
