@@ -35,6 +35,14 @@ pub State is saved_state.Stored {
     kept_readings_are_fixed =
       tx.keeps_rule("a reading is never changed or removed", readings_are_fixed)
     proved require kept_readings_are_fixed
+
+    // A reading has no depths of its own, so describing its string differently would change it too.
+    strings_are_fixed = after.strings.all_changes(before.strings, (name, earlier, later) => {
+      was = earlier else return true
+      (later is some(now) and now.is_installed_like(was)) or before.readings.count_under(name) == 0
+    })
+
+    tx.guard_rule("a string that has readings keeps its installation", strings_are_fixed)
   }
 }
 

@@ -58,6 +58,27 @@ test "the store refuses a change to a reading" {
   expect tx.broken_rule is not none
 }
 
+test "the store refuses to remove or reinstall a string, just when it has readings" {
+  var before = state_with_string()
+  has_readings = each(true, false)
+  if has_readings { _ = before.add("2021-07-01T00:00:00Z 1 2") }
+
+  installed = two_sensors().installed
+  replacements: List<SensorString?> = [
+    none,
+    SensorString(installed.with_day(2), 0, [0, 1_000]),
+    SensorString(installed, -1, [0, 1_000]),
+    SensorString(installed, 0, [0, 1_001]),
+  ]
+  for replacement in replacements {
+    var after = copy before, tx = saved_state.fake_tx("", Moment.epoch())
+    after.strings.remove("yana")
+    if replacement is some(string) { after.strings.put("yana", string) }
+    saved_state.run_rules(before, after, edit tx)
+    expect (tx.broken_rule is not none) == has_readings
+  }
+}
+
 data Sample { hour: Int where 0 <= it < 72, top: Temperature?, bottom: Temperature? }
 
 fn line_of(sample: Sample) -> Text {

@@ -41,6 +41,12 @@ pub fn SensorString.new(
   SensorString { installed, freezing_point, depths }
 }
 
+pub fn SensorString.is_installed_like(self, other: SensorString) -> Bool {
+  @installed == other.installed
+    and @freezing_point == other.freezing_point
+    and @depths == other.depths
+}
+
 // ## Corrections
 
 pub fn SensorString.retire(edit self, retirement: Retirement) {
