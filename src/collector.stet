@@ -44,6 +44,9 @@ fn handle_datagram(socket: net.Socket, key: Key, datagram: Datagram) {
   // Only a body that's signed with the loggers' key is stored.
   claim before store_batch(stored) { keys.verify(key, stored, _) returned some(_) }
 
+  // Only someone who sends such a body gets any reply.
+  claim before Udp.reply(_, _, _) { keys.verify(key, _, _) returned some(_) }
+
   // A sender's address can be forged, so anything that isn't a signed batch gets no reply. That
   // includes one of this server's own replies, or two servers could answer each other forever.
   (hex, rest) = datagram.bytes.cut(' ')

@@ -156,6 +156,25 @@ test "a datagram that isn't a signed batch is ignored" {
   })
 }
 
+test "a stranger is told the same whatever is stored, and however close a guess is" {
+  with_server(() => {
+    if each(true, false) {
+      install_yana("0 1")
+      expect report(two_readings) == "ACK 2"
+    }
+
+    guess = each("AUTH {token[..19]}", "AUTH ann:{token}", "AUTH {logger_key}", all_readings)
+    reply = write_bytes("stranger", "{guess}\n{all_readings}\n", 1s)
+    expect reply.bytes() == "ERR denied\n" and reply.is_closed()
+
+    // Nor does a researcher's token do as the loggers' key.
+    batch = "BATCH yana\n{two_readings}"
+    for datagram in [signed(batch, key: token), signed(batch)[..64]] {
+      expect transmit("prober", datagram) == ""
+    }
+  })
+}
+
 test "a batch that can't be saved isn't acknowledged" {
   with_server(() => {
     install_yana("0 1")

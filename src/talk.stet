@@ -26,6 +26,13 @@ pub fn handle_connection(edit connection: listener.Connection, tokens: config.To
     auth_throttle.verify_token_text(tokens: tokens) returned :valid(_)
   }
 
+  // Until then it's sent nothing but a fixed refusal, so it learns no data and no secret.
+  claim before listener.Connection.send(_, bytes) {
+    bytes == "ERR denied\n"
+      or bytes == "ERR busy\n"
+      or auth_throttle.verify_token_text(tokens: tokens) returned :valid(_)
+  }
+
   connection.mark_idle()
   greeting = connection.read_line(max_line_size)
   token = protocol.parse_greeting(greeting) else return connection.send("ERR denied\n")
