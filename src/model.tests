@@ -1,0 +1,286 @@
+// Compares the replies with a slow model that's written from NOTES.md. It works straight from the
+// readings, so it checks the code between the proved functions: parsing, finding the stored days,
+// carrying the memory from year to year, and writing the lines.
+import time
+import ./batches
+import ./commands
+import ./protocol
+import ./queries
+import ./state { State }
+
+// ## What happens
+
+// The levels are on either side of each threshold.
+table Level    | warmth: Int? {
+  cold         | -3_000
+  past_pause   | -101
+  in_pause     | -100
+  at_freezing  | 0
+  barely_warm  | 100
+  past_flicker | 101
+  warm         | 2_000
+  broken       | 90_000
+  silent       | none
+}
+
+table Pace   | gap: Duration {
+  watchful   | 264h
+  daily      | 24h
+  twice      | 12h
+  neglectful | 288h
+}
+
+type Sensor = Int where 0 <= it < 4
+type DayCount = Int where 0 <= it < 700
+
+// A run of readings that are all the same.
+data Spell { pace: Pace, readings: Int where 1 <= it <= 20, levels: [Level; 4] }
+data Retirement { sensor: Sensor, first: DayCount, days: DayCount? }
+data Lift { year: Int where 2011 <= it <= 2014, height: Int where 0 <= it <= 600 }
+
+data Story {
+  is_salty: Bool,
+  spells: List<Spell> where it.size <= 12,
+  retirement: Retirement?,
+  lifts: List<Lift> where it.size <= 2,
+}
+
+const installed = time.Date { year: 2011, month: 6, day: 20 }
+const depths = [0, 500, 1_000, 2_000]
+
+fn day(count: Int) -> time.Date { installed.plus_days(count) else panic("that's a near date") }
+
+fn Story.readings(self) -> List<(Moment, [Level; 4])> {
+  var found = List<(Moment, [Level; 4])>(), at = installed.start_of_day()
+  for spell in @spells {
+    for _ in 0..spell.readings {
+      at += spell.pace.gap
+      found.push((at, spell.levels))
+    }
+  }
+
+  found
+}
+
+// ## The model
+
+fn decimal(thousandths: Int) -> Text { (F64(thousandths) / 1_000.0).to_fixed(3) }
+
+fn Story.depth(self, sensor: Int, year: Int) -> Int {
+  latest = @lifts.filter(lift => lift.year <= year).sorted_by(lift => lift.year).last()?.height
+  depths[sensor] - (latest else 0)
+}
+
+fn Story.is_retired(self, sensor: Int, date: time.Date) -> Bool {
+  retirement = @retirement else return false
+  since = time.days_between(day(retirement.first), date)
+  retirement.sensor == sensor and 0 <= since <= (retirement.days else since)
+}
+
+data Value { at: Moment, date: time.Date, warmth: Int }
+
+// Returns what a sensor gave while it worked, with remembered thaw put just above freezing.
+fn Story.values(self, sensor: Int) -> List<Value> {
+  measured = @readings().filter_map(((at, levels)) => {
+    if levels[sensor] is :broken or @is_retired(sensor, time.date(at)) { return none }
+    some(Value { at, date: time.date(at), warmth: try levels[sensor].warmth })
+  })
+
+  by_day = measured.chunks_by(value => value.date)
+  var found = List<Value>()
+  for index, values in by_day {
+    var was_thawed = false
+    for earlier in reverse 0..index {
+      if time.days_between(by_day[earlier][0].date, by_day[earlier + 1][0].date) > 11 { break }
+      if by_day[earlier].any(value => value.warmth < -100) { break }
+      was_thawed = by_day[earlier].any(value => value.warmth > 100)
+      if was_thawed { break }
+    }
+
+    for value in values {
+      is_held = was_thawed and -100 <= value.warmth <= 0
+      found.push(Value { ..value, warmth: if is_held { 1 } else { value.warmth } })
+    }
+  }
+
+  found
+}
+
+data Probe { sensor: Int, depth: Int, warmth: Int, was_watched: Bool = true }
+
+fn crossing(upper: Probe, lower: Probe) -> Int {
+  share = F64(upper.warmth * (lower.depth - upper.depth)) / F64(upper.warmth - lower.warmth)
+  upper.depth + share.round().to_int_clamped(1, lower.depth - upper.depth - 1)
+}
+
+data Band { is_thawed: Bool, top: Int, bottom: Int, extent: Text }
+
+fn bands(probes: [Probe]) -> List<Band> {
+  runs = probes.chunks_by(probe => probe.warmth > 0)
+  List.filled_by(runs.size, i => {
+    (first, last) = (runs[i][0], runs[i][runs[i].size - 1])
+    top = if i == 0 { first.depth } else { crossing(runs[i - 1][runs[i - 1].size - 1], first) }
+    bottom = if i == runs.size - 1 { last.depth } else { crossing(last, runs[i + 1][0]) }
+    sign = if i == runs.size - 1 and last.warmth > 0 { ">=" } else { "" }
+    Band {
+      is_thawed: last.warmth > 0,
+      top,
+      bottom,
+      extent: "{decimal(top)} {sign}{decimal(bottom)}",
+    }
+  })
+}
+
+data Model { story: Story, values: List<List<Value>> }
+
+fn Model.layers(self, at: Moment) -> List<Text> {
+  var probes = List<Probe>(), lines = List<Text>()
+  for sensor, values in @values {
+    value = values.first_where(it => it.at == at) else continue
+    depth = @story.depth(sensor, value.date.year)
+    if depth >= 0 { probes.push(Probe { sensor, depth, warmth: value.warmth }) }
+  }
+
+  for i, band in bands(probes) {
+    kind = if not band.is_thawed { "frozen" } else if i == 0 { "thawed" } else { "pocket" }
+    lines.push("{kind} {band.extent}")
+  }
+
+  lines
+}
+
+// Returns the sensors at their coldest in a winter, or at their warmest in a summer.
+fn Model.season(self, year: Int, is_winter: Bool) -> List<Probe> {
+  day_before = time.Date.parse(if is_winter { "{year - 1}-12-31" } else { "{year}-06-30" })
+    else panic("that's a date")
+  day_after = time.Date.parse(if is_winter { "{year}-07-01" } else { "{year + 1}-01-01" })
+    else panic("that's a date")
+
+  var probes = List<Probe>()
+  for sensor, values in @values {
+    inside = values.filter(value => day_before < value.date < day_after)
+    warmths = inside.map(value => value.warmth)
+    warmth = (if is_winter { warmths.min() } else { warmths.max() }) else continue
+    dates = [day_before] + inside.map(value => value.date) + [day_after]
+    was_watched = every i in 1..dates.size { time.days_between(dates[i - 1], dates[i]) <= 11 }
+    depth = @story.depth(sensor, year)
+    if depth >= 0 { probes.push(Probe { sensor, depth, warmth, was_watched }) }
+  }
+
+  probes
+}
+
+fn Model.thaw(self, year: Int) -> List<Text> {
+  probes = @season(year, is_winter: false)
+  if probes.is_empty() { return [] }
+  if probes[0].warmth <= 0 { return [">=0.000"] }
+  for i in 1..probes.size {
+    (above, below) = (probes[i - 1], probes[i])
+    if below.warmth > 0 { continue }
+    if above.was_watched and below.was_watched { return [decimal(crossing(above, below))] }
+    return [">={decimal(above.depth)}"]
+  }
+
+  [">={decimal(probes[probes.size - 1].depth)}"]
+}
+
+fn Model.had_thawed(self, sensor: Int, year: Int) -> Bool {
+  @season(year - 1, is_winter: false).any(probe => probe.sensor == sensor and probe.warmth > 0)
+}
+
+fn Model.froze(self, probe: Probe, year: Int) -> Bool {
+  probe.warmth < -100 or (probe.warmth <= 0 and not @had_thawed(probe.sensor, year))
+}
+
+fn Model.past(self, pocket: [Probe], year: Int) -> Text {
+  for earlier in reverse installed.year..year {
+    same =
+      @season(earlier, is_winter: true).filter(then => pocket.any(it => it.sensor == then.sensor))
+    if same.size > 0 and same.all(probe => @froze(probe, earlier)) { return "last-froze {earlier}" }
+  }
+
+  "never-seen-frozen"
+}
+
+fn Model.winter(self, year: Int) -> List<Text> {
+  probes = @season(year, is_winter: true)
+  if probes.is_empty() { return [] }
+  known = probes.filter(probe => probe.was_watched or probe.warmth <= 0)
+  pockets = bands(known).filter(band => band.is_thawed).map(band => {
+    "unfrozen {band.extent} {@past(probes.filter(it => band.top <= it.depth <= band.bottom), year)}"
+  })
+
+  if not pockets.is_empty() { return pockets }
+  lost_sight = any sensor in 0..depths.size {
+    @had_thawed(sensor, year)
+      and @story.depth(sensor, year) >= 0
+      and not probes.any(probe => probe.sensor == sensor)
+  }
+
+  is_sure = not lost_sight and probes.all(probe => @froze(probe, year))
+  verdict = if is_sure { "frozen-through" } else { "unsure" }
+  ["{verdict} {decimal(probes[0].depth)} {decimal(probes[probes.size - 1].depth)}"]
+}
+
+fn by_year(lines_of: fn(Int) -> List<Text>) -> List<Text> {
+  var lines = List<Text>()
+  for year in 2011..=2020 { lines.append(lines_of(year).map(line => "{year} {line}")) }
+  lines
+}
+
+// ## The server
+
+fn ask(edit state: State, request: Str) -> List<Text> {
+  match protocol.parse(request) {
+    :query(query) => queries.run(state, query)
+    :command(command) => {
+      commands.run(edit state, command)
+      []
+    }
+  }
+}
+
+// The readings arrive newest first, and then all over again. A neighbor's mustn't get mixed in.
+fn Story.play(self) -> State {
+  var state = State()
+  freezing_point = if @is_salty { -1_500 } else { 0 }
+  lines = @readings().map(((at, levels)) => {
+    words = levels.map(level => level.warmth.map(it => decimal(it + freezing_point)) else "-")
+    "{at} {words.join(" ")}"
+  })
+
+  for name in ["yan", "yana", "yana-2"] {
+    _ = ask(edit state, "INSTALL {name} {installed} {decimal(freezing_point)} 0 0.5 1 2")
+    sent: List<Text> = if name == "yana" {
+      lines.reversed() + lines
+    } else {
+      ["2012-01-01T00:00:00Z 9 9 9 9"]
+    }
+
+    _ = state.add_batch(batches.parse("BATCH {name}\n{sent.join("\n")}"), day(9_000).start_of_day())
+  }
+
+  for lift in @lifts {
+    _ = ask(edit state, "LIFT yana {lift.year} {decimal(lift.height)}")
+  }
+
+  if @retirement is some(it) {
+    last = it.days.map(days => "{day(it.first + days)}") else ""
+    _ = ask(edit state, "RETIRE yana {it.sensor + 1} {day(it.first)} {last}")
+  }
+
+  state
+}
+
+test "layers, thaw depths and winters are those of a plain model" (story: Story) {
+  var state = story.play()
+  model = Model { story, values: List.filled_by(depths.size, sensor => story.values(sensor)) }
+  expect ask(edit state, "THAW yana") == by_year(year => model.thaw(year))
+  expect ask(edit state, "WINTERS yana") == by_year(year => model.winter(year))
+
+  readings = story.readings()
+  for index in 0..readings.size by 7 {
+    (at, _) = readings[index]
+    expect ask(edit state, "LAYERS yana {at + 1h}")[1..] == model.layers(at)
+  }
+}
