@@ -95,12 +95,52 @@ test "a string that's described wrongly is rejected" {
   })
 }
 
+test "a malformed argument or a missing string is named, and changes nothing" {
+  with_server(() => {
+    install_yana("0 1")
+    description = ask("DESCRIBE yana")
+    malformed = [
+      "INSTALL yana 2010-01-01 70.001 0 1",
+      "INSTALL yana 2010-01-01 0 0 deep",
+      "RETIRE yana top 2011-01-01",
+      "LIFT yana 10000 0.1",
+      "LIFT yana 2011 -0.1",
+      "LAYERS yana noon",
+    ]
+    for request in malformed { expect ask(request) == "ERR bad" }
+    for request in ["RETIRE lena 1 2011-01-01", "RETIRE lena 1 -", "LIFT lena 2011 0.1"] {
+      expect ask(request) == "ERR missing"
+    }
+
+    expect ask("DESCRIBE yana") == description and ask("STRINGS") == "OK 1\nyana never"
+  })
+}
+
 test "a line that isn't a command closes the connection, and the lines after it aren't run" {
   with_server(() => {
     expect send("bo", "AUTH {token}\n") == "OK 0"
     reply = write_bytes("bo", "HELLO\nINSTALL yana 2020-01-01 0 0 1\n", 1s)
     expect reply.bytes() == "ERR unknown\n" and reply.is_closed()
     expect ask("STRINGS") == "OK 0"
+  })
+}
+
+test "a line that's too long, or isn't text, closes the connection" {
+  with_server(() => {
+    expect send("bo", "AUTH {token}\n") == "OK 0"
+    (line, refusal) = each((List.filled(5_000, u8('a')), "ERR long\n"), ([255], "ERR unknown\n"))
+    reply = write_bytes("bo", concat([line, "\nINSTALL yana 2020-01-01 0 0 1\n"]), 1s)
+    expect reply.bytes() == refusal and reply.is_closed()
+    expect ask("STRINGS") == "OK 0"
+  })
+}
+
+test "a write that can't be saved isn't confirmed" {
+  with_server(() => {
+    install_yana("0 1")
+    set_disk_fault(:full)
+    expect ask("MARK yana calf 1 2") == "ERR down"
+    expect ask("FORECAST yana") == "OK 1\ntrend unknown"
   })
 }
 
@@ -192,6 +232,19 @@ test "when loggers disagree about one time at once, only one is acknowledged" {
     expect replies.sorted() == ["ACK 1", "ERR conflict 2", "ERR conflict 2"]
     winner = replies.find("ACK 1") else panic("one was acknowledged")
     expect ask(all_readings) == "OK 1\n{lines[winner]}"
+  })
+}
+
+test "a batch that races a new description is never stored under the wrong one" {
+  with_server(() => {
+    install_yana("0 1")
+    replies = simulate(only: [], () => tasks.map_index(2, i => {
+      if i == 0 { report(two_readings) } else { ask("INSTALL yana 2010-01-01 0 0 1 2") }
+    }))
+
+    outcome = replies + [ask(all_readings)]
+    expect outcome == ["ACK 2", "ERR exists", "OK 2\n{two_readings}"]
+      or outcome == ["ERR sensors 2", "OK 0", "OK 0"]
   })
 }
 
@@ -302,6 +355,12 @@ test "a pause that runs over New Year is listed whole in both years" {
     expect ask("PAUSES yana 2013") == "OK 0"
     expect ask("RETIRE yana 2 2012-01-01") == "OK 0"
     expect ask("PAUSES yana 2011") == "OK 1\n1.000 2011-12-10 2011-12-31 22 thawed unknown"
+
+    // Once the sensor is out of the ground, its pause isn't the ground's.
+    expect ask("LIFT yana 2011 1") == "OK 0"
+    expect ask("PAUSES yana 2011").starts_with("OK 1\n0.000 ")
+    expect ask("LIFT yana 2011 1.001") == "OK 0"
+    expect ask("PAUSES yana 2011") == "OK 0"
   })
 }
 
@@ -474,6 +533,19 @@ test "each marked layer gets a forecast" {
 
     report_summer(2014, "9 5 1")
     expect ask("FORECAST yana").contains("calf 2.500 3.000 expected 2025 earliest 2019 or-sooner")
+  })
+}
+
+test "a flat trend isn't approaching, until a late batch shows that thaw got there" {
+  with_server(() => {
+    install_yana("0 1 2")
+    expect ask("MARK yana calf 1.6 1.7") == "OK 0"
+    for year in [2011, 2013, 2014] { report_summer(year, "9 1 -1") }
+    expect ask("FORECAST yana") == "OK 2\ntrend 0.0000 3\ncalf 1.600 1.700 not-approaching"
+
+    // This is a pocket in winter, in a year that has no summer.
+    expect report("2012-02-01T00:00:00Z -9 3 -2") == "ACK 1"
+    expect ask("FORECAST yana") == "OK 2\ntrend 0.0000 3\ncalf 1.600 1.700 reached 2012"
   })
 }
 

@@ -104,3 +104,35 @@ test "days are the same whatever order readings come in, and however often" (dra
     and span?.warmest == tops.max().map(it => Int(it))
   expect (span?.readings else 0) == tops.size
 }
+
+// ## Quotas
+
+test "when the strings are full, one can still be described again" {
+  var state = state_with_string()
+  for i in 1..10_000 { state.install("spare-{i}", two_sensors()) }
+  expect state.install("one-more", two_sensors()) fails Rejection.full
+  expect state.install("yana", two_sensors()) succeeds
+}
+
+test "when a string's marks are full, one can still be moved, and other strings have room" {
+  var state = state_with_string()
+  state.install("yana-2", two_sensors())
+  mark = Mark { top: 1, bottom: 2 }
+  for i in 0..1_000 { state.set_mark("yana", "bone-{i}", mark) }
+  expect state.set_mark("yana", "one-more", mark) fails Rejection.full
+  expect state.set_mark("yana", "bone-0", Mark { top: 3, bottom: 4 }) succeeds
+  expect state.set_mark("yana-2", "one-more", mark) succeeds
+}
+
+test "when a string's retirements are full, one can still be repeated" {
+  var string = two_sensors()
+  retirements = List.filled_by(1_001, i => strings.Retirement {
+    sensor: 0,
+    first: string.installed.plus_days(i) else panic("that's a near date"),
+    last: none,
+  })
+
+  for retirement in retirements[..1_000] { string.retire(retirement) }
+  expect string.retire(retirements[1_000]) fails Rejection.full
+  expect string.retire(retirements[0]) succeeds
+}
