@@ -5,6 +5,7 @@
 - **What does "exposed" mean?** It's taken to mean that thaw touches the marked layer. Erosion and a sinking surface aren't modeled.
 - **Are the thresholds right for this station?** The spec gives none. A "long pause" is 7 days within 0.1 °C of freezing, winter is January to June, and a sensor that's silent for over 10 days has missed its season.
 - **Is ground at 0 °C frozen?** One reading can't say. It counts as frozen, unless it was thawed before and hasn't yet cooled past the pause near freezing.
+- **Does a frozen sensor that fell silent protect a marked layer?** If thaw was seen below it, nobody knows. The layer isn't called `reached`, but its forecast gets `or-sooner`. Where ground under the permafrost is thawed, any long outage or unfinished summer sets off that warning too.
 
 ## Rules that must always hold
 1. A thawed pocket under frozen ground is always listed as a layer of its own, however thin it is.
@@ -29,6 +30,7 @@
 - A `LIFT` ends the `heaved` warning from its year on, and starts a new baseline. Repeating the last lift clears a false alarm.
 - The trend is a least-squares line through at least 3 exact thaw depths, including `heaved` ones. `earliest` moves the line to pass through the year that was furthest beyond it. No forecast is earlier than the year after the last exact one.
 - A minimum after the first exact year that's deeper than the line, or that passed every sensor, adds `or-sooner` to a forecast and turns `not-approaching` into `unknown`.
+- So does a summer in which a sensor at or below the mark's top thawed, and no sensor above that one was watched and stayed frozen.
 - A mark is also `reached` if a pocket overlapped it at a season's warmest, but the trend doesn't follow pockets.
 - Every researcher may do everything, and all loggers share one key.
 - There's room for 10,000 strings, each with 1,000 marks and 1,000 retirements. Readings are kept for good, and only the disk limits them.

@@ -71,7 +71,7 @@ To undo, send `RETIRE string sensor -`, `LIFT string year -` or `MARK string lab
 | `HEAVE string` | Each year, with `baseline`, `steady`, `unknown` or a rough `lifted 0.100`. |
 | `FORECAST string` | `trend 0.0210 12`, in meters a year from that many years, or `trend unknown`. Then each mark's label and depths, with `reached 2024`, `expected 2061 earliest 2055`, `not-approaching` or `unknown`. |
 
-`>=` always means a minimum. `or-sooner` after a forecast means that thaw has outrun the measurements. `heaved` at the end of a line means that the string seems to have risen, so its depths are probably too large: measure it, and send `LIFT`. NOTES.md says how each answer is worked out.
+`>=` always means a minimum. `or-sooner` after a forecast means that thaw has outrun the measurements, or may have passed a silent sensor. `heaved` at the end of a line means that the string seems to have risen, so its depths are probably too large: measure it, and send `LIFT`. NOTES.md says how each answer is worked out.
 
 ## What's proved
 These hold for any sensors. Choosing the working sensors, correcting their depths, remembering which are still freezing, summarizing their seasons and writing the replies are only tested.

@@ -126,22 +126,52 @@ pub fn outlook(years: [Year], mark: Mark) -> Outlook {
     }
   }
 
-  // Otherwise it gets a date just when the trend deepens, and is safe only if nothing outran that.
+  // Otherwise it gets a date just when the trend deepens. It's only called safe, or given a date
+  // with no warning, if nothing outran the trend and thaw can't have passed it unseen.
+  spec may_be_passed = any year in years { was_unguarded(year.summer, mark) }
   claim if result is not :reached(_) {
     match find_trend(years) {
       none => result is :unknown
       some(found) => match result {
-        :approaching(exposure) => found.line.slope > 0 and found.predicts(exposure, mark)
-        :not_approaching => found.line.slope <= 0 and not found.is_outrun
-        else => found.line.slope <= 0 and found.is_outrun
+        :approaching(exposure) => found.line.slope > 0
+          and found.predicts(exposure, mark)
+          and exposure.or_sooner == (found.is_outrun or may_be_passed)
+        :not_approaching => found.line.slope <= 0 and not found.is_outrun and not may_be_passed
+        else => found.line.slope <= 0 and (found.is_outrun or may_be_passed)
       }
     }
   }
 
   if years.first_where(year => reaches(year, mark)) is some(year) { return :reached(year.number) }
   found = find_trend(years) else return :unknown
-  if found.line.is_deepening() { return :approaching(found.exposure(mark)) }
-  if found.is_outrun { :unknown } else { :not_approaching }
+  or_sooner = found.is_outrun or years.any(year => may_have_passed(year.summer, mark))
+  if found.line.is_deepening() { return :approaching(found.exposure(mark, or_sooner)) }
+  if or_sooner { :unknown } else { :not_approaching }
+}
+
+// Says that thaw was seen as deep as the mark, and no sensor above it was seen to stay frozen.
+spec fn was_unguarded(summer: Season?, mark: Mark) -> Bool {
+  summer is some(known) and any i, sensor in known.records {
+    sensor.warmest > 0
+      and sensor.depth >= mark.top
+      and every above in known.records[..i] { above.warmest > 0 or not above.was_watched }
+  }
+}
+
+// A frozen sensor that wasn't watched may have thawed while it was silent.
+fn may_have_passed(summer: Season?, mark: Mark) -> Bool {
+  claim result == was_unguarded(summer, mark)
+
+  known = summer else return false
+  for record in known.records {
+    if layers.is_thawed(record.warmest) {
+      if record.depth >= mark.top { return true }
+    } else if record.was_watched {
+      return false
+    }
+  }
+
+  false
 }
 
 spec fn thawed_inside(season: Season?, mark: Mark) -> Bool {
@@ -217,12 +247,11 @@ spec fn Trend.predicts(self, exposure: Exposure, mark: Mark) -> Bool {
     and (exposure.expected == next_year or not @line.is_as_deep(exposure.expected - 1, mark.top))
     and @could_reach(exposure.earliest, mark)
     and (exposure.earliest == next_year or not @could_reach(exposure.earliest - 1, mark))
-    and exposure.or_sooner == @is_outrun
 }
 
-fn Trend.exposure(self, mark: Mark) -> Exposure {
+fn Trend.exposure(self, mark: Mark, or_sooner: Bool) -> Exposure {
   require @line.is_deepening()
-  claim @predicts(result, mark)
+  claim @predicts(result, mark) and result.or_sooner == or_sooner
 
   expected = @line.year_reaching(mark.top)
   var earliest = expected
@@ -238,9 +267,5 @@ fn Trend.exposure(self, mark: Mark) -> Exposure {
 
   // The line may have passed the mark already, in years that are known to have fallen short of it.
   next_year = i128(@exact[@exact.size - 1].year) + 1
-  Exposure {
-    expected: max(expected, next_year),
-    earliest: max(earliest, next_year),
-    or_sooner: @is_outrun,
-  }
+  Exposure { expected: max(expected, next_year), earliest: max(earliest, next_year), or_sooner }
 }

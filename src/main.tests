@@ -564,3 +564,28 @@ test "a sensor's one wild day can be set aside without losing the rest" {
     expect ask("FORECAST yana").ends_with("calf 1.900 2.100 unknown")
   })
 }
+
+test "a sensor that dies while it's frozen doesn't make a marked layer look safe" {
+  with_server(() => {
+    install_yana("0 1 2 3")
+    for mark in ["calf 1 1.1", "tusk 2.9 3"] { expect ask("MARK yana {mark}") == "OK 0" }
+    is_deepening = each(true, false)
+    for i in 1..=3 {
+      top = if is_deepening { i } else { 1 }
+      report_summer(2010 + i, "{top} {top - 10} -9 -9")
+    }
+
+    report_days("2014-07-01", "2014-07-31", "1 -9 -9 -9", 10)
+    report_days("2014-08-01", "2014-12-31", "9 - 1 -9", 10)
+    expect ask("LAYERS yana").contains("thawed 0.000 2.100")
+    expect ask("FORECAST yana").lines()[2..]
+      == if is_deepening {
+        [
+          "calf 1.000 1.100 expected 2020 earliest 2020 or-sooner",
+          "tusk 2.900 3.000 expected 2039 earliest 2039",
+        ]
+      } else {
+        ["calf 1.000 1.100 unknown", "tusk 2.900 3.000 not-approaching"]
+      }
+  })
+}
