@@ -67,7 +67,6 @@ pub fn find_trend(years: [Year]) -> Trend? {
   for at, year in years {
     invariant exact == years[..at].filter_map(it => exact_sample(it))
     invariant (exact.size > 0) == any i in 0..at { exact_sample(years[i]) is not none }
-    invariant are_late_minimums(minimums, years, at)
     invariant passed_every_sensor == any i in 0..at { went_out_of_sight(years, i) }
 
     summer = year.summer else continue

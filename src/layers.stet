@@ -157,6 +157,7 @@ pub fn find(profile: Profile) -> List<Layer> {
       any sensor in points { layer.holds(sensor) }
     }
 
+    // The thaw so far is that of the finished layers, and of the one that's still open.
     invariant every at: Depth {
       is_thawed_at(points[..i], at)
         == ((ground is not :frozen and top <= at <= points[i - 1].depth)

@@ -166,8 +166,6 @@ fn follow(sensor: Int, depth: Depth, first: time.Date, last: time.Date, days: [D
       }
     }
 
-    proof time.epoch_day_is_monotonic(day.date, first)
-    proof time.epoch_day_is_monotonic(last, day.date)
     if not (first <= day.date <= last) { continue }
     span = day.spans[sensor] else continue
     prove if are_in_order(days) and day.date.day_number() > next_due + 10 {

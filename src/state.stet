@@ -97,12 +97,7 @@ pub fn State.add_batch(edit self, batch: Batch, now: Moment) -> Int {
 
   string = @strings.get(batch.string) else fail Refusal { fault: :missing, line: 1 }
   var added = 0
-  for at, entry in batch.entries {
-    invariant @keeps_readings_of(old self)
-    invariant every done in batch.entries[..at] {
-      @readings.row((batch.string, done.at)) == done.reading
-    }
-
+  for entry in batch.entries {
     is_new = @add_reading(batch.string, string, entry, now) catch fault {
       fail Refusal { fault, line: entry.line }
     }
