@@ -74,13 +74,40 @@ To undo, send `RETIRE string sensor -`, `LIFT string year -` or `MARK string lab
 `>=` always means a minimum. `or-sooner` after a forecast means that thaw has outrun the measurements, or may have passed a silent sensor. `heaved` at the end of a line means that the string seems to have risen, so its depths are probably too large: measure it, and send `LIFT`. NOTES.md says how each answer is worked out.
 
 ## What's proved
-These hold for any sensors. Choosing the working sensors, correcting their depths, remembering which are still freezing, summarizing their seasons and writing the replies are only tested.
-- The layers run from the top working sensor to the deepest with no gap or overlap, and none takes in a sensor of the other kind. A thawed layer under a frozen one is always a separate pocket.
-- Thaw at the deepest working sensor is a minimum, in a reading's layers and in a year's thaw depth. A year's depth is exact only if the sensors on both sides of it were watched all summer.
-- A winter is never `frozen-through` while a sensor stayed thawed. It's `unfrozen` exactly when a sensor that was watched all winter never froze.
-- A marked layer is `reached` if a year's thaw depth got down to it, or a sensor inside it thawed.
-- A batch is stored only after its signature is verified, and a request is run only after its connection's token is accepted.
+Each step from a reading to an answer is proved by itself, for every input on which it returns. That none of them panics is only tested, and the proofs trust the libraries for storage, signatures and tokens.
 
-Every change is checked as it runs, so that no stored reading is altered or removed.
+**Sensors**
+- A reading's layers come from every working sensor and no other, each at the depth that its latest lift gives.
+- A day's summary keeps each sensor's lowest and highest plausible value, and a sensor is left out just on the days that it's retired.
+- Ground in the pause near freezing counts as thawed exactly when its thaw is remembered, which is from a day of clear thaw until clear frost or a silence of over 10 days.
+- A season has every sensor in the ground that worked in it, with its coldest and warmest. A sensor is never called watched if it was silent for over 10 days, and otherwise it is, given the days in order. Remembering thaw never makes a season colder than was measured.
 
-The rest is only tested. That includes that acknowledged batches survive crashes and disk faults, that their order doesn't matter, the interpolated depths, pauses, heave and the forecast's years. Thaw depths, winters and heave are also compared with simulated soil, but never yet with a real borehole.
+**Layers and thaw depths**
+- The layers run from the top working sensor to the deepest with no gap or overlap. Each has a sensor in it, and none takes in a sensor of the other kind. A thawed layer under a frozen one is always a separate pocket.
+- A boundary is within a millimeter of where the straight line between its two sensors crosses freezing.
+- Thaw at the deepest working sensor is a minimum, in a reading's layers and in a year's thaw depth. A year's depth is exact just when the sensors on both sides of it were watched all summer, and a minimum is the depth of the last sensor that thaw reached from the top, or zero if there's none.
+
+**Winters**
+- A winter is `frozen-through` exactly when every sensor froze, and those that had thawed got past the pause. It's `unfrozen` exactly when a sensor that was watched all winter never froze.
+- Every such sensor is in a pocket, every pocket has one, and no pocket takes in a sensor that froze. A pocket's bottom is a minimum exactly when no sensor below it froze.
+- A pocket never `last-froze` in a winter when one of its sensors stayed thawed.
+
+**Forecasts**
+- A marked layer is `reached` exactly when a year's thaw depth got down to it, or thaw overlapped it at a season's warmest. The year is the first of those.
+- The trend is the least-squares line through all the exact thaw depths. A layer that isn't reached gets years just when that line deepens, and they're the first years that NOTES.md's rules allow.
+- Those years have `or-sooner`, and a flat trend gives `unknown`, exactly when a minimum outran the trend or thaw may have passed a silent sensor.
+
+**Storage and access**
+- A batch is acknowledged only after the store has confirmed a change. Adding a batch stores each reading as it was parsed, takes a new one into its day's summary, and changes nothing for one that comes again. A reading is refused only if it doesn't fit its string or the calendar, or conflicts with another.
+- No request or batch alters or removes a stored reading.
+- A batch is stored or answered only after its signature is verified. A request is run only after its connection's token is accepted, and until then the client gets only fixed refusals. No other code reads or changes the database. This says nothing of timing, and whoever has the loggers' key can learn from refusals which strings and readings exist.
+
+## What's checked as it runs
+Every change is checked, so that a string with readings is never removed, and keeps its installation date, freezing point and depths.
+
+## What's only tested
+- **The code between the proved steps:** parsing, finding the stored days and years, carrying remembered thaw through them, and writing the replies. For `LAYERS`, `THAW` and `WINTERS` it's compared with a plain model on generated readings that come backward and twice (src/model.tests). `FORECAST`'s is tested on examples.
+- That acknowledged batches survive crashes and disk faults, and that their order doesn't matter.
+- The exact extent of a winter's pocket, pauses, heave and the quotas.
+
+Thaw depths, winters and heave are also compared with simulated soil, but never yet with a real borehole.

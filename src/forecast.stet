@@ -88,8 +88,8 @@ pub fn find_trend(years: [Year]) -> Trend? {
 }
 
 // `expected` follows the trend. `earliest` supposes a summer as far beyond the trend as the worst
-// so far. If `or_sooner` is set, the thaw has outrun the measurements, and even that may be too
-// late.
+// so far. If `or_sooner` is set, the thaw may have outrun the measurements, and even that may be
+// too late.
 pub data Exposure { expected: i128, earliest: i128, or_sooner: Bool }
 
 pub type Outlook = reached(time.Year) | approaching(Exposure) | not_approaching | unknown
