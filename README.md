@@ -98,16 +98,16 @@ Each step from a reading to an answer is proved by itself, for every input on wh
 - Those years have `or-sooner`, and a flat trend gives `unknown`, exactly when a minimum outran the trend or thaw may have passed a silent sensor.
 
 **Storage and access**
-- A batch is acknowledged only after the store has confirmed a change. Adding a batch stores each reading as it was parsed, takes a new one into its day's summary, and changes nothing for one that comes again. A reading is refused only if it doesn't fit its string or the calendar, or conflicts with another.
+- A batch is acknowledged only after the store has confirmed a change. Adding a batch stores each reading as it was parsed. Adding a new reading takes it into its day's summary, and adding one again changes nothing. A reading is refused only if it doesn't fit its string or the calendar, or conflicts with another.
 - No request or batch alters or removes a stored reading.
-- A batch is stored or answered only after its signature is verified. A request is run only after its connection's token is accepted, and until then the client gets only fixed refusals. No other code reads or changes the database. This says nothing of timing, and whoever has the loggers' key can learn from refusals which strings and readings exist.
+- A batch is stored or answered only after its signature is verified. A request is run only after its connection's token is accepted, and until then the client gets only fixed refusals. No other code calls the database's `state` or `change`, though its other methods aren't covered. This says nothing of timing, and whoever has the loggers' key can learn from refusals which strings and readings exist.
 
 ## What's checked as it runs
 Every change is checked, so that a string with readings is never removed, and keeps its installation date, freezing point and depths.
 
 ## What's only tested
 - **The code between the proved steps:** parsing, finding the stored days and years, carrying remembered thaw through them, and writing the replies. For `LAYERS`, `THAW` and `WINTERS` it's compared with a plain model on generated readings that come backward and twice (src/model.tests). `FORECAST`'s is tested on examples.
-- That acknowledged batches survive crashes and disk faults, and that their order doesn't matter.
-- The exact extent of a winter's pocket, pauses, heave and the quotas.
+- That a valid batch is acknowledged, that it then survives crashes and disk faults, and that the order of batches doesn't matter.
+- Pauses, heave, the quotas, and where between its sensors a winter's pocket ends.
 
 Thaw depths, winters and heave are also compared with simulated soil, but never yet with a real borehole.

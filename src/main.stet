@@ -18,7 +18,7 @@ import ./collector
 import ./state { database }
 import ./talk
 
-// There's no way to the data but through the two functions that check a token or a signature.
+// The data is read and changed only through the two functions that check a token or a signature.
 claim never uses talk.respond except [talk.handle_connection]
 claim never uses collector.store_batch except [collector.handle_datagram]
 claim never uses saved_state.Database.change except [talk.respond, collector.store_batch]
