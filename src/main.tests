@@ -315,6 +315,19 @@ test "a retired sensor is left out from that day on, until that's undone" {
   })
 }
 
+test "sending INSTALL again doesn't bring back a retired sensor or forget a lift" {
+  with_server(() => {
+    install_yana("0 1 2")
+    for correction in ["RETIRE yana 3 2010-01-01", "LIFT yana 2011 0.1"] {
+      expect ask(correction) == "OK 0"
+    }
+
+    install_yana("0 1 2")
+    expect report("2011-08-01T00:00:00Z 9 1 -1") == "ACK 1"
+    expect ask("LAYERS yana").ends_with("Z\nthawed 0.900 >=0.900")
+  })
+}
+
 test "a measured lift corrects depths from its year on, and a sensor in the air is left out" {
   with_server(() => {
     install_yana("0 1 2")
