@@ -32,5 +32,6 @@
 - A minimum after the first exact year that's deeper than the line, or that passed every sensor, adds `or-sooner` to a forecast and turns `not-approaching` into `unknown`.
 - So does a summer in which a sensor at or below the mark's top thawed, and no sensor above that one was watched and stayed frozen.
 - A mark is also `reached` if a pocket overlapped it at a season's warmest, but the trend doesn't follow pockets.
+- An `INSTALL` that describes a string differently drops its retirements and lifts, and keeps its marks. One that repeats the description changes nothing.
 - Every researcher may do everything, and all loggers share one key.
 - There's room for 10,000 strings, each with 1,000 marks and 1,000 retirements. Readings are kept for good, and only the disk limits them.

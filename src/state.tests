@@ -112,6 +112,8 @@ test "when the strings are full, one can still be described again" {
   for i in 1..10_000 { state.install("spare-{i}", two_sensors()) }
   expect state.install("one-more", two_sensors()) fails Rejection.full
   expect state.install("yana", two_sensors()) succeeds
+  expect state.install("yana", SensorString(two_sensors().installed, 0, [0, 500])) succeeds
+  expect state.string("yana").depths == [0, 500]
 }
 
 test "when a string's marks are full, one can still be moved, and other strings have room" {
