@@ -458,6 +458,47 @@ test "a winter is unsure if barely thawed ground stalls near freezing, or its se
   })
 }
 
+test "a pocket that was never seen to freeze isn't forgotten after an outage" {
+  with_server(() => {
+    install_yana("0 1 2")
+    report_summer(2011, "9 1 -1")
+    report_winter(2012, "-20 -0.02 -1")
+
+    // From here on the pocket's sensor is dead, or stays in the pause.
+    middle = each("-", "-0.02")
+    report_days("2012-07-13", "2012-12-31", "9 {middle} -1", 10)
+    for year in 2013..=2014 { report_winter(year, "-20 {middle} -1") }
+    report_winter(2015, "-20 -0.101 -1")
+    report_winter(2016, "-20 {middle} -1")
+    expect ask("WINTERS yana").lines()[1..] == [
+      "2012 unfrozen 0.999 1.001 never-seen-frozen",
+      "2013 unsure 0.000 2.000",
+      "2014 unsure 0.000 2.000",
+      "2015 frozen-through 0.000 2.000",
+      "2016 frozen-through 0.000 2.000",
+    ]
+  })
+}
+
+test "thawed ground that stalls near freezing is in doubt for as long as it stays there" {
+  with_server(() => {
+    install_yana("0 1 2")
+    report_days("2011-07-01", "2011-11-30", "9 1 -1", 10)  // The logger misses December.
+    for year in 2012..=2013 { report_winter(year, "-20 -0.02 -1") }
+    expect ask("WINTERS yana") == "OK 2\n2012 unsure 0.000 2.000\n2013 unsure 0.000 2.000"
+  })
+}
+
+test "a flicker in warm permafrost, or a sensor that dies in summer, spoils only one winter" {
+  with_server(() => {
+    install_yana("0 1 2")
+    (before, after) = each(("0.1", "-0.02"), ("1", "-"))
+    report_summer(2011, "9 {before} -1")
+    for year in 2012..=2013 { report_winter(year, "-20 {after} -1") }
+    expect ask("WINTERS yana") == "OK 2\n2012 unsure 0.000 2.000\n2013 frozen-through 0.000 2.000"
+  })
+}
+
 test "a pocket didn't last freeze in a winter when one of its sensors stayed thawed" {
   with_server(() => {
     install_yana("0 1 2 3 4")
