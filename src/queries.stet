@@ -119,10 +119,7 @@ fn winter_lines(years: [Year]) -> List<Text> {
     earlier = years[..index]
     top = format_thousandths(winter.records[0].depth)
     bottom = format_thousandths(winter.records[winter.records.size - 1].depth)
-    findings: List<Text> = match winters.judge(
-      winter,
-      winters.thawed_before(earlier, year.depths),
-    ) {
+    findings: List<Text> = match winters.judge(winter, year.depths, earlier) {
       :frozen_through => ["frozen-through {top} {bottom}"]
       :unsure => ["unsure {top} {bottom}"]
       :unfrozen => winters.taliks(winter, earlier).map(talik => talik_text(talik))

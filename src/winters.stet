@@ -7,8 +7,8 @@ import ./seasons { Record, Season }
 
 pub type Verdict = frozen_through | unfrozen | unsure
 
-// `thawed_before` lists the sensors that were thawed in the summer before.
-pub fn judge(winter: Season, thawed_before: [Int]) -> Verdict {
+// `depths` has each sensor's depth in the winter's year, and `earlier` has the years before it.
+pub fn judge(winter: Season, depths: [Int], earlier: [Year]) -> Verdict {
   spec sensors = winter.records
 
   // Ground is never said to have frozen through while a sensor stayed thawed,
@@ -18,23 +18,37 @@ pub fn judge(winter: Season, thawed_before: [Int]) -> Verdict {
 
   // or unless every sensor that had thawed was seen to get past the pause near freezing.
   claim if result is :frozen_through {
-    every thawed in thawed_before {
-      any sensor in sensors { sensor.sensor == thawed and sensor.coldest < -100 }
+    every sensor in 0..depths.size {
+      if had_thawed(sensor, winter, depths, earlier) { got_past_pause(sensor, winter) }
     }
   }
 
   // If both of those hold, it does say so.
   claim result is :frozen_through
     or any sensor in sensors { sensor.coldest > 0 }
-    or any thawed in thawed_before {
-      every sensor in sensors { sensor.sensor != thawed or sensor.coldest >= -100 }
+    or any sensor in 0..depths.size {
+      had_thawed(sensor, winter, depths, earlier) and not got_past_pause(sensor, winter)
     }
+
+  // A pocket never just vanishes. Each of its sensors has to be seen to freeze, or leave the
+  // ground.
+  claim if result is :frozen_through {
+    every i, year in earlier {
+      every sensor, depth in depths {
+        if depth >= 0 and was_in_pocket(sensor, year.winter) {
+          got_past_pause(sensor, year.summer)
+            or refroze_after(i, sensor, earlier)
+            or got_past_pause(sensor, winter)
+        }
+      }
+    }
+  }
 
   // The alarm is raised exactly when a sensor was watched all winter and never froze.
   claim (result is :unfrozen) == any sensor in sensors { sensor.was_watched and sensor.coldest > 0 }
 
   if winter.records.any(record => record.was_watched and not froze(record)) { return :unfrozen }
-  refroze = thawed_before.all(sensor => {
+  refroze = thawed_before(winter, depths, earlier).all(sensor => {
     winter.records.any(record => record.sensor == sensor and froze_hard(record))
   })
 
@@ -45,23 +59,64 @@ fn froze(record: Record) -> Bool { not layers.is_thawed(record.coldest) }
 
 fn froze_hard(record: Record) -> Bool { record.coldest < -near_freezing }
 
-// `earlier` has the years before some year, and `depths` has each sensor's depth in that year.
-spec fn had_thawed(sensor: Int, earlier: [Year], depths: [Int]) -> Bool {
-  summer = earlier.last()?.summer else return false
+// ## Thaw that a winter has to undo
+
+spec fn got_above(warmth: Int, sensor: Int, season: Season?) -> Bool {
+  season is some(known)
+    and any record in known.records { record.sensor == sensor and record.warmest > warmth }
+}
+
+spec fn got_past_pause(sensor: Int, season: Season?) -> Bool {
+  season is some(known)
+    and any record in known.records { record.sensor == sensor and record.coldest < -100 }
+}
+
+spec fn was_in_pocket(sensor: Int, winter: Season?) -> Bool {
+  winter is some(known)
+    and any record in known.records { record.sensor == sensor and stayed_thawed(record) }
+}
+
+spec fn refroze_after(index: Int, sensor: Int, years: [Year]) -> Bool {
+  any i, year in years {
+    i > index and (got_past_pause(sensor, year.winter) or got_past_pause(sensor, year.summer))
+  }
+}
+
+// Says that a sensor was in a pocket in this year, or else is still working and clearly thawed in
+// it, and that it didn't get past the pause in a later season of the year.
+spec fn ends_thawed(year: Year, sensor: Int, is_working: Bool) -> Bool {
+  (is_working and got_above(100, sensor, year.summer))
+    or (not got_past_pause(sensor, year.summer)
+      and (was_in_pocket(sensor, year.winter)
+        or (is_working and got_above(100, sensor, year.winter))))
+}
+
+spec fn never_refroze(sensor: Int, is_working: Bool, years: [Year]) -> Bool {
+  any i, year in years {
+    ends_thawed(year, sensor, is_working) and not refroze_after(i, sensor, years)
+  }
+}
+
+spec fn had_thawed(sensor: Int, winter: Season, depths: [Int], earlier: [Year]) -> Bool {
+  is_working = any record in winter.records { record.sensor == sensor }
   depths.get(sensor) is some(depth)
     and depth >= 0
-    and any record in summer.records { record.sensor == sensor and record.warmest > 0 }
+    and (got_above(0, sensor, earlier.last()?.summer) or never_refroze(sensor, is_working, earlier))
 }
 
 // Returns the sensors that thawed in the summer before this year, and are still in the ground.
-pub fn thawed_before(earlier: [Year], depths: [Int]) -> List<Int> {
-  claim every sensor: Int { result.has(sensor) == had_thawed(sensor, earlier, depths) }
+fn thawed_before(winter: Season, depths: [Int], earlier: [Year]) -> List<Int> {
+  claim every sensor: Int {
+    result.has(sensor) == had_thawed(sensor, winter, depths, earlier)
+  }
 
   summer = earlier.last()?.summer else return []
   summer.records
     .filter(record => layers.is_thawed(record.warmest) and depths[record.sensor] >= 0)
     .map(record => record.sensor)
 }
+
+// ## Pockets
 
 // `last_froze` is the latest winter in which it was seen to freeze, if there was one.
 pub data Talik { layer: Layer, last_froze: time.Year? }
@@ -172,7 +227,8 @@ spec fn froze_in(layer: Layer, winter: Season, years: [Year], index: Int) -> Boo
   any record in then.records { is_inside(record, layer, winter) } and every record in then.records {
     if is_inside(record, layer, winter) {
       record.coldest < -100
-        or (record.coldest <= 0 and not had_thawed(record.sensor, years[..index], year.depths))
+        or (record.coldest <= 0
+          and not had_thawed(record.sensor, then, year.depths, years[..index]))
     }
   }
 }
@@ -205,7 +261,7 @@ fn last_froze(layer: Layer, winter: Season, years: [Year]) -> time.Year? {
 // in that winter's own verdict, one that had thawed has to get past the pause near freezing.
 fn all_froze(sensors: [Record], year: Year, earlier: [Year]) -> Bool {
   winter = year.winter else return false
-  thawed = thawed_before(earlier, year.depths)
+  thawed = thawed_before(winter, year.depths, earlier)
   same = winter.records.filter(record => sensors.any(other => other.sensor == record.sensor))
   not same.is_empty() and same.all(record => if thawed.has(record.sensor) {
     froze_hard(record)
