@@ -23,8 +23,9 @@
 - A sensor that was over 0.1 °C above freezing counts as thawed on the days that follow, until it's over 0.1 °C below freezing or is silent for over 10 days. This goes by whole days, so a day with both clear thaw and clear frost leaves no thaw to remember.
 - Winter is January to June, and summer is July to December. A sensor was watched if it had no silence of over 10 days in the season, counting both ends.
 - A year's thaw depth comes from each sensor's warmest reading of the summer, and ends above the first sensor that never thawed. Thaw at the top sensor is taken to reach the surface. If the top sensor never thawed, the answer is `>=0.000`.
-- A winter is `unsure` if an unwatched sensor never froze, or if one that thawed in the summer before wasn't seen over 0.1 °C below freezing.
-- A pocket `last-froze` in the latest winter in which every sensor inside it froze, leaving out those that gave no reading that winter. One that thawed in the summer before has to have been over 0.1 °C below freezing.
+- A sensor *had thawed* before a winter if it thawed in the summer before. So had one that was once in an `unfrozen` pocket, or that's still working and was once over 0.1 °C above freezing, until a later season has it over 0.1 °C below freezing.
+- A winter is `unsure` if an unwatched sensor never froze, or if one that had thawed wasn't seen over 0.1 °C below freezing.
+- A pocket `last-froze` in the latest winter in which every sensor inside it froze, leaving out those that gave no reading that winter. One that had thawed has to have been over 0.1 °C below freezing.
 - A pause is 7 or more days with every reading within 0.1 °C of freezing. It may span silences of up to 2 days.
 - Heave shows only once the top sensor is out of the ground. It takes 14 frost-free days in July and August with 4 readings each, and a second sensor at least 10 cm down that still feels the daily wave. A loss of over a quarter of the damping between the two is a lift.
 - A `LIFT` ends the `heaved` warning from its year on, and starts a new baseline. Repeating the last lift clears a false alarm.

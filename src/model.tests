@@ -184,8 +184,28 @@ fn Model.thaw(self, year: Int) -> List<Text> {
   [">={decimal(probes[probes.size - 1].depth)}"]
 }
 
+fn Model.probe(self, sensor: Int, year: Int, is_winter: Bool) -> Probe? {
+  @season(year, is_winter).first_where(probe => probe.sensor == sensor)
+}
+
 fn Model.had_thawed(self, sensor: Int, year: Int) -> Bool {
-  @season(year - 1, is_winter: false).any(probe => probe.sensor == sensor and probe.warmth > 0)
+  if @probe(sensor, year - 1, is_winter: false) is some(it) and it.warmth > 0 { return true }
+
+  // Older thaw lasts until a later half of a year has clear frost.
+  is_working = @probe(sensor, year, is_winter: true) is not none
+  seen =
+    @values[sensor].filter(it => it.date.year < year and @story.depth(sensor, it.date.year) >= 0)
+  var is_thawed = false
+  for values in seen.chunks_by(value => (value.date.year, value.date.month <= 6)) {
+    date = values[0].date
+    if values.any(value => value.warmth < -100) { is_thawed = false }
+    if is_working and values.any(value => value.warmth > 100) { is_thawed = true }
+    if date.month <= 6 and @probe(sensor, date.year, is_winter: true) is some(it) {
+      if it.was_watched and it.warmth > 0 { is_thawed = true }
+    }
+  }
+
+  is_thawed
 }
 
 fn Model.froze(self, probe: Probe, year: Int) -> Bool {

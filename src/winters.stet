@@ -59,6 +59,8 @@ fn froze(record: Record) -> Bool { not layers.is_thawed(record.coldest) }
 
 fn froze_hard(record: Record) -> Bool { record.coldest < -near_freezing }
 
+fn clearly_thawed(record: Record) -> Bool { record.warmest > near_freezing }
+
 // ## Thaw that a winter has to undo
 
 spec fn got_above(warmth: Int, sensor: Int, season: Season?) -> Bool {
@@ -104,16 +106,53 @@ spec fn had_thawed(sensor: Int, winter: Season, depths: [Int], earlier: [Year]) 
     and (got_above(0, sensor, earlier.last()?.summer) or never_refroze(sensor, is_working, earlier))
 }
 
-// Returns the sensors that thawed in the summer before this year, and are still in the ground.
+// Returns the sensors in the ground that have to get past the pause to count as frozen.
 fn thawed_before(winter: Season, depths: [Int], earlier: [Year]) -> List<Int> {
   claim every sensor: Int {
     result.has(sensor) == had_thawed(sensor, winter, depths, earlier)
   }
 
-  summer = earlier.last()?.summer else return []
-  summer.records
-    .filter(record => layers.is_thawed(record.warmest) and depths[record.sensor] >= 0)
-    .map(record => record.sensor)
+  var found = List<Int>()
+  for sensor, depth in depths {
+    if depth < 0 { continue }
+    is_working = winter.records.any(record => record.sensor == sensor)
+    if shows(earlier.last()?.summer, sensor, record => layers.is_thawed(record.warmest))
+        or is_still_thawed(sensor, is_working, earlier) {
+      found.push(sensor)
+    }
+  }
+
+  found
+}
+
+// A sensor that has died counts only if it was in a pocket. Otherwise one that died in any summer
+// would leave every later winter unsure.
+fn is_still_thawed(sensor: Int, is_working: Bool, years: [Year]) -> Bool {
+  claim result == never_refroze(sensor, is_working, years)
+
+  for index, year in reverse years {
+    invariant every i in index..years.size {
+      not ends_thawed(years[i], sensor, is_working)
+        and not got_past_pause(sensor, years[i].winter)
+        and not got_past_pause(sensor, years[i].summer)
+    }
+
+    if is_working and shows(year.summer, sensor, clearly_thawed) { return true }
+    if shows(year.summer, sensor, froze_hard) { return false }
+    if is_working and shows(year.winter, sensor, clearly_thawed) { return true }
+    if shows(year.winter, sensor, record => record.was_watched and not froze(record)) {
+      return true
+    }
+
+    if shows(year.winter, sensor, froze_hard) { return false }
+  }
+
+  false
+}
+
+fn shows(season: Season?, sensor: Int, test: fn(Record) -> Bool) -> Bool {
+  known = season else return false
+  known.records.any(record => record.sensor == sensor and test(record))
 }
 
 // ## Pockets
