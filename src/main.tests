@@ -510,6 +510,40 @@ test "a pocket didn't last freeze in a winter when one of its sensors stayed tha
   })
 }
 
+test "a pocket's past takes in a sensor that has since been silent all winter" {
+  with_server(() => {
+    install_yana("0 1 2 3 4")
+    report_winter(2011, "-20 -1 -1 -1 -1")
+    report_winter(2012, "-20 -1 1 -1 -1")
+    report_winter(2013, "-3 1 - 1 -1")
+    expect ask("WINTERS yana").ends_with("2013 unfrozen 0.750 3.500 last-froze 2011")
+  })
+}
+
+test "a pocket's past is that of its ground, even if another sensor has been lifted into it" {
+  with_server(() => {
+    install_yana("0.2 0.4 0.6 0.8 1")
+    report_winter(2011, "-20 -1 -1 -1 -1")
+    report_winter(2012, "-20 -1 1 -1 -1")
+    report_winter(2013, "-20 -9 -1 1 -1")
+    (lift, extent) = each(("0.2", "0.500 0.700"), ("0.09", "0.610 0.810"))
+    expect ask("LIFT yana 2013 {lift}") == "OK 0"
+    expect ask("WINTERS yana").lines()[2..]
+      == ["2012 unfrozen 0.500 0.700 last-froze 2011", "2013 unfrozen {extent} last-froze 2011"]
+  })
+}
+
+test "a pocket didn't last freeze in a winter when its thawed sensor gave no reading" {
+  with_server(() => {
+    install_yana("0 1 2 3")
+    report_summer(2011, "9 1 1 -1")
+    report_winter(2012, "-20 -1 - -1")
+    report_winter(2013, "-3 1 1 -1")
+    expect ask("WINTERS yana").lines()[1..]
+      == ["2012 unsure 0.000 3.000", "2013 unfrozen 0.750 2.500 never-seen-frozen"]
+  })
+}
+
 test "a pocket didn't last freeze in a winter when it only stalled near freezing" {
   with_server(() => {
     install_yana("0 1 2")
