@@ -182,11 +182,14 @@ pub fn taliks(winter: Season, earlier: [Year]) -> List<Talik> {
 
   claim every talik in result { lasted_all_winter(talik.layer, winter.records) }
 
-  // None is said to have frozen in a winter when a sensor inside it stayed thawed.
+  // None is said to have frozen in a winter when a sensor inside it stayed thawed, or when another
+  // pocket shared any of its ground.
   claim every talik in result {
     if talik.last_froze is some(number) {
       any year in earlier {
-        year.number == number and none_stayed_thawed(year, talik.layer, winter)
+        year.number == number
+          and none_stayed_thawed(year, talik.layer, winter)
+          and no_pocket_overlapped(year, talik.layer)
       }
     }
   }
@@ -247,29 +250,38 @@ fn unfrozen_layers(winter: Season) -> List<Layer> {
 
 // ## When a pocket last froze
 
-// Says that `record`, from another year, is of a sensor that's inside the layer in this `winter`.
-spec fn is_inside(record: Record, layer: Layer, winter: Season) -> Bool {
-  any sensor in winter.records {
-    sensor.sensor == record.sensor and layer.top <= sensor.depth <= layer.bottom.depth
-  }
+// Says that a sensor is inside the layer in this `winter`, or was at one of its depths in `year`.
+spec fn is_inside(sensor: Int, layer: Layer, winter: Season, year: Year) -> Bool {
+  (year.depths.get(sensor) is some(depth) and layer.top <= depth <= layer.bottom.depth)
+    or any record in winter.records {
+      record.sensor == sensor and layer.top <= record.depth <= layer.bottom.depth
+    }
 }
 
 spec fn none_stayed_thawed(year: Year, layer: Layer, winter: Season) -> Bool {
-  year.winter is some(then)
-    and every record in then.records { record.coldest <= 0 or not is_inside(record, layer, winter) }
+  year.winter is some(then) and every record in then.records {
+    record.coldest <= 0 or not is_inside(record.sensor, layer, winter, year)
+  }
 }
 
-// Says that some of the layer's sensors worked in the winter of `years[index]`, and they all froze.
+spec fn no_pocket_overlapped(year: Year, layer: Layer) -> Bool {
+  year.winter is some(then) and every pocket in unfrozen_layers(then) {
+    pocket.bottom.depth <= layer.top or layer.bottom.depth <= pocket.top
+  }
+}
+
+// Says that the layer was seen to freeze in the winter of `years[index]`, and nothing casts doubt.
 spec fn froze_in(layer: Layer, winter: Season, years: [Year], index: Int) -> Bool {
   year = years.get(index) else return false
   then = year.winter else return false
-  any record in then.records { is_inside(record, layer, winter) } and every record in then.records {
-    if is_inside(record, layer, winter) {
-      record.coldest < -100
-        or (record.coldest <= 0
-          and not had_thawed(record.sensor, then, year.depths, years[..index]))
+  any record in then.records { is_inside(record.sensor, layer, winter, year) }
+    and none_stayed_thawed(year, layer, winter)
+    and no_pocket_overlapped(year, layer)
+    and every sensor in 0..year.depths.size {
+      got_past_pause(sensor, then)
+        or not is_inside(sensor, layer, winter, year)
+        or not had_thawed(sensor, then, year.depths, years[..index])
     }
-  }
 }
 
 fn last_froze(layer: Layer, winter: Season, years: [Year]) -> time.Year? {
