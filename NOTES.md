@@ -25,7 +25,7 @@
 - A year's thaw depth comes from each sensor's warmest reading of the summer, and ends above the first sensor that never thawed. Thaw at the top sensor is taken to reach the surface. If the top sensor never thawed, the answer is `>=0.000`.
 - A sensor *had thawed* before a winter if it thawed in the summer before. So had one that was once in an `unfrozen` pocket, or that's still working and was once over 0.1 °C above freezing, until a later season has it over 0.1 °C below freezing.
 - A winter is `unsure` if an unwatched sensor never froze, or if one that had thawed wasn't seen over 0.1 °C below freezing.
-- A pocket `last-froze` in the latest winter in which every sensor inside it froze, leaving out those that gave no reading that winter. One that had thawed has to have been over 0.1 °C below freezing.
+- A pocket `last-froze` in the latest winter in which no other pocket overlapped it, and its sensors froze. Those are the ones inside it now and the ones that were at its depths then. One that had thawed has to have been seen over 0.1 °C below freezing. Any other that gave no reading that winter is left out.
 - A pause is 7 or more days with every reading within 0.1 °C of freezing. It may span silences of up to 2 days.
 - Heave shows only once the top sensor is out of the ground. It takes 14 frost-free days in July and August with 4 readings each, and a second sensor at least 10 cm down that still feels the daily wave. A loss of over a quarter of the damping between the two is a lift.
 - A `LIFT` ends the `heaved` warning from its year on, and starts a new baseline. Repeating the last lift clears a false alarm.

@@ -34,6 +34,13 @@ pub fn Reach.text(self) -> Text {
 
 pub data Layer { ground: Ground, top: Depth, bottom: Reach }
 
+pub fn Layer.spans(self, depth: Int) -> Bool { @top <= depth <= @bottom.depth }
+
+// Two layers that only meet at a boundary don't overlap.
+pub fn Layer.overlaps(self, other: Layer) -> Bool {
+  @top < other.bottom.depth and other.top < @bottom.depth
+}
+
 spec fn Layer.holds(self, point: Point) -> Bool { @top <= point.depth <= @bottom.depth }
 
 spec fn Layer.suits(self, point: Point) -> Bool { (@ground is :frozen) == (point.warmth <= 0) }

@@ -212,11 +212,28 @@ fn Model.froze(self, probe: Probe, year: Int) -> Bool {
   probe.warmth < -100 or (probe.warmth <= 0 and not @had_thawed(probe.sensor, year))
 }
 
-fn Model.past(self, pocket: [Probe], year: Int) -> Text {
+fn Model.pockets(self, year: Int) -> List<Band> {
+  known = @season(year, is_winter: true).filter(probe => probe.was_watched or probe.warmth <= 0)
+  bands(known).filter(band => band.is_thawed)
+}
+
+fn Model.past(self, pocket: Band, year: Int) -> Text {
   for earlier in reverse installed.year..year {
-    same =
-      @season(earlier, is_winter: true).filter(then => pocket.any(it => it.sensor == then.sensor))
-    if same.size > 0 and same.all(probe => @froze(probe, earlier)) { return "last-froze {earlier}" }
+    var was_seen = false, has_doubt = false
+    for sensor in 0..depths.size {
+      now = @probe(sensor, year, is_winter: true)?.depth else -1
+      then = @story.depth(sensor, earlier)
+      if then < 0 or not [now, then].any(depth => pocket.top <= depth <= pocket.bottom) { continue }
+      if @probe(sensor, earlier, is_winter: true) is some(probe) {
+        was_seen = true
+        if not @froze(probe, earlier) { has_doubt = true }
+      } else if @had_thawed(sensor, earlier) {
+        has_doubt = true
+      }
+    }
+
+    is_clear = @pockets(earlier).all(it => it.bottom <= pocket.top or pocket.bottom <= it.top)
+    if was_seen and is_clear and not has_doubt { return "last-froze {earlier}" }
   }
 
   "never-seen-frozen"
@@ -225,11 +242,7 @@ fn Model.past(self, pocket: [Probe], year: Int) -> Text {
 fn Model.winter(self, year: Int) -> List<Text> {
   probes = @season(year, is_winter: true)
   if probes.is_empty() { return [] }
-  known = probes.filter(probe => probe.was_watched or probe.warmth <= 0)
-  pockets = bands(known).filter(band => band.is_thawed).map(band => {
-    "unfrozen {band.extent} {@past(probes.filter(it => band.top <= it.depth <= band.bottom), year)}"
-  })
-
+  pockets = @pockets(year).map(band => "unfrozen {band.extent} {@past(band, year)}")
   if not pockets.is_empty() { return pockets }
   lost_sight = any sensor in 0..depths.size {
     @had_thawed(sensor, year)

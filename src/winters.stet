@@ -298,25 +298,30 @@ fn last_froze(layer: Layer, winter: Season, years: [Year]) -> time.Year? {
     }
   }
 
-  inside = winter.records.filter(record => layer.top <= record.depth <= layer.bottom.depth)
+  own = winter.records.filter(record => layer.spans(record.depth))
   for index, year in reverse years {
     invariant every j in index..years.size { not froze_in(layer, winter, years, j) }
 
-    if all_froze(inside, year, years[..index]) { return year.number }
+    if all_froze(layer, own, year, years[..index]) { return year.number }
   }
 
   none
 }
 
-// Says whether these same sensors froze in another year, leaving out any that weren't working. As
-// in that winter's own verdict, one that had thawed has to get past the pause near freezing.
-fn all_froze(sensors: [Record], year: Year, earlier: [Year]) -> Bool {
-  winter = year.winter else return false
-  thawed = thawed_before(winter, year.depths, earlier)
-  same = winter.records.filter(record => sensors.any(other => other.sensor == record.sensor))
-  not same.is_empty() and same.all(record => if thawed.has(record.sensor) {
-    froze_hard(record)
-  } else {
-    froze(record)
-  })
+// Says whether a layer froze in an earlier year. `own` has the sensors that show it now, but others
+// may have been at its depths then, before they died or the string was lifted. As in that winter's
+// own verdict, one that had thawed has to be seen to get past the pause near freezing.
+fn all_froze(layer: Layer, own: [Record], year: Year, earlier: [Year]) -> Bool {
+  then = year.winter else return false
+  inside = then.records.filter(record => is_in(layer, own, record.sensor, year))
+  not inside.is_empty()
+    and inside.all(record => froze(record))
+    and unfrozen_layers(then).all(pocket => not pocket.overlaps(layer))
+    and thawed_before(then, year.depths, earlier).all(sensor => {
+      not is_in(layer, own, sensor, year) or shows(then, sensor, froze_hard)
+    })
+}
+
+fn is_in(layer: Layer, own: [Record], sensor: Int, year: Year) -> Bool {
+  layer.spans(year.depths[sensor]) or own.any(record => record.sensor == sensor)
 }
