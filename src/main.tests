@@ -677,3 +677,62 @@ test "a sensor that dies while it's frozen doesn't make a marked layer look safe
       }
   })
 }
+
+// Three summers in which thaw ends well above the second sensor, with a flat or a deepening trend.
+fn report_calm_summers(is_deepening: Bool, deepest: Str = "-9") {
+  for i in 1..=3 {
+    top = if is_deepening { i } else { 1 }
+    report_summer(2010 + i, "{top} {top - 10} -9 {deepest}")
+  }
+}
+
+// Says whether each mark's forecast owns up to thaw that may be out of sight.
+fn warnings() -> List<Bool> {
+  ask("FORECAST yana").lines()[2..].map(it => it.ends_with("or-sooner") or it.ends_with("unknown"))
+}
+
+test "a mark under a pocket whose bottom is only a minimum isn't made to look safe" {
+  with_server(() => {
+    install_yana("0 1 2 3")
+    for mark in ["calf 1.5 1.6", "tusk 3.05 3.2"] { expect ask("MARK yana {mark}") == "OK 0" }
+    report_calm_summers(each(true, false), deepest: "2")
+    expect ask("LAYERS yana").ends_with("pocket 2.818 >=3.000")
+    expect warnings() == [false, true]
+  })
+}
+
+test "thaw that passed every sensor before the trend began isn't forgotten" {
+  with_server(() => {
+    install_yana("0 1 2 3")
+    expect ask("MARK yana tusk 3.05 3.2") == "OK 0"
+    report_calm_summers(each(true, false))
+    expect warnings() == [false]
+    report_summer(2010, "9 8 7 6")
+    expect warnings() == [true]
+  })
+}
+
+test "a mark that's shown thawed once its sensor has died isn't made to look safe" {
+  with_server(() => {
+    install_yana("0 1 2 3")
+    for mark in ["calf 1.1 1.2", "tusk 2.9 3"] { expect ask("MARK yana {mark}") == "OK 0" }
+    report_calm_summers(each(true, false))
+    (opens, dies, closes) = each(("01-01", "01-31", "06-30"), ("07-01", "07-31", "12-31"))
+    report_days("2014-{opens}", "2014-{opens}", "1 -9 -9 -9")
+    expect warnings() == [false, false]
+
+    report_days("2014-{dies}", "2014-{closes}", "9 - -3 -9", 10)
+    expect ask("LAYERS yana").contains("thawed 0.000 1.500")
+    expect warnings() == [true, false]
+  })
+}
+
+test "June's thaw under a mark isn't ignored because the sensors above it are dead" {
+  with_server(() => {
+    install_yana("0 1 2 3")
+    expect ask("MARK yana calf 0.5 0.6") == "OK 0"
+    report_calm_summers(each(true, false))
+    expect report("2014-06-30T00:00:00Z - 1 -9 -9") == "ACK 1"
+    expect warnings() == [true]
+  })
+}
