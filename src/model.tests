@@ -133,15 +133,20 @@ fn bands(probes: [Probe]) -> List<Band> {
 
 data Model { story: Story, values: List<List<Value>> }
 
-fn Model.layers(self, at: Moment) -> List<Text> {
-  var probes = List<Probe>(), lines = List<Text>()
+fn Model.probes_at(self, at: Moment) -> List<Probe> {
+  var probes = List<Probe>()
   for sensor, values in @values {
     value = values.first_where(it => it.at == at) else continue
     depth = @story.depth(sensor, value.date.year)
     if depth >= 0 { probes.push(Probe { sensor, depth, warmth: value.warmth }) }
   }
 
-  for i, band in bands(probes) {
+  probes
+}
+
+fn Model.layers(self, at: Moment) -> List<Text> {
+  var lines = List<Text>()
+  for i, band in bands(@probes_at(at)) {
     kind = if not band.is_thawed { "frozen" } else if i == 0 { "thawed" } else { "pocket" }
     lines.push("{kind} {band.extent}")
   }
@@ -315,5 +320,43 @@ test "layers, thaw depths and winters are those of a plain model" (story: Story)
   for index in 0..readings.size by 7 {
     (at, _) = readings[index]
     expect ask(edit state, "LAYERS yana {at + 1h}")[1..] == model.layers(at)
+  }
+}
+
+// Says whether a reading lacks a sensor that the rest of its day or its season speaks for.
+fn Model.has_brief_gap(self, at: Moment) -> Bool {
+  date = time.date(at)
+  @season(date.year, is_winter: date.month <= 6).any(probe => {
+    values = @values[probe.sensor]
+    not values.any(it => it.at == at) and (probe.was_watched or values.any(it => it.date == date))
+  })
+}
+
+// This follows none of NOTES.md's rules for a forecast. It looks only for the harm.
+test "a mark that a reading shows thawed, or under a minimum, never looks safe" (story: Story) {
+  var state = story.play()
+  model = Model { story, values: List.filled_by(depths.size, sensor => story.values(sensor)) }
+
+  // Three later summers with little thaw give the forecast a trend.
+  for year in 2021..=2023 {
+    summer = time.Date { year, month: 7, day: 1 }.through(time.Date { year, month: 12, day: 31 })
+    lines = summer.chunks(11).map(dates => "{dates[0]}T00:00:00Z 1 -9 -9 -9")
+    _ = state.add_batch(batches.parse("BATCH yana\n{lines.join("\n")}"), day(9_000).start_of_day())
+  }
+
+  marks = List.filled_by(12, i => 200 * (i + 1))
+  for i, depth in marks {
+    _ = ask(edit state, "MARK yana {i.zero_pad(2)} {decimal(depth)} {decimal(depth)}")
+  }
+
+  outlooks = ask(edit state, "FORECAST yana")[1..]
+  for (at, _) in story.readings() {
+    if model.has_brief_gap(at) { continue }
+    for band in bands(model.probes_at(at)).filter(band => band.is_thawed) {
+      for i, depth in marks {
+        if depth < band.top or (depth > band.bottom and not band.extent.contains(">=")) { continue }
+        expect ["reached", "or-sooner", "unknown"].any(word => outlooks[i].contains(word))
+      }
+    }
   }
 }
