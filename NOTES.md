@@ -32,6 +32,7 @@
 - The trend is a least-squares line through at least 3 exact thaw depths, including `heaved` ones. `earliest` moves the line to pass through the year that was furthest beyond it. No forecast is earlier than the year after the last exact one.
 - A minimum after the first exact year that's deeper than the line, or that passed every sensor, adds `or-sooner` to a forecast and turns `not-approaching` into `unknown`.
 - So does a summer in which a sensor at or below the mark's top thawed, and no sensor above that one was watched and stayed frozen.
+- So does any season with thaw in or at the edge of a gap that the mark is in. There's a gap above the top working sensor, below the deepest, and around one that wasn't watched and was silent on a day when another worked. It runs to the nearest sensors that didn't drop out like that.
 - A mark is also `reached` if a pocket overlapped it at a season's warmest, but the trend doesn't follow pockets.
 - An `INSTALL` that describes a string differently drops its retirements and lifts, and keeps its marks. One that repeats the description changes nothing.
 - Every researcher may do everything, and all loggers share one key.

@@ -1,5 +1,6 @@
 // How soon thaw could reach a marked layer.
 import time
+import ./gaps
 import ./history { Year }
 import ./layers { Profile }
 import ./seasons { Season }
@@ -127,7 +128,12 @@ pub fn outlook(years: [Year], mark: Mark) -> Outlook {
 
   // Otherwise it gets a date just when the trend deepens. It's only called safe, or given a date
   // with no warning, if nothing outran the trend and thaw can't have passed it unseen.
-  spec may_be_passed = any year in years { was_unguarded(year.summer, mark) }
+  spec may_be_passed = any year in years {
+    was_unguarded(year.summer, mark)
+      or gaps.was_unseen(year.winter, mark)
+      or gaps.was_unseen(year.summer, mark)
+  }
+
   claim if result is not :reached(_) {
     match find_trend(years) {
       none => result is :unknown
@@ -141,9 +147,21 @@ pub fn outlook(years: [Year], mark: Mark) -> Outlook {
     }
   }
 
+  // Thaw at the deepest working sensor is only a minimum, so no mark below it ever looks safe.
+  claim every year in years {
+    if gaps.is_under_minimum(year.winter, mark) or gaps.is_under_minimum(year.summer, mark) {
+      result is :reached(_) | :unknown or (result is :approaching(exposure) and exposure.or_sooner)
+    }
+  }
+
   if years.first_where(year => reaches(year, mark)) is some(year) { return :reached(year.number) }
   found = find_trend(years) else return :unknown
-  or_sooner = found.is_outrun or years.any(year => may_have_passed(year.summer, mark))
+  or_sooner = found.is_outrun or years.any(year => {
+    may_have_passed(year.summer, mark)
+      or gaps.may_be_hidden(year.winter, mark)
+      or gaps.may_be_hidden(year.summer, mark)
+  })
+
   if found.line.is_deepening() { return :approaching(found.exposure(mark, or_sooner)) }
   if or_sooner { :unknown } else { :not_approaching }
 }

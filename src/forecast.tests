@@ -4,7 +4,7 @@ import ./seasons { Record }
 fn year_with(number: time.Year, sensors: [(Depth, Warmth)], was_watched: Bool = true) -> Year {
   records = List.filled_by(sensors.size, sensor => {
     (depth, warmest) = sensors[sensor]
-    Record { sensor, depth, coldest: -9_000, warmest, was_watched }
+    Record { sensor, depth, coldest: -9_000, warmest, was_watched, dropped_out: false }
   })
 
   Year {

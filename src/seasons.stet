@@ -14,7 +14,17 @@ pub table Half | first_month: time.Month | last_month: time.Month {
 pub const max_missing_days = 10
 
 // One sensor's season. It was watched if it worked from start to end, with no long silence.
-pub data Record { sensor: Int, depth: Depth, coldest: Warmth, warmest: Warmth, was_watched: Bool }
+pub data Record {
+  sensor: Int,
+  depth: Depth,
+  coldest: Warmth,
+  warmest: Warmth,
+  was_watched: Bool,
+
+  // It wasn't watched, and was silent on a day when another sensor worked. That tells a failed
+  // sensor from a stopped logger, or a season that isn't over.
+  dropped_out: Bool,
+}
 
 pub fn Record.at_coldest(self) -> Point { Point { depth: @depth, warmth: @coldest } }
 pub fn Record.at_warmest(self) -> Point { Point { depth: @depth, warmth: @warmest } }
@@ -68,6 +78,14 @@ spec fn never_fell_silent(sensor: Int, days: [Day], first: time.Date, last: time
   }
 }
 
+spec fn was_silent_alone(sensor: Int, days: [Day], first: time.Date, last: time.Date) -> Bool {
+  any day in days {
+    first <= day.date <= last
+      and seen(day, sensor, first, last) is none
+      and any span in day.spans { span is not none }
+  }
+}
+
 spec fn are_in_order(days: [Day]) -> Bool {
   every i in 0..days.size {
     every j in 0..i { days[j].date.day_number() < days[i].date.day_number() }
@@ -101,6 +119,7 @@ pub spec fn Record.sums_up(self, days: [Day], first: time.Date, last: time.Date)
   are_extremes(@coldest, @warmest, @sensor, days, first, last)
     and (was_heard or not @was_watched)
     and (@was_watched or not was_heard or not are_in_order(days))
+    and @dropped_out == (not @was_watched and was_silent_alone(@sensor, days, first, last))
 }
 
 // ## Summarizing
@@ -180,5 +199,10 @@ fn follow(sensor: Int, depth: Depth, first: time.Date, last: time.Date, days: [D
 
   longest_silence = max(longest_silence, last.day_number() + 1 - next_due)
   (coldest, warmest) = try extremes
-  Record { sensor, depth, coldest, warmest, was_watched: longest_silence <= max_missing_days }
+  was_watched = longest_silence <= max_missing_days
+  dropped_out = not was_watched and days.any(day => {
+    first <= day.date <= last and day.spans[sensor] is none and day.spans.any(it => it is not none)
+  })
+
+  Record { sensor, depth, coldest, warmest, was_watched, dropped_out }
 }

@@ -21,8 +21,16 @@ fn summer_without(first_silent: Int, silent_days: Int, depth: Int = 500) -> Seas
 const july_1 = 182
 
 test "a season has the extremes of its own days" {
-  expect summer_without(360, 6)?.records
-    == [Record { sensor: 0, depth: 500, coldest: -359, warmest: 359, was_watched: true }]
+  expect summer_without(360, 6)?.records == [
+    Record {
+      sensor: 0,
+      depth: 500,
+      coldest: -359,
+      warmest: 359,
+      was_watched: true,
+      dropped_out: false,
+    },
+  ]
 }
 
 test "a silence of over ten days, at either end or between, leaves a sensor unwatched" {
