@@ -100,7 +100,7 @@ Each step from a reading to an answer is proved by itself, for every input on wh
 **Storage and access**
 - A batch is acknowledged only after the store has confirmed a change. Adding a batch stores each reading as it was parsed. Adding a new reading takes it into its day's summary, and adding one again changes nothing. A reading is refused only if it doesn't fit its string or the calendar, or conflicts with another.
 - No request or batch alters or removes a stored reading.
-- A batch is stored or answered only after its signature is verified. A request is run only after its connection's token is accepted, and until then the client gets only fixed refusals. No other code calls the database's `state` or `change`, though its other methods aren't covered. This says nothing of timing, and whoever has the loggers' key can learn from refusals which strings and readings exist.
+- A batch is stored or answered only after its signature is verified. A request is run only after its connection's token is accepted, and until then the client gets only fixed refusals. No other code reads or changes the tables through the database, though a direct call of the library's `Store` port isn't ruled out. This says nothing of timing, and whoever has the loggers' key can learn from refusals which strings and readings exist.
 
 ## What's checked as it runs
 Every change is checked, so that a string with readings is never removed, and keeps its installation date, freezing point and depths.

@@ -23,6 +23,8 @@ claim never uses talk.respond except [talk.handle_connection]
 claim never uses collector.store_batch except [collector.handle_datagram]
 claim never uses saved_state.Database.change except [talk.respond, collector.store_batch]
 claim never uses saved_state.Database.state except [talk.respond]
+claim never uses saved_state.Database.read
+claim never uses saved_state.Database.write
 
 data Options is cli.Cli {
   listen: net.Address,   // where researchers connect, over TCP
