@@ -1,11 +1,15 @@
 # Notes
 
 ## Open questions about the spec
-- **How is frost heave to be seen?** The spec names no instrument but thermometers. The server infers heave from the daily temperature wave, and only warns. Depths change when a researcher enters a measured lift.
+- **How is frost heave to be seen?** The spec names no instrument but thermometers. The server infers heave from the daily temperature wave, and only warns. Depths change when a researcher enters a measured lift. A string that rises with its top sensor still buried is called `steady`, and `LAYERS` and `PAUSES` never carry the warning.
 - **What does "exposed" mean?** It's taken to mean that thaw touches the marked layer. Erosion and a sinking surface aren't modeled.
 - **Are the thresholds right for this station?** The spec gives none. A "long pause" is 7 days within 0.1 °C of freezing, winter is January to June, and a sensor that's silent for over 10 days has missed its season.
 - **Is ground at 0 °C frozen?** One reading can't say. It counts as frozen, unless it was thawed before and hasn't yet cooled past the pause near freezing.
-- **Does a frozen sensor that fell silent protect a marked layer?** If thaw was seen below it, nobody knows. The layer isn't called `reached`, but its forecast gets `or-sooner`. Where ground under the permafrost is thawed, any long outage or unfinished summer sets off that warning too.
+- **Does a frozen sensor that fell silent protect a marked layer?** If thaw was seen below it, nobody knows. The layer isn't called `reached`, but its forecast gets `or-sooner`. Where ground under the permafrost is thawed, any long outage or unfinished summer sets off that warning too. So does thaw next to a sensor that failed, or at the deepest one. None of these warnings ever ends. Should a researcher be able to clear one?
+- **Should the forecast follow a pocket that's rising toward a mark?** It follows only thaw from the surface, so such a mark can be `not-approaching` until the year it's `reached`. A second trend, of the pocket's top, would warn earlier.
+- **What if a pocket's sensor dies?** No later winter is `frozen-through`, since nobody saw the pocket freeze. The alternative is to go by the other sensors after some years.
+- **Should `LAYERS` remember a pocket through a long outage?** After a silence of over 10 days it shows ground in the pause as frozen, while `WINTERS` stays `unsure`. Remembering would risk showing a pocket that froze unseen.
+- **May a thaw depth be exact across a dead sensor?** If that gave no reading all summer, the depth is interpolated between its neighbors, however far apart, with no warning. It could be a minimum instead.
 
 ## Rules that must always hold
 1. A thawed pocket under frozen ground is always listed as a layer of its own, however thin it is.
@@ -20,14 +24,14 @@
 - A sensor isn't working if it gave no value, gave one outside -80 to 70 °C, is retired, or has been lifted out of the ground. One that's stuck or drifting is believed until it's retired.
 - The measured depth runs from the top working sensor to the deepest. With one sensor it's a layer of no thickness, and with none there are no layers.
 - A boundary is interpolated in a straight line between the nearest working sensors, to the millimeter, and is never on a sensor. A pocket that lies wholly between two sensors can't be seen.
-- A sensor that was over 0.1 °C above freezing counts as thawed on the days that follow, until it's over 0.1 °C below freezing or is silent for over 10 days. This goes by whole days, so a day with both clear thaw and clear frost leaves no thaw to remember.
+- A sensor that was over 0.1 °C above freezing counts as thawed on the days that follow, until it's over 0.1 °C below freezing or is silent for over 10 days. This goes by whole days, so a reading isn't judged by those earlier on its own day, and a day with both clear thaw and clear frost leaves no thaw to remember.
 - Winter is January to June, and summer is July to December. A sensor was watched if it had no silence of over 10 days in the season, counting both ends.
 - A year's thaw depth comes from each sensor's warmest reading of the summer, and ends above the first sensor that never thawed. Thaw at the top sensor is taken to reach the surface. If the top sensor never thawed, the answer is `>=0.000`.
 - A sensor *had thawed* before a winter if it thawed in the summer before. So had one that was once in an `unfrozen` pocket, or that's still working and was once over 0.1 °C above freezing, until a later season has it over 0.1 °C below freezing.
 - A winter is `unsure` if an unwatched sensor never froze, or if one that had thawed wasn't seen over 0.1 °C below freezing.
 - A pocket `last-froze` in the latest winter in which no other pocket overlapped it, and its sensors froze. Those are the ones inside it now and the ones that were at its depths then. One that had thawed has to have been seen over 0.1 °C below freezing. Any other that gave no reading that winter is left out.
 - A pause is 7 or more days with every reading within 0.1 °C of freezing. It may span silences of up to 2 days.
-- Heave shows only once the top sensor is out of the ground. It takes 14 frost-free days in July and August with 4 readings each, and a second sensor at least 10 cm down that still feels the daily wave. A loss of over a quarter of the damping between the two is a lift.
+- Heave shows only once the top sensor is out of the ground. It takes 14 frost-free days in July and August with 4 readings each, and a second sensor at least 10 cm down that still feels the daily wave. A loss of over a quarter of the damping between the two is a lift. Its height counts from the baseline year, where `LIFT` counts from the installation.
 - A `LIFT` ends the `heaved` warning from its year on, and starts a new baseline. Repeating the last lift clears a false alarm.
 - The trend is a least-squares line through at least 3 exact thaw depths, including `heaved` ones. `earliest` moves the line to pass through the year that was furthest beyond it. No forecast is earlier than the year after the last exact one.
 - A minimum after the first exact year that's deeper than the line, or that passed every sensor, adds `or-sooner` to a forecast and turns `not-approaching` into `unknown`.

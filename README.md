@@ -71,7 +71,7 @@ To undo, send `RETIRE string sensor -`, `LIFT string year -` or `MARK string lab
 | `HEAVE string` | Each year, with `baseline`, `steady`, `unknown` or a rough `lifted 0.100`. |
 | `FORECAST string` | `trend 0.0210 12`, in meters a year from that many years, or `trend unknown`. Then each mark's label and depths, with `reached 2024`, `expected 2061 earliest 2055`, `not-approaching` or `unknown`. |
 
-`>=` always means a minimum. `or-sooner` after a forecast means that thaw has outrun the measurements, or may have passed a silent sensor. `heaved` at the end of a line means that the string seems to have risen, so its depths are probably too large: measure it, and send `LIFT`. NOTES.md says how each answer is worked out.
+`>=` always means a minimum. `or-sooner` after a forecast means that thaw has outrun the measurements, or may have got to the mark where no sensor could see it. `heaved` at the end of a line means that the string seems to have risen, so its depths are probably too large: measure it, and send `LIFT`. NOTES.md says how each answer is worked out.
 
 ## What's proved
 Each step from a reading to an answer is proved by itself, for every input on which it returns. That none of them panics is only tested, and the proofs trust the libraries for storage, signatures and tokens.
@@ -79,7 +79,7 @@ Each step from a reading to an answer is proved by itself, for every input on wh
 **Sensors**
 - A reading's layers come from every working sensor and no other, each at the depth that its latest lift gives.
 - A day's summary keeps each sensor's lowest and highest plausible value, and a sensor is left out just on the days that it's retired.
-- Ground in the pause near freezing counts as thawed exactly when its thaw is remembered, which is from a day of clear thaw until clear frost or a silence of over 10 days.
+- Ground in the pause near freezing counts as thawed exactly when its thaw is remembered, which is from the day after a clear thaw through the next day with clear frost, or until a silence of over 10 days.
 - A season has every sensor in the ground that worked in it, with its coldest and warmest. A sensor is never called watched if it was silent for over 10 days, and otherwise it is, given the days in order. Remembering thaw never makes a season colder than was measured.
 
 **Layers and thaw depths**
@@ -88,14 +88,15 @@ Each step from a reading to an answer is proved by itself, for every input on wh
 - Thaw at the deepest working sensor is a minimum, in a reading's layers and in a year's thaw depth. A year's depth is exact just when the sensors on both sides of it were watched all summer, and a minimum is the depth of the last sensor that thaw reached from the top, or zero if there's none.
 
 **Winters**
-- A winter is `frozen-through` exactly when every sensor froze, and those that had thawed got past the pause. It's `unfrozen` exactly when a sensor that was watched all winter never froze.
+- A winter is `frozen-through` exactly when every sensor froze, and those that had thawed, as NOTES.md defines it, got past the pause. So it's never said after a pocket until each of that pocket's sensors has got past the pause or left the ground. It's `unfrozen` exactly when a sensor that was watched all winter never froze.
 - Every such sensor is in a pocket, every pocket has one, and no pocket takes in a sensor that froze. A pocket's bottom is a minimum exactly when no sensor below it froze.
-- A pocket never `last-froze` in a winter when one of its sensors stayed thawed.
+- A pocket never `last-froze` in a winter when one of its sensors, or one that was then at its depths, stayed thawed, or when another pocket overlapped it.
 
 **Forecasts**
 - A marked layer is `reached` exactly when a year's thaw depth got down to it, or thaw overlapped it at a season's warmest. The year is the first of those.
 - The trend is the least-squares line through all the exact thaw depths. A layer that isn't reached gets years just when that line deepens, and they're the first years that NOTES.md's rules allow.
-- Those years have `or-sooner`, and a flat trend gives `unknown`, exactly when a minimum outran the trend or thaw may have passed a silent sensor.
+- Those years have `or-sooner`, and a flat trend gives `unknown`, exactly when a minimum outran the trend or thaw may have passed a silent sensor or crossed a gap in the string.
+- If the deepest working sensor thawed in any season, no mark below it is `not-approaching`, or gets years without `or-sooner`.
 
 **Storage and access**
 - A batch is acknowledged only after the store has confirmed a change. Adding a batch stores each reading as it was parsed. Adding a new reading takes it into its day's summary, and adding one again changes nothing. A reading is refused only if it doesn't fit its string or the calendar, or conflicts with another.
@@ -107,6 +108,8 @@ Every change is checked, so that a string with readings is never removed, and ke
 
 ## What's only tested
 - **The code between the proved steps:** parsing, finding the stored days and years, carrying remembered thaw through them, and writing the replies. For `LAYERS`, `THAW` and `WINTERS` it's compared with a plain model on generated readings that come backward and twice (src/model.tests). `FORECAST`'s is tested on examples.
+- That a mark which a reading shows thawed is `reached`, `unknown` or `or-sooner`. This leaves out a reading that lacks a sensor only briefly, since the forecast believes that sensor's other readings.
+- That a write is safe to repeat.
 - That a valid batch is acknowledged, that it then survives crashes and disk faults, and that the order of batches doesn't matter.
 - Pauses, heave, the quotas, and where between its sensors a winter's pocket ends.
 
