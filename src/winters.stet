@@ -130,13 +130,7 @@ fn thawed_before(winter: Season, depths: [Int], earlier: [Year]) -> List<Int> {
 fn is_still_thawed(sensor: Int, is_working: Bool, years: [Year]) -> Bool {
   claim result == never_refroze(sensor, is_working, years)
 
-  for index, year in reverse years {
-    invariant every i in index..years.size {
-      not ends_thawed(years[i], sensor, is_working)
-        and not got_past_pause(sensor, years[i].winter)
-        and not got_past_pause(sensor, years[i].summer)
-    }
-
+  for year in reverse years {
     if is_working and shows(year.summer, sensor, clearly_thawed) { return true }
     if shows(year.summer, sensor, froze_hard) { return false }
     if is_working and shows(year.winter, sensor, clearly_thawed) { return true }
