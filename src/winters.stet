@@ -48,10 +48,7 @@ pub fn judge(winter: Season, depths: [Int], earlier: [Year]) -> Verdict {
   claim (result is :unfrozen) == any sensor in sensors { sensor.was_watched and sensor.coldest > 0 }
 
   if winter.records.any(record => record.was_watched and not froze(record)) { return :unfrozen }
-  refroze = thawed_before(winter, depths, earlier).all(sensor => {
-    winter.records.any(record => record.sensor == sensor and froze_hard(record))
-  })
-
+  refroze = every sensor in 0..depths.size { not is_in_doubt(sensor, winter, depths, earlier) }
   if refroze and winter.records.all(record => froze(record)) { :frozen_through } else { :unsure }
 }
 
@@ -106,23 +103,15 @@ spec fn had_thawed(sensor: Int, winter: Season, depths: [Int], earlier: [Year]) 
     and (got_above(0, sensor, earlier.last()?.summer) or never_refroze(sensor, is_working, earlier))
 }
 
-// Returns the sensors in the ground that have to get past the pause to count as frozen.
-fn thawed_before(winter: Season, depths: [Int], earlier: [Year]) -> List<Int> {
-  claim every sensor: Int {
-    result.has(sensor) == had_thawed(sensor, winter, depths, earlier)
-  }
+// Says whether a sensor had thawed, and wasn't seen to get past the pause in this winter.
+fn is_in_doubt(sensor: Int, winter: Season, depths: [Int], earlier: [Year]) -> Bool {
+  claim result
+    == (had_thawed(sensor, winter, depths, earlier) and not got_past_pause(sensor, winter))
 
-  var found = List<Int>()
-  for sensor, depth in depths {
-    if depth < 0 { continue }
-    is_working = winter.records.any(record => record.sensor == sensor)
-    if shows(earlier.last()?.summer, sensor, record => layers.is_thawed(record.warmest))
-        or is_still_thawed(sensor, is_working, earlier) {
-      found.push(sensor)
-    }
-  }
-
-  found
+  if depths[sensor] < 0 or shows(winter, sensor, froze_hard) { return false }
+  is_working = winter.records.any(it => it.sensor == sensor)
+  shows(earlier.last()?.summer, sensor, it => layers.is_thawed(it.warmest))
+    or is_still_thawed(sensor, is_working, earlier)
 }
 
 // A sensor that has died counts only if it was in a pocket. Otherwise one that died in any summer
@@ -310,10 +299,10 @@ fn all_froze(layer: Layer, own: [Record], year: Year, earlier: [Year]) -> Bool {
   inside = then.records.filter(record => is_in(layer, own, record.sensor, year))
   not inside.is_empty()
     and inside.all(record => froze(record))
+    and every sensor in 0..year.depths.size {
+      not (is_in(layer, own, sensor, year) and is_in_doubt(sensor, then, year.depths, earlier))
+    }
     and unfrozen_layers(then).all(pocket => not pocket.overlaps(layer))
-    and thawed_before(then, year.depths, earlier).all(sensor => {
-      not is_in(layer, own, sensor, year) or shows(then, sensor, froze_hard)
-    })
 }
 
 fn is_in(layer: Layer, own: [Record], sensor: Int, year: Year) -> Bool {

@@ -1,6 +1,6 @@
 // Runs the built server at its largest sizes, on real sockets and a real disk: thirty years of 64
-// sensors in full datagrams, and as many strings, marks and retirements as fit. It's killed before
-// anything is read back.
+// sensors in full datagrams, a century of pockets, and as many strings, marks and retirements as
+// fit. It's killed before anything is read back.
 //
 // PROGRAM is the server's path, and PORT is a free port.
 import codec
@@ -81,10 +81,24 @@ fn report_every_year(port: net.Port) {
   report(socket, body)
 }
 
+// Every other sensor thaws, stalls near freezing through fifty years with outages, and is then a
+// pocket for fifty more. So each pocket's past has to be searched as far back as it can be.
+fn report_stalled_century(port: net.Port) {
+  :ok(socket) = Udp.connect("127.0.0.1", port) else panic("there's no UDP socket")
+  for year in 1920..=2020 {
+    (pair, step) = if 1920 < year <= 1970 { (" -0.05 -0.05", 20) } else { (" -0.05 1", 10) }
+    dates = time.Date { year, month: 1, day: 1 }.through(time.Date { year, month: 12, day: 31 })
+    lines = dates.chunks(step).map(chunk => "{chunk[0]}T00:00:00Z{pair.repeat(32)}")
+    report(socket, "BATCH lena\n{lines.join("\n")}")
+  }
+}
+
 fn check(port: net.Port, request: Str, size: Int, last_line: Str) {
   started = Clock.monotonic()
   lines = ask(port, [request])
-  Console.print("{request}: {Clock.monotonic() - started}")
+  took = Clock.monotonic() - started
+  Console.print("{request}: {took}")
+  if took > 15s { panic("the reply was too slow") }
   found = lines.last() else ""
   if lines.size != size or not found.starts_with(last_line) {
     Console.print("got {lines.size} lines, ending with: {found}")
@@ -99,8 +113,10 @@ fn main() {
   _ = ask(port, ["INSTALL yana {first_year}-01-01 0 {depths}"])
   _ = ask(port, List.filled_by(1_000, i => "MARK yana bone-{i} 5 6"))
   _ = ask(port, List.filled_by(1_000, i => "RETIRE yana 64 {3_000 + i}-01-01"))
-  _ = ask(port, List.filled_by(9_999, i => "INSTALL spare-{i} 2020-01-01 0 {depths}"))
+  _ = ask(port, ["INSTALL lena 1920-01-01 0 {depths}"])
+  _ = ask(port, List.filled_by(9_998, i => "INSTALL spare-{i} 2020-01-01 0 {depths}"))
   report_every_year(port)
+  report_stalled_century(port)
   _ = exec.stop(first_run, :kill, 10s)
 
   server = start_server(port)
@@ -110,6 +126,7 @@ fn main() {
   check(port, "LAYERS yana", 3, "frozen 3.950 6.300")
   check(port, "THAW yana", 30, "2020 3.950")
   check(port, "WINTERS yana", 30, "2020 frozen-through 0.000 6.300")
+  check(port, "WINTERS lena", 51 * 32 + 50, "2020 unfrozen 6.205 >=6.300 never-seen-frozen")
   check(port, "PAUSES yana 2020", 0, "")
   check(port, "HEAVE yana", 30, "2020 unknown")
   check(port, "FORECAST yana", 1_001, "bone-999 5.000 6.000 expected 2031 earliest 2031")
