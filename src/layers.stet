@@ -160,6 +160,7 @@ pub fn find(profile: Profile) -> List<Layer> {
       }
     }
 
+    // A layer is finished only after it has taken in a sensor.
     invariant every layer in found {
       any sensor in points { layer.holds(sensor) }
     }
