@@ -736,3 +736,68 @@ test "June's thaw under a mark isn't ignored because the sensors above it are de
     expect warnings() == [true]
   })
 }
+
+// ## Pockets that close on a mark
+
+// Installs the string at the start of 2020, and marks its layers.
+fn install_marked(depths: Str, marks: [Str]) {
+  expect ask("INSTALL yana 2020-01-01 0 {depths}") == "OK 0"
+  for mark in marks { expect ask("MARK yana {mark}") == "OK 0" }
+}
+
+// Reports every day of a year. The top sensor reads -10 outside July and August.
+fn report_year(year: Int, top: Int, others: Str) {
+  report_days("{year}-01-01", "{year}-06-30", "-10 {others}")
+  report_days("{year}-07-01", "{year}-08-31", "{top} {others}")
+  report_days("{year}-09-01", "{year}-12-31", "-10 {others}")
+}
+
+fn listing(request: Str) -> List<Text> { ask(request).lines()[1..].map(line => "{line}") }
+
+test "a pocket that closes on a mark gets a year from three summers, and a warning from fewer" {
+  with_server(() => {
+    install_marked("0 1 2 3 4", ["calf 3.7 3.8", "tusk 2.1 2.2"])
+    for i in 0..2 {
+      report_year(2020 + i, 4, "-4 {i - 8} {i + 2} -4")
+      expect listing("FORECAST yana") == [
+        "trend unknown",
+        "calf 3.700 3.800 unknown pocket-reaches unknown",
+        "tusk 2.100 2.200 unknown pocket-reaches unknown",
+      ]
+    }
+
+    report_year(2022, 4, "-4 -6 4 -4")
+    expect listing("FORECAST yana") == [
+      "trend 0.0000 3",
+      "calf 3.700 3.800 unknown pocket-reaches 2025",
+      "tusk 2.100 2.200 unknown pocket-reaches 2026",
+    ]
+  })
+}
+
+test "a pocket that shrinks isn't approaching" {
+  with_server(() => {
+    install_marked("0 1 2 3 4", ["calf 3.7 3.8", "tusk 2.1 2.2"])
+    for i in 0..3 { report_year(2020 + i, 4, "-4 {-6 - i} {4 - i} -4") }
+    expect listing("FORECAST yana")
+      == ["trend 0.0000 3", "calf 3.700 3.800 not-approaching", "tusk 2.100 2.200 not-approaching"]
+  })
+}
+
+test "a pocket puts a forecast's years in doubt, unless it comes later than they do" {
+  with_server(() => {
+    install_marked("0 1 2 3 4", ["hair 0.8 0.9", "tusk 2.1 2.2"])
+    for i in 0..3 { report_year(2020 + i, i + 2, "{i - 8} {i - 8} {i + 2} -4") }
+    expect listing("FORECAST yana") == [
+      "trend 0.1000 3",
+      "hair 0.800 0.900 expected 2026 earliest 2026 pocket-reaches 2039",
+      "tusk 2.100 2.200 expected 2039 earliest 2039 or-sooner pocket-reaches 2026",
+    ]
+
+    for mark in ["hair 1.4 1.5", "tusk 1.5 1.5"] { expect ask("MARK yana {mark}") == "OK 0" }
+    expect listing("FORECAST yana")[1..] == [
+      "hair 1.400 1.500 expected 2032 earliest 2032 pocket-reaches 2033",
+      "tusk 1.500 1.500 expected 2033 earliest 2033 or-sooner pocket-reaches 2033",
+    ]
+  })
+}
