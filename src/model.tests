@@ -323,6 +323,12 @@ test "layers, thaw depths and winters are those of a plain model" (story: Story)
   }
 }
 
+// Returns just enough days for a sensor to be watched all summer.
+fn summer_dates(year: time.Year) -> List<time.Date> {
+  summer = time.Date { year, month: 7, day: 1 }.through(time.Date { year, month: 12, day: 31 })
+  summer.chunks(11).map(dates => dates[0])
+}
+
 // Says whether a reading lacks a sensor that the rest of its day or its season speaks for.
 fn Model.has_brief_gap(self, at: Moment) -> Bool {
   date = time.date(at)
@@ -339,8 +345,7 @@ test "a mark that a reading shows thawed, or under a minimum, never looks safe" 
 
   // Three later summers with little thaw give the forecast a trend.
   for year in 2021..=2023 {
-    summer = time.Date { year, month: 7, day: 1 }.through(time.Date { year, month: 12, day: 31 })
-    lines = summer.chunks(11).map(dates => "{dates[0]}T00:00:00Z 1 -9 -9 -9")
+    lines = summer_dates(year).map(date => "{date}T00:00:00Z 1 -9 -9 -9")
     _ = state.add_batch(batches.parse("BATCH yana\n{lines.join("\n")}"), day(9_000).start_of_day())
   }
 
@@ -357,6 +362,122 @@ test "a mark that a reading shows thawed, or under a minimum, never looks safe" 
         if depth < band.top or (depth > band.bottom and not band.extent.contains(">=")) { continue }
         expect ["reached", "or-sooner", "unknown"].any(word => outlooks[i].contains(word))
       }
+    }
+  }
+}
+
+// ## Pockets that move
+//
+// A story seldom has three watched summers with a pocket in each, so these are drawn whole.
+
+type Degrees = Int where 1 <= it <= 9
+
+// The sensor is dead all summer, or else dies halfway through it.
+data Failure { sensor: Int where 0 <= it < 7, is_dead: Bool }
+
+// There are sensors at 0 to 6 m. The top one thaws, and those at 2, 4 and 6 m may.
+data Summer { from_freezing: [Degrees; 7], stay_frozen: [Bool; 3], failure: Failure? }
+
+fn Summer.probes(self) -> List<Probe> {
+  var probes = List<Probe>()
+  for sensor, degrees in @from_freezing {
+    is_thawed = sensor == 0 or (sensor % 2 == 0 and not @stay_frozen[sensor / 2 - 1])
+    warmth = if is_thawed { 1_000 * degrees } else { -1_000 * degrees }
+    if @failure == Failure { sensor, is_dead: true } { continue }
+    was_watched = @failure?.sensor != sensor
+    probes.push(Probe { sensor, depth: 1_000 * sensor, warmth, was_watched })
+  }
+
+  probes
+}
+
+// The summers are those from 2021 on. Returns the words after each mark's depths.
+fn forecasts_after(summers: [Summer], marks: [(Int, Int)]) -> List<Text> {
+  var state = State()
+  _ = ask(edit state, "INSTALL yana {installed} 0 0 1 2 3 4 5 6")
+  for i, summer in summers {
+    probes = summer.probes()
+    lines = summer_dates(2021 + i).map(date => {
+      values = List.filled_by(7, sensor => {
+        probe =
+          probes.first_where(it => it.sensor == sensor and (it.was_watched or date.month < 10))
+        probe.map(it => decimal(it.warmth)) else "-"
+      })
+
+      "{date}T00:00:00Z {values.join(" ")}"
+    })
+
+    _ = state.add_batch(batches.parse("BATCH yana\n{lines.join("\n")}"), day(9_000).start_of_day())
+  }
+
+  for i, (top, bottom) in marks {
+    _ = ask(edit state, "MARK yana {i} {decimal(top)} {decimal(bottom)}")
+  }
+
+  ask(edit state, "FORECAST yana")[1..].map(line => line.words().list()[3..].join(" "))
+}
+
+data Edge { distance: Int, was_watched: Bool }
+
+// Returns the nearer edge of each pocket, for a mark that none of them touches.
+fn edges(probes: [Probe], top: Int, bottom: Int) -> List<Edge> {
+  bands(probes)[1..].filter(band => band.is_thawed).map(pocket => {
+    depth = if pocket.top > bottom { pocket.top } else { pocket.bottom }
+    upper = probes.last_where(probe => probe.depth <= depth)
+    lower = probes.first_where(probe => probe.depth > depth)
+    Edge {
+      distance: max(depth - bottom, top - depth),
+      was_watched: upper?.was_watched == true and lower?.was_watched == true,
+    }
+  })
+}
+
+// Returns what follows `pocket-reaches`, given the edges in each summer.
+fn arrival(summers: [List<Edge>]) -> Text? {
+  var points = List<(Int, Int)>()
+  for i, found in summers {
+    nearest = found.min_by(edge => (edge.distance, not edge.was_watched)) else continue
+    if nearest.was_watched { points.push((2021 + i, nearest.distance)) }
+  }
+
+  (last, _) = try points.last()
+  if points.size < 3 { return "unknown" }
+
+  // The line goes through the mean, and its slope is rise / run.
+  year_sum = points.sum(it => it.0)
+  rise = points.sum(((year, distance)) => (points.size * year - year_sum) * distance)
+  run = points.sum(((year, _)) => (points.size * year - year_sum) * year)
+  if rise >= 0 { return none }
+  total = points.sum(it => it.1)
+  var year = last + 1
+  while total * run + rise * (points.size * year - year_sum) > 0 { year += 1 }
+  "{year}"
+}
+
+test "a mark's forecast follows the nearest pocket" (drawn: [Summer; 5], missing: u8) {
+  summers = drawn[Int(missing) % 5..]
+  marks = [
+    (950, 1_050),
+    (1_400, 1_400),
+    (2_600, 2_700),
+    (2_950, 3_050),
+    (5_000, 5_000),
+    (6_500, 7_000),
+  ]
+  for i, line in forecasts_after(summers, marks) {
+    words = line.words().list()
+    if words[0] == "reached" {
+      expect words.size == 2
+      continue
+    }
+
+    (top, bottom) = marks[i]
+    expected = arrival(summers.map(summer => edges(summer.probes(), top, bottom)))
+    (before, ending) = line.cut_text(" pocket-reaches ")
+    expect ending.map(it => "{it}") == expected
+    if expected is some(year) {
+      comes_later = words[0] == "expected" and (year.to_int() else 0) > (words[1].to_int() else 0)
+      expect before == "unknown" or before.ends_with("or-sooner") or comes_later
     }
   }
 }
