@@ -6,7 +6,6 @@
 - **Are the thresholds right for this station?** The spec gives none. A "long pause" is 7 days within 0.1 °C of freezing, winter is January to June, and a sensor that's silent for over 10 days has missed its season.
 - **Is ground at 0 °C frozen?** One reading can't say. It counts as frozen, unless it was thawed before and hasn't yet cooled past the pause near freezing.
 - **Does a frozen sensor that fell silent protect a marked layer?** If thaw was seen below it, nobody knows. The layer isn't called `reached`, but its forecast gets `or-sooner`. Where ground under the permafrost is thawed, any long outage or unfinished summer sets off that warning too. So does thaw next to a sensor that failed, or at the deepest one. None of these warnings ever ends. Should a researcher be able to clear one?
-- **Should the forecast follow a pocket that's rising toward a mark?** It follows only thaw from the surface, so such a mark can be `not-approaching` until the year it's `reached`. A second trend, of the pocket's top, would warn earlier.
 - **What if a pocket's sensor dies?** No later winter is `frozen-through`, since nobody saw the pocket freeze. The alternative is to go by the other sensors after some years.
 - **Should `LAYERS` remember a pocket through a long outage?** After a silence of over 10 days it shows ground in the pause as frozen, while `WINTERS` stays `unsure`. Remembering would risk showing a pocket that froze unseen.
 - **May a thaw depth be exact across a dead sensor?** If that gave no reading all summer, the depth is interpolated between its neighbors, however far apart, with no warning. It could be a minimum instead.
@@ -19,6 +18,7 @@
 5. I'm never told that the ground froze through in a winter when a sensor stayed thawed.
 6. I'm never told that a marked layer has years left when thaw has already reached it.
 7. Nobody adds readings without the loggers' key, or reads or changes anything without a researcher's token.
+8. A marked layer is never `not-approaching` while the measured trend of a pocket closes on it.
 
 ## Other rules
 - A sensor isn't working if it gave no value, gave one outside -80 to 70 °C, is retired, or has been lifted out of the ground. One that's stuck or drifting is believed until it's retired.
@@ -37,7 +37,10 @@
 - A minimum after the first exact year that's deeper than the line, or that passed every sensor, adds `or-sooner` to a forecast and turns `not-approaching` into `unknown`.
 - So does a summer in which a sensor at or below the mark's top thawed, and no sensor above that one was watched and stayed frozen.
 - So does any season with thaw in or at the edge of a gap that the mark is in. There's a gap above the top working sensor, below the deepest, and around one that wasn't watched and was silent on a day when another worked. It runs to the nearest sensors that didn't drop out like that.
-- A mark is also `reached` if a pocket overlapped it at a season's warmest, but the trend doesn't follow pockets.
+- A mark is also `reached` if a pocket overlapped it at a season's warmest. A `reached` line has nothing after its year.
+- A mark's distance to the nearest pocket, above or below, is taken from the layers at each summer's warmest. The summer counts if the working sensors on both sides of that pocket's nearer edge were watched, so never if that edge is a minimum. If two pockets are equally near, either will do.
+- With 3 or more such summers, a least-squares line through the distances that shrinks gives `pocket-reaches` and the first year, after the last of them, in which it's at or below zero. With 1 or 2, it's `pocket-reaches unknown`.
+- Either ending turns `not-approaching` into `unknown`, and adds `or-sooner` to a forecast with years, unless the pocket's year is later than `expected`.
 - An `INSTALL` that describes a string differently drops its retirements and lifts, and keeps its marks. One that repeats the description changes nothing.
 - Every researcher may do everything, and all loggers share one key.
 - There's room for 10,000 strings, each with 1,000 marks and 1,000 retirements. Readings are kept for good, and only the disk limits them.

@@ -69,9 +69,9 @@ To undo, send `RETIRE string sensor -`, `LIFT string year -` or `MARK string lab
 | `WINTERS string` | `2024 frozen-through 0.000 5.000` or `2024 unsure 0.000 5.000`, with the depths that were measured. Or, for each pocket that lasted all winter, `2025 unfrozen 1.100 1.600 last-froze 2024`, which may end in `never-seen-frozen` instead. |
 | `PAUSES string year` | `0.500 2025-10-03 2025-11-20 49 thawed frozen`: a depth, the first and last days, their count, and the ground's state before and after. |
 | `HEAVE string` | Each year, with `baseline`, `steady`, `unknown` or a rough `lifted 0.100`. |
-| `FORECAST string` | `trend 0.0210 12`, in meters a year from that many years, or `trend unknown`. Then each mark's label and depths, with `reached 2024`, `expected 2061 earliest 2055`, `not-approaching` or `unknown`. |
+| `FORECAST string` | `trend 0.0210 12`, in meters a year from that many years, or `trend unknown`. Then each mark's label and depths, with `reached 2024`, `expected 2061 earliest 2055`, `not-approaching` or `unknown`. If a pocket is closing on the mark, the line ends in `pocket-reaches 2040`, and if one was measured in only one or two summers, in `pocket-reaches unknown`. |
 
-`>=` always means a minimum. `or-sooner` after a forecast means that thaw has outrun the measurements, or may have got to the mark where no sensor could see it. `heaved` at the end of a line means that the string seems to have risen, so its depths are probably too large: measure it, and send `LIFT`. NOTES.md says how each answer is worked out.
+`>=` always means a minimum. `or-sooner` after a forecast means that thaw has outrun the measurements, or may have got to the mark where no sensor could see it, or that a pocket may get there first. `heaved` at the end of a line means that the string seems to have risen, so its depths are probably too large: measure it, and send `LIFT`. NOTES.md says how each answer is worked out.
 
 ## What's proved
 Each step from a reading to an answer is proved by itself, for every input on which it returns. That none of them panics is only tested, and the proofs trust the libraries for storage, signatures and tokens.

@@ -3,6 +3,7 @@ import time
 import ./gaps
 import ./history { Year }
 import ./layers { Profile }
+import ./pockets { Arrival }
 import ./seasons { Season }
 import ./thaw
 import ./trend { Line, Sample }
@@ -10,6 +11,8 @@ import ./units { Depth }
 
 // A buried layer that matters, such as one with remains in it.
 pub data Mark { top: Depth, bottom: Depth } where 0 < top <= bottom
+
+pub fn Mark.distance_to(self, depth: Depth) -> Depth { max(max(@top - depth, depth - @bottom), 0) }
 
 // `line` is fitted to the `exact` thaw depths alone, since a minimum would drag it toward the
 // surface. `is_outrun` says that a minimum shows the thaw to be ahead of it, or out of sight.
@@ -89,11 +92,16 @@ pub fn find_trend(years: [Year]) -> Trend? {
 }
 
 // `expected` follows the trend. `earliest` supposes a summer as far beyond the trend as the worst
-// so far. If `or_sooner` is set, the thaw may have outrun the measurements, and even that may be
-// too late.
-pub data Exposure { expected: i128, earliest: i128, or_sooner: Bool }
+// so far. If `or_sooner` is set, the thaw may have outrun the measurements or a pocket may come
+// first, and even that may be too late.
+pub data Exposure { expected: i128, earliest: i128, or_sooner: Bool = false }
 
-pub type Outlook = reached(time.Year) | approaching(Exposure) | not_approaching | unknown
+// A layer that a pocket is on its way to can't be `not_approaching`.
+pub type Outlook =
+  | reached(time.Year)
+  | approaching(Exposure, Arrival?)
+  | not_approaching
+  | unknown(Arrival?)
 
 pub fn outlook(years: [Year], mark: Mark) -> Outlook {
   // A layer is never given time when a summer's thaw got down to it, or a sensor in it thawed.
@@ -127,7 +135,8 @@ pub fn outlook(years: [Year], mark: Mark) -> Outlook {
   }
 
   // Otherwise it gets a date just when the trend deepens. It's only called safe, or given a date
-  // with no warning, if nothing outran the trend and thaw can't have passed it unseen.
+  // with no warning, if nothing outran the trend, thaw can't have passed it unseen, and no pocket
+  // may come first.
   spec may_be_passed = any year in years {
     was_unguarded(year.summer, mark)
       or gaps.was_unseen(year.winter, mark)
@@ -136,34 +145,54 @@ pub fn outlook(years: [Year], mark: Mark) -> Outlook {
 
   claim if result is not :reached(_) {
     match find_trend(years) {
-      none => result is :unknown
+      none => result is :unknown(_)
       some(found) => match result {
-        :approaching(exposure) => found.line.slope > 0
+        :approaching(exposure, pocket) => found.line.slope > 0
           and found.predicts(exposure, mark)
-          and exposure.or_sooner == (found.is_outrun or may_be_passed)
-        :not_approaching => found.line.slope <= 0 and not found.is_outrun and not may_be_passed
-        else => found.line.slope <= 0 and (found.is_outrun or may_be_passed)
+          and exposure.or_sooner
+            == (found.is_outrun or may_be_passed or is_no_later(pocket, exposure.expected))
+        :unknown(pocket) =>
+          found.line.slope <= 0 and (found.is_outrun or may_be_passed or pocket is not none)
+        else => found.line.slope <= 0 and not found.is_outrun and not may_be_passed
       }
     }
+  }
+
+  // A pocket that's on its way is always reported.
+  claim match result {
+    :reached(_) => true
+    :approaching(_, pocket) | :unknown(pocket) => pocket == pockets.arrival(years, mark)
+    :not_approaching => pockets.arrival(years, mark) is none
   }
 
   // Thaw at the deepest working sensor is only a minimum, so no mark below it ever looks safe.
   claim every year in years {
     if gaps.is_under_minimum(year.winter, mark) or gaps.is_under_minimum(year.summer, mark) {
-      result is :reached(_) | :unknown or (result is :approaching(exposure) and exposure.or_sooner)
+      result is :reached(_) | :unknown(_)
+        or (result is :approaching(exposure, _) and exposure.or_sooner)
     }
   }
 
   if years.first_where(year => reaches(year, mark)) is some(year) { return :reached(year.number) }
-  found = find_trend(years) else return :unknown
-  or_sooner = found.is_outrun or years.any(year => {
+  pocket = pockets.arrival(years, mark)
+  found = find_trend(years) else return :unknown(pocket)
+  is_in_doubt = found.is_outrun or years.any(year => {
     may_have_passed(year.summer, mark)
       or gaps.may_be_hidden(year.winter, mark)
       or gaps.may_be_hidden(year.summer, mark)
   })
 
-  if found.line.is_deepening() { return :approaching(found.exposure(mark, or_sooner)) }
-  if or_sooner { :unknown } else { :not_approaching }
+  if found.line.is_deepening() {
+    exposure = found.exposure(mark)
+    or_sooner = is_in_doubt or (pocket is some(arrival) and arrival.may_be_by(exposure.expected))
+    return :approaching(Exposure { ..exposure, or_sooner }, pocket)
+  }
+
+  if is_in_doubt or pocket is not none { :unknown(pocket) } else { :not_approaching }
+}
+
+spec fn is_no_later(pocket: Arrival?, expected: Int) -> Bool {
+  pocket is some(arrival) and not (arrival is :in_year(year) and year > expected)
 }
 
 // Says that thaw was seen as deep as the mark, and no sensor above it was seen to stay frozen.
@@ -266,9 +295,9 @@ spec fn Trend.predicts(self, exposure: Exposure, mark: Mark) -> Bool {
     and (exposure.earliest == next_year or not @could_reach(exposure.earliest - 1, mark))
 }
 
-fn Trend.exposure(self, mark: Mark, or_sooner: Bool) -> Exposure {
+fn Trend.exposure(self, mark: Mark) -> Exposure {
   require @line.is_deepening()
-  claim @predicts(result, mark) and result.or_sooner == or_sooner
+  claim @predicts(result, mark)
 
   expected = @line.year_reaching(mark.top)
   var earliest = expected
@@ -284,5 +313,5 @@ fn Trend.exposure(self, mark: Mark, or_sooner: Bool) -> Exposure {
 
   // The line may have passed the mark already, in years that are known to have fallen short of it.
   next_year = i128(@exact[@exact.size - 1].year) + 1
-  Exposure { expected: max(expected, next_year), earliest: max(earliest, next_year), or_sooner }
+  Exposure { expected: max(expected, next_year), earliest: max(earliest, next_year) }
 }

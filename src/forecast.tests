@@ -26,7 +26,7 @@ fn thawing_to(depths: [Depth]) -> List<Year> {
 const bones = Mark { top: 2_000, bottom: 2_500 }
 
 fn approaching(expected: Int, earliest: Int, or_sooner: Bool = false) -> Outlook {
-  :approaching(Exposure { expected, earliest, or_sooner })
+  :approaching(Exposure { expected, earliest, or_sooner }, none)
 }
 
 test "a warm summer brings the earliest year forward" {
@@ -35,8 +35,9 @@ test "a warm summer brings the earliest year forward" {
 }
 
 test "there's no date without three exact years that deepen" {
-  expect outlook([], bones) == :unknown
-  expect outlook(thawing_to([1_000, 1_100]) + [year_with(2022, [(1_200, 1)])], bones) == :unknown
+  expect outlook([], bones) == :unknown(none)
+  expect outlook(thawing_to([1_000, 1_100]) + [year_with(2022, [(1_200, 1)])], bones)
+    == :unknown(none)
   expect outlook(thawing_to([1_000, 1_000, each(900, 1_000)]), bones) == :not_approaching
 }
 
@@ -56,7 +57,7 @@ test "a minimum that outruns the trend is never ignored" {
   expect outlook(rising + [ahead], bones) == approaching(2030, 2025, or_sooner: true)
   expect outlook(rising + [out_of_sight], bones) == approaching(2030, 2030, or_sooner: true)
   for latest in [ahead, out_of_sight] {
-    expect outlook(thawing_to([1_000, 1_000, 1_000]) + [latest], bones) == :unknown
+    expect outlook(thawing_to([1_000, 1_000, 1_000]) + [latest], bones) == :unknown(none)
   }
 }
 
@@ -64,5 +65,21 @@ test "a layer stays reached, whether by a summer's thaw, a minimum or a pocket b
   expect outlook(thawing_to([1_999, 2_000, 2_100, 900]), bones) == :reached(2021)
   expect outlook([year_with(2020, [(2_000, 1)])], bones) == :reached(2020)
   expect outlook([year_with(2020, [(2_000, -1), (3_000, 1)])], bones) == :reached(2020)
-  expect outlook([year_with(2020, [(2_002, -1), (3_000, 1)])], bones) == :unknown
+  expect outlook([year_with(2020, [(2_002, -1), (3_000, 1)])], bones) == :unknown(Arrival.unknown)
+}
+
+// Years from 2020 on, each with a steady thaw and a pocket that's this far below the bones.
+fn pocket_below(distances: [Depth]) -> List<Year> {
+  List.filled_by(distances.size, i => {
+    edge = bones.bottom + distances[i]
+    year_with(2020 + i, [(0, 1), (1_000, -1), (edge - 1, -1), (edge + 1, 1), (9_000, -1)])
+  })
+}
+
+test "a pocket is never forecast for a year in which it's known to have fallen short" {
+  expect outlook(pocket_below([2_000, 10, 10, 10]), bones) == :unknown(Arrival.in_year(2024))
+}
+
+test "a pocket that stays where it is isn't approaching" {
+  expect outlook(pocket_below([100, each(100, 50), 100]), bones) == :not_approaching
 }

@@ -666,14 +666,16 @@ test "a sensor that dies while it's frozen doesn't make a marked layer look safe
     report_days("2014-07-01", "2014-07-31", "1 -9 -9 -9", 10)
     report_days("2014-08-01", "2014-12-31", "9 - 1 -9", 10)
     expect ask("LAYERS yana").contains("thawed 0.000 2.100")
+
+    // At the sensors' warmest, that thaw is a pocket above the tusk.
     expect ask("FORECAST yana").lines()[2..]
       == if is_deepening {
         [
           "calf 1.000 1.100 expected 2020 earliest 2020 or-sooner",
-          "tusk 2.900 3.000 expected 2039 earliest 2039",
+          "tusk 2.900 3.000 expected 2039 earliest 2039 or-sooner pocket-reaches unknown",
         ]
       } else {
-        ["calf 1.000 1.100 unknown", "tusk 2.900 3.000 not-approaching"]
+        ["calf 1.000 1.100 unknown", "tusk 2.900 3.000 unknown pocket-reaches unknown"]
       }
   })
 }

@@ -5,6 +5,7 @@ import ./freezing
 import ./history { Year }
 import ./layers
 import ./pauses
+import ./pockets { Arrival }
 import ./protocol { Query }
 import ./rejection { Rejection }
 import ./state { State }
@@ -168,11 +169,19 @@ fn forecast_lines(state: State, name: Name) -> List<Text> {
 fn outlook_text(outlook: Outlook) -> Text {
   match outlook {
     :reached(year) => "reached {year}"
-    :approaching(exposure) => {
+    :approaching(exposure, pocket) => {
       doubt = if exposure.or_sooner { " or-sooner" } else { "" }
-      "expected {exposure.expected} earliest {exposure.earliest}{doubt}"
+      "expected {exposure.expected} earliest {exposure.earliest}{doubt}{pocket_warning(pocket)}"
     }
     :not_approaching => "not-approaching"
-    :unknown => "unknown"
+    :unknown(pocket) => "unknown{pocket_warning(pocket)}"
+  }
+}
+
+fn pocket_warning(pocket: Arrival?) -> Text {
+  match pocket {
+    some(:in_year(year)) => " pocket-reaches {year}"
+    some(:unknown) => " pocket-reaches unknown"
+    none => ""
   }
 }

@@ -1,5 +1,5 @@
-// A least-squares line through yearly thaw depths. It's kept as an exact fraction, so that rounding
-// can't turn a flat trend into a rising one, or move a forecast by a year.
+// A least-squares line through yearly thaw depths, or distances to a pocket. It's kept as an exact
+// fraction, so that rounding can't give a flat trend a slope, or move a forecast by a year.
 import time
 import ./units { Depth }
 
@@ -43,6 +43,8 @@ pub fn fit(samples: [Sample]) -> Line? {
 
 pub fn Line.is_deepening(self) -> Bool { @slope > 0 }
 
+pub fn Line.is_shrinking(self) -> Bool { @slope < 0 }
+
 pub fn Line.millimeters_per_year(self) -> F64 { F64(@slope) / F64(@scale) }
 
 pub fn Line.is_shallower_than(self, sample: Sample) -> Bool {
@@ -62,4 +64,13 @@ pub fn Line.year_reaching(self, depth: Depth) -> i128 {
   claim @intercept + @slope * (result - 1) < @scale * depth
 
   (@scale * depth - @intercept + @slope - 1).floor_div(@slope)
+}
+
+pub fn Line.year_reaching_zero(self) -> i128 {
+  require @is_shrinking()
+
+  // It's the first year in which the line is at or below zero.
+  claim @intercept + @slope * result <= 0 < @intercept + @slope * (result - 1)
+
+  Line { ..self, intercept: -@intercept, slope: -@slope }.year_reaching(0)
 }

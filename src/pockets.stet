@@ -1,0 +1,56 @@
+// How soon a pocket could reach a marked layer, from above or below.
+import ./forecast { Mark }
+import ./history { Year }
+import ./layers { Layer, Profile }
+import ./seasons { Season }
+import ./trend { Sample }
+import ./units { Depth }
+
+// It's `unknown` if the pocket was measured in too few summers to show a trend.
+pub type Arrival = in_year(i128) | unknown
+
+pub fn Arrival.may_be_by(self, deadline: i128) -> Bool {
+  match self {
+    :in_year(year) => year <= deadline
+    :unknown => true
+  }
+}
+
+// `years` is in order. Returns none if no pocket was measured, or the nearest isn't getting closer.
+pub fn arrival(years: [Year], mark: Mark) -> Arrival? {
+  distances = years.filter_map(year => {
+    Sample { year: year.number, depth: try distance(try year.summer, mark) }
+  })
+
+  latest = try distances.last()
+  line = trend.fit(distances) else return :unknown
+  if not line.is_shrinking() { return none }
+
+  // The line may be at zero already, in years when the pocket is known to have fallen short.
+  :in_year(max(line.year_reaching_zero(), i128(latest.year) + 1))
+}
+
+// Returns how far the nearest pocket was from the mark, if the edge that faces it was watched.
+fn distance(summer: Season, mark: Mark) -> Depth? {
+  warmest = Profile { points: summer.records.map(record => record.at_warmest()) }
+  edges = layers.find(warmest).filter_map(layer => facing_edge(layer, mark))
+  nearest = try edges.map(edge => mark.distance_to(edge)).min()
+  is_measured = edges.any(edge => mark.distance_to(edge) == nearest and was_watched(edge, summer))
+  if is_measured { nearest } else { none }
+}
+
+// Returns none if the layer isn't a pocket.
+fn facing_edge(layer: Layer, mark: Mark) -> Depth? {
+  if layer.ground is not :pocket { return none }
+  if layer.bottom.depth < mark.top { layer.bottom.depth } else { layer.top }
+}
+
+// A bottom that's only a minimum is on the deepest sensor, so it has none below it.
+fn was_watched(edge: Depth, summer: Season) -> Bool {
+  sensors = summer.records
+  any i in 1..sensors.size {
+    sensors[i - 1].depth < edge < sensors[i].depth
+      and sensors[i - 1].was_watched
+      and sensors[i].was_watched
+  }
+}
