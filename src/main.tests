@@ -803,3 +803,13 @@ test "a pocket puts a forecast's years in doubt, unless it comes later than they
     ]
   })
 }
+
+test "a pocket that stays near a mark doesn't hide one that closes from the other side" {
+  with_server(() => {
+    install_marked("0 1 2 3 4 5", ["tusk 2.9 3"])
+    for i in 0..3 { report_year(2020 + i, 4, "-4 4 -1 {i - 8} {i + 2}") }
+    expect listing("LAYERS yana")[2..]
+      == ["pocket 1.500 2.800", "frozen 2.800 4.600", "pocket 4.600 >=5.000"]
+    expect listing("FORECAST yana") == ["trend 0.0000 3", "tusk 2.900 3.000 unknown"]
+  })
+}
