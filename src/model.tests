@@ -417,7 +417,7 @@ fn forecasts_after(summers: [Summer], marks: [(Int, Int)]) -> List<Text> {
   ask(edit state, "FORECAST yana")[1..].map(line => line.words().list()[3..].join(" "))
 }
 
-data Edge { distance: Int, was_watched: Bool }
+data Edge { distance: Int, is_below: Bool, was_watched: Bool }
 
 // Returns the nearer edge of each pocket, for a mark that none of them touches.
 fn edges(probes: [Probe], top: Int, bottom: Int) -> List<Edge> {
@@ -427,6 +427,7 @@ fn edges(probes: [Probe], top: Int, bottom: Int) -> List<Edge> {
     lower = probes.first_where(probe => probe.depth > depth)
     Edge {
       distance: max(depth - bottom, top - depth),
+      is_below: depth > bottom,
       was_watched: upper?.was_watched == true and lower?.was_watched == true,
     }
   })
@@ -472,12 +473,19 @@ test "a mark's forecast follows the nearest pocket" (drawn: [Summer; 5], missing
     }
 
     (top, bottom) = marks[i]
-    expected = arrival(summers.map(summer => edges(summer.probes(), top, bottom)))
+    found = summers.map(summer => edges(summer.probes(), top, bottom))
+    expected = arrival(found)
     (before, ending) = line.cut_text(" pocket-reaches ")
     expect ending.map(it => "{it}") == expected
     if expected is some(year) {
       comes_later = words[0] == "expected" and (year.to_int() else 0) > (words[1].to_int() else 0)
       expect before == "unknown" or before.ends_with("or-sooner") or comes_later
+    }
+
+    // Whichever pocket is nearest, a mark isn't safe while one closes on it from either side.
+    for is_below in [true, false] {
+      year = arrival(found.map(all => all.filter(edge => edge.is_below == is_below))) else continue
+      expect year == "unknown" or line != "not-approaching"
     }
   }
 }
