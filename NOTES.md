@@ -1,6 +1,7 @@
 # Notes
 
 ## Open questions about the spec
+- **Should a mark with pockets on both sides get a year for each?** `pocket-reaches` follows only the nearest, so one that keeps its distance hides one that closes from the other side. To keep rule 8, such a mark is `unknown` where it would be `not-approaching`. It gets no `pocket-reaches`, and a forecast with years gets no `or-sooner`.
 - **How is frost heave to be seen?** The spec names no instrument but thermometers. The server infers heave from the daily temperature wave, and only warns. Depths change when a researcher enters a measured lift. A string that rises with its top sensor still buried is called `steady`, and `LAYERS` and `PAUSES` never carry the warning.
 - **What does "exposed" mean?** It's taken to mean that thaw touches the marked layer. Erosion and a sinking surface aren't modeled.
 - **Are the thresholds right for this station?** The spec gives none. A "long pause" is 7 days within 0.1 °C of freezing, winter is January to June, and a sensor that's silent for over 10 days has missed its season.
@@ -41,6 +42,7 @@
 - A mark's distance to the nearest pocket, above or below, is taken from the layers at each summer's warmest. The summer counts if the working sensors on both sides of that pocket's nearer edge were watched, so never if that edge is a minimum. If two pockets are equally near, either will do.
 - With 3 or more such summers, a least-squares line through the distances that shrinks gives `pocket-reaches` and the first year, after the last of them, in which it's at or below zero. With 1 or 2, it's `pocket-reaches unknown`.
 - Either ending turns `not-approaching` into `unknown`, and adds `or-sooner` to a forecast with years, unless the pocket's year is later than `expected`.
+- A mark is also `unknown`, and not `not-approaching`, if the same line shrinks when it's fitted to just the pockets above the mark, or just those below. A pocket that's behind another on the same side isn't followed.
 - An `INSTALL` that describes a string differently drops its retirements and lifts, and keeps its marks. One that repeats the description changes nothing.
 - Every researcher may do everything, and all loggers share one key.
 - There's room for 10,000 strings, each with 1,000 marks and 1,000 retirements. Readings are kept for good, and only the disk limits them.

@@ -151,18 +151,22 @@ pub fn outlook(years: [Year], mark: Mark) -> Outlook {
           and found.predicts(exposure, mark)
           and exposure.or_sooner
             == (found.is_outrun or may_be_passed or is_no_later(pocket, exposure.expected))
-        :unknown(pocket) =>
-          found.line.slope <= 0 and (found.is_outrun or may_be_passed or pocket is not none)
+        :unknown(pocket) => found.line.slope <= 0
+          and (found.is_outrun
+            or may_be_passed
+            or pocket is not none
+            or pockets.closes_from_one_side(years, mark))
         else => found.line.slope <= 0 and not found.is_outrun and not may_be_passed
       }
     }
   }
 
-  // A pocket that's on its way is always reported.
+  // A pocket that's on its way is always reported, and never leaves the layer looking safe.
   claim match result {
     :reached(_) => true
     :approaching(_, pocket) | :unknown(pocket) => pocket == pockets.arrival(years, mark)
-    :not_approaching => pockets.arrival(years, mark) is none
+    :not_approaching =>
+      pockets.arrival(years, mark) is none and not pockets.closes_from_one_side(years, mark)
   }
 
   // Thaw at the deepest working sensor is only a minimum, so no mark below it ever looks safe.
@@ -188,7 +192,11 @@ pub fn outlook(years: [Year], mark: Mark) -> Outlook {
     return :approaching(Exposure { ..exposure, or_sooner }, pocket)
   }
 
-  if is_in_doubt or pocket is not none { :unknown(pocket) } else { :not_approaching }
+  if is_in_doubt or pocket is not none or pockets.closes_from_one_side(years, mark) {
+    :unknown(pocket)
+  } else {
+    :not_approaching
+  }
 }
 
 spec fn is_no_later(pocket: Arrival?, expected: Int) -> Bool {

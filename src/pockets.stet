@@ -18,31 +18,47 @@ pub fn Arrival.may_be_by(self, deadline: i128) -> Bool {
 
 // `years` is in order. Returns none if no pocket was measured, or the nearest isn't getting closer.
 pub fn arrival(years: [Year], mark: Mark) -> Arrival? {
-  distances = years.filter_map(year => {
-    Sample { year: year.number, depth: try distance(try year.summer, mark) }
-  })
-
-  latest = try distances.last()
-  line = trend.fit(distances) else return :unknown
+  samples = distances(years, mark, :either)
+  latest = try samples.last()
+  line = trend.fit(samples) else return :unknown
   if not line.is_shrinking() { return none }
 
   // The line may be at zero already, in years when the pocket is known to have fallen short.
   :in_year(max(line.year_reaching_zero(), i128(latest.year) + 1))
 }
 
+// A pocket that keeps its distance would hide one that's farther off on the mark's other side, so
+// this follows each side by itself.
+pub fn closes_from_one_side(years: [Year], mark: Mark) -> Bool {
+  [Side.above, :below].any(side => {
+    trend.fit(distances(years, mark, side)) is some(line) and line.is_shrinking()
+  })
+}
+
+// Where to look for a pocket, from the mark.
+type Side = above | below | either
+
+fn distances(years: [Year], mark: Mark, side: Side) -> List<Sample> {
+  years.filter_map(year => {
+    Sample { year: year.number, depth: try distance(try year.summer, mark, side) }
+  })
+}
+
 // Returns how far the nearest pocket was from the mark, if the edge that faces it was watched.
-fn distance(summer: Season, mark: Mark) -> Depth? {
+fn distance(summer: Season, mark: Mark, side: Side) -> Depth? {
   warmest = Profile { points: summer.records.map(record => record.at_warmest()) }
-  edges = layers.find(warmest).filter_map(layer => facing_edge(layer, mark))
+  edges = layers.find(warmest).filter_map(layer => facing_edge(layer, mark, side))
   nearest = try edges.map(edge => mark.distance_to(edge)).min()
   is_measured = edges.any(edge => mark.distance_to(edge) == nearest and was_watched(edge, summer))
   if is_measured { nearest } else { none }
 }
 
-// Returns none if the layer isn't a pocket.
-fn facing_edge(layer: Layer, mark: Mark) -> Depth? {
+// Returns none unless the layer is a pocket on that side of the mark.
+fn facing_edge(layer: Layer, mark: Mark, side: Side) -> Depth? {
   if layer.ground is not :pocket { return none }
-  if layer.bottom.depth < mark.top { layer.bottom.depth } else { layer.top }
+  if layer.bottom.depth < mark.top and side is not :below { return layer.bottom.depth }
+  if mark.bottom < layer.top and side is not :above { return layer.top }
+  none
 }
 
 // A bottom that's only a minimum is on the deepest sensor, so it has none below it.
