@@ -18,6 +18,18 @@ pub fn Arrival.may_be_by(self, deadline: i128) -> Bool {
 
 // `years` is in order. Returns none if no pocket was measured, or the nearest isn't getting closer.
 pub fn arrival(years: [Year], mark: Mark) -> Arrival? {
+  // One or two summers give a warning. More give a year just when their line shrinks, and it's the
+  // first after them in which the line is at or below zero.
+  spec measured = distances(years, mark, :either)
+  claim (result is some(:unknown)) == (1 <= measured.size <= 2)
+  claim (result is some(:in_year(_))) == (trend.fit(measured) is some(fitted) and fitted.slope < 0)
+  claim if result is some(:in_year(year)) and trend.fit(measured) is some(fitted) {
+    next_year = measured[measured.size - 1].year + 1
+    next_year <= year
+      and fitted.intercept + fitted.slope * year <= 0
+      and (year == next_year or fitted.intercept + fitted.slope * (year - 1) > 0)
+  }
+
   samples = distances(years, mark, :either)
   latest = try samples.last()
   line = trend.fit(samples) else return :unknown
