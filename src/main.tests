@@ -813,3 +813,63 @@ test "a pocket that stays near a mark doesn't hide one that closes from the othe
     expect listing("FORECAST yana") == ["trend 0.0000 3", "tusk 2.900 3.000 unknown"]
   })
 }
+
+// ## Sensors that are dead all season
+
+test "a sensor that's dead or retired all summer makes a thaw depth rough, and leaves a gap" {
+  with_server(() => {
+    install_marked("0 1 2 3", ["calf 2.5 2.6", "tusk 1.5 1.6"])
+    second = each("-", "-6")
+    for i, value in ["-8", "-7", second] { report_year(2020 + i, i + 2, "{value} -12 -12") }
+    if second != "-" { expect ask("RETIRE yana 2 2022-01-01") == "OK 0" }
+
+    expect listing("THAW yana") == ["2020 0.200", "2021 0.300", "2022 0.500 rough 0.000 2.000"]
+    expect listing("FORECAST yana") == [
+      "trend 0.1500 3 rough",
+      "calf 2.500 2.600 expected 2036 earliest 2036",
+      "tusk 1.500 1.600 expected 2029 earliest 2029 or-sooner",
+    ]
+    expect listing("WINTERS yana")[2] == "2022 frozen-through 0.000 3.000"
+  })
+}
+
+test "a sensor that's dead all winter leaves a gap beside that winter's thaw" {
+  with_server(() => {
+    install_yana("0 1 2 3")
+    for mark in ["calf 1.1 1.2", "tusk 2.9 3"] { expect ask("MARK yana {mark}") == "OK 0" }
+    report_calm_summers(each(true, false))
+    report_winter(2012, "-1 - -9 -9")
+    expect warnings() == [false, false]
+    report_winter(2013, "1 - -9 -9")
+    expect warnings() == [true, false]
+  })
+}
+
+test "only a depth between a dead sensor's neighbors is rough, and only a trend that uses one" {
+  with_server(() => {
+    install_yana("0 1 2 3 4")
+    report_summer(2011, "9 - 1 -1 -9")
+    report_summer(2012, "1 -1 - -9 -9")
+    report_summer(2013, "9 - - 1 -")
+    report_summer(2014, "- 1 -1 -9 -")
+    expect listing("THAW yana") == ["2011 2.500", "2012 0.500", "2013 >=3.000", "2014 1.500"]
+    expect listing("FORECAST yana") == ["trend -0.2143 3"]
+
+    report_summer(2010, "9 1 - - -2")
+    expect listing("THAW yana")[0] == "2010 2.000 rough 1.000 4.000"
+    expect listing("FORECAST yana") == ["trend -0.2143 4 rough"]
+  })
+}
+
+test "rough comes before heaved" {
+  with_server(() => {
+    install_yana("0 0.3 1")
+    for (year, lower_wave) in [(2011, 1), (2012, 2)] { report_waves(year, lower_wave) }
+    for year in 2013..=2014 { report_summer(year, "1 - -1") }
+    expect listing("FORECAST yana") == ["trend unknown heaved"]
+
+    report_summer(2015, "1 - -1")
+    expect listing("THAW yana")[4] == "2015 0.500 rough 0.000 1.000 heaved"
+    expect listing("FORECAST yana") == ["trend 0.0000 3 rough heaved"]
+  })
+}
