@@ -133,6 +133,10 @@ fn bands(probes: [Probe]) -> List<Band> {
 
 data Model { story: Story, values: List<List<Value>> }
 
+fn Model.new(story: Story) -> Model {
+  Model { story, values: List.filled_by(depths.size, sensor => story.values(sensor)) }
+}
+
 fn Model.probes_at(self, at: Moment) -> List<Probe> {
   var probes = List<Probe>()
   for sensor, values in @values {
@@ -182,8 +186,10 @@ fn Model.thaw(self, year: Int) -> List<Text> {
   for i in 1..probes.size {
     (above, below) = (probes[i - 1], probes[i])
     if below.warmth > 0 { continue }
-    if above.was_watched and below.was_watched { return [decimal(crossing(above, below))] }
-    return [">={decimal(above.depth)}"]
+    if not (above.was_watched and below.was_watched) { return [">={decimal(above.depth)}"] }
+    exact = decimal(crossing(above, below))
+    if below.sensor == above.sensor + 1 { return [exact] }
+    return ["{exact} rough {decimal(above.depth)} {decimal(below.depth)}"]
   }
 
   [">={decimal(probes[probes.size - 1].depth)}"]
@@ -312,7 +318,7 @@ fn Story.play(self) -> State {
 
 test "layers, thaw depths and winters are those of a plain model" (story: Story) {
   var state = story.play()
-  model = Model { story, values: List.filled_by(depths.size, sensor => story.values(sensor)) }
+  model = Model(story)
   expect ask(edit state, "THAW yana") == by_year(year => model.thaw(year))
   expect ask(edit state, "WINTERS yana") == by_year(year => model.winter(year))
 
@@ -338,29 +344,61 @@ fn Model.has_brief_gap(self, at: Moment) -> Bool {
   })
 }
 
-// This follows none of NOTES.md's rules for a forecast. It looks only for the harm.
-test "a mark that a reading shows thawed, or under a minimum, never looks safe" (story: Story) {
-  var state = story.play()
-  model = Model { story, values: List.filled_by(depths.size, sensor => story.values(sensor)) }
+const mark_depths = List.filled_by(12, i => 200 * (i + 1))
 
-  // Three later summers with little thaw give the forecast a trend.
+// Returns FORECAST's lines, once three later summers with little thaw have given it a trend.
+fn Story.forecast(self) -> List<Text> {
+  var state = @play()
   for year in 2021..=2023 {
     lines = summer_dates(year).map(date => "{date}T00:00:00Z 1 -9 -9 -9")
     _ = state.add_batch(batches.parse("BATCH yana\n{lines.join("\n")}"), day(9_000).start_of_day())
   }
 
-  marks = List.filled_by(12, i => 200 * (i + 1))
-  for i, depth in marks {
+  for i, depth in mark_depths {
     _ = ask(edit state, "MARK yana {i.zero_pad(2)} {decimal(depth)} {decimal(depth)}")
   }
 
-  outlooks = ask(edit state, "FORECAST yana")[1..]
+  ask(edit state, "FORECAST yana")
+}
+
+fn looks_safe(outlook: Str) -> Bool {
+  not ["reached", "or-sooner", "unknown"].any(word => outlook.contains(word))
+}
+
+// This follows none of NOTES.md's rules for a forecast. It looks only for the harm.
+test "a mark that a reading shows thawed, or under a minimum, never looks safe" (story: Story) {
+  model = Model(story)
+  outlooks = story.forecast()[1..]
   for (at, _) in story.readings() {
     if model.has_brief_gap(at) { continue }
     for band in bands(model.probes_at(at)).filter(band => band.is_thawed) {
-      for i, depth in marks {
+      for i, depth in mark_depths {
         if depth < band.top or (depth > band.bottom and not band.extent.contains(">=")) { continue }
-        expect ["reached", "or-sooner", "unknown"].any(word => outlooks[i].contains(word))
+        expect not looks_safe(outlooks[i])
+      }
+    }
+  }
+}
+
+test "a sensor that's dead all season never goes unnoticed beside thaw" (story: Story) {
+  model = Model(story)
+  lines = story.forecast()
+  is_rough = by_year(year => model.thaw(year)).any(line => line.contains("rough"))
+  expect lines[0].contains("rough") == is_rough
+
+  for year in 2011..=2020 {
+    for is_winter in [true, false] {
+      probes = model.season(year, is_winter)
+      for i in 1..probes.size {
+        (above, below) = (probes[i - 1], probes[i])
+        if below.sensor == above.sensor + 1 { continue }
+        had_thaw = (model.values[above.sensor] + model.values[below.sensor]).any(value => {
+          value.date.year == year and (value.date.month <= 6) == is_winter and value.warmth > 0
+        })
+
+        for at, depth in mark_depths {
+          if had_thaw and above.depth < depth < below.depth { expect not looks_safe(lines[at + 1]) }
+        }
       }
     }
   }
