@@ -15,9 +15,15 @@ pub data Mark { top: Depth, bottom: Depth } where 0 < top <= bottom
 pub fn Mark.distance_to(self, depth: Depth) -> Depth { max(max(@top - depth, depth - @bottom), 0) }
 
 // `line` is fitted to the `exact` thaw depths alone, since a minimum would drag it toward the
-// surface. `is_outrun` says that a minimum shows the thaw to be ahead of it, or out of sight.
-pub data Trend { line: Line, exact: List<Sample>, minimums: List<Sample>, is_outrun: Bool }
-  where exact.size > 0
+// surface. `is_outrun` says that a minimum shows the thaw to be ahead of it, or out of sight, and
+// `is_rough` that one of the exact depths was found across a dead sensor.
+pub data Trend {
+  line: Line,
+  exact: List<Sample>,
+  minimums: List<Sample>,
+  is_outrun: Bool,
+  is_rough: Bool,
+} where exact.size > 0
 
 spec fn exact_sample(year: Year) -> Sample? {
   reach = thaw.depth(try year.summer)
@@ -67,6 +73,13 @@ pub fn find_trend(years: [Year]) -> Trend? {
         or any sample in found.minimums { not found.line.is_as_deep(sample.year, sample.depth) })
   }
 
+  // It's rough just when some year's depth is.
+  claim if result is some(found) {
+    found.is_rough == any year in years {
+      year.summer is some(summer) and thaw.rough_between(summer) is not none
+    }
+  }
+
   var exact = List<Sample>(), minimums = List<Sample>(), passed_every_sensor = false
   for at, year in years {
     invariant exact == years[..at].filter_map(it => exact_sample(it))
@@ -88,7 +101,8 @@ pub fn find_trend(years: [Year]) -> Trend? {
 
   line = try trend.fit(exact)
   is_outrun = passed_every_sensor or minimums.any(sample => line.is_shallower_than(sample))
-  Trend { line, exact, minimums, is_outrun }
+  is_rough = years.any(it => it.summer is some(summer) and thaw.rough_between(summer) is not none)
+  Trend { line, exact, minimums, is_outrun, is_rough }
 }
 
 // `expected` follows the trend. `earliest` supposes a summer as far beyond the trend as the worst

@@ -11,7 +11,7 @@ fn year_with(number: time.Year, sensors: [(Depth, Warmth)], was_watched: Bool = 
     number,
     depths: [],
     winter: none,
-    summer: Season { records },
+    summer: Season { records, dead: [] },
     wave: none,
     heave: :unknown,
     is_heaved: false,

@@ -26,7 +26,7 @@ spec fn links_thaw_to(mark: Mark, gap: Int, season: Season) -> Bool {
     }
 }
 
-// The gaps in a string are above it, below it, and at each sensor that dropped out.
+// The gaps in a string are above it, below it, and at each sensor that dropped out or was dead.
 pub spec fn was_unseen(season: Season?, mark: Mark) -> Bool {
   known = season else return false
   links_thaw_to(mark, -1, known)
@@ -34,6 +34,7 @@ pub spec fn was_unseen(season: Season?, mark: Mark) -> Bool {
     or any record in known.records {
       record.dropped_out and links_thaw_to(mark, record.depth, known)
     }
+    or any depth in known.dead { links_thaw_to(mark, depth, known) }
 }
 
 // Says whether the mark is in ground that nothing was measuring, and that had thaw beside it.
@@ -45,6 +46,7 @@ pub fn may_be_hidden(season: Season?, mark: Mark) -> Bool {
   may_spread_across(above_all, known, mark)
     or may_spread_across(below_all, known, mark)
     or known.records.any(it => it.dropped_out and may_spread_across(it.depth, known, mark))
+    or known.dead.any(depth => may_spread_across(depth, known, mark))
 }
 
 // A gap runs from the depth `gap` up and down to the nearest sensors that kept working.

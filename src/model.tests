@@ -346,8 +346,8 @@ fn Model.has_brief_gap(self, at: Moment) -> Bool {
 
 const mark_depths = List.filled_by(12, i => 200 * (i + 1))
 
-// Returns FORECAST's lines, once three later summers with little thaw have given it a trend.
-fn Story.forecast(self) -> List<Text> {
+// Adds marks, and three later summers with little thaw that give the forecast a trend.
+fn Story.play_with_marks(self) -> State {
   var state = @play()
   for year in 2021..=2023 {
     lines = summer_dates(year).map(date => "{date}T00:00:00Z 1 -9 -9 -9")
@@ -358,7 +358,7 @@ fn Story.forecast(self) -> List<Text> {
     _ = ask(edit state, "MARK yana {i.zero_pad(2)} {decimal(depth)} {decimal(depth)}")
   }
 
-  ask(edit state, "FORECAST yana")
+  state
 }
 
 fn looks_safe(outlook: Str) -> Bool {
@@ -367,8 +367,9 @@ fn looks_safe(outlook: Str) -> Bool {
 
 // This follows none of NOTES.md's rules for a forecast. It looks only for the harm.
 test "a mark that a reading shows thawed, or under a minimum, never looks safe" (story: Story) {
+  var state = story.play_with_marks()
   model = Model(story)
-  outlooks = story.forecast()[1..]
+  outlooks = ask(edit state, "FORECAST yana")[1..]
   for (at, _) in story.readings() {
     if model.has_brief_gap(at) { continue }
     for band in bands(model.probes_at(at)).filter(band => band.is_thawed) {
@@ -381,10 +382,11 @@ test "a mark that a reading shows thawed, or under a minimum, never looks safe" 
 }
 
 test "a sensor that's dead all season never goes unnoticed beside thaw" (story: Story) {
+  var state = story.play_with_marks()
   model = Model(story)
-  lines = story.forecast()
-  is_rough = by_year(year => model.thaw(year)).any(line => line.contains("rough"))
-  expect lines[0].contains("rough") == is_rough
+  lines = ask(edit state, "FORECAST yana")
+  exact = ask(edit state, "THAW yana").filter(line => not line.contains(">="))
+  expect lines[0].contains("rough") == (exact.size >= 3 and exact.any(it => it.contains("rough")))
 
   for year in 2011..=2020 {
     for is_winter in [true, false] {

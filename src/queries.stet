@@ -110,7 +110,12 @@ fn heave_warning(is_heaved: Bool) -> Text {
 }
 
 fn thaw_line(year: Year) -> Text? {
-  "{year.number} {thaw.depth(try year.summer).text()}{heave_warning(year.is_heaved)}"
+  summer = try year.summer
+  rough = thaw.rough_between(summer).map(((top, bottom)) => {
+    " rough {format_thousandths(top)} {format_thousandths(bottom)}"
+  })
+
+  "{year.number} {thaw.depth(summer).text()}{rough else ""}{heave_warning(year.is_heaved)}"
 }
 
 fn winter_lines(years: [Year]) -> List<Text> {
@@ -152,7 +157,8 @@ fn heave_line(year: Year) -> Text {
 fn forecast_lines(state: State, name: Name) -> List<Text> {
   years = state.history(name)
   summary = forecast.find_trend(years).map(found => {
-    "{(found.line.millimeters_per_year() / 1_000.0).to_fixed(4)} {found.exact.size}"
+    rough = if found.is_rough { " rough" } else { "" }
+    "{(found.line.millimeters_per_year() / 1_000.0).to_fixed(4)} {found.exact.size}{rough}"
   })
 
   warning = heave_warning(years.any(year => year.is_heaved))

@@ -29,8 +29,9 @@ pub data Record {
 pub fn Record.at_coldest(self) -> Point { Point { depth: @depth, warmth: @coldest } }
 pub fn Record.at_warmest(self) -> Point { Point { depth: @depth, warmth: @warmest } }
 
-// The sensors that were in the ground and worked at all, from the top down.
-pub data Season { records: List<Record> }
+// `records` has the sensors that were in the ground and worked at all, from the top down, and
+// `dead` has the depths of the others that were in the ground.
+pub data Season { records: List<Record>, dead: List<Depth> }
   where records.size > 0
     and every i in 1..records.size { records[i - 1].depth + layers.min_gap <= records[i].depth }
 
@@ -144,16 +145,28 @@ pub fn summarize(year: time.Year, half: Half, depths: [Int], days: [Day]) -> Sea
     }
   }
 
+  // The others that are in the ground, and only those, are dead.
+  claim if result is some(season) {
+    every depth: Depth {
+      season.dead.has(depth) == any sensor, position in depths {
+        position == depth and not ever_worked(sensor, days, opens, closes)
+      }
+    }
+  }
+
   first = time.Date { year, month: half.first_month, day: 1 }
   last = time.YearMonth { year, month: half.last_month }.last_day()
 
-  var records = List<Record>()
+  var records = List<Record>(), dead = List<Depth>()
   for sensor, position in depths {
     depth = Depth.of(position) else continue
-    if follow(sensor, depth, first, last, days) is some(record) { records.push(record) }
+    match follow(sensor, depth, first, last, days) {
+      some(record) => records.push(record)
+      none => dead.push(depth)
+    }
   }
 
-  if records.is_empty() { none } else { Season { records } }
+  if records.is_empty() { none } else { Season { records, dead } }
 }
 
 fn follow(sensor: Int, depth: Depth, first: time.Date, last: time.Date, days: [Day]) -> Record? {

@@ -1,6 +1,7 @@
 // How deep a summer's thaw went.
 import ./layers { Reach }
-import ./seasons { Season }
+import ./seasons { Record, Season }
+import ./units { Depth }
 
 // The thaw ends above the first sensor that stayed frozen all summer. So it includes what's still
 // thawing under autumn's new frost, but not a pocket that's sealed inside the permafrost.
@@ -53,4 +54,33 @@ pub fn depth(summer: Season) -> Reach {
   } else {
     Reach { depth: above.depth, is_minimum: true }
   }
+}
+
+// Says that the thaw ends between two working sensors, and that a dead one is between them too.
+spec fn ends_in_gap(summer: Season, above: Record, below: Record) -> Bool {
+  above.depth < depth(summer).depth < below.depth
+    and any dead in summer.dead { above.depth < dead < below.depth }
+}
+
+// An exact depth is rough if there's a dead sensor between the two that it comes from. Returns the
+// depths of those two if so.
+pub fn rough_between(summer: Season) -> (Depth, Depth)? {
+  spec sensors = summer.records
+  claim (result is not none)
+    == any i in 1..sensors.size { ends_in_gap(summer, sensors[i - 1], sensors[i]) }
+  claim if result is some((top, bottom)) {
+    not depth(summer).is_minimum and any i in 1..sensors.size {
+      sensors[i - 1].depth == top
+        and sensors[i].depth == bottom
+        and top < depth(summer).depth < bottom
+    }
+  }
+
+  end = depth(summer).depth
+  for i in 1..summer.records.size {
+    (top, bottom) = (summer.records[i - 1].depth, summer.records[i].depth)
+    if top < end < bottom and summer.dead.any(dead => top < dead < bottom) { return (top, bottom) }
+  }
+
+  none
 }
