@@ -873,3 +873,32 @@ test "rough comes before heaved" {
     expect listing("FORECAST yana") == ["trend 0.0000 3 rough heaved"]
   })
 }
+
+// ## The limits of heave
+
+// Reports four readings on every day of a year. Every sensor reads -10 outside July and August. In
+// them the upper two read 2, except at noon, when the top one reads 10.
+fn report_noons(year: time.Year, second_at_noon: Int, deeper: Str = "-4 -8") {
+  dates = time.Date { year, month: 1, day: 1 }.through(time.Date { year, month: 12, day: 31 })
+  for hour in ["00", "06", "12", "18"] {
+    warm = if hour == "12" { "10 {second_at_noon} {deeper}" } else { "2 2 {deeper}" }
+    lines = dates.map(date => {
+      "{date}T{hour}:00:00Z {if date.month is 7 | 8 { warm } else { "-10 -10 -10 -10" }}"
+    })
+
+    expect report(lines.join("\n")) == "ACK {lines.size}"
+  }
+}
+
+test "HEAVE says how large a lift could go unseen, and when one is only a minimum" {
+  with_server(() => {
+    (upper_two, expected) = each(
+      ("0 0.2", ["2021 steady within 0.050", "2022 lifted 0.100", "2023 lifted >=0.200"]),
+      ("0.2 0.4", ["2021 steady within 0.250", "2022 lifted 0.300", "2023 lifted >=0.400"]),
+    )
+
+    install_marked("{upper_two} 1 2", [])
+    for i, at_noon in [4, 4, 6, 10] { report_noons(2020 + i, at_noon) }
+    expect listing("HEAVE yana") == ["2020 baseline", expected[0], expected[1], expected[2]]
+  })
+}
