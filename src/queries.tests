@@ -105,3 +105,55 @@ test "the reports match simulated ground that warms until it no longer freezes t
 fn millimeters(word: Str) -> Int {
   units.parse_thousandths(word) else panic("that's an exact depth")
 }
+
+// ## Heave in ideal soil
+
+type Millimeters = Int where 0 <= it <= 500
+
+// Reports a July in which the wave is 60 °C in the air, and shrinks by a factor of e in every 40 cm
+// of soil. The string has secretly risen by `lift`.
+fn report_ideal_july(edit state: State, year: time.Year, lift: Int) {
+  waves = state.string("yana").depths.map(depth => {
+    (60_000.0 * (-F64(max(depth - lift, 0)) / 400.0).exp()).round().to_int()
+      else panic("it's small")
+  })
+
+  july_1 = time.Date { year, month: 7, day: 1 }.start_of_day()
+  entries = List.filled_by(4 * 14, i => Entry {
+    line: 0,
+    at: july_1 + 6h * i,
+    reading: Reading {
+      values: waves.map(wave => some(if i % 4 == 2 { 1_000 + wave } else { 1_000 })),
+    },
+  })
+
+  _ = state.add_batch(Batch { string: "yana", entries }, july_1 + 24h * 31)
+}
+
+fn heave_after(upper: Int, lower: Int, lift: Int) -> Text {
+  var state = State()
+  state.install("yana", SensorString(time.Date { year: 2001, month: 1, day: 1 }, 0, [upper, lower]))
+  report_ideal_july(edit state, 2001, 0)
+  report_ideal_july(edit state, 2002, lift)
+  run(state, :heave("yana"))[1].trim_prefix("2002 ")
+}
+
+test "what HEAVE says is true of the real lift" (
+  upper: Millimeters,
+  extra: Millimeters,
+  half: Millimeters,
+) {
+  (lower, lift) = (upper + 100 + extra, 2 * half)
+  finding = heave_after(upper, lower, lift)
+  if finding.strip_prefix("steady within ") is some(limit) {
+    expect lift <= millimeters(limit)
+
+    // Nor is the limit larger than it has to be.
+    expect heave_after(upper, lower, millimeters(limit) - 1) == finding
+    expect heave_after(upper, lower, millimeters(limit) + 1).starts_with("lifted")
+  } else if lift < lower {
+    expect finding == "lifted {format_thousandths(lift)}"
+  } else {
+    expect finding == "lifted >={format_thousandths(lower)}"
+  }
+}
