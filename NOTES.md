@@ -2,7 +2,6 @@
 
 ## Open questions about the spec
 - **Should a mark with pockets on both sides get a year for each?** `pocket-reaches` follows only the nearest, so one that keeps its distance hides one that closes from the other side. To keep rule 8, such a mark is `unknown` where it would be `not-approaching`. It gets no `pocket-reaches`, and a forecast with years gets no `or-sooner`.
-- **How is frost heave to be seen?** The spec names no instrument but thermometers. The server infers heave from the daily temperature wave, and only warns. Depths change when a researcher enters a measured lift. A string that rises with its top sensor still buried is called `steady`, and `LAYERS` and `PAUSES` never carry the warning.
 - **What does "exposed" mean?** It's taken to mean that thaw touches the marked layer. Erosion and a sinking surface aren't modeled.
 - **Are the thresholds right for this station?** The spec gives none. A "long pause" is 7 days within 0.1 °C of freezing, winter is January to June, and a sensor that's silent for over 10 days has missed its season.
 - **Is ground at 0 °C frozen?** One reading can't say. It counts as frozen, unless it was thawed before and hasn't yet cooled past the pause near freezing.
@@ -33,7 +32,9 @@
 - A winter is `unsure` if an unwatched sensor never froze, or if one that had thawed wasn't seen over 0.1 °C below freezing.
 - A pocket `last-froze` in the latest winter in which no other pocket overlapped it, and its sensors froze. Those are the ones inside it now and the ones that were at its depths then. One that had thawed has to have been seen over 0.1 °C below freezing. Any other that gave no reading that winter is left out.
 - A pause is 7 or more days with every reading within 0.1 °C of freezing. It may span silences of up to 2 days.
+- Heave is inferred from the daily temperature wave, and only warns. Depths change when a researcher enters a measured lift, and `LAYERS` and `PAUSES` never carry the warning.
 - Heave shows only once the top sensor is out of the ground. It takes 14 frost-free days in July and August with 4 readings each, and a second sensor at least 10 cm down that still feels the daily wave. A loss of over a quarter of the damping between the two is a lift. Its height counts from the baseline year, where `LIFT` counts from the installation.
+- The limit in `steady within` is rounded up to the millimeter. A lift is a minimum if, to the nearest millimeter, it's the lower sensor's whole depth.
 - A `LIFT` ends the `heaved` warning from its year on, and starts a new baseline. Repeating the last lift clears a false alarm.
 - The trend is a least-squares line through at least 3 exact thaw depths, including `heaved` ones. `earliest` moves the line to pass through the year that was furthest beyond it. No forecast is earlier than the year after the last exact one.
 - A minimum after the first exact year that's deeper than the line, or that passed every sensor, adds `or-sooner` to a forecast and turns `not-approaching` into `unknown`.

@@ -68,10 +68,14 @@ To undo, send `RETIRE string sensor -`, `LIFT string year -` or `MARK string lab
 | `THAW string` | `2025 1.240` for each year, or `2025 >=1.000` for a minimum. `2025 0.500 rough 0.000 2.000` was found between the sensors at those two depths, across one that didn't work all summer. |
 | `WINTERS string` | `2024 frozen-through 0.000 5.000` or `2024 unsure 0.000 5.000`, with the depths that were measured. Or, for each pocket that lasted all winter, `2025 unfrozen 1.100 1.600 last-froze 2024`, which may end in `never-seen-frozen` instead. |
 | `PAUSES string year` | `0.500 2025-10-03 2025-11-20 49 thawed frozen`: a depth, the first and last days, their count, and the ground's state before and after. |
-| `HEAVE string` | Each year, with `baseline`, `steady`, `unknown` or a rough `lifted 0.100`. |
+| `HEAVE string` | Each year, with `baseline`, `steady within 0.050`, `unknown`, a rough `lifted 0.100` or `lifted >=0.200`. |
 | `FORECAST string` | `trend 0.0210 12`, in meters a year from that many years, with `rough` if any of them was, or else `trend unknown`. Then each mark's label and depths, with `reached 2024`, `expected 2061 earliest 2055`, `not-approaching` or `unknown`. If a pocket is closing on the mark, the line ends in `pocket-reaches 2040`, and if one was measured in only one or two summers, in `pocket-reaches unknown`. |
 
 `>=` always means a minimum. `or-sooner` after a forecast means that thaw has outrun the measurements, or may have got to the mark where no sensor could see it, or that a pocket may get there first. `heaved` at the end of a line means that the string seems to have risen, so its depths are probably too large: measure it, and send `LIFT`. NOTES.md says how each answer is worked out.
+
+`HEAVE` compares the daily wave of temperature at the top working sensor with that at a lower one, so it has two limits that only measuring the string can settle:
+- **A small lift goes unseen.** `steady within` gives the largest that would: the soil above the upper sensor, plus a quarter of that between the two. With sensors at 0.25 and 0.5 m, that's 0.313 m.
+- **A large lift stops growing.** Once the lower sensor is out of the ground too, nothing more changes. So a lift that comes out as that sensor's whole depth is written `lifted >=0.200`, and the real one may be far larger.
 
 ## What's proved
 Each step from a reading to an answer is proved by itself, for every input on which it returns. That none of them panics is only tested, and the proofs trust the libraries for storage, signatures and tokens.

@@ -5,7 +5,7 @@
 // proportion to the soil between them. It falls once the upper sensor rises out of the ground.
 import time
 import ./days { Day, Span }
-import ./layers
+import ./layers { Reach }
 
 const min_soil = 100          // The millimeters of soil that have to be between the two sensors.
 const min_readings = 4        // It takes this many in a day to see its wave.
@@ -65,8 +65,9 @@ fn clear_wave(span: Span, smallest: Int) -> Int? {
   if is_clear { wave } else { none }
 }
 
-// A lift is a rough count of millimeters since the baseline.
-pub type Finding = unknown | baseline | steady | lifted(Int)
+// A lift is a rough count of millimeters since the baseline. `steady` has the largest that would go
+// unseen.
+pub type Finding = unknown | baseline | steady(Int) | lifted(Reach)
 
 // Compares a year with the first of the earlier ones that had the same setup.
 pub fn judge(measured: Measurement?, earlier: [Measurement]) -> Finding {
@@ -76,7 +77,15 @@ pub fn judge(measured: Measurement?, earlier: [Measurement]) -> Finding {
 
   // Once both sensors are in the air there's no more soil to lose, and the rest is noise.
   share_lost = min(1.0 - now.damping / baseline.damping, 1.0)
-  if share_lost <= tolerance { return :steady }
-  soil_lost = (share_lost * F64(now.soil)).round().to_int() else panic("it's at most the soil")
-  :lifted(now.cover + soil_lost)
+  if share_lost <= tolerance {
+    return :steady(now.lift_losing((tolerance * F64(now.soil)).ceil()))
+  }
+
+  lift = now.lift_losing((share_lost * F64(now.soil)).round())
+  :lifted(Reach { depth: lift, is_minimum: lift == now.cover + now.soil })
+}
+
+// No soil between the sensors is lost until the upper one is out of the ground.
+fn Measurement.lift_losing(self, soil_lost: F64) -> Int {
+  @cover + (soil_lost.to_int() else panic("it's at most the soil"))
 }

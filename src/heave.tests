@@ -17,19 +17,24 @@ fn finding_after(depths: [Int], later: [Day]) -> Finding {
 }
 
 test "a lift is found and measured, once the top sensor is well out of the ground" {
-  expect finding_after([0, 250, 500], summer([0, 250, 500], 0)) == :steady
-  expect finding_after([0, 250, 500], summer([0, 250, 500], 60)) == :steady
-  expect finding_after([0, 250, 500], summer([0, 250, 500], 70)) == :lifted(70)
-  expect finding_after([50, 60, 250], summer([50, 60, 250], 150)) == :lifted(150)
-  expect finding_after([0, 250, 500], summer([0, 250, 500], 400)) == :lifted(250)
+  expect finding_after([0, 250, 500], summer([0, 250, 500], 0)) == :steady(63)
+  expect finding_after([0, 250, 500], summer([0, 250, 500], 60)) == :steady(63)
+  expect finding_after([0, 250, 500], summer([0, 250, 500], 70))
+    == :lifted(Reach { depth: 70, is_minimum: false })
+  expect finding_after([50, 60, 250], summer([50, 60, 250], 150))
+    == :lifted(Reach { depth: 150, is_minimum: false })
+  expect finding_after([0, 250, 500], summer([0, 250, 500], 400))
+    == :lifted(Reach { depth: 250, is_minimum: true })
 }
 
 test "wetter or drier soil isn't a lift" {
-  expect finding_after([0, 250], summer([0, 250], 0, damping_depth: each(90.0, 150.0))) == :steady
+  expect finding_after([0, 250], summer([0, 250], 0, damping_depth: each(90.0, 150.0)))
+    == :steady(63)
 }
 
 test "a few odd days aren't a lift" {
-  expect finding_after([0, 250], summer([0, 250], 200)[..10] + summer([0, 250], 0)[10..]) == :steady
+  expect finding_after([0, 250], summer([0, 250], 200)[..10] + summer([0, 250], 0)[10..])
+    == :steady(63)
 }
 
 test "without a clear wave, nothing is said" {

@@ -588,8 +588,13 @@ test "heave is detected, and taints the years that follow until the string is me
     }
 
     report_summer(2014, "9 3 -1")
-    expect ask("HEAVE yana").lines()[1..]
-      == ["2011 baseline", "2012 steady", "2013 lifted 0.100", "2014 unknown", "2015 lifted 0.100"]
+    expect ask("HEAVE yana").lines()[1..] == [
+      "2011 baseline",
+      "2012 steady within 0.075",
+      "2013 lifted 0.100",
+      "2014 unknown",
+      "2015 lifted 0.100",
+    ]
     expect ask("THAW yana").lines()[2..5]
       == ["2012 >=0.300", "2013 >=0.300 heaved", "2014 0.825 heaved"]
     expect ask("FORECAST yana") == "OK 1\ntrend unknown heaved"

@@ -149,8 +149,8 @@ fn heave_line(year: Year) -> Text {
   match year.heave {
     :unknown => "{year.number} unknown"
     :baseline => "{year.number} baseline"
-    :steady => "{year.number} steady"
-    :lifted(lift) => "{year.number} lifted {format_thousandths(lift)}"
+    :steady(limit) => "{year.number} steady within {format_thousandths(limit)}"
+    :lifted(lift) => "{year.number} lifted {lift.text()}"
   }
 }
 

@@ -86,7 +86,9 @@ test "the reports match simulated ground that warms until it no longer freezes t
   // Each line starts with its year.
   for index, line in run(state, :heave("yana")) {
     expect line.contains("lifted") == (first_year + index >= heave_year)
-    if line.words().get(2) is some(lift) { expect (millimeters(lift) - true_lift).abs() <= 10 }
+    if line[5..].strip_prefix("lifted ") is some(lift) {
+      expect (millimeters(lift) - true_lift).abs() <= 10
+    }
   }
 
   state.string_to_edit("yana").record_lift(heave_year, true_lift)
