@@ -907,3 +907,14 @@ test "HEAVE says how large a lift could go unseen, and when one is only a minimu
     expect listing("HEAVE yana") == ["2020 baseline", expected[0], expected[1], expected[2]]
   })
 }
+
+test "a heaved year still reaches a mark and counts in the trend, which warns of it after a LIFT" {
+  with_server(() => {
+    install_marked("0 0.2 1 2", ["tusk 1.2 1.3"])
+    for year in 2020..=2022 { report_noons(year, 4) }
+    report_noons(2023, 6, deeper: "4 -4")
+    expect ask("LIFT yana 2024 0.1") == "OK 0"
+    expect report("2024-01-01T00:00:00Z -10 -10 -10 -10") == "ACK 1"
+    expect listing("FORECAST yana") == ["trend 0.2700 4 heaved", "tusk 1.200 1.300 reached 2023"]
+  })
+}
