@@ -114,6 +114,7 @@ fn main() {
   _ = ask(port, List.filled_by(1_000, i => "MARK yana bone-{i} 5 6"))
   _ = ask(port, List.filled_by(1_000, i => "RETIRE yana 64 {3_000 + i}-01-01"))
   _ = ask(port, ["INSTALL lena 1920-01-01 0 {depths}"])
+  _ = ask(port, List.filled_by(1_000, i => "MARK lena bone-{i} 3.2 3.2"))
   _ = ask(port, List.filled_by(9_998, i => "INSTALL spare-{i} 2020-01-01 0 {depths}"))
   report_every_year(port)
   report_stalled_century(port)
@@ -130,5 +131,6 @@ fn main() {
   check(port, "PAUSES yana 2020", 0, "")
   check(port, "HEAVE yana", 30, "2020 unknown")
   check(port, "FORECAST yana", 1_001, "bone-999 5.000 6.000 expected 2031 earliest 2031")
+  check(port, "FORECAST lena", 1_001, "bone-999 3.200 3.200 unknown")
   if exec.stop(server, :term, 10s) is not :exited(0) { panic("the server didn't stop cleanly") }
 }
