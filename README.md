@@ -84,12 +84,13 @@ Each step from a reading to an answer is proved by itself, for every input on wh
 - A reading's layers come from every working sensor and no other, each at the depth that its latest lift gives.
 - A day's summary keeps each sensor's lowest and highest plausible value, and a sensor is left out just on the days that it's retired.
 - Ground in the pause near freezing counts as thawed exactly when its thaw is remembered, which is from the day after a clear thaw through the next day with clear frost, or until a silence of over 10 days.
-- A season has every sensor in the ground that worked in it, with its coldest and warmest. A sensor is never called watched if it was silent for over 10 days, and otherwise it is, given the days in order. Remembering thaw never makes a season colder than was measured.
+- A season has every sensor in the ground that worked in it, with its coldest and warmest, and counts just the others in the ground as dead. A sensor is never called watched if it was silent for over 10 days, and otherwise it is, given the days in order. Remembering thaw never makes a season colder than was measured.
 
 **Layers and thaw depths**
 - The layers run from the top working sensor to the deepest with no gap or overlap. Each has a sensor in it, and none takes in a sensor of the other kind. A thawed layer under a frozen one is always a separate pocket.
 - A boundary is within a millimeter of where the straight line between its two sensors crosses freezing.
 - Thaw at the deepest working sensor is a minimum, in a reading's layers and in a year's thaw depth. A year's depth is exact just when the sensors on both sides of it were watched all summer, and a minimum is the depth of the last sensor that thaw reached from the top, or zero if there's none.
+- A year's depth is `rough` exactly when it lies between two working sensors that have a dead one between them, and it names those two. A trend is `rough` exactly when one of its years is.
 
 **Winters**
 - A winter is `frozen-through` exactly when every sensor froze, and those that had thawed, as NOTES.md defines it, got past the pause. So it's never said after a pocket until each of that pocket's sensors has got past the pause or left the ground. It's `unfrozen` exactly when a sensor that was watched all winter never froze.
@@ -99,7 +100,8 @@ Each step from a reading to an answer is proved by itself, for every input on wh
 **Forecasts**
 - A marked layer is `reached` exactly when a year's thaw depth got down to it, or thaw overlapped it at a season's warmest. The year is the first of those.
 - The trend is the least-squares line through all the exact thaw depths. A layer that isn't reached gets years just when that line deepens, and they're the first years that NOTES.md's rules allow.
-- Those years have `or-sooner`, and a flat trend gives `unknown`, exactly when a minimum outran the trend or thaw may have passed a silent sensor or crossed a gap in the string.
+- Those years have `or-sooner`, and a flat trend gives `unknown`, when a minimum outran the trend, or thaw may have passed a silent sensor or crossed a gap in the string, including one left by a dead sensor. The only other cause of either is a pocket.
+- Given a mark's distances to the nearest pocket, it gets `pocket-reaches` exactly when it isn't reached and there are one or two of them, or their line shrinks. The year is the first that NOTES.md's rule allows, and brings `or-sooner` unless it's later than `expected`. Such a mark is never `not-approaching`, and nor is one whose distances shrink on just one side. Finding the distances, and which summers count, is only tested.
 - If the deepest working sensor thawed in any season, no mark below it is `not-approaching`, or gets years without `or-sooner`.
 
 **Storage and access**
@@ -111,10 +113,12 @@ Each step from a reading to an answer is proved by itself, for every input on wh
 Every change is checked, so that a string with readings is never removed, and keeps its installation date, freezing point and depths.
 
 ## What's only tested
-- **The code between the proved steps:** parsing, finding the stored days and years, carrying remembered thaw through them, and writing the replies. For `LAYERS`, `THAW` and `WINTERS` it's compared with a plain model on generated readings that come backward and twice (src/model.tests). `FORECAST`'s is tested on examples.
+- **The code between the proved steps:** parsing, finding the stored days and years, carrying remembered thaw through them, and writing the replies. For `LAYERS`, `THAW` and `WINTERS` it's compared with a plain model on generated readings that come backward and twice (src/model.tests). So is `FORECAST`'s `pocket-reaches`, on generated summers. The rest of `FORECAST`'s, such as that `heaved` years count, is tested on examples.
 - That a mark which a reading shows thawed is `reached`, `unknown` or `or-sooner`. This leaves out a reading that lacks a sensor only briefly, since the forecast believes that sensor's other readings.
+- That so is a mark between a dead sensor's neighbors, if either of them thawed.
 - That a write is safe to repeat.
 - That a valid batch is acknowledged, that it then survives crashes and disk faults, and that the order of batches doesn't matter.
-- Pauses, heave, the quotas, and where between its sensors a winter's pocket ends.
+- That `HEAVE`'s limits hold of the real lift, in ideal soil with generated depths and lifts.
+- Pauses, the rest of heave, the quotas, and where between its sensors a winter's pocket ends.
 
 Thaw depths, winters and heave are also compared with simulated soil, but never yet with a real borehole.
