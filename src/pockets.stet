@@ -42,6 +42,12 @@ pub fn arrival(years: [Year], mark: Mark) -> Arrival? {
 // A pocket that keeps its distance would hide one that's farther off on the mark's other side, so
 // this follows each side by itself.
 pub fn closes_from_one_side(years: [Year], mark: Mark) -> Bool {
+  claim result == any side: Side {
+    side is not :either
+      and trend.fit(distances(years, mark, side)) is some(fitted)
+      and fitted.slope < 0
+  }
+
   [Side.above, :below].any(side => {
     trend.fit(distances(years, mark, side)) is some(line) and line.is_shrinking()
   })
