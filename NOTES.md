@@ -1,7 +1,7 @@
 # Notes
 
 ## Open questions about the spec
-- **Should a mark with pockets on both sides get a year for each?** `pocket-reaches` follows only the nearest, so one that keeps its distance hides one that closes from the other side. To keep rule 8, such a mark is `unknown` where it would be `not-approaching`. It gets no `pocket-reaches`, and a forecast with years gets no `or-sooner`.
+- **Is a probe exact if it stops at the very depth of the deepest working sensor, and that sensor thawed?** It's neither shallower than the last thawed sensor nor deeper than every sensor, so it's exact, as in `2022 >=3.000 probed 3.000`. The thaw must have gone a little further, so rule 2 could be read to make it a minimum. Either way, no mark below that sensor looks safe.
 
 ## Rules that must always hold
 1. A thawed pocket under frozen ground is always listed as a layer of its own, however thin it is.
@@ -9,10 +9,11 @@
 3. The listed layers cover the measured depth, with no gaps and no overlaps.
 4. A reading that was acknowledged is never lost or changed, and batches that come late or twice give the same answers.
 5. I'm never told that the ground froze through in a winter when a sensor stayed thawed.
-6. I'm never told that a marked layer has years left when thaw has already reached it.
+6. I'm never told that a marked layer has years left when thaw has already reached it, whether a sensor or a probe shows that, and in either forecast.
 7. Nobody adds readings without the loggers' key, or reads or changes anything without a researcher's token.
 8. A marked layer is never `not-approaching` while the measured trend of a pocket closes on it.
 9. A thaw depth found across a sensor that didn't work always says so.
+10. No mark looks safer in plain `FORECAST` than it would with no probes.
 
 ## Other rules
 - A sensor isn't working if it gave no value, gave one outside -80 to 70 °C, is retired, or has been lifted out of the ground. One that's stuck or drifting is believed until it's retired.
@@ -24,6 +25,10 @@
 - Winter is January to June, and summer is July to December. A sensor was watched if it had no silence of over 10 days in the season, counting both ends.
 - A year's thaw depth comes from each sensor's warmest reading of the summer, and ends above the first sensor that never thawed. Thaw at the top sensor is taken to reach the surface. If the top sensor never thawed, the answer is `>=0.000`.
 - A sensor is dead in a season if it's in the ground and never worked while another did, even if that's because it was retired. An exact thaw depth is `rough` if a dead sensor lies between the two that it comes from, and keeps its place in the trend. A dead sensor elsewhere doesn't make it so, and a minimum is never `rough`.
+- A probe's depth is above zero and from the ground's surface, so a `LIFT` never changes it. Its date is in July to December, from the installation through tomorrow in UTC. Removing a probe from any other date is `ERR bad` too, unless there's one there, as there may be if the server's clock was ahead.
+- A year's probed depth is its deepest probe, and an exact one wins a tie. A probe is a minimum if it has `>=`, is dated outside August 15 to September 30, is shallower than the last sensor that thaw reached from the top that summer, or is deeper than every sensor that worked that summer, or none worked.
+- That's judged by the whole summer as it's known now, with lifts and retirements. So later readings or corrections can turn an exact probe into a minimum, or back.
+- A year with a probe and no summer readings is never `heaved` in `THAW`. `LAYERS`, `WINTERS`, `PAUSES` and `HEAVE` take no notice of probes.
 - A sensor *had thawed* before a winter if it thawed in the summer before. So had one that was once in an `unfrozen` pocket, or that's still working and was once over 0.1 °C above freezing, until a later season has it over 0.1 °C below freezing.
 - A winter is `unsure` if an unwatched sensor never froze, or if one that had thawed wasn't seen over 0.1 °C below freezing. So if a pocket's sensor dies, no later winter is `frozen-through`.
 - A pocket `last-froze` in the latest winter in which no other pocket overlapped it, and its sensors froze. Those are the ones inside it now and the ones that were at its depths then. One that had thawed has to have been seen over 0.1 °C below freezing. Any other that gave no reading that winter is left out.
@@ -33,16 +38,19 @@
 - The limit in `steady within` is rounded up to the millimeter. A lift is a minimum if, to the nearest millimeter, it's the lower sensor's whole depth.
 - A `LIFT` ends the `heaved` warning from its year on, and starts a new baseline. Repeating the last lift clears a false alarm.
 - A marked layer is exposed, or `reached`, when thaw touches it. Erosion and a sinking surface aren't modeled.
-- The trend is a least-squares line through at least 3 exact thaw depths, including `heaved` ones. `earliest` moves the line to pass through the year that was furthest beyond it. No forecast is earlier than the year after the last exact one.
-- A minimum after the first exact year that's deeper than the line, or that passed every sensor, adds `or-sooner` to a forecast and turns `not-approaching` into `unknown`.
+- The trend is a least-squares line through at least 3 exact thaw depths, including `heaved` ones. They're the sensors' in plain `FORECAST`, and the probed ones in `FORECAST string probes`, whose trend is never `rough` or `heaved`. `earliest` moves the line to pass through the exact depth or minimum that was furthest beyond it. No forecast is earlier than the year after its trend's last exact one.
+- Plain `FORECAST`'s minimums are the sensors', and any probed depth, exact or not, that's deeper than its year's depth from the sensors, or whose year has none.
+- With `probes`, they're the probed minimums and, in each year with summer readings and no exact probed depth, the last sensor that thaw reached from the top, or zero if it reached none.
+- Minimums count from the trend's first year on. One that's deeper than the line, or from a summer in which every sensor thawed, adds `or-sooner` to a forecast and turns `not-approaching` into `unknown`.
 - So does a summer in which a sensor at or below the mark's top thawed, and no sensor above that one was watched and stayed frozen. Where ground under the permafrost is thawed, any long outage or unfinished summer does that.
 - So does any season with thaw in or at the edge of a gap that the mark is in. There's a gap above the top working sensor, below the deepest, around a dead one, and around one that wasn't watched and was silent on a day when another worked. It runs to the nearest sensors that didn't fail in either way.
-- None of those three warnings ends by itself, and a researcher can't clear one.
-- A mark is also `reached` if a pocket overlapped it at a season's warmest. A `reached` line has nothing after its year.
-- A mark's distance to the nearest pocket, above or below, is taken from the layers at each summer's warmest. The summer counts if the working sensors on both sides of that pocket's nearer edge were watched, so never if that edge is a minimum. If two pockets are equally near, either will do.
-- With 3 or more such summers, a least-squares line through the distances that shrinks gives `pocket-reaches` and the first year, after the last of them, in which it's at or below zero. With 1 or 2, it's `pocket-reaches unknown`.
-- Either ending turns `not-approaching` into `unknown`, and adds `or-sooner` to a forecast with years, unless the pocket's year is later than `expected`.
-- A mark is also `unknown`, and not `not-approaching`, if the same line shrinks when it's fitted to just the pockets above the mark, or just those below. A pocket that's behind another on the same side isn't followed.
-- An `INSTALL` that describes a string differently drops its retirements and lifts, and keeps its marks. One that repeats the description changes nothing.
+- None of those three warnings ends by itself, and no probe clears one that comes from a silent sensor or a gap.
+- `not-approaching` also becomes `unknown` if the other forecast's trend deepens.
+- A mark is also `reached` if a pocket overlapped it at a season's warmest, or any probe got down to its top. The year is the first in which any of those happened, in both forecasts. A `reached` line has nothing after its year.
+- The nearest pocket above a mark and the nearest below it are followed separately, in both forecasts. A pocket that's behind another on the same side isn't followed.
+- A side's distance is taken from the layers at each summer's warmest. The summer counts if the working sensors on both sides of that pocket's nearer edge were watched, so never if that edge is a minimum.
+- With 3 or more such summers, a least-squares line through the distances that shrinks gives that side a year: the first, after the last of them, in which it's at or below zero. `pocket-reaches` gives the sooner side's year. If neither has one, it's `pocket-reaches unknown` when a side has only 1 or 2 summers.
+- Either ending turns `not-approaching` into `unknown`. A side adds `or-sooner` to a forecast with years if it has only 1 or 2 summers, or a year that's no later than `expected`. So `or-sooner` can come with a later `pocket-reaches` from the other side.
+- An `INSTALL` that describes a string differently drops its retirements, lifts and probes, and keeps its marks. One that repeats the description changes nothing.
 - Every researcher may do everything, and all loggers share one key.
-- There's room for 10,000 strings, each with 1,000 marks and 1,000 retirements. Readings are kept for good, and only the disk limits them.
+- There's room for 10,000 strings, each with 1,000 marks, 1,000 retirements and 1,000 probes. Readings are kept for good, and only the disk limits them.
