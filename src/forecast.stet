@@ -157,19 +157,21 @@ pub fn outlook(years: [Year], mark: Mark) -> Outlook {
       or gaps.was_unseen(year.summer, mark)
   }
 
+  spec from_above = pockets.arrival(years, mark, :above)
+  spec from_below = pockets.arrival(years, mark, :below)
   claim if result is not :reached(_) {
     match find_trend(years) {
       none => result is :unknown(_)
       some(found) => match result {
-        :approaching(exposure, pocket) => found.line.slope > 0
+        :approaching(exposure, _) => found.line.slope > 0
           and found.predicts(exposure, mark)
           and exposure.or_sooner
-            == (found.is_outrun or may_be_passed or is_no_later(pocket, exposure.expected))
-        :unknown(pocket) => found.line.slope <= 0
-          and (found.is_outrun
-            or may_be_passed
-            or pocket is not none
-            or pockets.closes_from_one_side(years, mark))
+            == (found.is_outrun
+              or may_be_passed
+              or is_no_later(from_above, exposure.expected)
+              or is_no_later(from_below, exposure.expected))
+        :unknown(pocket) =>
+          found.line.slope <= 0 and (found.is_outrun or may_be_passed or pocket is not none)
         else => found.line.slope <= 0 and not found.is_outrun and not may_be_passed
       }
     }
@@ -178,9 +180,8 @@ pub fn outlook(years: [Year], mark: Mark) -> Outlook {
   // A pocket that's on its way is always reported, and never leaves the layer looking safe.
   claim match result {
     :reached(_) => true
-    :approaching(_, pocket) | :unknown(pocket) => pocket == pockets.arrival(years, mark)
-    :not_approaching =>
-      pockets.arrival(years, mark) is none and not pockets.closes_from_one_side(years, mark)
+    :approaching(_, pocket) | :unknown(pocket) => pocket == pockets.sooner(from_above, from_below)
+    :not_approaching => from_above is none and from_below is none
   }
 
   // Thaw at the deepest working sensor is only a minimum, so no mark below it ever looks safe.
@@ -192,7 +193,9 @@ pub fn outlook(years: [Year], mark: Mark) -> Outlook {
   }
 
   if years.first_where(year => reaches(year, mark)) is some(year) { return :reached(year.number) }
-  pocket = pockets.arrival(years, mark)
+  above = pockets.arrival(years, mark, :above)
+  below = pockets.arrival(years, mark, :below)
+  pocket = pockets.sooner(above, below)
   found = find_trend(years) else return :unknown(pocket)
   is_in_doubt = found.is_outrun or years.any(year => {
     may_have_passed(year.summer, mark)
@@ -202,15 +205,12 @@ pub fn outlook(years: [Year], mark: Mark) -> Outlook {
 
   if found.line.is_deepening() {
     exposure = found.exposure(mark)
-    or_sooner = is_in_doubt or (pocket is some(arrival) and arrival.may_be_by(exposure.expected))
+    or_sooner = is_in_doubt
+      or [above, below].any(side => side is some(arrival) and arrival.may_be_by(exposure.expected))
     return :approaching(Exposure { ..exposure, or_sooner }, pocket)
   }
 
-  if is_in_doubt or pocket is not none or pockets.closes_from_one_side(years, mark) {
-    :unknown(pocket)
-  } else {
-    :not_approaching
-  }
+  if is_in_doubt or pocket is not none { :unknown(pocket) } else { :not_approaching }
 }
 
 spec fn is_no_later(pocket: Arrival?, expected: Int) -> Bool {

@@ -815,7 +815,29 @@ test "a pocket that stays near a mark doesn't hide one that closes from the othe
     for i in 0..3 { report_year(2020 + i, 4, "-4 4 -1 {i - 8} {i + 2}") }
     expect listing("LAYERS yana")[2..]
       == ["pocket 1.500 2.800", "frozen 2.800 4.600", "pocket 4.600 >=5.000"]
-    expect listing("FORECAST yana") == ["trend 0.0000 3", "tusk 2.900 3.000 unknown"]
+    expect listing("FORECAST yana")
+      == ["trend 0.0000 3", "tusk 2.900 3.000 unknown pocket-reaches 2038"]
+  })
+}
+
+test "a pocket that closes from the farther side gets its own year" {
+  with_server(() => {
+    install_marked("0 1 2 3 4 5", ["tusk 2.7 2.8"])
+    for i, lower in [2, 4, 8] { report_year(2020 + i, i + 2, "{i - 8} 4 -4 {lower} -4") }
+    expect listing("FORECAST yana")[1]
+      == "tusk 2.700 2.800 expected 2045 earliest 2045 or-sooner pocket-reaches 2026"
+  })
+}
+
+test "a new pocket on one side adds or-sooner, though the other side's year is later" {
+  with_server(() => {
+    install_marked("0 1 2 3 4 5", ["tusk 2.7 2.8"])
+    for i, lower in ["4", "4.1", "4.2"] { report_year(2020 + i, i + 2, "{i - 8} -4 -4 {lower} -4") }
+    years = "tusk 2.700 2.800 expected 2045 earliest 2045"
+    expect listing("FORECAST yana")[1] == "{years} pocket-reaches 2137"
+
+    expect report("2022-08-01T00:00:00Z - - 1 - - -") == "ACK 1"
+    expect listing("FORECAST yana")[1] == "{years} or-sooner pocket-reaches 2137"
   })
 }
 

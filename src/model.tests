@@ -473,11 +473,11 @@ fn edges(probes: [Probe], top: Int, bottom: Int) -> List<Edge> {
   })
 }
 
-// Returns what follows `pocket-reaches`, given the edges in each summer.
+// Returns a year or "unknown", given the edges on one side of a mark in each summer.
 fn arrival(summers: [List<Edge>]) -> Text? {
   var points = List<(Int, Int)>()
   for i, found in summers {
-    nearest = found.min_by(edge => (edge.distance, not edge.was_watched)) else continue
+    nearest = found.min_by(edge => edge.distance) else continue
     if nearest.was_watched { points.push((2021 + i, nearest.distance)) }
   }
 
@@ -495,7 +495,7 @@ fn arrival(summers: [List<Edge>]) -> Text? {
   "{year}"
 }
 
-test "a mark's forecast follows the nearest pocket" (drawn: [Summer; 5], missing: u8) {
+test "a mark's forecast follows the nearest pocket on each side" (drawn: [Summer; 5], missing: u8) {
   summers = drawn[Int(missing) % 5..]
   marks = [
     (950, 1_050),
@@ -514,18 +514,16 @@ test "a mark's forecast follows the nearest pocket" (drawn: [Summer; 5], missing
 
     (top, bottom) = marks[i]
     found = summers.map(summer => edges(summer.probes(), top, bottom))
-    expected = arrival(found)
-    (before, ending) = line.cut_text(" pocket-reaches ")
-    expect ending.map(it => "{it}") == expected
-    if expected is some(year) {
-      comes_later = words[0] == "expected" and (year.to_int() else 0) > (words[1].to_int() else 0)
-      expect before == "unknown" or before.ends_with("or-sooner") or comes_later
-    }
+    sides = [true, false].filter_map(is_below => {
+      arrival(found.map(all => all.filter(edge => edge.is_below == is_below)))
+    })
 
-    // Whichever pocket is nearest, a mark isn't safe while one closes on it from either side.
-    for is_below in [true, false] {
-      year = arrival(found.map(all => all.filter(edge => edge.is_below == is_below))) else continue
-      expect year == "unknown" or line != "not-approaching"
+    soonest = sides.filter_map(side => side.to_int()).min().map(year => "{year}")
+    (before, ending) = line.cut_text(" pocket-reaches ")
+    expect ending.map(it => "{it}") == (soonest else sides.first().map(it => "{it}"))
+    for side in sides {
+      comes_later = words[0] == "expected" and (side.to_int() else 0) > (words[1].to_int() else 0)
+      expect before == "unknown" or before.ends_with("or-sooner") or comes_later
     }
   }
 }

@@ -16,11 +16,16 @@ pub fn Arrival.may_be_by(self, deadline: i128) -> Bool {
   }
 }
 
-// `years` is in order. Returns none if no pocket was measured, or the nearest isn't getting closer.
-pub fn arrival(years: [Year], mark: Mark) -> Arrival? {
+// Where to look for a pocket, from the mark. Each side is followed by itself, or a pocket that
+// keeps its distance would hide one that's closing from farther off on the other.
+pub type Side = above | below
+
+// `years` is in order. Returns none if no pocket was measured on that side, or the nearest isn't
+// getting closer.
+pub fn arrival(years: [Year], mark: Mark, side: Side) -> Arrival? {
   // One or two summers give a warning. More give a year just when their line shrinks, and it's the
   // first after them in which the line is at or below zero.
-  spec measured = distances(years, mark, :either)
+  spec measured = distances(years, mark, side)
   claim (result is some(:unknown)) == (1 <= measured.size <= 2)
   claim (result is some(:in_year(_))) == (trend.fit(measured) is some(fitted) and fitted.slope < 0)
   claim if result is some(:in_year(year)) and trend.fit(measured) is some(fitted) {
@@ -30,7 +35,7 @@ pub fn arrival(years: [Year], mark: Mark) -> Arrival? {
       and (year == next_year or fitted.intercept + fitted.slope * (year - 1) > 0)
   }
 
-  samples = distances(years, mark, :either)
+  samples = distances(years, mark, side)
   latest = try samples.last()
   line = trend.fit(samples) else return :unknown
   if not line.is_shrinking() { return none }
@@ -39,22 +44,21 @@ pub fn arrival(years: [Year], mark: Mark) -> Arrival? {
   :in_year(max(line.year_reaching_zero(), i128(latest.year) + 1))
 }
 
-// A pocket that keeps its distance would hide one that's farther off on the mark's other side, so
-// this follows each side by itself.
-pub fn closes_from_one_side(years: [Year], mark: Mark) -> Bool {
-  claim result == any side: Side {
-    side is not :either
-      and trend.fit(distances(years, mark, side)) is some(fitted)
-      and fitted.slope < 0
+// Returns the one of the two sides' arrivals that's reported.
+pub fn sooner(above: Arrival?, below: Arrival?) -> Arrival? {
+  // It's one of the two, and is none only if both are. If either has a year, it has the earliest.
+  claim result == above or result == below
+  claim (result is none) == (above is none and below is none)
+  claim every side in [above, below] {
+    if side is some(:in_year(year)) { result is some(:in_year(first)) and first <= year }
   }
 
-  [Side.above, :below].any(side => {
-    trend.fit(distances(years, mark, side)) is some(line) and line.is_shrinking()
-  })
+  match (above, below) {
+    (some(:in_year(upper)), some(:in_year(lower))) => Arrival.in_year(min(upper, lower))
+    (_, some(:in_year(_))) | (none, _) => below
+    else => above
+  }
 }
-
-// Where to look for a pocket, from the mark.
-type Side = above | below | either
 
 fn distances(years: [Year], mark: Mark, side: Side) -> List<Sample> {
   years.filter_map(year => {
@@ -66,16 +70,15 @@ fn distances(years: [Year], mark: Mark, side: Side) -> List<Sample> {
 fn distance(summer: Season, mark: Mark, side: Side) -> Depth? {
   warmest = Profile { points: summer.records.map(record => record.at_warmest()) }
   edges = layers.find(warmest).filter_map(layer => facing_edge(layer, mark, side))
-  nearest = try edges.map(edge => mark.distance_to(edge)).min()
-  is_measured = edges.any(edge => mark.distance_to(edge) == nearest and was_watched(edge, summer))
-  if is_measured { nearest } else { none }
+  nearest = try edges.min_by(edge => mark.distance_to(edge))
+  if was_watched(nearest, summer) { mark.distance_to(nearest) } else { none }
 }
 
 // Returns none unless the layer is a pocket on that side of the mark.
 fn facing_edge(layer: Layer, mark: Mark, side: Side) -> Depth? {
   if layer.ground is not :pocket { return none }
-  if layer.bottom.depth < mark.top and side is not :below { return layer.bottom.depth }
-  if mark.bottom < layer.top and side is not :above { return layer.top }
+  if layer.bottom.depth < mark.top and side is :above { return layer.bottom.depth }
+  if mark.bottom < layer.top and side is :below { return layer.top }
   none
 }
 
