@@ -56,13 +56,14 @@ Send `AUTH token`, and then a request on each line. The reply is `OK n` and n li
 | `RETIRE string sensor first-date [last-date]` | Disbelieves a sensor on those days, or from then on. The top sensor is 1. |
 | `LIFT string year meters` | Says how far the string has risen since its installation, and corrects depths from that year on. |
 | `MARK string label top bottom` | Marks a buried layer. |
+| `PROBE string date depth` | Records how far below the surface a rod met frost, on a date in July to December. `>=depth` says that the rod ran out first. Another on that date replaces it. |
 
-To undo, send `RETIRE string sensor -`, `LIFT string year -` or `MARK string label -`.
+To undo, send `RETIRE string sensor -`, `LIFT string year -`, `MARK string label -` or `PROBE string date -`.
 
 | Read | Its lines |
 |-|-|
 | `STRINGS` | Each string, and the time of its latest reading. |
-| `DESCRIBE string` | Its installation, sensors, retirements and lifts. |
+| `DESCRIBE string` | Its installation, sensors, retirements, lifts and probes. |
 | `READINGS string time` | Up to 1,000 readings from that time on, as they were sent. |
 | `LAYERS string [time]` | The time of the latest reading by then, and its layers: `frozen`, `thawed` or `pocket`, with a top and a bottom. |
 | `THAW string` | `2025 1.240` for each year, or `2025 >=1.000` for a minimum. `2025 0.500 rough 0.000 2.000` was found between the sensors at those two depths, across one that didn't work all summer. |

@@ -15,11 +15,15 @@ table Write   | subject: Str | line: Str {
   move_mark   | "calf"       | "MARK yana calf 2 3"
   unmark      | "calf"       | "MARK yana calf -"
   mark_more   | "tusk"       | "MARK yana tusk 1 2"
+  probe       | "september"  | "PROBE yana 2011-09-01 0.5"
+  probe_again | "september"  | "PROBE yana 2011-09-01 >=0.6"
+  unprobe     | "september"  | "PROBE yana 2011-09-01 -"
+  probe_early | "july"       | "PROBE yana 2011-07-01 0.2"
 }
 
 fn send(edit state: State, write: Write) {
   :command(command) = protocol.parse(write.line) else panic("that's a write")
-  run(edit state, command)
+  run(edit state, command, time.Date { year: 2020, month: 1, day: 1 }.start_of_day())
 }
 
 fn settings_of(state: State) -> List<Text> {

@@ -4,7 +4,8 @@ import sha256
 import tasks
 import time
 import server/scenarios {
-  checkpoint, close, power_loss, send_sigterm, set_disk_fault, start, udp_connect_to, write_bytes,
+  checkpoint, close, move_clock, power_loss, send_sigterm, set_disk_fault, start, udp_connect_to,
+  write_bytes,
 }
 
 with scenarios
@@ -938,5 +939,90 @@ test "a heaved year still reaches a mark and counts in the trend, which warns of
     expect ask("LIFT yana 2024 0.1") == "OK 0"
     expect report("2024-01-01T00:00:00Z -10 -10 -10 -10") == "ACK 1"
     expect listing("FORECAST yana") == ["trend 0.2700 4 heaved", "tusk 1.200 1.300 reached 2023"]
+  })
+}
+
+// ## Entering probes
+
+fn probe(date: Str, depth: Str) { expect ask("PROBE yana {date} {depth}") == "OK 0" }
+
+fn probe_lines() -> List<Text> {
+  listing("DESCRIBE yana").filter(it => it.starts_with("probe"))
+}
+
+test "probes are listed last and by date, can be replaced or removed, and survive a restart" {
+  with_server(() => {
+    install_marked("0 1", [])
+    for date in ["2022-12-31", "2020-09-01", "2021-09-01", "2020-07-01"] { probe(date, "0.5") }
+    probe("2021-09-01", ">=1.25")
+    probe("2020-09-01", "-")
+    expect ask("LIFT yana 2021 0.1") == "OK 0"
+    power_loss()
+    start([])
+    expect listing("DESCRIBE yana")[4..] == [
+      "lift 2021 0.100",
+      "probe 2020-07-01 0.500",
+      "probe 2021-09-01 >=1.250",
+      "probe 2022-12-31 0.500",
+    ]
+  })
+}
+
+test "a probe that's out of range is rejected, and removing one that isn't there does nothing" {
+  with_server(() => {
+    install_marked("0 1 2 3", [])
+    for date in ["2021-06-30", "2021-01-01", "2019-09-01", "9999-09-01", "2021-09-31"] {
+      for depth in ["0.5", "-"] { expect ask("PROBE yana {date} {depth}") == "ERR bad" }
+    }
+
+    for depth in ["0", ">=0", "-0.5", ">=", ">=-", ">=>=1", ">1", "0.0005", "1000.001"] {
+      expect ask("PROBE yana 2021-09-01 {depth}") == "ERR bad"
+    }
+
+    for depth in ["0.5", "-"] { expect ask("PROBE lena 2021-09-01 {depth}") == "ERR missing" }
+    for depth in ["", ">= 1"] { expect ask("PROBE yana 2021-09-01 {depth}") == "ERR args" }
+    probe("2021-09-01", "-")
+    expect probe_lines().is_empty()
+  })
+}
+
+fn set_clock(at: Str) {
+  move_clock((time.parse(at) else panic("that's a time")) - Clock.now())
+}
+
+test "a probe is dated from the installation through tomorrow, and can always be removed" {
+  with_server(() => {
+    expect ask("INSTALL yana 2020-09-01 0 0 1") == "OK 0"
+    set_clock(each("2020-09-10T00:00:00Z", "2020-09-10T23:50:00Z"))
+    for date in ["2020-08-31", "2020-09-12"] { expect ask("PROBE yana {date} 1") == "ERR bad" }
+    for date in ["2020-09-01", "2020-09-11"] { probe(date, "1") }
+
+    set_clock("2020-09-05T00:00:00Z")
+    probe("2020-09-11", "-")
+    expect probe_lines() == ["probe 2020-09-01 1.000"]
+  })
+}
+
+test "an INSTALL drops probes only if it describes the string differently" {
+  with_server(() => {
+    install_yana("0 1")
+    probe("2021-09-01", "0.5")
+    install_yana("0 1")
+    expect probe_lines() == ["probe 2021-09-01 0.500"]
+    install_yana("0 2")
+    expect probe_lines().is_empty()
+  })
+}
+
+test "researchers who enter probes at once lose none of them" {
+  with_server(() => {
+    install_yana("0 1")
+    for i in 0..3 { expect send("researcher-{i}", "AUTH {token}\n") == "OK 0" }
+    replies = simulate(only: [], () => {
+      tasks.map_index(3, i => send("researcher-{i}", "PROBE yana {2020 + i}-09-01 {i + 1}\n"))
+    })
+
+    expect replies == ["OK 0", "OK 0", "OK 0"]
+    expect probe_lines() == List.filled_by(3, i => "probe {2020 + i}-09-01 {i + 1}.000")
   })
 }

@@ -278,7 +278,7 @@ fn ask(edit state: State, request: Str) -> List<Text> {
   match protocol.parse(request) {
     :query(query) => queries.run(state, query)
     :command(command) => {
-      commands.run(edit state, command)
+      commands.run(edit state, command, day(9_000).start_of_day())
       []
     }
   }

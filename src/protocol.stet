@@ -1,6 +1,7 @@
 // Parses a researcher's line into a request. README.md lists the commands.
 import time
 import ./forecast { Mark }
+import ./layers { Reach }
 import ./rejection { Rejection }
 import ./strings { Retirement, SensorString }
 import ./units { Depth, Name, Temperature }
@@ -24,6 +25,7 @@ pub type Command =
   | reinstate(name: Name, sensor: Int)
   | lift(name: Name, year: time.Year, lift: Depth?)
   | mark(name: Name, label: Name, mark: Mark?)
+  | probe(name: Name, date: time.Date, reach: Reach?)
 
 // Returns the token in a connection's first line.
 pub fn parse_greeting(line: [u8]) -> Str? { (try line.utf8()).strip_prefix("AUTH ") }
@@ -48,6 +50,9 @@ pub fn parse(line: [u8]) -> Request {
     ["MARK", name, label, "-"] => :command(:mark(parse_name(name), parse_name(label), none))
     ["MARK", name, label, top, bottom] =>
       :command(:mark(parse_name(name), parse_name(label), parse_mark(top, bottom)))
+    ["PROBE", name, date, "-"] => :command(:probe(parse_name(name), parse_date(date), none))
+    ["PROBE", name, date, depth] =>
+      :command(:probe(parse_name(name), parse_date(date), parse_reach(depth)))
     ["STRINGS"] => :query(:strings)
     ["DESCRIBE", name] => :query(:describe(parse_name(name)))
     ["READINGS", name, from] => :query(:readings(parse_name(name), parse_time(from)))
@@ -64,8 +69,8 @@ pub fn parse(line: [u8]) -> Request {
 }
 
 fn is_command(word: Str) -> Bool {
-  word is "INSTALL" | "RETIRE" | "LIFT" | "MARK" | "STRINGS" | "DESCRIBE" | "READINGS" | "LAYERS"
-    | "PAUSES" | "THAW" | "WINTERS" | "HEAVE" | "FORECAST"
+  word is "INSTALL" | "RETIRE" | "LIFT" | "MARK" | "PROBE" | "STRINGS" | "DESCRIBE" | "READINGS"
+    | "LAYERS" | "PAUSES" | "THAW" | "WINTERS" | "HEAVE" | "FORECAST"
 }
 
 fn parse_name(word: Str) -> Name { Name.of(word) else fail Rejection.bad }
@@ -84,6 +89,10 @@ fn parse_time(word: Str) -> Moment { time.parse(word) else fail Rejection.bad }
 fn parse_number(word: Str) -> Int { units.parse_thousandths(word) else fail Rejection.bad }
 
 fn parse_depth(word: Str) -> Depth { Depth.of(parse_number(word)) else fail Rejection.bad }
+
+fn parse_reach(word: Str) -> Reach {
+  Reach { depth: parse_depth(word.trim_prefix(">=")), is_minimum: word.starts_with(">=") }
+}
 
 fn parse_temperature(word: Str) -> Temperature {
   Temperature.of(parse_number(word)) else fail Rejection.bad

@@ -59,6 +59,10 @@ fn description(string: SensorString) -> List<Text> {
     lines.push("lift {year} {format_thousandths(string.lifts[year])}")
   }
 
+  for date in string.probes.keys().sorted() {
+    lines.push("probe {date} {string.probes[date].text()}")
+  }
+
   lines
 }
 

@@ -7,4 +7,4 @@ pub type Rejection =
   | missing  // There's no such string.
   | exists   // A string with that name already has readings.
   | empty    // The string has no reading from that time or before.
-  | full     // There's no room for another string, mark or retirement.
+  | full     // There's no room for another string, mark, retirement or probe.

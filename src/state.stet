@@ -58,7 +58,7 @@ pub fn State.string_to_edit(edit self, name: Name) -> edit SensorString fails Re
 }
 
 // A mistake can be put right by installing the string again, until it has a reading. A mere repeat
-// keeps its corrections.
+// keeps its corrections and probes.
 pub fn State.install(edit self, name: Name, string: SensorString) {
   if @latest_reading(name) is not none { fail Rejection.exists }
   if @strings.get(name) is some(known) and known.is_installed_like(string) { return }

@@ -1,4 +1,5 @@
 import ./units { Temperature }
+import ./layers
 
 fn moment(text: Str) -> Moment { time.parse(text) else panic("that's a time") }
 
@@ -137,4 +138,17 @@ test "when a string's retirements are full, one can still be repeated" {
   for retirement in retirements[..1_000] { string.retire(retirement) }
   expect string.retire(retirements[1_000]) fails Rejection.full
   expect string.retire(retirements[0]) succeeds
+}
+
+test "when a string's probes are full, one can still be replaced or removed" {
+  var string = two_sensors()
+  today = time.Date { year: 2030, month: 1, day: 1 }
+  dates = string.installed.through(today).filter(date => date.month >= 7)
+  reach = layers.Reach { depth: 500, is_minimum: false }
+  for date in dates[..1_000] { string.record_probe(date, reach, today) }
+  expect string.record_probe(dates[1_000], reach, today) fails Rejection.full
+  expect string.record_probe(dates[1_000], none, today) succeeds
+  expect string.record_probe(dates[0], layers.Reach { ..reach, depth: 600 }, today) succeeds
+  expect string.record_probe(dates[0], none, today) succeeds
+  expect string.record_probe(dates[1_000], reach, today) succeeds
 }

@@ -3,12 +3,14 @@ import time
 import server/store
 import ./batches { Reading }
 import ./freezing
-import ./layers { Point, Profile, Warmth }
+import ./layers { Point, Profile, Reach, Warmth }
 import ./rejection { Rejection }
+import ./seasons { Half }
 import ./units { Depth, Temperature }
 
 const max_sensors = 64
 const max_retirements = 1_000
+const max_probes = 1_000
 const min_spacing = 10  // In millimeters.
 
 // The days on which a sensor isn't to be believed. `sensor` is its position, counting from 0.
@@ -23,6 +25,10 @@ pub type SensorString {
 
   // How far the string was measured to have risen since it was installed, by the year.
   pub readonly lifts: Map<Int, Depth> = Map(),
+
+  // How far below the ground's surface a rod went beside the string, by the date. It's a minimum if
+  // the rod ran out before frost.
+  pub readonly probes: Map<time.Date, Reach> = Map(),
 } where are_well_spaced(depths)
 
 pub SensorString is store.Row
@@ -122,6 +128,38 @@ pub fn SensorString.depths_in(self, year: time.Year) -> List<Int> {
 
   lift = if @latest_survey(year) is some(surveyed) { @lifts[surveyed] } else { 0 }
   @depths.map(depth => depth - lift)
+}
+
+// ## Probes
+
+// With no reach, any probe on that date is removed.
+pub fn SensorString.record_probe(edit self, date: time.Date, reach: Reach?, today: time.Date) {
+  // A probe is accepted exactly when its depth and its date are in range, and there's room for it.
+  spec is_in_range =
+    date.month >= 7 and (old @installed) <= date and date.day_number() <= today.day_number() + 1
+  claim succeeds == match reach {
+    some(new) =>
+      new.depth > 0 and is_in_range and ((old @probes).has(date) or (old @probes).size < 1_000)
+    none => is_in_range or (old @probes).has(date)
+  }
+
+  // It's stored as it was sent, and nothing else changes.
+  claim if succeeds { @probes.get(date) == reach }
+  claim every other: time.Date {
+    other == date or @probes.get(other) == (old @probes).get(other)
+  }
+
+  claim identical(self, SensorString { ..old self, probes: @probes })
+
+  // Any probe can be removed, even one whose date was let in by a clock that was ahead.
+  if reach is none and @probes.swap_remove(date) is not none { return }
+  if date.month < Half.summer.first_month { fail Rejection.bad }
+  if date < @installed or time.days_between(today, date) > 1 { fail Rejection.bad }
+
+  new = reach else return
+  if new.depth == 0 { fail Rejection.bad }
+  if not @probes.has(date) and @probes.size >= max_probes { fail Rejection.full }
+  @probes[date] = new
 }
 
 // ## Readings

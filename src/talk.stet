@@ -73,7 +73,7 @@ fn respond(line: [u8]) -> Text {
   match protocol.parse(line) {
     :query(query) => store.read_state(database.state(), state => listing(queries.run(state, query)))
     :command(command) => {
-      database.change(rules.no_caller(), (state, _) => commands.run(edit state, command))
+      database.change(rules.no_caller(), (state, tx) => commands.run(edit state, command, tx.now))
       listing([])
     }
   }
