@@ -66,7 +66,7 @@ To undo, send `RETIRE string sensor -`, `LIFT string year -`, `MARK string label
 | `DESCRIBE string` | Its installation, sensors, retirements, lifts and probes. |
 | `READINGS string time` | Up to 1,000 readings from that time on, as they were sent. |
 | `LAYERS string [time]` | The time of the latest reading by then, and its layers: `frozen`, `thawed` or `pocket`, with a top and a bottom. |
-| `THAW string` | `2025 1.240` for each year, or `2025 >=1.000` for a minimum. `2025 0.500 rough 0.000 2.000` was found between the sensors at those two depths, across one that didn't work all summer. |
+| `THAW string` | `2025 1.240` for each year, or `2025 >=1.000` for a minimum. `2025 0.500 rough 0.000 2.000` was found between the sensors at those two depths, across one that didn't work all summer. A year with probes also gets `probed 0.950` or `probed >=0.950`, or is just `2023 unknown probed >=0.950` if no sensor worked that summer. |
 | `WINTERS string` | `2024 frozen-through 0.000 5.000` or `2024 unsure 0.000 5.000`, with the depths that were measured. Or, for each pocket that lasted all winter, `2025 unfrozen 1.100 1.600 last-froze 2024`, which may end in `never-seen-frozen` instead. |
 | `PAUSES string year` | `0.500 2025-10-03 2025-11-20 49 thawed frozen`: a depth, the first and last days, their count, and the ground's state before and after. |
 | `HEAVE string` | Each year, with `baseline`, `steady within 0.050`, `unknown`, a rough `lifted 0.100` or `lifted >=0.200`. |

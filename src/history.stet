@@ -3,6 +3,8 @@ import time
 import ./days { Day }
 import ./freezing
 import ./heave
+import ./layers { Reach }
+import ./probes
 import ./seasons { Half, Season }
 import ./strings { SensorString }
 
@@ -11,6 +13,7 @@ pub data Year {
   depths: List<Int>,
   winter: Season?,
   summer: Season?,
+  probed: Reach?,
   wave: heave.Measurement?,
   heave: heave.Finding,
 
@@ -69,6 +72,7 @@ pub fn Year.new(
 
   // Thaw that was measured is never lost, and frost is never made up.
   claim result.is_true_to(days, :winter) and result.is_true_to(days, :summer)
+  claim probes.is_depth_of(result.probed, string.probes_in(number), result.summer)
 
   depths = string.depths_in(number)
   survey = string.latest_survey(number)
@@ -82,11 +86,13 @@ pub fn Year.new(
     adjusted.push(memory.observe(day))
   }
 
+  summer = seasons.summarize(number, :summer, depths, adjusted)
   Year {
     number,
     depths,
     winter: seasons.summarize(number, :winter, depths, adjusted),
-    summer: seasons.summarize(number, :summer, depths, adjusted),
+    summer,
+    probed: probes.depth(string.probes_in(number), summer),
     wave,
     heave: finding,
     is_heaved: finding is :lifted(_) or (was_heaved and survey != number),

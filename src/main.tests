@@ -1026,3 +1026,121 @@ test "researchers who enter probes at once lose none of them" {
     expect probe_lines() == List.filled_by(3, i => "probe {2020 + i}-09-01 {i + 1}.000")
   })
 }
+
+// ## A year's probed depth
+
+// Reports 2020 to 2022, in which the sensors show thaw to 0.2, 0.3 and 0.4 m.
+fn report_usual_years() {
+  for i in 0..3 { report_year(2020 + i, i + 2, "{i - 8} -12 -12") }
+}
+
+fn install_usual() { install_marked("0 1 2 3", ["tusk 1.5 1.6"]) }
+
+// Enters one for September 1 of each year from 2020 on.
+fn probe_yearly(depths: [Str]) {
+  for i, depth in depths { probe("{2020 + i}-09-01", depth) }
+}
+
+test "probes settle the years in which the logger missed the end of December" {
+  with_server(() => {
+    install_usual()
+    for i in 0..3 {
+      others = "{i - 8} -12 -12"
+      report_days("{2020 + i}-01-01", "{2020 + i}-06-30", "-10 {others}")
+      report_days("{2020 + i}-07-01", "{2020 + i}-08-31", "{i + 2} {others}")
+      report_days("{2020 + i}-09-01", "{2020 + i}-12-15", "-10 {others}")
+    }
+
+    probe_yearly(["0.15", "0.31", "0.35"])
+    if each(false, true) {
+      power_loss()
+      start([])
+    }
+
+    expect listing("THAW yana")
+      == ["2020 >=0.000 probed 0.150", "2021 >=0.000 probed 0.310", "2022 >=0.000 probed 0.350"]
+  })
+}
+
+test "a probe is a minimum if it's out of season, below the sensors or without them, or ran out" {
+  with_server(() => {
+    install_usual()
+    report_usual_years()
+    probe("2020-08-14", "0.15")
+    for date in ["2021-08-15", "2021-10-01"] { probe(date, "0.25") }
+    probe("2022-09-30", "3.001")
+    probe("2023-09-01", "0.5")
+    expect listing("THAW yana") == [
+      "2020 0.200 probed >=0.150",
+      "2021 0.300 probed 0.250",
+      "2022 0.400 probed >=3.001",
+      "2023 unknown probed >=0.500",
+    ]
+
+    probe("2022-09-30", "3")
+    expect listing("THAW yana")[2] == "2022 0.400 probed 3.000"
+    probe("2022-09-30", ">=3")
+    expect listing("THAW yana")[2] == "2022 0.400 probed >=3.000"
+    expect ask("DESCRIBE yana").ends_with("\nprobe 2022-09-30 >=3.000\nprobe 2023-09-01 0.500")
+
+    // The deepest wins, even over an exact one.
+    probe("2021-10-01", "0.251")
+    expect listing("THAW yana")[1] == "2021 0.300 probed >=0.251"
+  })
+}
+
+// Reports a year like 2022, except that the sensor at 1 m thaws in July and August.
+fn report_deep_year(year: Int) {
+  report_days("{year}-01-01", "{year}-06-30", "-10 -6 -12 -12")
+  report_days("{year}-07-01", "{year}-08-31", "4 4 -12 -12")
+  report_days("{year}-09-01", "{year}-12-31", "-10 -6 -12 -12")
+}
+
+test "a probe that stops short of a thawed sensor is a minimum, by the sensor's lifted depth" {
+  with_server(() => {
+    install_usual()
+    for i in 0..2 { report_year(2020 + i, i + 2, "{i - 8} -12 -12") }
+    report_deep_year(2022)
+    probe("2022-09-01", "0.95")
+    expect listing("THAW yana")[2..] == ["2022 1.250 probed >=0.950"]
+    expect ask("LIFT yana 2022 0.1") == "OK 0"
+    expect listing("THAW yana")[2..] == ["2022 1.150 probed 0.950"]
+  })
+}
+
+test "a probe is judged without retired sensors or pockets" {
+  with_server(() => {
+    install_yana("0 1 2 3")
+    report_summer(2011, "9 1 -1 1")
+    probe("2011-09-01", "1")
+    expect listing("THAW yana") == ["2011 1.500 probed 1.000"]
+    probe("2011-09-01", "2.5")
+    expect ask("RETIRE yana 4 2011-07-01") == "OK 0"
+    expect listing("THAW yana") == ["2011 1.500 probed >=2.500"]
+    probe("2011-09-01", "0.9")
+    expect ask("RETIRE yana 2 2011-07-01") == "OK 0"
+    expect listing("THAW yana") == ["2011 1.800 rough 0.000 2.000 probed 0.900"]
+  })
+}
+
+test "probed comes before heaved, and the other reports take no notice of probes" {
+  with_server(() => {
+    install_yana("0 0.3 1")
+    for (year, lower_wave) in [(2011, 1), (2012, 2)] { report_waves(year, lower_wave) }
+    report_winter(2013, "-9 -9 -9")
+    report_summer(2014, "1 - -1")
+    others = ["LAYERS yana", "WINTERS yana", "PAUSES yana 2014", "HEAVE yana"]
+    before = others.map(request => ask(request))
+
+    for year in [2016, 2010, 2013, 2014] { probe("{year}-09-01", "0.4") }
+    expect listing("THAW yana") == [
+      "2010 unknown probed >=0.400",
+      "2011 >=0.300",
+      "2012 >=0.300 heaved",
+      "2013 unknown probed >=0.400",
+      "2014 0.500 rough 0.000 1.000 probed 0.400 heaved",
+      "2016 unknown probed >=0.400",
+    ]
+    expect others.map(request => ask(request)) == before
+  })
+}

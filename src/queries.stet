@@ -28,7 +28,7 @@ pub fn run(state: State, query: Query) -> List<Text> {
     }
     :layers(name, as_of) => layer_lines(state, name, as_of)
     :pauses(name, year) => pause_lines(state, name, year)
-    :thaw(name) => state.history(name).filter_map(year => thaw_line(year))
+    :thaw(name) => state.history_with_probes(name).filter_map(year => thaw_line(year))
     :winters(name) => winter_lines(state.history(name))
     :heave(name) => state.history(name).map(year => heave_line(year))
     :forecast(name) => forecast_lines(state, name)
@@ -114,12 +114,14 @@ fn heave_warning(is_heaved: Bool) -> Text {
 }
 
 fn thaw_line(year: Year) -> Text? {
-  summer = try year.summer
+  probed = year.probed.map(reach => " probed {reach.text()}")
+  summer = year.summer else return "{year.number} unknown{try probed}"
   rough = thaw.rough_between(summer).map(((top, bottom)) => {
     " rough {format_thousandths(top)} {format_thousandths(bottom)}"
   })
 
-  "{year.number} {thaw.depth(summer).text()}{rough else ""}{heave_warning(year.is_heaved)}"
+  depth = thaw.depth(summer).text()
+  "{year.number} {depth}{rough else ""}{probed else ""}{heave_warning(year.is_heaved)}"
 }
 
 fn winter_lines(years: [Year]) -> List<Text> {

@@ -216,3 +216,17 @@ pub fn State.history(self, name: Name) -> List<Year> {
 
   years
 }
+
+// Returns those years and any others that have a probe, in order. It's only for the reports that
+// take notice of probes.
+pub fn State.history_with_probes(self, name: Name) -> List<Year> {
+  string = @string(name)
+  var years = @history(name), memory = freezing.Memory(string.depths.size)
+  var numbers = Set.of(years.map(year => year.number))
+  for date, _ in string.probes {
+    if numbers.add(date.year) { years.push(Year(string, date.year, [], [], edit memory)) }
+  }
+
+  years.sort_by(year => year.number)
+  years
+}

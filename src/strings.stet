@@ -4,6 +4,7 @@ import server/store
 import ./batches { Reading }
 import ./freezing
 import ./layers { Point, Profile, Reach, Warmth }
+import ./probes { Probe }
 import ./rejection { Rejection }
 import ./seasons { Half }
 import ./units { Depth, Temperature }
@@ -160,6 +161,14 @@ pub fn SensorString.record_probe(edit self, date: time.Date, reach: Reach?, toda
   if new.depth == 0 { fail Rejection.bad }
   if not @probes.has(date) and @probes.size >= max_probes { fail Rejection.full }
   @probes[date] = new
+}
+
+pub fn SensorString.probes_in(self, year: time.Year) -> List<Probe> {
+  claim every probe: Probe {
+    result.has(probe) == (probe.date.year == year and @probes.get(probe.date) == probe.reach)
+  }
+
+  @probes.filter_map((date, reach) => if date.year == year { Probe { date, reach } } else { none })
 }
 
 // ## Readings

@@ -45,7 +45,7 @@ pub fn depth(summer: Season) -> Reach {
   claim if sensors[0].warmest <= 0 { result.depth == 0 }
 
   records = summer.records
-  thawed = records.find_where(record => not layers.is_thawed(record.warmest)) else records.size
+  thawed = count_thawed(summer)
   if thawed == 0 { return Reach { depth: 0, is_minimum: true } }
 
   above = records[thawed - 1]
@@ -54,6 +54,30 @@ pub fn depth(summer: Season) -> Reach {
   } else {
     Reach { depth: above.depth, is_minimum: true }
   }
+}
+
+// Returns the depth of the last sensor that thaw reached from the top, or zero if there's none.
+pub fn last_thawed(summer: Season) -> Depth {
+  spec sensors = summer.records
+  claim every i in 0..sensors.size {
+    if every j in 0..=i { sensors[j].warmest > 0 } { sensors[i].depth <= result }
+  }
+
+  claim if sensors[0].warmest <= 0 {
+    result == 0
+  } else {
+    any i in 0..sensors.size {
+      sensors[i].depth == result and every j in 0..=i { sensors[j].warmest > 0 }
+    }
+  }
+
+  thawed = count_thawed(summer)
+  if thawed == 0 { 0 } else { summer.records[thawed - 1].depth }
+}
+
+// Counts the sensors from the top, as far as the first that stayed frozen.
+fn count_thawed(summer: Season) -> Int {
+  summer.records.find_where(record => not layers.is_thawed(record.warmest)) else summer.records.size
 }
 
 // Says that the thaw ends between two working sensors, and that a dead one is between them too.
