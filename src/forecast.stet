@@ -30,16 +30,32 @@ spec fn exact_sample(year: Year) -> Sample? {
   if reach.is_minimum { none } else { Sample { year: year.number, depth: reach.depth } }
 }
 
-// Returns the thaw depth of `years[index]`, if it's a minimum that comes after an exact one.
+// Says that a year's thaw is known to have gone at least this deep.
+spec fn has_minimum(year: Year, depth: Int) -> Bool {
+  summer = year.summer else return year.probed is some(probed) and probed.depth == depth
+  sensed = thaw.depth(summer)
+  (sensed.is_minimum and sensed.depth == depth)
+    or (year.probed is some(probed) and probed.depth == depth and depth > sensed.depth)
+}
+
+// Returns the deepest of a year's minimums, since the others would add nothing.
+fn minimum_in(year: Year) -> Depth? {
+  claim if result is some(deepest) { has_minimum(year, deepest) }
+  claim every depth: Depth {
+    if has_minimum(year, depth) { result is some(deepest) and depth <= deepest }
+  }
+
+  summer = year.summer else return year.probed?.depth
+  sensed = thaw.depth(summer)
+  if year.probed is some(probed) and probed.depth > sensed.depth { return probed.depth }
+  if sensed.is_minimum { sensed.depth } else { none }
+}
+
+// Returns the minimum of `years[index]`, unless that's before the first exact depth.
 spec fn late_minimum(years: [Year], index: Int) -> Sample? {
   year = try years.get(index)
-  reach = thaw.depth(try year.summer)
-  has_started = any i in 0..index { exact_sample(years[i]) is not none }
-  if reach.is_minimum and has_started {
-    Sample { year: year.number, depth: reach.depth }
-  } else {
-    none
-  }
+  has_started = any i in 0..=index { exact_sample(years[i]) is not none }
+  if has_started { Sample { year: year.number, depth: try minimum_in(year) } } else { none }
 }
 
 spec fn went_out_of_sight(years: [Year], index: Int) -> Bool {
@@ -65,7 +81,8 @@ pub fn find_trend(years: [Year]) -> Trend? {
   claim (result is none) == (samples.size < 3)
   claim if result is some(found) { found.exact == samples and found.line.fits_best(samples) }
 
-  // It's outrun just when a later minimum is deeper than the line, or passed every sensor.
+  // It's outrun just when a minimum from its first year on is deeper than the line, or passed every
+  // sensor.
   claim if result is some(found) { are_late_minimums(found.minimums, years, years.size) }
   claim if result is some(found) {
     found.is_outrun
@@ -86,16 +103,15 @@ pub fn find_trend(years: [Year]) -> Trend? {
     invariant (exact.size > 0) == any i in 0..at { exact_sample(years[i]) is not none }
     invariant passed_every_sensor == any i in 0..at { went_out_of_sight(years, i) }
 
-    summer = year.summer else continue
-    reach = thaw.depth(summer)
-    sample = Sample { year: year.number, depth: reach.depth }
-    if not reach.is_minimum {
-      exact.push(sample)
-    } else if not exact.is_empty() {  // The line says nothing about the years before it starts.
-      minimums.push(sample)
-      if summer.records.all(record => layers.is_thawed(record.warmest)) {
-        passed_every_sensor = true
-      }
+    if year.summer.map(summer => thaw.depth(summer)) is some(reach) and not reach.is_minimum {
+      exact.push(Sample { year: year.number, depth: reach.depth })
+    }
+
+    if exact.is_empty() { continue }  // The line says nothing about the years before it starts.
+    depth = minimum_in(year) else continue
+    minimums.push(Sample { year: year.number, depth })
+    if year.summer is some(summer) and summer.records.all(it => layers.is_thawed(it.warmest)) {
+      passed_every_sensor = true
     }
   }
 
@@ -118,7 +134,12 @@ pub type Outlook =
   | unknown(Arrival?)
 
 pub fn outlook(years: [Year], mark: Mark) -> Outlook {
-  // A layer is never given time when a summer's thaw got down to it, or a sensor in it thawed.
+  // A layer is never given time when a summer's thaw or a probe got down to it, or a sensor in it
+  // thawed.
+  claim every year in years {
+    if was_probed(year, mark) { result is :reached(_) }
+  }
+
   claim every year in years {
     if year.summer is some(summer) and thaw.depth(summer).depth >= mark.top {
       result is :reached(_)
@@ -131,9 +152,10 @@ pub fn outlook(years: [Year], mark: Mark) -> Outlook {
     }
   }
 
-  // Nor is it called reached while a frozen sensor above it kept all thaw out, in every season.
+  // Nor is it called reached while a frozen sensor above it kept all thaw out, in every season,
+  // and no probe got to it.
   claim if every year in years {
-    is_shielded(year.winter, mark) and is_shielded(year.summer, mark)
+    is_shielded(year.winter, mark) and is_shielded(year.summer, mark) and not was_probed(year, mark)
   } {
     result is not :reached(_)
   }
@@ -264,16 +286,24 @@ spec fn overlapped(season: Season?, mark: Mark) -> Bool {
   }
 }
 
+spec fn was_probed(year: Year, mark: Mark) -> Bool {
+  year.probed is some(probed) and probed.depth >= mark.top
+}
+
 spec fn got_to(year: Year, mark: Mark) -> Bool {
   (year.summer is some(summer) and thaw.depth(summer).depth >= mark.top)
+    or was_probed(year, mark)
     or overlapped(year.winter, mark)
     or overlapped(year.summer, mark)
 }
 
 fn reaches(year: Year, mark: Mark) -> Bool {
   claim result == got_to(year, mark)
-  claim if is_shielded(year.winter, mark) and is_shielded(year.summer, mark) { not result }
+  claim if is_shielded(year.winter, mark) and is_shielded(year.summer, mark) {
+    result == was_probed(year, mark)
+  }
 
+  if year.probed is some(probed) and probed.depth >= mark.top { return true }
   if year.summer is some(summer) and thaw.depth(summer).depth >= mark.top { return true }
   touches(year.winter, mark) or touches(year.summer, mark)
 }

@@ -1059,6 +1059,7 @@ test "probes settle the years in which the logger missed the end of December" {
 
     expect listing("THAW yana")
       == ["2020 >=0.000 probed 0.150", "2021 >=0.000 probed 0.310", "2022 >=0.000 probed 0.350"]
+    expect listing("FORECAST yana") == ["trend unknown", "tusk 1.500 1.600 unknown"]
   })
 }
 
@@ -1076,6 +1077,7 @@ test "a probe is a minimum if it's out of season, below the sensors or without t
       "2022 0.400 probed >=3.001",
       "2023 unknown probed >=0.500",
     ]
+    expect listing("FORECAST yana")[1] == "tusk 1.500 1.600 reached 2022"
 
     probe("2022-09-30", "3")
     expect listing("THAW yana")[2] == "2022 0.400 probed 3.000"
@@ -1142,5 +1144,53 @@ test "probed comes before heaved, and the other reports take no notice of probes
       "2016 unknown probed >=0.400",
     ]
     expect others.map(request => ask(request)) == before
+  })
+}
+
+// ## Probes in a forecast
+
+test "a probe reaches a mark, and is a minimum for the sensors' trend until it's taken back" {
+  with_server(() => {
+    install_marked("0 1 2 3", ["hair 0.8 0.9", "tusk 1.5 1.6"])
+    report_usual_years()
+    probe("2022-09-01", "0.8")
+    expect listing("FORECAST yana") == [
+      "trend 0.1000 3",
+      "hair 0.800 0.900 reached 2022",
+      "tusk 1.500 1.600 expected 2033 earliest 2029 or-sooner",
+    ]
+
+    probe("2022-09-01", each("-", "0.4"))
+    expect listing("FORECAST yana")[1..] == [
+      "hair 0.800 0.900 expected 2026 earliest 2026",
+      "tusk 1.500 1.600 expected 2033 earliest 2033",
+    ]
+  })
+}
+
+test "a probe is a minimum from the trend's first year on, and reaches a mark in any year" {
+  with_server(() => {
+    install_yana("0 1 2 3")
+    for mark in ["hair 0.8 0.9", "tusk 1.5 1.6"] { expect ask("MARK yana {mark}") == "OK 0" }
+    report_usual_years()
+    probe("2019-09-01", "0.8")
+    probe("2021-09-01", "0.1")
+    expect listing("FORECAST yana")[1..]
+      == ["hair 0.800 0.900 reached 2019", "tusk 1.500 1.600 expected 2033 earliest 2033"]
+
+    (date, depth) = each(("2020-09-01", "0.201"), ("2023-07-01", "0.501"))
+    probe(date, depth)
+    expect listing("FORECAST yana")[2] == "tusk 1.500 1.600 expected 2033 earliest 2033 or-sooner"
+  })
+}
+
+test "a probe that's no deeper than the sensors' depth adds no doubt, even if it's beyond the line" {
+  with_server(() => {
+    install_usual()
+    for i, top in [2, 3, 2] { report_year(2020 + i, top, "{top - 10} -12 -12") }
+    probe("2021-09-01", "0.3")
+    expect listing("FORECAST yana")[1] == "tusk 1.500 1.600 not-approaching"
+    probe("2021-09-01", "0.301")
+    expect listing("FORECAST yana")[1] == "tusk 1.500 1.600 unknown"
   })
 }

@@ -161,7 +161,7 @@ fn heave_line(year: Year) -> Text {
 }
 
 fn forecast_lines(state: State, name: Name) -> List<Text> {
-  years = state.history(name)
+  years = state.history_with_probes(name)
   summary = forecast.find_trend(years).map(found => {
     rough = if found.is_rough { " rough" } else { "" }
     "{(found.line.millimeters_per_year() / 1_000.0).to_fixed(4)} {found.exact.size}{rough}"
