@@ -70,9 +70,14 @@ To undo, send `RETIRE string sensor -`, `LIFT string year -`, `MARK string label
 | `WINTERS string` | `2024 frozen-through 0.000 5.000` or `2024 unsure 0.000 5.000`, with the depths that were measured. Or, for each pocket that lasted all winter, `2025 unfrozen 1.100 1.600 last-froze 2024`, which may end in `never-seen-frozen` instead. |
 | `PAUSES string year` | `0.500 2025-10-03 2025-11-20 49 thawed frozen`: a depth, the first and last days, their count, and the ground's state before and after. |
 | `HEAVE string` | Each year, with `baseline`, `steady within 0.050`, `unknown`, a rough `lifted 0.100` or `lifted >=0.200`. |
-| `FORECAST string` | `trend 0.0210 12`, in meters a year from that many years, with `rough` if any of them was, or else `trend unknown`. Then each mark's label and depths, with `reached 2024`, `expected 2061 earliest 2055`, `not-approaching` or `unknown`. If a pocket is closing on the mark, the line ends in `pocket-reaches 2040`, and if one was measured in only one or two summers, in `pocket-reaches unknown`. |
+| `FORECAST string` | `trend 0.0210 12`, in meters a year from that many years, with `rough` if any of them was, or else `trend unknown`. Then each mark's label and depths, with `reached 2024`, `expected 2061 earliest 2055`, `not-approaching` or `unknown`. If a pocket is closing on the mark from above or below, the line ends in the sooner side's year, as in `pocket-reaches 2040`. Failing that, if a side's was measured in only one or two summers, it ends in `pocket-reaches unknown`. |
+| `FORECAST string probes` | The same, but the trend is fitted to the exact probed depths, and is never `rough` or `heaved`. |
 
 `>=` always means a minimum. `or-sooner` after a forecast means that thaw has outrun the measurements, or may have got to the mark where no sensor could see it, or that a pocket may get there first. `heaved` at the end of a line means that the string seems to have risen, so its depths are probably too large: measure it, and send `LIFT`. NOTES.md says how each answer is worked out.
+
+A probe is exact only from August 15 to September 30, and only if it's no shallower than the last sensor that thaw reached from the top, and no deeper than the deepest that worked that summer. Any other is a minimum. Probes have a trend of their own, since sensors can read deeper than a rod, and a mix of the two could make deepening thaw look like retreat. In plain `FORECAST`, a probe can only make a mark look less safe.
+
+In both forecasts, a mark is `reached` once the sensors or any probe got down to it. **A shallower probe doesn't undo that,** even in the same year. If a probe or a sensor was wrong, remove the probe or `RETIRE` the sensor.
 
 `HEAVE` compares the daily wave of temperature at the top working sensor with that at a lower one, so it has two limits that only measuring the string can settle:
 - **A small lift goes unseen.** `steady within` gives the largest that would: the soil above the upper sensor, plus a quarter of that between the two. With sensors at 0.25 and 0.5 m, that's 0.313 m.

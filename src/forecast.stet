@@ -2,7 +2,7 @@
 import time
 import ./gaps
 import ./history { Year }
-import ./layers { Profile }
+import ./layers { Profile, Reach }
 import ./pockets { Arrival }
 import ./seasons { Season }
 import ./thaw
@@ -13,6 +13,16 @@ import ./units { Depth }
 pub data Mark { top: Depth, bottom: Depth } where 0 < top <= bottom
 
 pub fn Mark.distance_to(self, depth: Depth) -> Depth { max(max(@top - depth, depth - @bottom), 0) }
+
+// The thaw depths that a trend is fitted to. Sensors can read deeper than a rod does, so a mix of
+// the two could make deepening thaw look like retreat.
+pub type Source = sensors | probes
+
+fn Source.other(self) -> Source {
+  claim result != self
+
+  if self is :sensors { :probes } else { :sensors }
+}
 
 // `line` is fitted to the `exact` thaw depths alone, since a minimum would drag it toward the
 // surface. `is_outrun` says that a minimum shows the thaw to be ahead of it, or out of sight, and
@@ -25,90 +35,113 @@ pub data Trend {
   is_rough: Bool,
 } where exact.size > 0
 
-spec fn exact_sample(year: Year) -> Sample? {
-  reach = thaw.depth(try year.summer)
+spec fn exact_sample(year: Year, source: Source) -> Sample? {
+  reach = if source is :probes { try year.probed } else { thaw.depth(try year.summer) }
   if reach.is_minimum { none } else { Sample { year: year.number, depth: reach.depth } }
 }
 
-// Says that a year's thaw is known to have gone at least this deep.
-spec fn has_minimum(year: Year, depth: Int) -> Bool {
-  summer = year.summer else return year.probed is some(probed) and probed.depth == depth
+fn exact_in(year: Year, source: Source) -> Sample? {
+  claim result == exact_sample(year, source)
+
+  reach = match source {
+    :sensors => thaw.depth(try year.summer)
+    :probes => try year.probed
+  }
+
+  if reach.is_minimum { none } else { Sample { year: year.number, depth: reach.depth } }
+}
+
+// Says that a depth is one of a year's minimums, by NOTES.md's rule for that source's trend.
+spec fn has_minimum(year: Year, source: Source, depth: Int) -> Bool {
+  is_probed = year.probed is some(probed) and probed.depth == depth
+  summer = year.summer else return is_probed and exact_sample(year, source) is none
   sensed = thaw.depth(summer)
-  (sensed.is_minimum and sensed.depth == depth)
-    or (year.probed is some(probed) and probed.depth == depth and depth > sensed.depth)
+  match source {
+    :sensors =>
+      (sensed.is_minimum and sensed.depth == depth) or (is_probed and depth > sensed.depth)
+    :probes =>
+      exact_sample(year, source) is none and (is_probed or depth == thaw.last_thawed(summer))
+  }
 }
 
 // Returns the deepest of a year's minimums, since the others would add nothing.
-fn minimum_in(year: Year) -> Depth? {
-  claim if result is some(deepest) { has_minimum(year, deepest) }
+fn minimum_in(year: Year, source: Source) -> Depth? {
+  claim if result is some(deepest) { has_minimum(year, source, deepest) }
   claim every depth: Depth {
-    if has_minimum(year, depth) { result is some(deepest) and depth <= deepest }
+    if has_minimum(year, source, depth) { result is some(deepest) and depth <= deepest }
   }
 
+  if source is :probes and exact_in(year, source) is not none { return none }
   summer = year.summer else return year.probed?.depth
-  sensed = thaw.depth(summer)
+  sensed = match source {
+    :sensors => thaw.depth(summer)
+    :probes => Reach { depth: thaw.last_thawed(summer), is_minimum: true }
+  }
+
   if year.probed is some(probed) and probed.depth > sensed.depth { return probed.depth }
   if sensed.is_minimum { sensed.depth } else { none }
 }
 
 // Returns the minimum of `years[index]`, unless that's before the first exact depth.
-spec fn late_minimum(years: [Year], index: Int) -> Sample? {
+spec fn late_minimum(years: [Year], source: Source, index: Int) -> Sample? {
   year = try years.get(index)
-  has_started = any i in 0..=index { exact_sample(years[i]) is not none }
-  if has_started { Sample { year: year.number, depth: try minimum_in(year) } } else { none }
+  has_started = any i in 0..=index { exact_sample(years[i], source) is not none }
+  if has_started {
+    Sample { year: year.number, depth: try minimum_in(year, source) }
+  } else {
+    none
+  }
 }
 
-spec fn went_out_of_sight(years: [Year], index: Int) -> Bool {
-  late_minimum(years, index) is not none
+spec fn went_out_of_sight(years: [Year], source: Source, index: Int) -> Bool {
+  late_minimum(years, source, index) is not none
     and years[index].summer is some(summer)
     and every sensor in summer.records { sensor.warmest > 0 }
 }
 
 // Says that `minimums` has just the late minimums among the first `count` years.
-spec fn are_late_minimums(minimums: [Sample], years: [Year], count: Int) -> Bool {
+spec fn are_late_minimums(minimums: [Sample], years: [Year], source: Source, count: Int) -> Bool {
   every i in 0..count {
-    if late_minimum(years, i) is some(sample) { minimums.has(sample) }
+    if late_minimum(years, source, i) is some(sample) { minimums.has(sample) }
   }
     and every sample in minimums {
-      any i in 0..count { late_minimum(years, i) == sample }
+      any i in 0..count { late_minimum(years, source, i) == sample }
     }
 }
 
 // `years` is in order. Returns none if too few of them have an exact thaw depth.
-pub fn find_trend(years: [Year]) -> Trend? {
-  // The line is fitted to every exact depth, and to nothing else.
-  spec samples = years.filter_map(year => exact_sample(year))
+pub fn find_trend(years: [Year], source: Source) -> Trend? {
+  // The line is fitted to every exact depth from that source, and to nothing else.
+  spec samples = years.filter_map(year => exact_sample(year, source))
   claim (result is none) == (samples.size < 3)
   claim if result is some(found) { found.exact == samples and found.line.fits_best(samples) }
 
   // It's outrun just when a minimum from its first year on is deeper than the line, or passed every
   // sensor.
-  claim if result is some(found) { are_late_minimums(found.minimums, years, years.size) }
+  claim if result is some(found) { are_late_minimums(found.minimums, years, source, years.size) }
   claim if result is some(found) {
     found.is_outrun
-      == (any i in 0..years.size { went_out_of_sight(years, i) }
+      == (any i in 0..years.size { went_out_of_sight(years, source, i) }
         or any sample in found.minimums { not found.line.is_as_deep(sample.year, sample.depth) })
   }
 
-  // It's rough just when some year's depth is.
+  // It's rough just when it's the sensors', and some year's depth is.
   claim if result is some(found) {
-    found.is_rough == any year in years {
-      year.summer is some(summer) and thaw.rough_between(summer) is not none
-    }
+    found.is_rough
+      == (source is :sensors and any year in years {
+        year.summer is some(summer) and thaw.rough_between(summer) is not none
+      })
   }
 
   var exact = List<Sample>(), minimums = List<Sample>(), passed_every_sensor = false
   for at, year in years {
-    invariant exact == years[..at].filter_map(it => exact_sample(it))
-    invariant (exact.size > 0) == any i in 0..at { exact_sample(years[i]) is not none }
-    invariant passed_every_sensor == any i in 0..at { went_out_of_sight(years, i) }
+    invariant exact == years[..at].filter_map(it => exact_sample(it, source))
+    invariant (exact.size > 0) == any i in 0..at { exact_sample(years[i], source) is not none }
+    invariant passed_every_sensor == any i in 0..at { went_out_of_sight(years, source, i) }
 
-    if year.summer.map(summer => thaw.depth(summer)) is some(reach) and not reach.is_minimum {
-      exact.push(Sample { year: year.number, depth: reach.depth })
-    }
-
+    if exact_in(year, source) is some(sample) { exact.push(sample) }
     if exact.is_empty() { continue }  // The line says nothing about the years before it starts.
-    depth = minimum_in(year) else continue
+    depth = minimum_in(year, source) else continue
     minimums.push(Sample { year: year.number, depth })
     if year.summer is some(summer) and summer.records.all(it => layers.is_thawed(it.warmest)) {
       passed_every_sensor = true
@@ -117,8 +150,17 @@ pub fn find_trend(years: [Year]) -> Trend? {
 
   line = try trend.fit(exact)
   is_outrun = passed_every_sensor or minimums.any(sample => line.is_shallower_than(sample))
-  is_rough = years.any(it => it.summer is some(summer) and thaw.rough_between(summer) is not none)
+  is_rough = source is :sensors
+    and years.any(it => it.summer is some(summer) and thaw.rough_between(summer) is not none)
   Trend { line, exact, minimums, is_outrun, is_rough }
+}
+
+fn deepens(years: [Year], source: Source) -> Bool {
+  claim result
+    == (trend.fit(years.filter_map(year => exact_sample(year, source))) is some(fitted)
+      and fitted.slope > 0)
+
+  trend.fit(years.filter_map(year => exact_in(year, source))) is some(line) and line.is_deepening()
 }
 
 // `expected` follows the trend. `earliest` supposes a summer as far beyond the trend as the worst
@@ -133,7 +175,7 @@ pub type Outlook =
   | not_approaching
   | unknown(Arrival?)
 
-pub fn outlook(years: [Year], mark: Mark) -> Outlook {
+pub fn outlook(years: [Year], source: Source, mark: Mark) -> Outlook {
   // A layer is never given time when a summer's thaw or a probe got down to it, or a sensor in it
   // thawed.
   claim every year in years {
@@ -172,7 +214,7 @@ pub fn outlook(years: [Year], mark: Mark) -> Outlook {
 
   // Otherwise it gets a date just when the trend deepens. It's only called safe, or given a date
   // with no warning, if nothing outran the trend, thaw can't have passed it unseen, and no pocket
-  // may come first.
+  // may come first. Nor is it called safe if the other source's trend deepens.
   spec may_be_passed = any year in years {
     was_unguarded(year.summer, mark)
       or gaps.was_unseen(year.winter, mark)
@@ -182,7 +224,7 @@ pub fn outlook(years: [Year], mark: Mark) -> Outlook {
   spec from_above = pockets.arrival(years, mark, :above)
   spec from_below = pockets.arrival(years, mark, :below)
   claim if result is not :reached(_) {
-    match find_trend(years) {
+    match find_trend(years, source) {
       none => result is :unknown(_)
       some(found) => match result {
         :approaching(exposure, _) => found.line.slope > 0
@@ -192,9 +234,15 @@ pub fn outlook(years: [Year], mark: Mark) -> Outlook {
               or may_be_passed
               or is_no_later(from_above, exposure.expected)
               or is_no_later(from_below, exposure.expected))
-        :unknown(pocket) =>
-          found.line.slope <= 0 and (found.is_outrun or may_be_passed or pocket is not none)
-        else => found.line.slope <= 0 and not found.is_outrun and not may_be_passed
+        :unknown(pocket) => found.line.slope <= 0
+          and (found.is_outrun
+            or may_be_passed
+            or pocket is not none
+            or deepens(years, source.other()))
+        else => found.line.slope <= 0
+          and not found.is_outrun
+          and not may_be_passed
+          and not deepens(years, source.other())
       }
     }
   }
@@ -218,7 +266,7 @@ pub fn outlook(years: [Year], mark: Mark) -> Outlook {
   above = pockets.arrival(years, mark, :above)
   below = pockets.arrival(years, mark, :below)
   pocket = pockets.sooner(above, below)
-  found = find_trend(years) else return :unknown(pocket)
+  found = find_trend(years, source) else return :unknown(pocket)
   is_in_doubt = found.is_outrun or years.any(year => {
     may_have_passed(year.summer, mark)
       or gaps.may_be_hidden(year.winter, mark)
@@ -232,7 +280,11 @@ pub fn outlook(years: [Year], mark: Mark) -> Outlook {
     return :approaching(Exposure { ..exposure, or_sooner }, pocket)
   }
 
-  if is_in_doubt or pocket is not none { :unknown(pocket) } else { :not_approaching }
+  if is_in_doubt or pocket is not none or deepens(years, source.other()) {
+    :unknown(pocket)
+  } else {
+    :not_approaching
+  }
 }
 
 spec fn is_no_later(pocket: Arrival?, expected: Int) -> Bool {

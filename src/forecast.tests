@@ -31,42 +31,46 @@ fn approaching(expected: Int, earliest: Int, or_sooner: Bool = false) -> Outlook
 }
 
 test "a warm summer brings the earliest year forward" {
-  expect outlook(thawing_to([1_000, 1_100, 1_200]), bones) == approaching(2030, 2030)
-  expect outlook(thawing_to([1_000, 1_400, 1_200]), bones) == approaching(2029, 2027)
+  expect outlook(thawing_to([1_000, 1_100, 1_200]), :sensors, bones) == approaching(2030, 2030)
+  expect outlook(thawing_to([1_000, 1_400, 1_200]), :sensors, bones) == approaching(2029, 2027)
 }
 
 test "there's no date without three exact years that deepen" {
-  expect outlook([], bones) == :unknown(none)
-  expect outlook(thawing_to([1_000, 1_100]) + [year_with(2022, [(1_200, 1)])], bones)
+  expect outlook([], :sensors, bones) == :unknown(none)
+  expect outlook(thawing_to([1_000, 1_100]) + [year_with(2022, [(1_200, 1)])], :sensors, bones)
     == :unknown(none)
-  expect outlook(thawing_to([1_000, 1_000, each(900, 1_000)]), bones) == :not_approaching
+  expect outlook(thawing_to([1_000, 1_000, each(900, 1_000)]), :sensors, bones) == :not_approaching
 }
 
 test "a year that's known to have fallen short is never forecast" {
-  expect outlook(thawing_to([1_000, 1_990, 1_990, 1_990]), bones) == approaching(2024, 2024)
+  expect outlook(thawing_to([1_000, 1_990, 1_990, 1_990]), :sensors, bones)
+    == approaching(2024, 2024)
 }
 
 test "a summer that isn't over doesn't flatten the trend" {
   unfinished = year_with(2023, [(500, 1), (1_500, -1)], was_watched: false)
-  expect outlook(thawing_to([1_000, 1_100, 1_200]) + [unfinished], bones) == approaching(2030, 2030)
+  expect outlook(thawing_to([1_000, 1_100, 1_200]) + [unfinished], :sensors, bones)
+    == approaching(2030, 2030)
 }
 
 test "a minimum that outruns the trend is never ignored" {
   ahead = year_with(2023, [(1_800, 1), (3_000, -9_000)], was_watched: false)
   out_of_sight = year_with(2023, [(900, 1)])
   rising = thawing_to([1_000, 1_100, 1_200])
-  expect outlook(rising + [ahead], bones) == approaching(2030, 2025, or_sooner: true)
-  expect outlook(rising + [out_of_sight], bones) == approaching(2030, 2030, or_sooner: true)
+  expect outlook(rising + [ahead], :sensors, bones) == approaching(2030, 2025, or_sooner: true)
+  expect outlook(rising + [out_of_sight], :sensors, bones)
+    == approaching(2030, 2030, or_sooner: true)
   for latest in [ahead, out_of_sight] {
-    expect outlook(thawing_to([1_000, 1_000, 1_000]) + [latest], bones) == :unknown(none)
+    expect outlook(thawing_to([1_000, 1_000, 1_000]) + [latest], :sensors, bones) == :unknown(none)
   }
 }
 
 test "a layer stays reached, whether by a summer's thaw, a minimum or a pocket below it" {
-  expect outlook(thawing_to([1_999, 2_000, 2_100, 900]), bones) == :reached(2021)
-  expect outlook([year_with(2020, [(2_000, 1)])], bones) == :reached(2020)
-  expect outlook([year_with(2020, [(2_000, -1), (3_000, 1)])], bones) == :reached(2020)
-  expect outlook([year_with(2020, [(2_002, -1), (3_000, 1)])], bones) == :unknown(Arrival.unknown)
+  expect outlook(thawing_to([1_999, 2_000, 2_100, 900]), :sensors, bones) == :reached(2021)
+  expect outlook([year_with(2020, [(2_000, 1)])], :sensors, bones) == :reached(2020)
+  expect outlook([year_with(2020, [(2_000, -1), (3_000, 1)])], :sensors, bones) == :reached(2020)
+  expect outlook([year_with(2020, [(2_002, -1), (3_000, 1)])], :sensors, bones)
+    == :unknown(Arrival.unknown)
 }
 
 // Years from 2020 on, each with a steady thaw and a pocket that's this far below the bones.
@@ -78,9 +82,10 @@ fn pocket_below(distances: [Depth]) -> List<Year> {
 }
 
 test "a pocket is never forecast for a year in which it's known to have fallen short" {
-  expect outlook(pocket_below([2_000, 10, 10, 10]), bones) == :unknown(Arrival.in_year(2024))
+  expect outlook(pocket_below([2_000, 10, 10, 10]), :sensors, bones)
+    == :unknown(Arrival.in_year(2024))
 }
 
 test "a pocket that stays where it is isn't approaching" {
-  expect outlook(pocket_below([100, each(100, 50), 100]), bones) == :not_approaching
+  expect outlook(pocket_below([100, each(100, 50), 100]), :sensors, bones) == :not_approaching
 }

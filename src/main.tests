@@ -1036,6 +1036,8 @@ fn report_usual_years() {
 
 fn install_usual() { install_marked("0 1 2 3", ["tusk 1.5 1.6"]) }
 
+const both_forecasts = ["FORECAST yana", "FORECAST yana probes"]
+
 // Enters one for September 1 of each year from 2020 on.
 fn probe_yearly(depths: [Str]) {
   for i, depth in depths { probe("{2020 + i}-09-01", depth) }
@@ -1060,6 +1062,8 @@ test "probes settle the years in which the logger missed the end of December" {
     expect listing("THAW yana")
       == ["2020 >=0.000 probed 0.150", "2021 >=0.000 probed 0.310", "2022 >=0.000 probed 0.350"]
     expect listing("FORECAST yana") == ["trend unknown", "tusk 1.500 1.600 unknown"]
+    expect listing("FORECAST yana probes")
+      == ["trend 0.1000 3", "tusk 1.500 1.600 expected 2034 earliest 2033"]
   })
 }
 
@@ -1077,7 +1081,9 @@ test "a probe is a minimum if it's out of season, below the sensors or without t
       "2022 0.400 probed >=3.001",
       "2023 unknown probed >=0.500",
     ]
-    expect listing("FORECAST yana")[1] == "tusk 1.500 1.600 reached 2022"
+    for request in both_forecasts {
+      expect listing(request)[1] == "tusk 1.500 1.600 reached 2022"
+    }
 
     probe("2022-09-30", "3")
     expect listing("THAW yana")[2] == "2022 0.400 probed 3.000"
@@ -1159,6 +1165,8 @@ test "a probe reaches a mark, and is a minimum for the sensors' trend until it's
       "hair 0.800 0.900 reached 2022",
       "tusk 1.500 1.600 expected 2033 earliest 2029 or-sooner",
     ]
+    expect listing("FORECAST yana probes")
+      == ["trend unknown", "hair 0.800 0.900 reached 2022", "tusk 1.500 1.600 unknown"]
 
     probe("2022-09-01", each("-", "0.4"))
     expect listing("FORECAST yana")[1..] == [
@@ -1192,5 +1200,87 @@ test "a probe that's no deeper than the sensors' depth adds no doubt, even if it
     expect listing("FORECAST yana")[1] == "tusk 1.500 1.600 not-approaching"
     probe("2021-09-01", "0.301")
     expect listing("FORECAST yana")[1] == "tusk 1.500 1.600 unknown"
+  })
+}
+
+test "FORECAST takes no last word but probes" {
+  with_server(() => {
+    install_usual()
+    for word in ["rod", "sensors", "PROBES"] { expect ask("FORECAST yana {word}") == "ERR bad" }
+    expect ask("FORECAST yana probes probes") == "ERR args"
+    expect ask("FORECAST lena probes") == "ERR missing"
+  })
+}
+
+test "a flat trend isn't safe while the probes' deepens" {
+  with_server(() => {
+    install_marked("0 1 2 3", ["hair 0.35 0.36", "tusk 1.5 1.6"])
+    for year in 2020..=2022 { report_year(year, 4, "-6 -12 -12") }
+    probe_yearly(["0.2", "0.25", "0.3"])
+    hair = "hair 0.350 0.360 reached 2020"
+    expect listing("FORECAST yana") == ["trend 0.0000 3", hair, "tusk 1.500 1.600 unknown"]
+    expect listing("FORECAST yana probes")
+      == ["trend 0.0500 3", hair, "tusk 1.500 1.600 expected 2046 earliest 2046"]
+
+    probe_yearly(["0.3", "0.3", "0.3"])
+    for request in both_forecasts {
+      expect listing(request) == ["trend 0.0000 3", hair, "tusk 1.500 1.600 not-approaching"]
+    }
+  })
+}
+
+test "the probes' flat trend isn't safe while the sensors' deepens" {
+  with_server(() => {
+    install_usual()
+    report_usual_years()
+    probe_yearly(["0.2", "0.2", "0.2"])
+    expect listing("FORECAST yana probes") == ["trend 0.0000 3", "tusk 1.500 1.600 unknown"]
+  })
+}
+
+test "in a year with no exact probe, the last thawed sensor is a minimum for the probes' trend" {
+  with_server(() => {
+    install_usual()
+    report_usual_years()
+    report_deep_year(2023)
+    probe_yearly(["0.15", "0.25", "0.35"])
+    probe("2023-09-01", each("-", "0.45"))  // The rod wasn't used, or it hit a stone.
+    expect listing("FORECAST yana probes")
+      == ["trend 0.1000 3", "tusk 1.500 1.600 expected 2034 earliest 2028 or-sooner"]
+
+    probe("2023-09-01", ">=1.2")
+    expect listing("FORECAST yana probes")[1]
+      == "tusk 1.500 1.600 expected 2034 earliest 2026 or-sooner"
+  })
+}
+
+test "the probes' trend is never rough or heaved, but a dead sensor's gap still warns" {
+  with_server(() => {
+    install_yana("0 0.3 1")
+    for mark in ["calf 0.9 0.95", "tusk 1.5 1.6"] { expect ask("MARK yana {mark}") == "OK 0" }
+    for (year, lower_wave) in [(2011, 1), (2012, 2)] { report_waves(year, lower_wave) }
+    for i in 0..3 {
+      report_summer(2013 + i, "1 - -1")
+      probe("{2013 + i}-09-01", "0.{i + 2}")
+    }
+
+    expect listing("FORECAST yana")[0] == "trend 0.0000 3 rough heaved"
+    expect listing("FORECAST yana probes") == [
+      "trend 0.1000 3",
+      "calf 0.900 0.950 expected 2020 earliest 2020 or-sooner",
+      "tusk 1.500 1.600 expected 2026 earliest 2026",
+    ]
+  })
+}
+
+test "a pocket warns in the probes' forecast too, against that forecast's own year" {
+  with_server(() => {
+    install_marked("0 1 2 3 4", ["hair 0.8 0.9"])
+    for i in 0..3 { report_year(2020 + i, i + 2, "{i - 8} {i - 8} {i + 2} -4") }
+    probe_yearly(["0.2", "0.22", "0.24"])
+    expect both_forecasts.map(request => listing(request)[1]) == [
+      "hair 0.800 0.900 expected 2026 earliest 2026 pocket-reaches 2039",
+      "hair 0.800 0.900 expected 2050 earliest 2050 or-sooner pocket-reaches 2039",
+    ]
   })
 }

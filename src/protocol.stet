@@ -1,6 +1,6 @@
 // Parses a researcher's line into a request. README.md lists the commands.
 import time
-import ./forecast { Mark }
+import ./forecast { Mark, Source }
 import ./layers { Reach }
 import ./rejection { Rejection }
 import ./strings { Retirement, SensorString }
@@ -17,7 +17,7 @@ pub type Query =
   | thaw(name: Name)
   | winters(name: Name)
   | heave(name: Name)
-  | forecast(name: Name)
+  | forecast(name: Name, source: Source)
 
 pub type Command =
   | install(name: Name, string: SensorString)
@@ -62,7 +62,9 @@ pub fn parse(line: [u8]) -> Request {
     ["THAW", name] => :query(:thaw(parse_name(name)))
     ["WINTERS", name] => :query(:winters(parse_name(name)))
     ["HEAVE", name] => :query(:heave(parse_name(name)))
-    ["FORECAST", name] => :query(:forecast(parse_name(name)))
+    ["FORECAST", name] => :query(:forecast(parse_name(name), :sensors))
+    ["FORECAST", name, "probes"] => :query(:forecast(parse_name(name), :probes))
+    ["FORECAST", _, _] => fail Rejection.bad
     [word, ..] if is_command(word) => fail Rejection.args
     else => fail Rejection.unknown
   }
