@@ -64,7 +64,7 @@ fn Story.readings(self) -> List<(Moment, [Level; 4])> {
 
 // ## The model
 
-fn decimal(thousandths: Int) -> Text { (F64(thousandths) / 1_000.0).to_fixed(3) }
+pub fn decimal(thousandths: Int) -> Text { (F64(thousandths) / 1_000.0).to_fixed(3) }
 
 fn Story.depth(self, sensor: Int, year: Int) -> Int {
   latest = @lifts.filter(lift => lift.year <= year).sorted_by(lift => lift.year).last()?.height
@@ -274,7 +274,7 @@ fn by_year(lines_of: fn(Int) -> List<Text>) -> List<Text> {
 
 // ## The server
 
-fn ask(edit state: State, request: Str) -> List<Text> {
+pub fn ask(edit state: State, request: Str) -> List<Text> {
   match protocol.parse(request) {
     :query(query) => queries.run(state, query)
     :command(command) => {
@@ -330,7 +330,7 @@ test "layers, thaw depths and winters are those of a plain model" (story: Story)
 }
 
 // Returns just enough days for a sensor to be watched all summer.
-fn summer_dates(year: time.Year) -> List<time.Date> {
+pub fn summer_dates(year: time.Year) -> List<time.Date> {
   summer = time.Date { year, month: 7, day: 1 }.through(time.Date { year, month: 12, day: 31 })
   summer.chunks(11).map(dates => dates[0])
 }

@@ -1,0 +1,213 @@
+// Compares THAW and both forecasts with a slow model of NOTES.md's rules for probes. The ground has
+// no pockets or gaps between sensors, which model.tests covers.
+import time
+import ./batches
+import ./model { ask, decimal, summer_dates }
+import ./state { State }
+
+// ## What happens
+
+// There are sensors at 0.2, 0.7, 1.2 and 1.7 m, of which the upper `working` work and the upper
+// `thawed` thaw. Shallow thaw has several cases, so that three exact years are common.
+table Summer | working: Int | thawed: Int | is_watched: Bool {
+  shallow    | 4            | 1           | true
+  usual      | 4            | 1           | true
+  short      | 3            | 1           | true
+  deep       | 4            | 2           | true
+  cut_short  | 4            | 1           | false
+  cut_deep   | 3            | 2           | false
+  frozen     | 4            | 0           | true
+  outgrown   | 2            | 2           | true
+  silent     | 0            | 0           | false
+}
+
+// The dates are on either side of each limit.
+table Visit | date: Str | is_in_season: Bool {
+  usual     | "09-01"   | true
+  first_day | "08-15"   | true
+  last_day  | "09-30"   | true
+  too_early | "08-14"   | false
+  too_late  | "10-01"   | false
+}
+
+// Depths are in steps of 10 cm, so that they often tie with a sensor, a mark or each other.
+data Rod { visit: Visit, steps: Int where 1 <= it <= 13, ran_out: Bool }
+
+fn Rod.depth(self) -> Int { 100 * @steps }
+
+// Most years have a probe on September 1, and some have another.
+data Record {
+  summer: Summer,
+  warmth: Int where 1 <= it <= 4,
+  usual_steps: Int where 0 <= it <= 8,
+  extra: Rod?,
+}
+
+const first_year = 2020
+const marks = [300, 700, 900, 1_200, 1_600, 2_500]
+
+fn sensor_depth(sensor: Int) -> Int { 200 + 500 * sensor }
+
+fn Record.rods(self) -> List<Rod> {
+  var found = List<Rod>()
+  if @usual_steps > 0 {
+    found.push(Rod { visit: :usual, steps: @usual_steps, ran_out: false })
+  }
+
+  if @extra is some(rod) {
+    found.retain(it => it.visit != rod.visit)
+    found.push(rod)
+  }
+
+  found
+}
+
+// ## The model
+
+data Depth { millimeters: Int, is_exact: Bool }
+
+fn Depth.shown(self) -> Text { "{if @is_exact { "" } else { ">=" }}{decimal(@millimeters)}" }
+
+fn Record.last_thawed(self) -> Int {
+  if @summer.thawed == 0 { 0 } else { sensor_depth(@summer.thawed - 1) }
+}
+
+// How far down the sensors show thaw, watched or not. Thawed and frozen ones are 5 °C apart.
+fn Record.seen(self) -> Int {
+  @last_thawed() + if 0 < @summer.thawed < @summer.working { 100 * @warmth } else { 0 }
+}
+
+fn Record.sensed(self) -> Depth? {
+  if @summer.working == 0 { return none }
+  is_exact = @summer.is_watched and 0 < @summer.thawed < @summer.working
+  Depth { millimeters: if is_exact { @seen() } else { @last_thawed() }, is_exact }
+}
+
+fn Record.probed(self) -> Depth? {
+  deepest = try @rods().map(rod => rod.depth()).max()
+  fits = @summer.working > 0 and @last_thawed() <= deepest <= sensor_depth(@summer.working - 1)
+  is_exact = fits
+    and @rods().any(rod => rod.depth() == deepest and rod.visit.is_in_season and not rod.ran_out)
+  Depth { millimeters: deepest, is_exact }
+}
+
+fn Record.thaw_line(self, year: Int) -> Text? {
+  sensed = @sensed().map(depth => depth.shown())
+  probed = @probed() else return "{year} {try sensed}"
+  "{year} {sensed else "unknown"} probed {probed.shown()}"
+}
+
+fn Record.minimums(self, by_probes: Bool) -> List<Int> {
+  var found = List<Int>()
+  if by_probes {
+    if @probed() is some(it) and not it.is_exact { found.push(it.millimeters) }
+    if @probed()?.is_exact != true and @summer.working > 0 { found.push(@last_thawed()) }
+  } else {
+    if @sensed() is some(it) and not it.is_exact { found.push(it.millimeters) }
+    if @probed() is some(it) and it.millimeters > (@sensed()?.millimeters else 0) {
+      found.push(it.millimeters)
+    }
+  }
+
+  found
+}
+
+// The line goes through the mean of `points`, which are years and depths. Its slope is rise / run.
+data Fit { points: List<(Int, Int)>, rise: Int, run: Int }
+
+fn fit(records: [Record], by_probes: Bool) -> Fit? {
+  var points = List<(Int, Int)>()
+  for i, record in records {
+    depth = (if by_probes { record.probed() } else { record.sensed() }) else continue
+    if depth.is_exact { points.push((first_year + i, depth.millimeters)) }
+  }
+
+  if points.size < 3 { return none }
+  year_sum = points.sum(it => it.0)
+  rise = points.sum(((year, depth)) => (points.size * year - year_sum) * depth)
+  run = points.sum(((year, _)) => (points.size * year - year_sum) * year)
+  Fit { points, rise, run }
+}
+
+fn Fit.falls_short(self, year: Int, depth: Int) -> Bool {
+  @points.sum(((known, found)) => (found - depth) * @run + @rise * (year - known)) < 0
+}
+
+fn outlook(records: [Record], by_probes: Bool, mark: Int) -> Text {
+  for i, record in records {
+    if record.seen() >= mark or record.rods().any(rod => rod.depth() >= mark) {
+      return "reached {first_year + i}"
+    }
+  }
+
+  line = fit(records, by_probes) else return "unknown"
+  var minimums = List<(Int, Int)>()
+  for year in line.points[0].0..first_year + records.size {
+    for depth in records[year - first_year].minimums(by_probes) { minimums.push((year, depth)) }
+  }
+
+  is_in_doubt = records.any(record => record.summer is :outgrown)
+    or minimums.any(((year, depth)) => line.falls_short(year, depth))
+  if line.rise <= 0 {
+    other_deepens = fit(records, not by_probes) is some(other) and other.rise > 0
+    return if is_in_doubt or other_deepens { "unknown" } else { "not-approaching" }
+  }
+
+  var expected = line.points[line.points.size - 1].0 + 1, earliest = expected
+  while line.falls_short(expected, mark) { expected += 1 }
+  known = line.points + minimums
+  while known.all(((year, depth)) => line.rise * (earliest - year) < line.run * (mark - depth)) {
+    earliest += 1
+  }
+
+  "expected {expected} earliest {earliest}{if is_in_doubt { " or-sooner" } else { "" }}"
+}
+
+// ## The server
+
+fn play(records: [Record]) -> State {
+  var state = State()
+  _ = ask(edit state, "INSTALL yana {first_year}-01-01 0 0.2 0.7 1.2 1.7")
+  for i, mark in marks {
+    _ = ask(edit state, "MARK yana {i} {decimal(mark)} {decimal(mark + 50)}")
+  }
+
+  for i, record in records {
+    year = first_year + i
+    for rod in record.rods() {
+      sent = Depth { millimeters: rod.depth(), is_exact: not rod.ran_out }
+      _ = ask(edit state, "PROBE yana {year}-{rod.visit.date} {sent.shown()}")
+    }
+
+    summer = record.summer
+    if summer is :silent { continue }
+    values = List.filled_by(4, sensor => {
+      warmth = if sensor < summer.thawed { record.warmth } else { record.warmth - 5 }
+      if sensor < summer.working { "{warmth}" } else { "-" }
+    })
+
+    dates = summer_dates(year).filter(date => summer.is_watched or date.month < 12)
+    lines = dates.map(date => "{date}T00:00:00Z {values.join(" ")}")
+    now = time.Date { year, month: 12, day: 31 }.start_of_day()
+    _ = state.add_batch(batches.parse("BATCH yana\n{lines.join("\n")}"), now)
+  }
+
+  state
+}
+
+test "probed depths and both forecasts are those of a plain model" (records: [Record; 7]) {
+  var state = play(records)
+  lines = List.filled_by(records.size, i => records[i].thaw_line(first_year + i))
+  expect ask(edit state, "THAW yana") == lines.filter_map(line => line)
+
+  for (request, by_probes) in [("FORECAST yana", false), ("FORECAST yana probes", true)] {
+    reply = ask(edit state, request)
+    summary = fit(records, by_probes).map(line => {
+      "{(F64(line.rise) / F64(line.run) / 1_000.0).to_fixed(4)} {line.points.size}"
+    })
+
+    expect reply[0] == "trend {summary else "unknown"}"
+    expect reply[1..].map(line => line.words().list()[3..].join(" "))
+      == marks.map(mark => outlook(records, by_probes, mark))
+  }
+}
