@@ -406,6 +406,75 @@ test "a sensor that's dead all season never goes unnoticed beside thaw" (story: 
   }
 }
 
+// ## Rods
+//
+// These look only for harm. probe_model.tests follows the rules.
+
+data Rod {
+  year: Int where 2011 <= it <= 2024,
+  month: Int where 8 <= it <= 10,
+  centimeters: Int where 1 <= it <= 250,
+  ran_out: Bool,
+}
+
+// Returns the rods that were entered, since a date can have only one.
+fn enter(edit state: State, rods: [Rod]) -> List<Rod> {
+  by_date = Map.of(rods, rod => ("{rod.year}-{rod.month.zero_pad(2)}-20", rod))
+  for date, rod in by_date {
+    sign = if rod.ran_out { ">=" } else { "" }
+    _ = ask(edit state, "PROBE yana {date} {sign}{decimal(10 * rod.centimeters)}")
+  }
+
+  by_date.values()
+}
+
+// Says whether a mark's line gives it no more time than an earlier line did, and drops no warning.
+pub fn looks_no_safer(line: Str, earlier: Str) -> Bool {
+  (now, was) = (line.words().list()[3..], earlier.words().list()[3..])
+  if now[0] == "reached" {
+    return was[0] != "reached" or now[1].to_int() is some(year) and year <= (was[1].to_int() else 0)
+  }
+
+  if line.cut_text("pocket-reaches").1 != earlier.cut_text("pocket-reaches").1 { return false }
+  if was[0] == "not-approaching" { return true }
+  if now[0] != was[0] or was[0] == "unknown" { return now[0] == was[0] }
+  [1, 3].all(at => now[at].to_int() is some(year) and year <= (was[at].to_int() else 0))
+    and (line.contains("or-sooner") or not earlier.contains("or-sooner"))
+}
+
+test "probes never make a mark look safer, and one that they got to has no years" (
+  story: Story,
+  drawn: List<Rod>,
+) {
+  var state = story.play_with_marks()
+  before = ask(edit state, "FORECAST yana")
+  rods = enter(edit state, drawn)
+  plain = ask(edit state, "FORECAST yana")
+  by_probes = ask(edit state, "FORECAST yana probes")
+  expect plain[0] == before[0]
+  for i, depth in mark_depths {
+    expect looks_no_safer(plain[i + 1], before[i + 1])
+    if before[i + 1].contains("reached") or rods.any(rod => 10 * rod.centimeters >= depth) {
+      expect plain[i + 1].contains("reached") and by_probes[i + 1] == plain[i + 1]
+    }
+  }
+}
+
+test "a probe below the deepest working sensor is only ever a minimum" (
+  story: Story,
+  drawn: List<Rod>,
+) {
+  var state = story.play()
+  model = Model(story)
+  rods = enter(edit state, drawn)
+  lines = ask(edit state, "THAW yana")
+  for rod in rods {
+    if model.season(rod.year, is_winter: false).all(it => it.depth < 10 * rod.centimeters) {
+      expect lines.any(line => line.starts_with("{rod.year}") and line.contains("probed >="))
+    }
+  }
+}
+
 // ## Pockets that move
 //
 // A story seldom has three watched summers with a pocket in each, so these are drawn whole.

@@ -2,7 +2,7 @@
 // no pockets or gaps between sensors, which model.tests covers.
 import time
 import ./batches
-import ./model { ask, decimal, summer_dates }
+import ./model { ask, decimal, looks_no_safer, summer_dates }
 import ./state { State }
 
 // ## What happens
@@ -210,4 +210,13 @@ test "probed depths and both forecasts are those of a plain model" (records: [Re
     expect reply[1..].map(line => line.words().list()[3..].join(" "))
       == marks.map(mark => outlook(records, by_probes, mark))
   }
+}
+
+// A story's trend is nearly always flat, and these often deepen.
+test "probes never give a mark more years" (records: [Record; 7]) {
+  var probed = play(records)
+  var bare = play(records.map(record => Record { ..record, usual_steps: 0, extra: none }))
+  (lines, earlier) = (ask(edit probed, "FORECAST yana"), ask(edit bare, "FORECAST yana"))
+  expect lines[0] == earlier[0]
+  for i in 1..=marks.size { expect looks_no_safer(lines[i], earlier[i]) }
 }
