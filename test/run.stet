@@ -1,6 +1,6 @@
 // Runs the built server at its largest sizes, on real sockets and a real disk: thirty years of 64
-// sensors in full datagrams, a century of pockets, and as many strings, marks and retirements as
-// fit. It's killed before anything is read back.
+// sensors in full datagrams, a century of pockets, and as many strings, marks, retirements and
+// probes as fit. It's killed before anything is read back.
 //
 // PROGRAM is the server's path, and PORT is a free port.
 import codec
@@ -93,6 +93,20 @@ fn report_stalled_century(port: net.Port) {
   }
 }
 
+// Each probe has a year of its own, and is a millimeter deeper than the last. The sensors show thaw
+// to 5 cm in every one of them.
+fn report_probed_millennium(port: net.Port) {
+  :ok(socket) = Udp.connect("127.0.0.1", port) else panic("there's no UDP socket")
+  var lines = List<Text>()
+  for year in 1021..=2020 {
+    dates = time.Date { year, month: 7, day: 1 }.through(time.Date { year, month: 12, day: 31 })
+    lines.append(dates.chunks(11).map(chunk => "{chunk[0]}T00:00:00Z 1{" -1".repeat(63)}"))
+  }
+
+  for batch in lines.chunks(300) { report(socket, "BATCH kolyma\n{batch.join("\n")}") }
+  _ = ask(port, List.filled_by(1_000, i => "PROBE kolyma {1021 + i}-09-01 1.{i.zero_pad(3)}"))
+}
+
 fn check(port: net.Port, request: Str, size: Int, last_line: Str) {
   started = Clock.monotonic()
   lines = ask(port, [request])
@@ -115,9 +129,12 @@ fn main() {
   _ = ask(port, List.filled_by(1_000, i => "RETIRE yana 64 {3_000 + i}-01-01"))
   _ = ask(port, ["INSTALL lena 1920-01-01 0 {depths}"])
   _ = ask(port, List.filled_by(1_000, i => "MARK lena bone-{i} 3.2 3.2"))
-  _ = ask(port, List.filled_by(9_998, i => "INSTALL spare-{i} 2020-01-01 0 {depths}"))
+  _ = ask(port, ["INSTALL kolyma 1021-01-01 0 {depths}"])
+  _ = ask(port, List.filled_by(1_000, i => "MARK kolyma bone-{i} 5 6"))
+  _ = ask(port, List.filled_by(9_997, i => "INSTALL spare-{i} 2020-01-01 0 {depths}"))
   report_every_year(port)
   report_stalled_century(port)
+  report_probed_millennium(port)
   _ = exec.stop(first_run, :kill, 10s)
 
   server = start_server(port)
@@ -132,5 +149,9 @@ fn main() {
   check(port, "HEAVE yana", 30, "2020 unknown")
   check(port, "FORECAST yana", 1_001, "bone-999 5.000 6.000 expected 2031 earliest 2031")
   check(port, "FORECAST lena", 1_001, "bone-999 3.200 3.200 unknown")
+  check(port, "DESCRIBE kolyma", 1_066, "probe 2020-09-01 1.999")
+  check(port, "THAW kolyma", 1_000, "2020 0.050 probed 1.999")
+  check(port, "FORECAST kolyma", 1_001, "bone-999 5.000 6.000 unknown")
+  check(port, "FORECAST kolyma probes", 1_001, "bone-999 5.000 6.000 expected 5021 earliest 5021")
   if exec.stop(server, :term, 10s) is not :exited(0) { panic("the server didn't stop cleanly") }
 }
