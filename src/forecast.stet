@@ -1,4 +1,6 @@
 // How soon thaw could reach a marked layer.
+part no_safer
+
 import time
 import ./gaps
 import ./history { Year }
@@ -115,6 +117,7 @@ pub fn find_trend(years: [Year], source: Source) -> Trend? {
   spec samples = years.filter_map(year => exact_sample(year, source))
   claim (result is none) == (samples.size < 3)
   claim if result is some(found) { found.exact == samples and found.line.fits_best(samples) }
+  claim if result is some(found) { trend.fit(found.exact) == found.line }
 
   // It's outrun just when a minimum from its first year on is deeper than the line, or passed every
   // sensor.
@@ -215,12 +218,7 @@ pub fn outlook(years: [Year], source: Source, mark: Mark) -> Outlook {
   // Otherwise it gets a date just when the trend deepens. It's only called safe, or given a date
   // with no warning, if nothing outran the trend, thaw can't have passed it unseen, and no pocket
   // may come first. Nor is it called safe if the other source's trend deepens.
-  spec may_be_passed = any year in years {
-    was_unguarded(year.summer, mark)
-      or gaps.was_unseen(year.winter, mark)
-      or gaps.was_unseen(year.summer, mark)
-  }
-
+  spec may_be_passed = may_have_been_passed(years, mark)
   spec from_above = pockets.arrival(years, mark, :above)
   spec from_below = pockets.arrival(years, mark, :below)
   claim if result is not :reached(_) {
@@ -284,6 +282,14 @@ pub fn outlook(years: [Year], source: Source, mark: Mark) -> Outlook {
     :unknown(pocket)
   } else {
     :not_approaching
+  }
+}
+
+spec fn may_have_been_passed(years: [Year], mark: Mark) -> Bool {
+  any year in years {
+    was_unguarded(year.summer, mark)
+      or gaps.was_unseen(year.winter, mark)
+      or gaps.was_unseen(year.summer, mark)
   }
 }
 

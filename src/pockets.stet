@@ -91,3 +91,11 @@ fn was_watched(edge: Depth, summer: Season) -> Bool {
       and sensors[i].was_watched
   }
 }
+
+// A rod can't see a pocket.
+pub proof fn ignore_probes(years: [Year], bare: [Year], mark: Mark, side: Side) {
+  require forecast.is_unprobed(bare, years)
+  claim arrival(years, mark, side) == arrival(bare, mark, side)
+
+  prove distances(years, mark, side) == distances(bare, mark, side)
+}
