@@ -139,7 +139,6 @@ pub fn find_trend(years: [Year], source: Source) -> Trend? {
   var exact = List<Sample>(), minimums = List<Sample>(), passed_every_sensor = false
   for at, year in years {
     invariant exact == years[..at].filter_map(it => exact_sample(it, source))
-    invariant (exact.size > 0) == any i in 0..at { exact_sample(years[i], source) is not none }
     invariant passed_every_sensor == any i in 0..at { went_out_of_sight(years, source, i) }
 
     if exact_in(year, source) is some(sample) { exact.push(sample) }

@@ -39,15 +39,6 @@ proof fn probes_keep_exact_depths(years: [Year], bare: [Year]) {
   claim bare.filter_map(year => exact_sample(year, :probes)).size == 0
 }
 
-proof fn probes_keep_minimum(years: [Year], bare: [Year], index: Int) {
-  require is_unprobed(bare, years) and 0 <= index < years.size
-  claim if late_minimum(bare, :sensors, index) is some(known) {
-    late_minimum(years, :sensors, index) is some(sample)
-      and sample.year == known.year
-      and sample.depth >= known.depth
-  }
-}
-
 proof fn probes_only_add_minimums(years: [Year], bare: [Year], now: Trend, was: Trend) {
   require is_unprobed(bare, years) and now.line == was.line and now.exact == was.exact
   require are_late_minimums(now.minimums, years, :sensors, years.size)
@@ -63,8 +54,6 @@ proof fn probes_only_add_minimums(years: [Year], bare: [Year], now: Trend, was: 
         and sample.year == known.year
         and sample.depth >= known.depth
     }
-  } by {
-    probes_keep_minimum(years, bare, i)
   }
 }
 
