@@ -44,7 +44,7 @@
 - Minimums count from the trend's first year on. One that's deeper than the line, or from a summer in which every sensor thawed, adds `or-sooner` to a forecast and turns `not-approaching` into `unknown`.
 - So does a summer in which a sensor at or below the mark's top thawed, and no sensor above that one was watched and stayed frozen. Where ground under the permafrost is thawed, any long outage or unfinished summer does that.
 - So does any season with thaw in or at the edge of a gap that the mark is in. There's a gap above the top working sensor, below the deepest, around a dead one, and around one that wasn't watched and was silent on a day when another worked. It runs to the nearest sensors that didn't fail in either way.
-- None of those three warnings ends by itself, and no probe clears one that comes from a silent sensor or a gap.
+- None of those three warnings ends by itself. No probe clears the second or the third, or the first in plain `FORECAST`.
 - `not-approaching` also becomes `unknown` if the other forecast's trend deepens.
 - A mark is also `reached` if a pocket overlapped it at a season's warmest, or any probe got down to its top. The year is the first in which any of those happened, in both forecasts. A `reached` line has nothing after its year.
 - The nearest pocket above a mark and the nearest below it are followed separately, in both forecasts. A pocket that's behind another on the same side isn't followed.

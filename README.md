@@ -1,5 +1,5 @@
 # How Deep the Thaw Went
-A server for strings of buried thermometers. Loggers send it batches of readings over UDP. Researchers ask it over TCP for the frozen and thawed layers, yearly thaw depths, ground that no longer freezes through, pauses near freezing, frost heave, and how soon thaw could reach a marked layer.
+A server for strings of buried thermometers. Loggers send it batches of readings over UDP. Researchers add depths that they found with a probe rod, and ask it over TCP for the frozen and thawed layers, yearly thaw depths, ground that no longer freezes through, pauses near freezing, frost heave, and how soon thaw could reach a marked layer.
 
 ## Running it
 Build it with `stet build`. Then, in bash, with secrets of your own:
@@ -96,19 +96,24 @@ Each step from a reading to an answer is proved by itself, for every input on wh
 - The layers run from the top working sensor to the deepest with no gap or overlap. Each has a sensor in it, and none takes in a sensor of the other kind. A thawed layer under a frozen one is always a separate pocket.
 - A boundary is within a millimeter of where the straight line between its two sensors crosses freezing.
 - Thaw at the deepest working sensor is a minimum, in a reading's layers and in a year's thaw depth. A year's depth is exact just when the sensors on both sides of it were watched all summer, and a minimum is the depth of the last sensor that thaw reached from the top, or zero if there's none.
-- A year's depth is `rough` exactly when it lies between two working sensors that have a dead one between them, and it names those two. A trend is `rough` exactly when one of its years is.
+- A year's depth is `rough` exactly when it lies between two working sensors that have a dead one between them, and it names those two. The sensors' trend is `rough` exactly when one of its years is, and the probes' never is.
+
+**Probes**
+- A probe is accepted exactly when its depth is above zero, its date is in July to December and from the installation through tomorrow, and there's room. It's stored as it was parsed, and changes nothing else about its string.
+- A year's probed depth is the deepest of its probes, and is exact just when one of that depth meets NOTES.md's rule. So it's never exact below the deepest working sensor, or when none worked.
 
 **Winters**
 - A winter is `frozen-through` exactly when every sensor froze, and those that had thawed, as NOTES.md defines it, got past the pause. So it's never said after a pocket until each of that pocket's sensors has got past the pause or left the ground. It's `unfrozen` exactly when a sensor that was watched all winter never froze.
 - Every such sensor is in a pocket, every pocket has one, and no pocket takes in a sensor that froze. A pocket's bottom is a minimum exactly when no sensor below it froze.
 - A pocket never `last-froze` in a winter when one of its sensors, or one that was then at its depths, stayed thawed, or when another pocket overlapped it.
 
-**Forecasts**
-- A marked layer is `reached` exactly when a year's thaw depth got down to it, or thaw overlapped it at a season's warmest. The year is the first of those.
-- The trend is the least-squares line through all the exact thaw depths. A layer that isn't reached gets years just when that line deepens, and they're the first years that NOTES.md's rules allow.
-- Those years have `or-sooner`, and a flat trend gives `unknown`, when a minimum outran the trend, or thaw may have passed a silent sensor or crossed a gap in the string, including one left by a dead sensor. The only other cause of either is a pocket.
-- Given a mark's distances to the nearest pocket, it gets `pocket-reaches` exactly when it isn't reached and there are one or two of them, or their line shrinks. The year is the first that NOTES.md's rule allows, and brings `or-sooner` unless it's later than `expected`. Such a mark is never `not-approaching`, and nor is one whose distances shrink on just one side. Finding the distances, and which summers count, is only tested.
+**Forecasts,** with or without `probes`
+- A marked layer is `reached` exactly when a year's thaw depth or probed depth got down to it, or thaw overlapped it at a season's warmest. The year is the first of those.
+- The trend is the least-squares line through all the exact depths of its own kind, and no others. Its minimums are the deepest that NOTES.md allows in each year, from its first on. A layer that isn't reached gets years just when that line deepens, and they're the first years that NOTES.md's rules allow.
+- Those years have `or-sooner`, and a flat trend gives `unknown`, when a minimum outran the trend, or thaw may have passed a silent sensor or crossed a gap in the string, including one left by a dead sensor. A flat trend also gives `unknown` when the other trend deepens. The only other cause of either is a pocket.
+- Given a mark's distances to the nearest pocket on each side, it gets `pocket-reaches` exactly when it isn't reached and a side has one or two of them, or a line that shrinks. Such a mark is never `not-approaching`. A side's year is the first that NOTES.md's rule allows, and the sooner one is given. Either side brings `or-sooner`, unless its year is later than `expected`. Finding the distances, and which summers count, is only tested.
 - If the deepest working sensor thawed in any season, no mark below it is `not-approaching`, or gets years without `or-sooner`.
+- Over the same years, probes never make a mark look safer in plain `FORECAST`: none of its years gets later, and no warning is dropped unless it becomes `reached`. Adding the years that have nothing but a probe is only tested.
 
 **Storage and access**
 - A batch is acknowledged only after the store has confirmed a change. Adding a batch stores each reading as it was parsed. Adding a new reading takes it into its day's summary, and adding one again changes nothing. A reading is refused only if it doesn't fit its string or the calendar, or conflicts with another.
@@ -119,12 +124,13 @@ Each step from a reading to an answer is proved by itself, for every input on wh
 Every change is checked, so that a string with readings is never removed, and keeps its installation date, freezing point and depths.
 
 ## What's only tested
-- **The code between the proved steps:** parsing, finding the stored days and years, carrying remembered thaw through them, and writing the replies. For `LAYERS`, `THAW` and `WINTERS` it's compared with a plain model on generated readings that come backward and twice (src/model.tests). So is `FORECAST`'s `pocket-reaches`, on generated summers. The rest of `FORECAST`'s, such as that `heaved` years count, is tested on examples.
+- **The code between the proved steps:** parsing, finding the stored days and years, carrying remembered thaw through them, and writing the replies. For `LAYERS`, `THAW` and `WINTERS` it's compared with a plain model on generated readings that come backward and twice (src/model.tests). So is `FORECAST`'s `pocket-reaches`, on generated summers, and so are `THAW` and both forecasts with generated probes (src/probe_model.tests). The rest of `FORECAST`'s, such as that `heaved` years count, is tested on examples.
 - That a mark which a reading shows thawed is `reached`, `unknown` or `or-sooner`. This leaves out a reading that lacks a sensor only briefly, since the forecast believes that sensor's other readings.
 - That so is a mark between a dead sensor's neighbors, if either of them thawed.
 - That a write is safe to repeat.
+- That probes survive a restart, are dropped by a different `INSTALL`, and change nothing in `LAYERS`, `WINTERS`, `PAUSES` or `HEAVE`.
 - That a valid batch is acknowledged, that it then survives crashes and disk faults, and that the order of batches doesn't matter.
 - That `HEAVE`'s limits hold of the real lift, in ideal soil with generated depths and lifts.
-- Pauses, the rest of heave, the quotas, and where between its sensors a winter's pocket ends.
+- Pauses, the rest of heave, the other quotas, and where between its sensors a winter's pocket ends.
 
 Thaw depths, winters and heave are also compared with simulated soil, but never yet with a real borehole.
