@@ -111,7 +111,7 @@ Each step from a reading to an answer is proved by itself, for every input on wh
 - A marked layer is `reached` exactly when a year's thaw depth or probed depth got down to it, or thaw overlapped it at a season's warmest. The year is the first of those.
 - The trend is the least-squares line through all the exact depths of its own kind, and no others. Its minimums are the deepest that NOTES.md allows in each year, from its first on. A layer that isn't reached gets years just when that line deepens, and they're the first years that NOTES.md's rules allow.
 - Those years have `or-sooner`, and a flat trend gives `unknown`, when a minimum outran the trend, or thaw may have passed a silent sensor or crossed a gap in the string, including one left by a dead sensor. A flat trend also gives `unknown` when the other trend deepens. The only other cause of either is a pocket.
-- Given a mark's distances to the nearest pocket on each side, it gets `pocket-reaches` exactly when it isn't reached and a side has one or two of them, or a line that shrinks. Such a mark is never `not-approaching`. A side's year is the first that NOTES.md's rule allows, and the sooner one is given. Either side brings `or-sooner`, unless its year is later than `expected`. Finding the distances, and which summers count, is only tested.
+- Given a mark's distances to the nearest pocket on each side, it gets `pocket-reaches` exactly when it isn't reached and a side has one or two of them, or a line that shrinks. Such a mark is never `not-approaching`. A side's year is the first that NOTES.md's rule allows, and the sooner one is given. Any such side brings `or-sooner`, unless its year is later than `expected`. Finding the distances, and which summers count, is only tested.
 - If the deepest working sensor thawed in any season, no mark below it is `not-approaching`, or gets years without `or-sooner`.
 - Over the same years, probes never make a mark look safer in plain `FORECAST`: none of its years gets later, and no warning is dropped unless it becomes `reached`. Adding the years that have nothing but a probe is only tested.
 
