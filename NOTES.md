@@ -1,7 +1,8 @@
 # Notes
 
 ## Open questions about the spec
-- **Is a probe exact if it stops at the very depth of the deepest working sensor, and that sensor thawed?** It's neither shallower than the last thawed sensor nor deeper than every sensor, so it's exact, as in `2022 >=3.000 probed 3.000`. The thaw must have gone a little further, so rule 2 could be read to make it a minimum. Either way, no mark below that sensor looks safe.
+- **Should `since` forget that thaw has already reached a mark?** The ticket leaves the earlier years out, but that could give years to a mark that they reached, against rule 6. So the rule wins, and such a mark stays `reached`. Where the kept years say `reached` themselves, or have no trend and no pocket's year, the ticket is followed. So a mark reached in 2021 can read `reached 2023` or `unknown`. Should it always read `reached 2021`?
+- **Which years make rule 8's "measured trend" under `since`?** It's taken to be the kept ones, so a pocket that has stopped closing allows `not-approaching`. But if they never measured a pocket on that side, the earlier trend is the only one there is, and the mark is `unknown` while that closes.
 
 ## Rules that must always hold
 1. A thawed pocket under frozen ground is always listed as a layer of its own, however thin it is.
@@ -14,6 +15,8 @@
 8. A marked layer is never `not-approaching` while the measured trend of a pocket closes on it.
 9. A thaw depth found across a sensor that didn't work always says so.
 10. No mark looks safer in plain `FORECAST` than it would with no probes.
+11. No depth from before the year that `since` names is in the trend.
+12. `since` a year no later than the string's first reading and first probe gives the same reply as no `since`.
 
 ## Other rules
 - A sensor isn't working if it gave no value, gave one outside -80 to 70 °C, is retired, or has been lifted out of the ground. One that's stuck or drifting is believed until it's retired.
@@ -26,7 +29,7 @@
 - A year's thaw depth comes from each sensor's warmest reading of the summer, and ends above the first sensor that never thawed. Thaw at the top sensor is taken to reach the surface. If the top sensor never thawed, the answer is `>=0.000`.
 - A sensor is dead in a season if it's in the ground and never worked while another did, even if that's because it was retired. An exact thaw depth is `rough` if a dead sensor lies between the two that it comes from, and keeps its place in the trend. A dead sensor elsewhere doesn't make it so, and a minimum is never `rough`.
 - A probe's depth is above zero and from the ground's surface, so a `LIFT` never changes it. Its date is in July to December, from the installation through tomorrow in UTC. Removing a probe from any other date is `ERR bad` too, unless there's one there, as there may be if the server's clock was ahead.
-- A year's probed depth is its deepest probe, and an exact one wins a tie. A probe is a minimum if it has `>=`, is dated outside August 15 to September 30, is shallower than the last sensor that thaw reached from the top that summer, or is deeper than every sensor that worked that summer, or none worked.
+- A year's probed depth is its deepest probe, and an exact one wins a tie. A probe is a minimum if it has `>=`, is dated outside August 15 to September 30, is shallower than the last sensor that thaw reached from the top that summer, or is deeper than every sensor that worked that summer, or none worked. So one at the very depth of the deepest working sensor is exact even if that sensor thawed, since the rod met frost there.
 - That's judged by the whole summer as it's known now, with lifts and retirements. So later readings or corrections can turn an exact probe into a minimum, or back.
 - A year with a probe and no summer readings is never `heaved` in `THAW`. `LAYERS`, `WINTERS`, `PAUSES` and `HEAVE` take no notice of probes.
 - A sensor *had thawed* before a winter if it thawed in the summer before. So had one that was once in an `unfrozen` pocket, or that's still working and was once over 0.1 °C above freezing, until a later season has it over 0.1 °C below freezing.
@@ -44,13 +47,16 @@
 - Minimums count from the trend's first year on. One that's deeper than the line, or from a summer in which every sensor thawed, adds `or-sooner` to a forecast and turns `not-approaching` into `unknown`.
 - So does a summer in which a sensor at or below the mark's top thawed, and no sensor above that one was watched and stayed frozen. Where ground under the permafrost is thawed, any long outage or unfinished summer does that.
 - So does any season with thaw in or at the edge of a gap that the mark is in. There's a gap above the top working sensor, below the deepest, around a dead one, and around one that wasn't watched and was silent on a day when another worked. It runs to the nearest sensors that didn't fail in either way.
-- None of those three warnings ends by itself. No probe clears the second or the third, or the first in plain `FORECAST`.
+- None of those three warnings ends by itself, but `since` can leave out its year. No probe clears the second or the third, or the first in plain `FORECAST`.
 - `not-approaching` also becomes `unknown` if the other forecast's trend deepens.
 - A mark is also `reached` if a pocket overlapped it at a season's warmest, or any probe got down to its top. The year is the first in which any of those happened, in both forecasts. A `reached` line has nothing after its year.
 - The nearest pocket above a mark and the nearest below it are followed separately, in both forecasts. A pocket that's behind another on the same side isn't followed.
 - A side's distance is taken from the layers at each summer's warmest. The summer counts if the working sensors on both sides of that pocket's nearer edge were watched, so never if that edge is a minimum.
 - With 3 or more such summers, a least-squares line through the distances that shrinks gives that side a year: the first, after the last of them, in which it's at or below zero. `pocket-reaches` gives the sooner side's year. If neither has one, it's `pocket-reaches unknown` when a side has only 1 or 2 summers.
 - Either ending turns `not-approaching` into `unknown`. A side adds `or-sooner` to a forecast with years if it has only 1 or 2 summers, or a year that's no later than `expected`. So `or-sooner` can come with a later `pocket-reaches` from the other side.
+- With `since`, these rules for forecasts see only that year and the later ones, for both trends, `rough` and `heaved`, minimums, warnings, pockets and the year after `reached`. Each kept year is judged by the whole record, as in `THAW`, so earlier lifts, retirements, heave and remembered thaw still apply to it.
+- But a mark that was reached only before that year is `reached` too, with the first year in which it was, if the kept years have a trend or a pocket's year for it. Otherwise it's `unknown`, as any mark would be. Thaw that only may have got to it back then is left out, like any other earlier warning.
+- And `not-approaching` becomes `unknown`, with no ending, if a side's distances shrink in the earlier years and no kept summer counts for that side, even if that's because its pocket froze.
 - An `INSTALL` that describes a string differently drops its retirements, lifts and probes, and keeps its marks. One that repeats the description changes nothing.
 - Every researcher may do everything, and all loggers share one key.
 - There's room for 10,000 strings, each with 1,000 marks, 1,000 retirements and 1,000 probes. Readings are kept for good, and only the disk limits them.
