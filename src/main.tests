@@ -1116,6 +1116,15 @@ test "a probe that stops short of a thawed sensor is a minimum, by the sensor's 
   })
 }
 
+test "a probe that meets frost at the deepest working sensor is exact, even if that sensor thawed" {
+  with_server(() => {
+    install_yana("0 1 2 3")
+    report_summer(2011, "9 3 2 1")
+    probe("2011-09-01", "3")
+    expect listing("THAW yana") == ["2011 >=3.000 probed 3.000"]
+  })
+}
+
 test "a probe is judged without retired sensors or pockets" {
   with_server(() => {
     install_yana("0 1 2 3")
