@@ -72,6 +72,7 @@ To undo, send `RETIRE string sensor -`, `LIFT string year -`, `MARK string label
 | `HEAVE string` | Each year, with `baseline`, `steady within 0.050`, `unknown`, a rough `lifted 0.100` or `lifted >=0.200`. |
 | `FORECAST string` | `trend 0.0210 12`, in meters a year from that many years, with `rough` if any of them was, or else `trend unknown`. Then each mark's label and depths, with `reached 2024`, `expected 2061 earliest 2055`, `not-approaching` or `unknown`. If a pocket is closing on the mark from above or below, the line ends in the sooner side's year, as in `pocket-reaches 2040`. Failing that, if a side's was measured in only one or two summers, it ends in `pocket-reaches unknown`. |
 | `FORECAST string probes` | The same, but the trend is fitted to the exact probed depths, and is never `rough` or `heaved`. |
+| `FORECAST string [probes] since year` | Either of those, from that year and the later ones only. The earlier years' thaw depths, probes, pockets and outages are left out, and each kept year is as `THAW` shows it. |
 
 `>=` always means a minimum. `or-sooner` after a forecast means that thaw has outrun the measurements, or may have got to the mark where no sensor could see it, or that a pocket may get there first. `heaved` at the end of a line means that the string seems to have risen, so its depths are probably too large: measure it, and send `LIFT`. NOTES.md says how each answer is worked out.
 

@@ -27,7 +27,7 @@ fn send(edit state: State, write: Write) {
 }
 
 fn settings_of(state: State) -> List<Text> {
-  queries.run(state, :describe("yana")) + queries.run(state, :forecast("yana", :sensors))
+  queries.run(state, :describe("yana")) + queries.run(state, :forecast("yana", :sensors, none))
 }
 
 test "a write that still stands changes nothing when it's repeated" (later: List<Write>) {

@@ -1,5 +1,5 @@
 // How soon thaw could reach a marked layer.
-part no_safer
+part no_safer, periods
 
 import time
 import ./gaps

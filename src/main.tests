@@ -1293,3 +1293,143 @@ test "a pocket warns in the probes' forecast too, against that forecast's own ye
     ]
   })
 }
+
+// ## Forecasts since a chosen year
+
+// The top sensor's summers from 2020 to 2025: three steady ones, and then three that warm.
+const late_warming = [2, 2, 2, 3, 4, 5]
+
+// The sensors show thaw to a tenth of that, in meters.
+fn report_late_warming() {
+  for i, top in late_warming { report_year(2020 + i, top, "{top - 10} -12 -12") }
+}
+
+const tusk_in_2035 = "tusk 1.500 1.600 expected 2035 earliest 2035"
+
+test "a forecast starts from the chosen year, which may be before the record or after it" {
+  with_server(() => {
+    install_usual()
+    report_late_warming()
+    expect listing("FORECAST yana since 2022") == ["trend 0.1000 4", tusk_in_2035]
+    expect listing("FORECAST yana since 2023") == ["trend 0.1000 3", tusk_in_2035]
+    for year in [2024, 2030, 9999] {
+      expect listing("FORECAST yana since {year}") == ["trend unknown", "tusk 1.500 1.600 unknown"]
+    }
+
+    for ending in [" since 2020", " since 1990", " since 0", ""] {
+      expect listing("FORECAST yana{ending}")
+        == ["trend 0.0629 6", "tusk 1.500 1.600 expected 2042 earliest 2041"]
+    }
+  })
+}
+
+test "the probes' forecast starts from the chosen year too" {
+  with_server(() => {
+    install_usual()
+    report_late_warming()
+    probe_yearly(["0.15", "0.15", "0.15", "0.25", "0.35", "0.45"])
+    expect listing("FORECAST yana probes")
+      == ["trend 0.0629 6", "tusk 1.500 1.600 expected 2043 earliest 2042"]
+    expect listing("FORECAST yana probes since 2022")
+      == ["trend 0.1000 4", "tusk 1.500 1.600 expected 2036 earliest 2036"]
+  })
+}
+
+test "a probe from before the chosen year isn't a minimum" {
+  with_server(() => {
+    install_usual()
+    report_late_warming()
+    probe("2021-09-01", "0.9")
+    expect listing("FORECAST yana since 2021")
+      == ["trend 0.0800 5", "tusk 1.500 1.600 expected 2038 earliest 2029 or-sooner"]
+    expect listing("FORECAST yana since 2022") == ["trend 0.1000 4", tusk_in_2035]
+  })
+}
+
+test "an outage from before the chosen year adds no doubt" {
+  with_server(() => {
+    install_usual()
+    for i, top in late_warming {
+      if i != 1 { report_year(2020 + i, top, "{top - 10} -12 -12") }
+    }
+
+    report_days("2021-01-01", "2021-06-30", "-10 -8 -12 -12")
+    report_days("2021-07-01", "2021-07-31", "2 -8 -12 -12")
+    report_days("2021-08-01", "2021-08-12", "2 - -12 -12")
+    report_days("2021-08-13", "2021-08-31", "2 -8 -12 -12")
+    report_days("2021-09-01", "2021-12-31", "-10 -8 -12 -12")
+    expect listing("FORECAST yana since 2021") == ["trend 0.1000 4", "{tusk_in_2035} or-sooner"]
+    expect listing("FORECAST yana since 2022") == ["trend 0.1000 4", tusk_in_2035]
+  })
+}
+
+test "an earlier retirement or lift still applies to the years that are kept" {
+  with_server(() => {
+    install_usual()
+    report_late_warming()
+    expect ask("RETIRE yana 2 2020-01-01 2022-12-31") == "OK 0"
+    expect listing("FORECAST yana since 2022")
+      == ["trend 0.0742 4 rough", "tusk 1.500 1.600 expected 2039 earliest 2039 or-sooner"]
+    expect listing("FORECAST yana since 2023") == ["trend 0.1000 3", tusk_in_2035]
+
+    // That takes the top sensor out of the ground, and no other thaws.
+    expect ask("LIFT yana 2021 0.1") == "OK 0"
+    expect listing("FORECAST yana since 2023") == ["trend unknown", "tusk 1.500 1.600 unknown"]
+  })
+}
+
+test "a trend is heaved just when a year that's kept is, however early the heave was found" {
+  with_server(() => {
+    install_yana("0 0.3 1")
+    for (year, lower_wave) in [(2011, 1), (2012, 2)] { report_waves(year, lower_wave) }
+    for year in 2013..=2015 { report_summer(year, "2 1 -1") }
+    expect listing("FORECAST yana since 2013") == ["trend 0.0000 3 heaved"]
+
+    expect ask("LIFT yana 2013 0.1") == "OK 0"
+    expect listing("FORECAST yana since 2012") == ["trend 0.0000 3 heaved"]
+    expect listing("FORECAST yana since 2013") == ["trend 0.0000 3"]
+  })
+}
+
+test "thaw that's remembered from before the chosen year still counts in it" {
+  with_server(() => {
+    install_usual()
+    report_year(2020, 2, "-8 1 -12")
+    for year in 2021..=2023 { report_year(year, 2, "-8 -0.05 -12") }
+    expect listing("FORECAST yana since 2021")
+      == ["trend 0.0000 3", "tusk 1.500 1.600 not-approaching"]
+    expect ask("MARK yana tusk 2 2") == "OK 0"
+    expect listing("FORECAST yana since 2021")[1] == "tusk 2.000 2.000 reached 2021"
+  })
+}
+
+test "a pocket is followed from the chosen year" {
+  with_server(() => {
+    install_marked("0 1 2 3 4 5", ["tusk 2.7 2.8"])
+    for i, top in late_warming {
+      report_year(2020 + i, top, "{top - 10} -12 {top - 10} {top} -4")
+    }
+
+    expect listing("FORECAST yana")[1]
+      == "tusk 2.700 2.800 expected 2061 earliest 2060 or-sooner pocket-reaches 2037"
+    expect listing("FORECAST yana since 2022")[1]
+      == "tusk 2.700 2.800 expected 2047 earliest 2047 or-sooner pocket-reaches 2032"
+  })
+}
+
+test "since comes last, with one year" {
+  with_server(() => {
+    install_usual()
+    for ending in ["since soon", "since 10000", "since -1", "since", "probes since soon"] {
+      expect ask("FORECAST yana {ending}") == "ERR bad"
+    }
+
+    for ending in ["since 2022 probes", "probes since", "from 2022", "rod since 2022"] {
+      expect ask("FORECAST yana {ending}") == "ERR args"
+    }
+
+    for ending in ["since 2022", "probes since 2022"] {
+      expect ask("FORECAST lena {ending}") == "ERR missing"
+    }
+  })
+}

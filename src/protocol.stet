@@ -17,7 +17,7 @@ pub type Query =
   | thaw(name: Name)
   | winters(name: Name)
   | heave(name: Name)
-  | forecast(name: Name, source: Source)
+  | forecast(name: Name, source: Source, since: time.Year?)
 
 pub type Command =
   | install(name: Name, string: SensorString)
@@ -62,8 +62,12 @@ pub fn parse(line: [u8]) -> Request {
     ["THAW", name] => :query(:thaw(parse_name(name)))
     ["WINTERS", name] => :query(:winters(parse_name(name)))
     ["HEAVE", name] => :query(:heave(parse_name(name)))
-    ["FORECAST", name] => :query(:forecast(parse_name(name), :sensors))
-    ["FORECAST", name, "probes"] => :query(:forecast(parse_name(name), :probes))
+    ["FORECAST", name] => :query(:forecast(parse_name(name), :sensors, none))
+    ["FORECAST", name, "probes"] => :query(:forecast(parse_name(name), :probes, none))
+    ["FORECAST", name, "since", year] =>
+      :query(:forecast(parse_name(name), :sensors, parse_year(year)))
+    ["FORECAST", name, "probes", "since", year] =>
+      :query(:forecast(parse_name(name), :probes, parse_year(year)))
     ["FORECAST", _, _] => fail Rejection.bad
     [word, ..] if is_command(word) => fail Rejection.args
     else => fail Rejection.unknown

@@ -1,6 +1,6 @@
 // The commands that only read.
 import time
-import ./forecast { Outlook, Source }
+import ./forecast { Outlook, Period, Source }
 import ./freezing
 import ./history { Year }
 import ./layers
@@ -31,7 +31,7 @@ pub fn run(state: State, query: Query) -> List<Text> {
     :thaw(name) => state.history_with_probes(name).filter_map(year => thaw_line(year))
     :winters(name) => winter_lines(state.history(name))
     :heave(name) => state.history(name).map(year => heave_line(year))
-    :forecast(name, source) => forecast_lines(state, name, source)
+    :forecast(name, source, since) => forecast_lines(state, name, source, since)
   }
 }
 
@@ -160,19 +160,19 @@ fn heave_line(year: Year) -> Text {
   }
 }
 
-fn forecast_lines(state: State, name: Name, source: Source) -> List<Text> {
-  years = state.history_with_probes(name)
-  summary = forecast.find_trend(years, source).map(found => {
+fn forecast_lines(state: State, name: Name, source: Source, since: time.Year?) -> List<Text> {
+  period = Period(state.history_with_probes(name), since)
+  summary = forecast.find_trend(period.kept, source).map(found => {
     rough = if found.is_rough { " rough" } else { "" }
     "{(found.line.millimeters_per_year() / 1_000.0).to_fixed(4)} {found.exact.size}{rough}"
   })
 
-  warning = heave_warning(source is :sensors and years.any(year => year.is_heaved))
+  warning = heave_warning(source is :sensors and period.kept.any(year => year.is_heaved))
 
   var lines: List<Text> = ["trend {summary else "unknown"}{warning}"]
   for (label, mark) in state.marks_of(name) {
     extent = "{format_thousandths(mark.top)} {format_thousandths(mark.bottom)}"
-    lines.push("{label} {extent} {outlook_text(forecast.outlook(years, source, mark))}")
+    lines.push("{label} {extent} {outlook_text(forecast.outlook(period.kept, source, mark))}")
   }
 
   lines

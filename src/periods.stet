@@ -1,0 +1,15 @@
+// The years that a forecast is made from, when a researcher chooses the first of them.
+part of forecast
+
+// A string's years, on either side of the one that a forecast starts from. Both are in order.
+pub data Period { earlier: List<Year>, kept: List<Year> }
+
+// `years` were judged with the whole record, so what carries over from year to year isn't lost.
+// With no `since`, they're all kept.
+pub fn Period.new(take years: List<Year>, since: time.Year?) -> Period {
+  first = since else return Period { earlier: [], kept: years }
+  Period {
+    earlier: years.filter(year => year.number < first),
+    kept: years.filter(year => year.number >= first),
+  }
+}
