@@ -1433,3 +1433,51 @@ test "since comes last, with one year" {
     }
   })
 }
+
+test "a mark that was reached before the chosen year is never given time" {
+  with_server(() => {
+    install_usual()
+    way = each("sensors", "probe", "pocket")
+    match way {
+      "sensors" => report_year(2020, 9, "6 -2 -12")
+      "probe" => probe("2020-09-01", "1.5")
+      else => report_year(2020, 2, "-1 9 -12")
+    }
+
+    for i, top in each([2, 3, 4], [2, 2, 2]) { report_year(2021 + i, top, "{top - 10} -12 -12") }
+    for year in 2021..=2023 { probe("{year}-09-01", "0.2") }
+    for request in both_forecasts {
+      expect listing("{request} since 2021")[1] == "tusk 1.500 1.600 reached 2020"
+
+      // With no trend there's no time to give, so the earlier years are left out.
+      expect listing("{request} since 2022")[1] == "tusk 1.500 1.600 unknown"
+    }
+
+    probe("2023-09-01", "1.5")
+    for request in both_forecasts {
+      expect listing("{request} since 2021")[1] == "tusk 1.500 1.600 reached 2023"
+    }
+  })
+}
+
+test "a probe that casts doubt on the kept years doesn't hide that a mark was reached before" {
+  with_server(() => {
+    install_usual()
+    report_year(2020, 9, "6 -2 -12")
+    for year in 2021..=2023 { report_year(year, 2, "-8 -12 -12") }
+    probe("2022-09-01", "0.9")
+    expect listing("FORECAST yana since 2021")
+      == ["trend 0.0000 3", "tusk 1.500 1.600 reached 2020"]
+  })
+}
+
+test "a mark that was reached before the chosen year isn't given a pocket's year" {
+  with_server(() => {
+    install_marked("0 1 2 3 4", ["tusk 2.1 2.2"])
+    for i in 0..3 { report_year(2021 + i, -1, "-4 {i - 8} {i + 2} -4") }
+    expect listing("FORECAST yana since 2021")
+      == ["trend unknown", "tusk 2.100 2.200 unknown pocket-reaches 2027"]
+    probe("2020-09-01", "2.1")
+    expect listing("FORECAST yana since 2021") == ["trend unknown", "tusk 2.100 2.200 reached 2020"]
+  })
+}

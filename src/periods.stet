@@ -13,3 +13,18 @@ pub fn Period.new(take years: List<Year>, since: time.Year?) -> Period {
     kept: years.filter(year => year.number >= first),
   }
 }
+
+// Returns the kept years' outlook, unless the earlier ones show that it would falsely reassure.
+pub fn Period.outlook(self, source: Source, mark: Mark) -> Outlook {
+  recent = outlook(@kept, source, mark)
+  if recent is :reached(_) { return recent }
+
+  // Any trend counts here, even a flat one in doubt. Otherwise a probe that raised the doubt would
+  // turn `reached` into `unknown`.
+  if @earlier.first_where(year => reaches(year, mark)) is some(year)
+      and (recent is :unknown(some(:in_year(_))) or find_trend(@kept, source) is not none) {
+    return :reached(year.number)
+  }
+
+  recent
+}

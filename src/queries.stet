@@ -172,7 +172,7 @@ fn forecast_lines(state: State, name: Name, source: Source, since: time.Year?) -
   var lines: List<Text> = ["trend {summary else "unknown"}{warning}"]
   for (label, mark) in state.marks_of(name) {
     extent = "{format_thousandths(mark.top)} {format_thousandths(mark.bottom)}"
-    lines.push("{label} {extent} {outlook_text(forecast.outlook(period.kept, source, mark))}")
+    lines.push("{label} {extent} {outlook_text(period.outlook(source, mark))}")
   }
 
   lines
