@@ -5,7 +5,7 @@ import time
 import ./gaps
 import ./history { Year }
 import ./layers { Profile, Reach }
-import ./pockets { Arrival }
+import ./pockets { Arrival, Side }
 import ./seasons { Season }
 import ./thaw
 import ./trend { Line, Sample }

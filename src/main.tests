@@ -1481,3 +1481,32 @@ test "a mark that was reached before the chosen year isn't given a pocket's year
     expect listing("FORECAST yana since 2021") == ["trend unknown", "tusk 2.100 2.200 reached 2020"]
   })
 }
+
+test "a pocket that closed before the chosen year is only dismissed by measuring it again" {
+  with_server(() => {
+    install_marked("0 1 2 3 4 5", ["calf 4.9 5", "tusk 2.1 2.2"])
+    for i, top in [2, 3, 4, 4, 4, 4] { report_year(2020 + i, 4, "-4 -9 {top - 10} {top} -4") }
+    expect listing("FORECAST yana")[1..].all(line => line.contains(" unknown pocket-reaches 20"))
+    expect listing("FORECAST yana since 2023")
+      == ["trend 0.0000 3", "calf 4.900 5.000 not-approaching", "tusk 2.100 2.200 not-approaching"]
+
+    expect ask("RETIRE yana 5 2023-01-01") == "OK 0"
+    expect listing("FORECAST yana since 2023")
+      == ["trend 0.0000 3", "calf 4.900 5.000 unknown", "tusk 2.100 2.200 unknown"]
+  })
+}
+
+test "a pocket that's gone by the chosen year is left out, unless it was closing on a safe mark" {
+  with_server(() => {
+    install_marked("0 1 2 3 4", ["tusk 2.1 2.2"])
+    (pocket, tops, expected) = each(
+      ([2, 3, 4], [2, 3, 4], "expected 2042 earliest 2042"),
+      ([4, 3, 2], [2, 2, 2], "not-approaching"),
+      ([2, 3, 4], [2, 2, 2], "unknown"),
+    )
+
+    for i, warmth in pocket { report_year(2020 + i, 2, "-8 {warmth - 10} {warmth} -4") }
+    for i, top in tops { report_year(2023 + i, top, "{top - 10} -12 -12 -12") }
+    expect listing("FORECAST yana since 2023")[1] == "tusk 2.100 2.200 {expected}"
+  })
+}

@@ -26,5 +26,16 @@ pub fn Period.outlook(self, source: Source, mark: Mark) -> Outlook {
     return :reached(year.number)
   }
 
+  if recent is :not_approaching and [Side.above, Side.below].any(side => @lost_pocket(mark, side)) {
+    return :unknown(none)
+  }
+
   recent
+}
+
+// Says whether a pocket was closing on the mark in the earlier years, and no kept one measured that
+// side again.
+fn Period.lost_pocket(self, mark: Mark, side: Side) -> Bool {
+  pockets.arrival(@earlier, mark, side) is some(:in_year(_))
+    and not pockets.was_measured(@kept, mark, side)
 }

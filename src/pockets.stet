@@ -60,6 +60,10 @@ pub fn sooner(above: Arrival?, below: Arrival?) -> Arrival? {
   }
 }
 
+pub fn was_measured(years: [Year], mark: Mark, side: Side) -> Bool {
+  not distances(years, mark, side).is_empty()
+}
+
 fn distances(years: [Year], mark: Mark, side: Side) -> List<Sample> {
   years.filter_map(year => {
     Sample { year: year.number, depth: try distance(try year.summer, mark, side) }
