@@ -475,6 +475,33 @@ test "a probe below the deepest working sensor is only ever a minimum" (
   }
 }
 
+// ## Forecasts since a chosen year
+
+test "since never gives a reached mark time, and from the record's start it changes nothing" (
+  story: Story,
+  drawn: List<Rod>,
+  cut: u8,
+) {
+  var state = story.play_with_marks()
+  rods = enter(edit state, drawn)
+  first_reading = story.readings().first().map(((at, _)) => Int(time.date(at).year)) else 2021
+  start = min(first_reading, rods.map(rod => Int(rod.year)).min() else first_reading)
+  for request in ["FORECAST yana", "FORECAST yana probes"] {
+    whole = ask(edit state, request)
+    for since in [start, start - Int(cut)] {
+      expect ask(edit state, "{request} since {since}") == whole
+    }
+
+    for i, line in ask(edit state, "{request} since {2012 + Int(cut) % 12}") {
+      if whole[i].contains(" reached ") {
+        expect line.contains(" reached ") or line.ends_with(" unknown")
+      } else {
+        expect not line.contains(" reached ")
+      }
+    }
+  }
+}
+
 // ## Pockets that move
 //
 // A story seldom has three watched summers with a pocket in each, so these are drawn whole.

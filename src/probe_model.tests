@@ -163,6 +163,24 @@ fn outlook(records: [Record], by_probes: Bool, mark: Int) -> Text {
   "expected {expected} earliest {earliest}{if is_in_doubt { " or-sooner" } else { "" }}"
 }
 
+// Returns the records as they'd be if nothing had been measured before `since`.
+fn beginning_in(records: [Record], since: Int) -> List<Record> {
+  blank = Record { summer: :silent, warmth: 1, usual_steps: 0, extra: none }
+  List.filled_by(records.size, i => if first_year + i < since { blank } else { records[i] })
+}
+
+fn outlook_since(records: [Record], by_probes: Bool, mark: Int, since: Int) -> Text {
+  kept = beginning_in(records, since)
+  (recent, whole) = (outlook(kept, by_probes, mark), outlook(records, by_probes, mark))
+  is_forgotten = whole.starts_with("reached") and not recent.starts_with("reached")
+  if is_forgotten and fit(kept, by_probes) is not none { whole } else { recent }
+}
+
+fn trend_line(records: [Record], by_probes: Bool) -> Text {
+  line = fit(records, by_probes) else return "trend unknown"
+  "trend {(F64(line.rise) / F64(line.run) / 1_000.0).to_fixed(4)} {line.points.size}"
+}
+
 // ## The server
 
 fn play(records: [Record]) -> State {
@@ -202,13 +220,21 @@ test "probed depths and both forecasts are those of a plain model" (records: [Re
 
   for (request, by_probes) in [("FORECAST yana", false), ("FORECAST yana probes", true)] {
     reply = ask(edit state, request)
-    summary = fit(records, by_probes).map(line => {
-      "{(F64(line.rise) / F64(line.run) / 1_000.0).to_fixed(4)} {line.points.size}"
-    })
-
-    expect reply[0] == "trend {summary else "unknown"}"
+    expect reply[0] == trend_line(records, by_probes)
     expect reply[1..].map(line => line.words().list()[3..].join(" "))
       == marks.map(mark => outlook(records, by_probes, mark))
+  }
+}
+
+test "both forecasts since any year are those of a plain model" (records: [Record; 7]) {
+  var state = play(records)
+  for since in first_year - 1..=first_year + records.size {
+    for (request, by_probes) in [("FORECAST yana", false), ("FORECAST yana probes", true)] {
+      reply = ask(edit state, "{request} since {since}")
+      expect reply[0] == trend_line(beginning_in(records, since), by_probes)
+      expect reply[1..].map(line => line.words().list()[3..].join(" "))
+        == marks.map(mark => outlook_since(records, by_probes, mark, since))
+    }
   }
 }
 
