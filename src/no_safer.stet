@@ -95,3 +95,27 @@ pub proof fn probes_never_reassure(years: [Year], bare: [Year], mark: Mark) {
     if now.line.slope > 0 { deeper_minimums_come_sooner(now, was, mark) }
   }
 }
+
+// Nor does one since a chosen year. A reached mark stays so, but may name a kept year's probe in
+// place of an earlier year's thaw.
+pub proof fn probes_never_reassure_since(period: Period, bare: Period, mark: Mark) {
+  require is_unprobed(bare.earlier, period.earlier) and is_unprobed(bare.kept, period.kept)
+  require every i in 0..period.kept.size {
+    every j in 0..i { period.kept[j].number < period.kept[i].number }
+  }
+
+  claim if period.outlook(:sensors, mark) returns probed
+      and bare.outlook(:sensors, mark) returns unprobed {
+    probed is :reached(_) or looks_no_safer(probed, unprobed)
+  }
+
+  probes_never_reassure(period.kept, bare.kept, mark)
+  probes_keep_exact_depths(period.kept, bare.kept)
+  pockets.ignore_probes(period.kept, bare.kept, mark, :above)
+  pockets.ignore_probes(period.kept, bare.kept, mark, :below)
+  pockets.ignore_probes(period.earlier, bare.earlier, mark, :above)
+  pockets.ignore_probes(period.earlier, bare.earlier, mark, :below)
+  prove every i in 0..period.earlier.size {
+    if got_to(bare.earlier[i], mark) { got_to(period.earlier[i], mark) }
+  }
+}

@@ -7,6 +7,10 @@ pub data Period { earlier: List<Year>, kept: List<Year> }
 // `years` were judged with the whole record, so what carries over from year to year isn't lost.
 // With no `since`, they're all kept.
 pub fn Period.new(take years: List<Year>, since: time.Year?) -> Period {
+  // The years from `since` on are kept just as they were, and the rest are earlier.
+  claim identical(result.kept, (old years).filter(year => year.number >= (since else 0)))
+  claim identical(result.earlier, (old years).filter(year => year.number < (since else 0)))
+
   first = since else return Period { earlier: [], kept: years }
   Period {
     earlier: years.filter(year => year.number < first),
@@ -16,6 +20,36 @@ pub fn Period.new(take years: List<Year>, since: time.Year?) -> Period {
 
 // Returns the kept years' outlook, unless the earlier ones show that it would falsely reassure.
 pub fn Period.outlook(self, source: Source, mark: Mark) -> Outlook {
+  // A mark that thaw got to in any year, kept or not, is never given time.
+  spec was_reached_earlier = any year in @earlier { got_to(year, mark) }
+  claim if was_reached_earlier or any year in @kept { got_to(year, mark) } {
+    result is :reached(_) | :unknown(none) | :unknown(some(:unknown))
+  }
+
+  // It's never safe while the kept years' pocket closes on it, or one that they didn't measure.
+  claim if result is :not_approaching {
+    every side: Side {
+      pockets.arrival(@kept, mark, side) is none and not @was_last_seen_closing(mark, side)
+    }
+  }
+
+  // It's the kept years' own outlook, but for NOTES.md's two exceptions.
+  claim if outlook(@kept, source, mark) returns own {
+    if was_reached_earlier
+        and own is not :reached(_)
+        and (find_trend(@kept, source) is not none or own is :unknown(some(:in_year(_)))) {
+      result is :reached(number) and any i in 0..@earlier.size {
+        @earlier[i].number == number
+          and got_to(@earlier[i], mark)
+          and every j in 0..i { not got_to(@earlier[j], mark) }
+      }
+    } else if own is :not_approaching and any side: Side { @was_last_seen_closing(mark, side) } {
+      result is :unknown(none)
+    } else {
+      result == own
+    }
+  }
+
   recent = outlook(@kept, source, mark)
   if recent is :reached(_) { return recent }
 
@@ -33,9 +67,44 @@ pub fn Period.outlook(self, source: Source, mark: Mark) -> Outlook {
   recent
 }
 
+spec fn Period.was_last_seen_closing(self, mark: Mark, side: Side) -> Bool {
+  pockets.distances(@kept, mark, side).size == 0
+    and trend.fit(pockets.distances(@earlier, mark, side)) is some(fitted)
+    and fitted.slope < 0
+}
+
 // Says whether a pocket was closing on the mark in the earlier years, and no kept one measured that
 // side again.
 fn Period.lost_pocket(self, mark: Mark, side: Side) -> Bool {
   pockets.arrival(@earlier, mark, side) is some(:in_year(_))
-    and not pockets.was_measured(@kept, mark, side)
+    and pockets.distances(@kept, mark, side).is_empty()
+}
+
+// No depth from before the chosen year is in the trend, either as an exact one or as a minimum.
+pub proof fn trend_starts_at(years: List<Year>, since: time.Year, source: Source) {
+  claim if find_trend(Period(years, since).kept, source) is some(found) {
+    every sample in found.exact { sample.year >= since }
+      and every sample in found.minimums { sample.year >= since }
+  }
+}
+
+// With no `since`, or one that's no later than any of the years, nothing is left out or added.
+pub proof fn early_start_changes_nothing(
+  years: List<Year>,
+  since: time.Year?,
+  source: Source,
+  mark: Mark,
+) {
+  require every year in years { (since else 0) <= year.number }
+  claim identical(Period(years, since).kept, years)
+  claim if Period(years, since).outlook(source, mark) returns chosen
+      and outlook(years, source, mark) returns whole {
+    chosen == whole
+  }
+
+  period = Period(years, since)
+  prove period.earlier.size == 0
+  prove every side: Side { pockets.distances(period.earlier, mark, side).size == 0 }
+  prove every side: Side { not period.was_last_seen_closing(mark, side) }
+  prove identical(period.kept, years)
 }

@@ -60,11 +60,7 @@ pub fn sooner(above: Arrival?, below: Arrival?) -> Arrival? {
   }
 }
 
-pub fn was_measured(years: [Year], mark: Mark, side: Side) -> Bool {
-  not distances(years, mark, side).is_empty()
-}
-
-fn distances(years: [Year], mark: Mark, side: Side) -> List<Sample> {
+pub fn distances(years: [Year], mark: Mark, side: Side) -> List<Sample> {
   years.filter_map(year => {
     Sample { year: year.number, depth: try distance(try year.summer, mark, side) }
   })
@@ -99,7 +95,6 @@ fn was_watched(edge: Depth, summer: Season) -> Bool {
 // A rod can't see a pocket.
 pub proof fn ignore_probes(years: [Year], bare: [Year], mark: Mark, side: Side) {
   require forecast.is_unprobed(bare, years)
+  claim distances(years, mark, side) == distances(bare, mark, side)
   claim arrival(years, mark, side) == arrival(bare, mark, side)
-
-  prove distances(years, mark, side) == distances(bare, mark, side)
 }
