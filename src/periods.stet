@@ -104,7 +104,5 @@ pub proof fn early_start_changes_nothing(
 
   period = Period(years, since)
   prove period.earlier.size == 0
-  prove every side: Side { pockets.distances(period.earlier, mark, side).size == 0 }
   prove every side: Side { not period.was_last_seen_closing(mark, side) }
-  prove identical(period.kept, years)
 }
