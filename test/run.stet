@@ -153,5 +153,13 @@ fn main() {
   check(port, "THAW kolyma", 1_000, "2020 0.050 probed 1.999")
   check(port, "FORECAST kolyma", 1_001, "bone-999 5.000 6.000 unknown")
   check(port, "FORECAST kolyma probes", 1_001, "bone-999 5.000 6.000 expected 5021 earliest 5021")
+  check(port, "FORECAST lena since 1990", 1_001, "bone-999 3.200 3.200 unknown")
+  check(port, "FORECAST kolyma since 1521", 1_001, "bone-999 5.000 6.000 unknown")
+  check(
+    port,
+    "FORECAST kolyma probes since 1521",
+    1_001,
+    "bone-999 5.000 6.000 expected 5021 earliest 5021",
+  )
   if exec.stop(server, :term, 10s) is not :exited(0) { panic("the server didn't stop cleanly") }
 }
