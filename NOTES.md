@@ -55,7 +55,7 @@
 - With 3 or more such summers, a least-squares line through the distances that shrinks gives that side a year: the first, after the last of them, in which it's at or below zero. `pocket-reaches` gives the sooner side's year. If neither has one, it's `pocket-reaches unknown` when a side has only 1 or 2 summers.
 - Either ending turns `not-approaching` into `unknown`. A side adds `or-sooner` to a forecast with years if it has only 1 or 2 summers, or a year that's no later than `expected`. So `or-sooner` can come with a later `pocket-reaches` from the other side.
 - With `since`, these rules for forecasts see only that year and the later ones, for both trends, `rough` and `heaved`, minimums, warnings, pockets and the year after `reached`. Each kept year is judged by the whole record, as in `THAW`, so earlier lifts, retirements, heave and remembered thaw still apply to it.
-- But a mark that was reached only before that year is `reached` too, with the first year in which it was, if the kept years have a trend or a pocket's year for it. Otherwise it's `unknown`, as any mark would be. Thaw that only may have got to it back then is left out, like any other earlier warning.
+- But a mark that was reached only before that year is `reached` too, with the first year in which it was, if the kept years have a trend or a pocket's year for it. Otherwise it's `unknown`, as any mark would be. So a probe in a kept year can move the year after `reached` later, but never ends `reached`. Thaw that only may have got to it back then is left out, like any other earlier warning.
 - And `not-approaching` becomes `unknown`, with no ending, if a side's distances shrink in the earlier years and no kept summer counts for that side, even if that's because its pocket froze.
 - An `INSTALL` that describes a string differently drops its retirements, lifts and probes, and keeps its marks. One that repeats the description changes nothing.
 - Every researcher may do everything, and all loggers share one key.

@@ -72,13 +72,17 @@ To undo, send `RETIRE string sensor -`, `LIFT string year -`, `MARK string label
 | `HEAVE string` | Each year, with `baseline`, `steady within 0.050`, `unknown`, a rough `lifted 0.100` or `lifted >=0.200`. |
 | `FORECAST string` | `trend 0.0210 12`, in meters a year from that many years, with `rough` if any of them was, or else `trend unknown`. Then each mark's label and depths, with `reached 2024`, `expected 2061 earliest 2055`, `not-approaching` or `unknown`. If a pocket is closing on the mark from above or below, the line ends in the sooner side's year, as in `pocket-reaches 2040`. Failing that, if a side's was measured in only one or two summers, it ends in `pocket-reaches unknown`. |
 | `FORECAST string probes` | The same, but the trend is fitted to the exact probed depths, and is never `rough` or `heaved`. |
-| `FORECAST string [probes] since year` | Either of those, from that year and the later ones only. The earlier years' thaw depths, probes, pockets and outages are left out, and each kept year is as `THAW` shows it. |
+| `FORECAST string [probes] since year` | Either of those, from that year and the later ones only. The earlier years' thaw depths, probes, pockets and outages are left out, and each kept year is as `THAW` shows it. There are two exceptions, below. |
 
 `>=` always means a minimum. `or-sooner` after a forecast means that thaw has outrun the measurements, or may have got to the mark where no sensor could see it, or that a pocket may get there first. `heaved` at the end of a line means that the string seems to have risen, so its depths are probably too large: measure it, and send `LIFT`. NOTES.md says how each answer is worked out.
 
 A probe is exact only from August 15 to September 30, and only if it's no shallower than the last sensor that thaw reached from the top, and no deeper than the deepest that worked that summer. Any other is a minimum. Probes have a trend of their own, since sensors can read deeper than a rod, and a mix of the two could make deepening thaw look like retreat. In plain `FORECAST`, a probe can only make a mark look less safe.
 
 In both forecasts, a mark is `reached` once the sensors or any probe got down to it. **A shallower probe doesn't undo that,** even in the same year. If a probe or a sensor was wrong, remove the probe or `RETIRE` the sensor.
+
+`since` leaves out the earlier years' warnings, but there are two things that it won't do:
+- **Give time to a mark that thaw has already reached.** If only an earlier year got there, the mark is still `reached` in that year. It's `unknown` instead if the kept years have no trend and no pocket's year for it. If a kept year got there too, `reached` names the first kept one, so ask without `since` for the very first.
+- **Dismiss a closing pocket without measuring it again.** If a pocket was closing on a mark in the earlier years, and no kept summer measured one on that side, `not-approaching` becomes `unknown`.
 
 `HEAVE` compares the daily wave of temperature at the top working sensor with that at a lower one, so it has two limits that only measuring the string can settle:
 - **A small lift goes unseen.** `steady within` gives the largest that would: the soil above the upper sensor, plus a quarter of that between the two. With sensors at 0.25 and 0.5 m, that's 0.313 m.
@@ -108,13 +112,21 @@ Each step from a reading to an answer is proved by itself, for every input on wh
 - Every such sensor is in a pocket, every pocket has one, and no pocket takes in a sensor that froze. A pocket's bottom is a minimum exactly when no sensor below it froze.
 - A pocket never `last-froze` in a winter when one of its sensors, or one that was then at its depths, stayed thawed, or when another pocket overlapped it.
 
-**Forecasts,** with or without `probes`
+**Forecasts,** with or without `probes`, of the years that they're made from
 - A marked layer is `reached` exactly when a year's thaw depth or probed depth got down to it, or thaw overlapped it at a season's warmest. The year is the first of those.
 - The trend is the least-squares line through all the exact depths of its own kind, and no others. Its minimums are the deepest that NOTES.md allows in each year, from its first on. A layer that isn't reached gets years just when that line deepens, and they're the first years that NOTES.md's rules allow.
 - Those years have `or-sooner`, and a flat trend gives `unknown`, when a minimum outran the trend, or thaw may have passed a silent sensor or crossed a gap in the string, including one left by a dead sensor. A flat trend also gives `unknown` when the other trend deepens. The only other cause of either is a pocket.
 - Given a mark's distances to the nearest pocket on each side, it gets `pocket-reaches` exactly when it isn't reached and a side has one or two of them, or a line that shrinks. Such a mark is never `not-approaching`. A side's year is the first that NOTES.md's rule allows, and the sooner one is given. Any such side brings `or-sooner`, unless its year is later than `expected`. Finding the distances, and which summers count, is only tested.
 - If the deepest working sensor thawed in any season, no mark below it is `not-approaching`, or gets years without `or-sooner`.
 - Over the same years, probes never make a mark look safer in plain `FORECAST`: none of its years gets later, and no warning is dropped unless it becomes `reached`. Adding the years that have nothing but a probe is only tested.
+
+**Forecasts with `since`**
+- The years from the chosen one on are kept unchanged, and no others. No depth from an earlier year is in the trend, as an exact one or as a minimum.
+- A mark's outlook is that of the kept years alone, but for the two exceptions above.
+- A mark that a thaw depth, a probe or a season's warmest got to in any year, kept or not, is `reached` or `unknown`, and never has a pocket's year.
+- A mark is never `not-approaching` while its distances to a pocket shrink in the kept years, or shrank in the earlier ones on a side that has none since.
+- With no `since`, or one that's no later than any of the string's years, every year is kept and each mark's outlook is the whole record's. That the whole reply is then the same is only tested.
+- Over the same years, probes never make a mark look safer by the sensors' trend, except that a `reached` mark may name a kept year's probe in place of an earlier year.
 
 **Storage and access**
 - A batch is acknowledged only after the store has confirmed a change. Adding a batch stores each reading as it was parsed. Adding a new reading takes it into its day's summary, and adding one again changes nothing. A reading is refused only if it doesn't fit its string or the calendar, or conflicts with another.
@@ -125,8 +137,8 @@ Each step from a reading to an answer is proved by itself, for every input on wh
 Every change is checked, so that a string with readings is never removed, and keeps its installation date, freezing point and depths.
 
 ## What's only tested
-- **The code between the proved steps:** parsing, finding the stored days and years, carrying remembered thaw through them, and writing the replies. For `LAYERS`, `THAW` and `WINTERS` it's compared with a plain model on generated readings that come backward and twice (src/model.tests). So is `FORECAST`'s `pocket-reaches`, on generated summers, and so are `THAW` and both forecasts with generated probes (src/probe_model.tests). The rest of `FORECAST`'s, such as that `heaved` years count, is tested on examples.
-- That a mark which a reading shows thawed is `reached`, `unknown` or `or-sooner`. This leaves out a reading that lacks a sensor only briefly, since the forecast believes that sensor's other readings.
+- **The code between the proved steps:** parsing, finding the stored days and years, carrying remembered thaw through them, and writing the replies. For `LAYERS`, `THAW` and `WINTERS` it's compared with a plain model on generated readings that come backward and twice (src/model.tests). So is `FORECAST`'s `pocket-reaches`, on generated summers, and so are `THAW` and both forecasts with generated probes, with and without `since` (src/probe_model.tests). The rest of `FORECAST`'s, such as that `heaved` years count, is tested on examples.
+- That a mark which a reading shows thawed is `reached`, `unknown` or `or-sooner`. This leaves out a reading that lacks a sensor only briefly, since the forecast believes that sensor's other readings. It's for a forecast of the whole record, as `since` drops the earlier years' doubts.
 - That so is a mark between a dead sensor's neighbors, if either of them thawed.
 - That a write is safe to repeat.
 - That probes survive a restart, are dropped by a different `INSTALL`, and change nothing in `LAYERS`, `WINTERS`, `PAUSES` or `HEAVE`.
