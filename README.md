@@ -89,49 +89,63 @@ In both forecasts, a mark is `reached` once the sensors or any probe got down to
 - **A large lift stops growing.** Once the lower sensor is out of the ground too, nothing more changes. So a lift that comes out as that sensor's whole depth is written `lifted >=0.200`, and the real one may be far larger.
 
 ## What's proved
-Each step from a reading to an answer is proved by itself, for every input on which it returns. That none of them panics is only tested, and the proofs trust the libraries for storage, signatures and tokens.
+Each rule below is proved of one step, for every input on which that step returns. The code that joins the steps is only tested, and so are pauses, heave, and that nothing panics. The proofs trust the libraries for storage, signatures and tokens.
+
+A *season* is a winter (January to June) or a summer (July to December). In a season, a sensor is *watched* if it was never silent for over 10 days, and *dead* if it's in the ground and never worked. *Clear* thaw or frost is over 0.1 °C above or below freezing.
 
 **Sensors**
 - A reading's layers come from every working sensor and no other, each at the depth that its latest lift gives.
-- A day's summary keeps each sensor's lowest and highest plausible value, and a sensor is left out just on the days that it's retired.
-- Ground in the pause near freezing counts as thawed exactly when its thaw is remembered, which is from the day after a clear thaw through the next day with clear frost, or until a silence of over 10 days.
-- A season has every sensor in the ground that worked in it, with its coldest and warmest, and counts just the others in the ground as dead. A sensor is never called watched if it was silent for over 10 days, and otherwise it is, given the days in order. Remembering thaw never makes a season colder than was measured.
+- A day's summary keeps each sensor's lowest and highest plausible value. A retired sensor is left out on just the days that it's retired.
+- Ground above freezing always counts as thawed, and clear frost never does. Ground in between counts as thawed exactly when its thaw is remembered. That's from the day after a clear thaw through the next day with clear frost, or until a silence of over 10 days.
+- A season keeps the coldest and warmest of every sensor that worked in the ground, and knows which were watched and which were dead. Remembering thaw never makes a season colder than was measured.
 
 **Layers and thaw depths**
 - The layers run from the top working sensor to the deepest with no gap or overlap. Each has a sensor in it, and none takes in a sensor of the other kind. A thawed layer under a frozen one is always a separate pocket.
 - A boundary is within a millimeter of where the straight line between its two sensors crosses freezing.
-- Thaw at the deepest working sensor is a minimum, in a reading's layers and in a year's thaw depth. A year's depth is exact just when the sensors on both sides of it were watched all summer, and a minimum is the depth of the last sensor that thaw reached from the top, or zero if there's none.
-- A year's depth is `rough` exactly when it lies between two working sensors that have a dead one between them, and it names those two. The sensors' trend is `rough` exactly when one of its years is, and the probes' never is.
+- Thaw that reaches the deepest working sensor is a minimum, in a reading's layers and in a year's thaw depth.
+- A year's depth is exact just when the sensors on both sides of it were watched. Otherwise it's a minimum: the depth of the last sensor that thaw reached from the top, or zero if there's none.
+- A year's depth is `rough` exactly when the working sensors on either side of it have a dead one between them, and it names those two. A dead sensor higher up isn't flagged, though it can make a pocket look like the summer's thaw.
+- The sensors' trend is `rough` exactly when one of its years is, and the probes' never is.
 
 **Probes**
 - A probe is accepted exactly when its depth is above zero, its date is in July to December and from the installation through tomorrow, and there's room. It's stored as it was parsed, and changes nothing else about its string.
-- A year's probed depth is the deepest of its probes, and is exact just when one of that depth meets NOTES.md's rule. So it's never exact below the deepest working sensor, or when none worked.
+- A year's probed depth is the deepest of its probes, and is exact just when a probe of that depth meets NOTES.md's rule. So it's never exact below the deepest working sensor, or when none worked.
 
 **Winters**
-- A winter is `frozen-through` exactly when every sensor froze, and those that had thawed, as NOTES.md defines it, got past the pause. So it's never said after a pocket until each of that pocket's sensors has got past the pause or left the ground. It's `unfrozen` exactly when a sensor that was watched all winter never froze.
-- Every such sensor is in a pocket, every pocket has one, and no pocket takes in a sensor that froze. A pocket's bottom is a minimum exactly when no sensor below it froze.
-- A pocket never `last-froze` in a winter when one of its sensors, or one that was then at its depths, stayed thawed, or when another pocket overlapped it.
+- A winter is `unfrozen` exactly when a watched sensor never froze. Every such sensor is in a pocket, every pocket has one, and no pocket takes in a sensor that froze. A pocket's bottom is a minimum exactly when no sensor below it froze.
+- A winter is `frozen-through` exactly when every sensor that worked in it froze, and each one that was known to have thawed reached clear frost.
+- After a pocket, no winter should be `frozen-through` until each of its sensors has reached clear frost or left the ground. That's proved only of the sensors that were watched in the pocket's winter. One that died partway through it can be forgotten (REVIEWS.md, bug 1).
+- A pocket never `last-froze` in a winter when another pocket overlapped it, or when a sensor that's in it now, or was at its depths then, was seen to stay thawed.
 
-**Forecasts,** with or without `probes`, of the years that they're made from
-- A marked layer is `reached` exactly when a year's thaw depth or probed depth got down to it, or thaw overlapped it at a season's warmest. The year is the first of those.
-- The trend is the least-squares line through all the exact depths of its own kind, and no others. Its minimums are the deepest that NOTES.md allows in each year, from its first on. A layer that isn't reached gets years just when that line deepens, and they're the first years that NOTES.md's rules allow.
-- Those years have `or-sooner`, and a flat trend gives `unknown`, when a minimum outran the trend, or thaw may have passed a silent sensor or crossed a gap in the string, including one left by a dead sensor. A flat trend also gives `unknown` when the other trend deepens. The only other cause of either is a pocket.
-- Given a mark's distances to the nearest pocket on each side, it gets `pocket-reaches` exactly when it isn't reached and a side has one or two of them, or a line that shrinks. Such a mark is never `not-approaching`. A side's year is the first that NOTES.md's rule allows, and the sooner one is given. Any such side brings `or-sooner`, unless its year is later than `expected`. Finding the distances, and which summers count, is only tested.
-- If the deepest working sensor thawed in any season, no mark below it is `not-approaching`, or gets years without `or-sooner`.
-- Over the same years, probes never make a mark look safer in plain `FORECAST`: none of its years gets later, and no warning is dropped unless it becomes `reached`. Adding the years that have nothing but a probe is only tested.
+**Forecasts**
+
+These hold with or without `probes`. With `since`, they hold of the kept years alone, but for its two exceptions above.
+- A mark is `reached` exactly when a year's thaw depth or probed depth got down to it, or thaw overlapped it at a season's warmest. The year is the first of those.
+- The trend is the least-squares line through all the exact depths of its own kind, and no others. From its first year on, it also keeps each year's deepest minimum, as NOTES.md defines them.
+- A mark that isn't reached gets years just when that line deepens. They're the first years that NOTES.md's rules allow.
+- A mark is in doubt if a minimum outran the trend, or if thaw was seen beyond a silent sensor or beside a gap in the string, from where it could have got to the mark. Then its years have `or-sooner`, and it's never `not-approaching`. A gap with no thaw seen beside it raises no doubt, even if the top sensor is dead.
+- So if the deepest working sensor thawed in any season, every mark below it is `reached`, `unknown` or `or-sooner`.
+- A mark is never `not-approaching` while the other forecast's trend deepens.
+- A mark that isn't reached gets `pocket-reaches` exactly when its distance to a pocket, above or below, was measured in only one or two summers, or the line through those distances shrinks. The year is the first that NOTES.md's rule allows, on the sooner side. Such a mark is never `not-approaching`, and its years have `or-sooner` unless each such side has a year later than `expected`.
+- Those distances are to whichever pocket was nearest in each summer, and finding them is only tested. So it isn't proved that every closing pocket is noticed: a nearer one can hide it, even after freezing (REVIEWS.md, bug 2).
+- Nothing else adds `or-sooner`, or turns `not-approaching` into `unknown`.
+- Probes never make a mark look safer in plain `FORECAST`: none of its years gets later, and it loses no warning unless it becomes `reached`. For years that have a probe and no readings, that's only tested.
 
 **Forecasts with `since`**
 - The years from the chosen one on are kept unchanged, and no others. No depth from an earlier year is in the trend, as an exact one or as a minimum.
-- A mark's outlook is that of the kept years alone, but for the two exceptions above.
-- A mark that a thaw depth, a probe or a season's warmest got to in any year, kept or not, is `reached` or `unknown`, and never has a pocket's year.
-- A mark is never `not-approaching` while its distances to a pocket shrink in the kept years, or shrank in the earlier ones on a side that has none since.
-- With no `since`, or one that's no later than any of the string's years, every year is kept and each mark's outlook is the whole record's. That the whole reply is then the same is only tested.
-- Over the same years, probes never make a mark look safer by the sensors' trend, except that a `reached` mark may name a kept year's probe in place of an earlier year.
+- A mark that was reached in any year, kept or not, is `reached` or `unknown`, and never has a pocket's year.
+- A mark is never `not-approaching` if its distances to a pocket shrank in the earlier years, on a side that has none since. But a mark that gets years has no warning of that pocket.
+- With no `since`, or one that's no later than the string's first year, each mark's forecast is the whole record's. That the whole reply is then the same is only tested.
+- The rule that probes never make a mark look safer still holds, except that `reached` may name a kept year's probe in place of an earlier year.
 
 **Storage and access**
-- A batch is acknowledged only after the store has confirmed a change. Adding a batch stores each reading as it was parsed. Adding a new reading takes it into its day's summary, and adding one again changes nothing. A reading is refused only if it doesn't fit its string or the calendar, or conflicts with another.
+- A batch is acknowledged only after the store has confirmed a change. Adding a batch stores each of its readings as it was parsed.
+- A new reading goes into its day's summary, and one that comes again changes nothing.
+- A reading is at fault only if it doesn't fit its string or the calendar, or conflicts with another. One such reading has its whole batch refused.
 - No request or batch alters or removes a stored reading.
-- A batch is stored or answered only after its signature is verified. A request is run only after its connection's token is accepted, and until then the client gets only fixed refusals. No other code reads or changes the tables through the database, though a direct call of the library's `Store` port isn't ruled out. This says nothing of timing, and whoever has the loggers' key can learn from refusals which strings and readings exist.
+- A batch is stored or answered only after its signature is verified. Whoever has the loggers' key can learn from refusals which strings and readings exist.
+- A request is run only after its connection's token is accepted. Until then the client gets only fixed refusals, though nothing is proved of their timing.
+- No other code reads or changes the tables through the database. A direct call of the library's `Store` port isn't ruled out.
 
 ## What's checked as it runs
 Every change is checked, so that a string with readings is never removed, and keeps its installation date, freezing point and depths.
