@@ -1510,3 +1510,77 @@ test "a pocket that's gone by the chosen year is left out, unless it was closing
     expect listing("FORECAST yana since 2023")[1] == "tusk 2.100 2.200 {expected}"
   })
 }
+
+// ## Summers that nothing measured
+
+fn report_daily(year: time.Year, values_on: fn(time.Date) -> Text) {
+  dates = time.Date { year, month: 1, day: 1 }.through(time.Date { year, month: 12, day: 31 })
+  lines = dates.map(date => "{date}T00:00:00Z {values_on(date)}")
+  expect report(lines.join("\n")) == "ACK {lines.size}"
+}
+
+// As `report_late_warming`, but the top sensor gives nothing in the `silent` years.
+fn report_warming_without_top(silent: [Int]) {
+  for i, top in late_warming {
+    others = "{top - 10} -12 -12"
+    if silent.has(2020 + i) {
+      report_daily(2020 + i, _ => "- {others}")
+    } else {
+      report_year(2020 + i, top, others)
+    }
+  }
+}
+
+test "a mark isn't made safe by lifting the top sensor out of the ground, or by its death" {
+  with_server(() => {
+    install_usual()
+    lift = each("0.01", "10", "-")
+    report_warming_without_top(if lift == "-" { [2023, 2024, 2025] } else { [] })
+    expect ask("LIFT yana 2023 {lift}") == "OK 0"
+    expect listing("FORECAST yana") == ["trend 0.0000 3", "tusk 1.500 1.600 unknown"]
+  })
+}
+
+test "a blind summer after the trend's last exact year adds or-sooner" {
+  with_server(() => {
+    install_usual()
+    report_late_warming()
+    expect ask("LIFT yana 2025 0.01") == "OK 0"
+    expect listing("FORECAST yana")
+      == ["trend 0.0500 5", "tusk 1.500 1.600 expected 2047 earliest 2046 or-sooner"]
+  })
+}
+
+test "a blind summer adds nothing once a later one is exact" {
+  with_server(() => {
+    install_usual()
+    report_warming_without_top([2021])
+    expect listing("FORECAST yana")
+      == ["trend 0.0622 5", "tusk 1.500 1.600 expected 2042 earliest 2041"]
+  })
+}
+
+test "a blind summer with an exact probe adds nothing to the probes' forecast" {
+  with_server(() => {
+    install_usual()
+    report_late_warming()
+    expect ask("LIFT yana 2023 0.01") == "OK 0"
+    probe_yearly(["0.15", "0.15", "0.15", "0.25", "0.35", "0.45"])
+    expect listing("FORECAST yana probes")
+      == ["trend 0.0629 6", "tusk 1.500 1.600 expected 2043 earliest 2042"]
+  })
+}
+
+test "a summer is blind only if it has a reading, and none from the top sensor" {
+  with_server(() => {
+    install_usual()
+    for year in 2020..=2022 { report_year(year, 2, "-8 -12 -12") }
+    safe = "tusk 1.500 1.600 not-approaching"
+    expect report("2023-06-30T23:59:59Z - - - -") == "ACK 1"
+    expect listing("FORECAST yana")[1] == safe
+    expect report("2023-07-01T00:00:00Z {each("- - - -", "85 0 -12 -12")}") == "ACK 1"
+    expect listing("FORECAST yana")[1] == "tusk 1.500 1.600 unknown"
+    expect report("2023-07-01T01:00:00Z -1 -8 -12 -12") == "ACK 1"
+    expect listing("FORECAST yana")[1] == safe
+  })
+}
