@@ -361,7 +361,7 @@ fn Story.play_with_marks(self) -> State {
   state
 }
 
-fn looks_safe(outlook: Str) -> Bool {
+pub fn looks_safe(outlook: Str) -> Bool {
   not ["reached", "or-sooner", "unknown"].any(word => outlook.contains(word))
 }
 

@@ -2,23 +2,28 @@
 // no pockets or gaps between sensors, which model.tests covers.
 import time
 import ./batches
-import ./model { ask, decimal, looks_no_safer, summer_dates }
+import ./model { ask, decimal, looks_no_safer, looks_safe, summer_dates }
 import ./state { State }
 
 // ## What happens
 
 // There are sensors at 0.2, 0.7, 1.2 and 1.7 m, of which the upper `working` work and the upper
-// `thawed` thaw. Shallow thaw has several cases, so that three exact years are common.
-table Summer | working: Int | thawed: Int | is_watched: Bool {
-  shallow    | 4            | 1           | true
-  usual      | 4            | 1           | true
-  short      | 3            | 1           | true
-  deep       | 4            | 2           | true
-  cut_short  | 4            | 1           | false
-  cut_deep   | 3            | 2           | false
-  frozen     | 4            | 0           | true
-  outgrown   | 2            | 2           | true
-  silent     | 0            | 0           | false
+// `thawed` thaw, but the top one gives `-` if it `lost_top`. Shallow thaw has several cases, so
+// that three exact years are common.
+table Summer | working: Int | thawed: Int | is_watched: Bool | lost_top: Bool {
+  shallow    | 4            | 1           | true             | false
+  usual      | 4            | 1           | true             | false
+  ordinary   | 4            | 1           | true             | false
+  short      | 3            | 1           | true             | false
+  deep       | 4            | 2           | true             | false
+  cut_short  | 4            | 1           | false            | false
+  cut_deep   | 3            | 2           | false            | false
+  frozen     | 4            | 0           | true             | false
+  outgrown   | 2            | 2           | true             | false
+  silent     | 0            | 0           | false            | false
+  topless    | 4            | 2           | true             | true
+  blind      | 4            | 0           | true             | true
+  all_dead   | 0            | 0           | false            | true
 }
 
 // The dates are on either side of each limit.
@@ -146,14 +151,16 @@ fn outlook(records: [Record], by_probes: Bool, mark: Int) -> Text {
     for depth in records[year - first_year].minimums(by_probes) { minimums.push((year, depth)) }
   }
 
+  (last_exact, _) = line.points[line.points.size - 1]
   is_in_doubt = records.any(record => record.summer is :outgrown)
     or minimums.any(((year, depth)) => line.falls_short(year, depth))
+    or records[last_exact + 1 - first_year..].any(record => record.summer is :blind | :all_dead)
   if line.rise <= 0 {
     other_deepens = fit(records, not by_probes) is some(other) and other.rise > 0
     return if is_in_doubt or other_deepens { "unknown" } else { "not-approaching" }
   }
 
-  var expected = line.points[line.points.size - 1].0 + 1, earliest = expected
+  var expected = last_exact + 1, earliest = expected
   while line.falls_short(expected, mark) { expected += 1 }
   known = line.points + minimums
   while known.all(((year, depth)) => line.rise * (earliest - year) < line.run * (mark - depth)) {
@@ -201,7 +208,8 @@ fn play(records: [Record]) -> State {
     if summer is :silent { continue }
     values = List.filled_by(4, sensor => {
       warmth = if sensor < summer.thawed { record.warmth } else { record.warmth - 5 }
-      if sensor < summer.working { "{warmth}" } else { "-" }
+      is_lost = sensor >= summer.working or (sensor == 0 and summer.lost_top)
+      if is_lost { "-" } else { "{warmth}" }
     })
 
     dates = summer_dates(year).filter(date => summer.is_watched or date.month < 12)
@@ -245,4 +253,22 @@ test "probes never give a mark more years" (records: [Record; 7]) {
   (lines, earlier) = (ask(edit probed, "FORECAST yana"), ask(edit bare, "FORECAST yana"))
   expect lines[0] == earlier[0]
   for i in 1..=marks.size { expect looks_no_safer(lines[i], earlier[i]) }
+}
+
+type YearsBefore = Int where 0 <= it <= 3
+
+// This follows none of NOTES.md's rules for a forecast. It looks only for the harm.
+test "no mark looks safe once the sensors that could see the thaw are lost" (
+  records: [Record; 6],
+  latest: Record,
+  years_before: YearsBefore,
+) {
+  year = first_year + records.size - years_before
+  for loss in ["RETIRE yana 1 {year}-01-01", "LIFT yana {year} 0.201", "LIFT yana {year} 10"] {
+    var state = play(records[..] + [Record { ..latest, summer: :shallow }])
+    _ = ask(edit state, loss)
+    for request in ["FORECAST yana", "FORECAST yana since {first_year + 1}"] {
+      expect not ask(edit state, request)[1..].any(line => looks_safe(line))
+    }
+  }
 }
