@@ -17,6 +17,7 @@
 10. No mark looks safer in plain `FORECAST` than it would with no probes.
 11. No depth from before the year that `since` names is in the trend.
 12. `since` a year no later than the string's first reading and first probe gives the same reply as no `since`.
+13. A marked layer is never `not-approaching` when a blind summer follows the trend's last exact year.
 
 ## Other rules
 - A sensor isn't working if it gave no value, gave one outside -80 to 70 °C, is retired, or has been lifted out of the ground. One that's stuck or drifting is believed until it's retired.
@@ -48,6 +49,7 @@
 - So does a summer in which a sensor at or below the mark's top thawed, and no sensor above that one was watched and stayed frozen. Where ground under the permafrost is thawed, any long outage or unfinished summer does that.
 - So does any season with thaw in or at the edge of a gap that the mark is in. There's a gap above the top working sensor, below the deepest, around a dead one, and around one that wasn't watched and was silent on a day when another worked. It runs to the nearest sensors that didn't fail in either way.
 - None of those three warnings ends by itself, but `since` can leave out its year. No probe clears the second or the third, or the first in plain `FORECAST`.
+- A summer is *blind* if it has readings, the top sensor never worked in it, and the highest sensor that did, if any, never thawed. One reading is enough, even if it's all `-`. A blind summer after the last exact year of a forecast's own trend adds `or-sooner` to every mark with years, and turns `not-approaching` into `unknown`. So a later exact year ends that warning.
 - `not-approaching` also becomes `unknown` if the other forecast's trend deepens.
 - A mark is also `reached` if a pocket overlapped it at a season's warmest, or any probe got down to its top. The year is the first in which any of those happened, in both forecasts. A `reached` line has nothing after its year.
 - The nearest pocket above a mark and the nearest below it are followed separately, in both forecasts. A pocket that's behind another on the same side isn't followed.

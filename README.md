@@ -74,7 +74,7 @@ To undo, send `RETIRE string sensor -`, `LIFT string year -`, `MARK string label
 | `FORECAST string probes` | The same, but the trend is fitted to the exact probed depths, and is never `rough` or `heaved`. |
 | `FORECAST string [probes] since year` | Either of those, from that year and the later ones only. The earlier years' thaw depths, probes, pockets and outages are left out, and each kept year is as `THAW` shows it. There are two exceptions, below. |
 
-`>=` always means a minimum. `or-sooner` after a forecast means that thaw has outrun the measurements, or may have got to the mark where no sensor could see it, or that a pocket may get there first. `heaved` at the end of a line means that the string seems to have risen, so its depths are probably too large: measure it, and send `LIFT`. NOTES.md says how each answer is worked out.
+`>=` always means a minimum. `or-sooner` after a forecast means that thaw has outrun the measurements, or may have got to the mark where no sensor could see it, or that a pocket may get there first. It also comes when a *blind* summer follows the trend's last exact year: one with readings, in which the top sensor never worked and the highest that did, if any, never thawed. A `LIFT` that takes the top sensor out of the ground can do that. `heaved` at the end of a line means that the string seems to have risen, so its depths are probably too large: measure it, and send `LIFT`. NOTES.md says how each answer is worked out.
 
 A probe is exact only from August 15 to September 30, and only if it's no shallower than the last sensor that thaw reached from the top, and no deeper than the deepest that worked that summer. Any other is a minimum. Probes have a trend of their own, since sensors can read deeper than a rod, and a mix of the two could make deepening thaw look like retreat. In plain `FORECAST`, a probe can only make a mark look less safe.
 
@@ -123,7 +123,7 @@ These hold with or without `probes`. With `since`, they hold of the kept years a
 - A mark is `reached` exactly when a year's thaw depth or probed depth got down to it, or thaw overlapped it at a season's warmest. The year is the first of those.
 - The trend is the least-squares line through all the exact depths of its own kind, and no others. From its first year on, it also keeps each year's deepest minimum, as NOTES.md defines them.
 - A mark that isn't reached gets years just when that line deepens. They're the first years that NOTES.md's rules allow.
-- A mark is in doubt if a minimum outran the trend, or if thaw was seen beyond a silent sensor or beside a gap in the string, from where it could have got to the mark. Then its years have `or-sooner`, and it's never `not-approaching`. A gap with no thaw seen beside it raises no doubt, even if the top sensor is dead.
+- A mark is in doubt if a minimum outran the trend, or if thaw was seen beyond a silent sensor or beside a gap in the string, from where it could have got to the mark. Then its years have `or-sooner`, and it's never `not-approaching`. It's in doubt too if a blind summer follows the trend's last exact year. Otherwise a gap with no thaw seen beside it raises no doubt.
 - So if the deepest working sensor thawed in any season, every mark below it is `reached`, `unknown` or `or-sooner`.
 - A mark is never `not-approaching` while the other forecast's trend deepens.
 - A mark that isn't reached gets `pocket-reaches` exactly when its distance to a pocket, above or below, was measured in only one or two summers, or the line through those distances shrinks. The year is the first that NOTES.md's rule allows, on the sooner side. Such a mark is never `not-approaching`, and its years have `or-sooner` unless each such side has a year later than `expected`.

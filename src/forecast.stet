@@ -37,6 +37,8 @@ pub data Trend {
   is_rough: Bool,
 } where exact.size > 0
 
+fn Trend.last_year(self) -> time.Year { @exact[@exact.size - 1].year }
+
 spec fn exact_sample(year: Year, source: Source) -> Sample? {
   reach = if source is :probes { try year.probed } else { thaw.depth(try year.summer) }
   if reach.is_minimum { none } else { Sample { year: year.number, depth: reach.depth } }
@@ -215,8 +217,9 @@ pub fn outlook(years: [Year], source: Source, mark: Mark) -> Outlook {
   }
 
   // Otherwise it gets a date just when the trend deepens. It's only called safe, or given a date
-  // with no warning, if nothing outran the trend, thaw can't have passed it unseen, and no pocket
-  // may come first. Nor is it called safe if the other source's trend deepens.
+  // with no warning, if nothing outran the trend, no blind summer followed it, thaw can't have
+  // passed the layer unseen, and no pocket may come first. Nor is it called safe if the other
+  // source's trend deepens.
   spec may_be_passed = may_have_been_passed(years, mark)
   spec from_above = pockets.arrival(years, mark, :above)
   spec from_below = pockets.arrival(years, mark, :below)
@@ -228,16 +231,19 @@ pub fn outlook(years: [Year], source: Source, mark: Mark) -> Outlook {
           and found.predicts(exposure, mark)
           and exposure.or_sooner
             == (found.is_outrun
+              or found.went_blind(years)
               or may_be_passed
               or is_no_later(from_above, exposure.expected)
               or is_no_later(from_below, exposure.expected))
         :unknown(pocket) => found.line.slope <= 0
           and (found.is_outrun
+            or found.went_blind(years)
             or may_be_passed
             or pocket is not none
             or deepens(years, source.other()))
         else => found.line.slope <= 0
           and not found.is_outrun
+          and not found.went_blind(years)
           and not may_be_passed
           and not deepens(years, source.other())
       }
@@ -265,7 +271,8 @@ pub fn outlook(years: [Year], source: Source, mark: Mark) -> Outlook {
   pocket = pockets.sooner(above, below)
   found = find_trend(years, source) else return :unknown(pocket)
   is_in_doubt = found.is_outrun or years.any(year => {
-    may_have_passed(year.summer, mark)
+    (year.number > found.last_year() and year.is_blind())
+      or may_have_passed(year.summer, mark)
       or gaps.may_be_hidden(year.winter, mark)
       or gaps.may_be_hidden(year.summer, mark)
   })
@@ -281,6 +288,18 @@ pub fn outlook(years: [Year], source: Source, mark: Mark) -> Outlook {
     :unknown(pocket)
   } else {
     :not_approaching
+  }
+}
+
+// Says that a summer after the last exact one had readings, and no sign of thaw in its highest
+// working sensor, if any, which wasn't the top one.
+spec fn Trend.went_blind(self, years: [Year]) -> Bool {
+  any year in years {
+    year.number > @exact[@exact.size - 1].year
+      and year.has_summer_readings
+      and if year.summer is some(summer) {
+        summer.records[0].sensor != 0 and summer.records[0].warmest <= 0
+      }
   }
 }
 
@@ -421,6 +440,6 @@ fn Trend.exposure(self, mark: Mark) -> Exposure {
   }
 
   // The line may have passed the mark already, in years that are known to have fallen short of it.
-  next_year = i128(@exact[@exact.size - 1].year) + 1
+  next_year = i128(@last_year()) + 1
   Exposure { expected: max(expected, next_year), earliest: max(earliest, next_year) }
 }

@@ -12,6 +12,7 @@ fn year_with(number: time.Year, sensors: [(Depth, Warmth)], was_watched: Bool = 
     depths: [],
     winter: none,
     summer: Season { records, dead: [] },
+    has_summer_readings: true,
     probed: none,
     wave: none,
     heave: :unknown,

@@ -13,6 +13,7 @@ pub data Year {
   depths: List<Int>,
   winter: Season?,
   summer: Season?,
+  has_summer_readings: Bool,  // It may, even if no sensor worked.
   probed: Reach?,
   wave: heave.Measurement?,
   heave: heave.Finding,
@@ -20,6 +21,13 @@ pub data Year {
   // A lift was found in this year or an earlier one, and nobody has measured the string since. So
   // the year's depths are probably too large.
   is_heaved: Bool,
+}
+
+// Says whether the logger ran in the summer, but its thaw could only have been above the sensors.
+pub fn Year.is_blind(self) -> Bool {
+  if not @has_summer_readings { return false }
+  highest = (@summer else return true).records[0]
+  highest.sensor != 0 and not layers.is_thawed(highest.warmest)
 }
 
 // Says that a season is true to the days as they were measured, whatever the memory held.
@@ -73,6 +81,7 @@ pub fn Year.new(
   // Thaw that was measured is never lost, and frost is never made up.
   claim result.is_true_to(days, :winter) and result.is_true_to(days, :summer)
   claim probes.is_depth_of(result.probed, string.probes_in(number), result.summer)
+  claim result.has_summer_readings == any day in days { day.date.month >= 7 }
 
   depths = string.depths_in(number)
   survey = string.latest_survey(number)
@@ -92,6 +101,7 @@ pub fn Year.new(
     depths,
     winter: seasons.summarize(number, :winter, depths, adjusted),
     summer,
+    has_summer_readings: days.any(day => day.date.month >= Half.summer.first_month),
     probed: probes.depth(string.probes_in(number), summer),
     wave,
     heave: finding,
