@@ -1584,3 +1584,90 @@ test "a summer is blind only if it has a reading, and none from the top sensor" 
     expect listing("FORECAST yana")[1] == safe
   })
 }
+
+// ## The pocket that holds a sensor
+
+// Sensors go down to 5 m. The one at 4 m is in a pocket, and from the year `first_outage` on it's
+// silent on November 1 to 11.
+fn report_outages(tops: [Str], at_3_m: [Int], at_4_m: [Int], first_outage: Int) {
+  install_marked("0 1 2 3 4 5", ["tusk 2.5 2.6"])
+  for i, top in tops {
+    report_daily(2020 + i, date => {
+      is_out = date.year >= first_outage and date.month == 11 and date.day <= 11
+      pocket = if is_out { "-" } else { "{at_4_m[i]}" }
+      "{if 7 <= date.month <= 8 { top } else { "-10" }} -8 -8 {at_3_m[i]} {pocket} -4"
+    })
+  }
+}
+
+const steady_tops: [Str; 6] = ["2"; 6]
+
+test "short outages in the recent summers don't hide a closing pocket" {
+  with_server(() => {
+    (at_3_m, at_4_m, expected) = each(
+      ([-9, -9, -9, -7, -5, -3], [1, 1, 1, 3, 5, 7], "unknown pocket-reaches 2032"),
+      ([-9; 6], [1; 6], "not-approaching"),
+    )
+
+    report_outages(steady_tops, at_3_m, at_4_m, first_outage: 2023)
+    expect listing("FORECAST yana") == ["trend 0.0000 6", "tusk 2.500 2.600 {expected}"]
+  })
+}
+
+test "a pocket that was never watched all summer still gets its year" {
+  with_server(() => {
+    (tops, trend, expected) = each(
+      (steady_tops, "0.0000", "unknown"),
+      (["2", "2.1", "2.2", "2.3", "2.4", "2.5"], "0.0076", "expected 2323 earliest 2323 or-sooner"),
+    )
+
+    report_outages(tops, [-9, -8, -7, -6, -5, -4], [1, 2, 3, 4, 5, 6], first_outage: 2020)
+    tusk = "tusk 2.500 2.600"
+    expect listing("FORECAST yana") == ["trend {trend} 6", "{tusk} {expected} pocket-reaches 2033"]
+    expect listing("FORECAST yana probes")
+      == ["trend unknown", "{tusk} unknown pocket-reaches 2033"]
+
+    // A sensor's line needs three summers, and gives no warning with fewer.
+    expect listing("FORECAST yana since 2023")[1].ends_with(" pocket-reaches 2033")
+    expect listing("FORECAST yana since 2024")[1] == "{tusk} unknown"
+  })
+}
+
+test "a nearer pocket doesn't hide a closing one, whether it freezes or stays" {
+  with_server(() => {
+    install_marked("0 1 2 3 4 5 6", ["tusk 2.1 2.2"])
+    later = each(-4, 2)
+    for i, at_5_m in [1, 1, 2, 3, 4, 5] {
+      report_year(2020 + i, 2, "-8 -8 {if i == 0 { 2 } else { later }} {at_5_m - 10} {at_5_m} -4")
+    }
+
+    expect listing("FORECAST yana")
+      == ["trend 0.0000 6", "tusk 2.100 2.200 unknown pocket-reaches 2053"]
+    expect listing("FORECAST yana since 2021")[1] == "tusk 2.100 2.200 unknown pocket-reaches 2048"
+  })
+}
+
+test "a sensor's line goes on through a lift" {
+  with_server(() => {
+    install_marked("0.5 1 2 3 4 5", ["tusk 2.5 2.6"])
+    for year in 2020..=2022 {
+      report_days("{year}-07-01", "{year}-11-30", "2 -8 -8 -9 1 -4")
+    }
+
+    for i in 1..=2 { expect ask("LIFT yana {2020 + i} 0.{i}") == "OK 0" }
+    expect listing("FORECAST yana")[1] == "tusk 2.500 2.600 unknown pocket-reaches 2033"
+  })
+}
+
+test "a sensor's line that closed before the chosen year stands until a kept summer counts" {
+  with_server(() => {
+    report_outages(steady_tops, [-9, -8, -7, -7, -7, -7], [1, 2, 3, 3, 3, 3], first_outage: 2020)
+    expect listing("FORECAST yana since 2023") == ["trend 0.0000 3", "tusk 2.500 2.600 unknown"]
+
+    for year in 2023..=2025 {
+      report_days("{year}-11-05", "{year}-11-05", "-10 -8 -8 -7 3 -4")
+    }
+
+    expect listing("FORECAST yana since 2023")[1] == "tusk 2.500 2.600 not-approaching"
+  })
+}
