@@ -527,8 +527,17 @@ fn Summer.probes(self) -> List<Probe> {
   probes
 }
 
+const marks = [
+  (950, 1_050),
+  (1_400, 1_400),
+  (2_600, 2_700),
+  (2_950, 3_050),
+  (5_000, 5_000),
+  (6_500, 7_000),
+]
+
 // The summers are those from 2021 on. Returns the words after each mark's depths.
-fn forecasts_after(summers: [Summer], marks: [(Int, Int)]) -> List<Text> {
+fn forecasts_after(summers: [Summer], request: Str = "FORECAST yana") -> List<Text> {
   var state = State()
   _ = ask(edit state, "INSTALL yana {installed} 0 0 1 2 3 4 5 6")
   for i, summer in summers {
@@ -550,10 +559,10 @@ fn forecasts_after(summers: [Summer], marks: [(Int, Int)]) -> List<Text> {
     _ = ask(edit state, "MARK yana {i} {decimal(top)} {decimal(bottom)}")
   }
 
-  ask(edit state, "FORECAST yana")[1..].map(line => line.words().list()[3..].join(" "))
+  ask(edit state, request)[1..].map(line => line.words().list()[3..].join(" "))
 }
 
-data Edge { distance: Int, is_below: Bool, was_watched: Bool }
+data Edge { distance: Int, is_below: Bool, was_watched: Bool, sensors: List<Int> }
 
 // Returns the nearer edge of each pocket, for a mark that none of them touches.
 fn edges(probes: [Probe], top: Int, bottom: Int) -> List<Edge> {
@@ -565,16 +574,30 @@ fn edges(probes: [Probe], top: Int, bottom: Int) -> List<Edge> {
       distance: max(depth - bottom, top - depth),
       is_below: depth > bottom,
       was_watched: upper?.was_watched == true and lower?.was_watched == true,
+      sensors: probes.filter(it => pocket.top <= it.depth <= pocket.bottom).map(it => it.sensor),
     }
   })
 }
 
-// Returns a year or "unknown", given the edges on one side of a mark in each summer.
-fn arrival(summers: [List<Edge>]) -> Text? {
+// Returns what each line on one side of a mark gives, from that side's edges in each summer.
+fn arrivals(summers: [List<Edge>]) -> List<Text> {
+  nearest = summers.map(found => {
+    edge = try found.min_by(it => it.distance)
+    if edge.was_watched { some(edge) } else { none }
+  })
+
+  by_sensor = List.filled_by(7, sensor => {
+    arrival(summers.map(found => found.first_where(edge => edge.sensors.has(sensor))))
+  })
+
+  ([arrival(nearest)] + by_sensor.filter(it => it != "unknown")).filter_map(it => it)
+}
+
+// Returns a year or "unknown", given the edge that a line follows in each summer.
+fn arrival(summers: [Edge?]) -> Text? {
   var points = List<(Int, Int)>()
-  for i, found in summers {
-    nearest = found.min_by(edge => edge.distance) else continue
-    if nearest.was_watched { points.push((2021 + i, nearest.distance)) }
+  for i, edge in summers {
+    if edge is some(it) { points.push((2021 + i, it.distance)) }
   }
 
   (last, _) = try points.last()
@@ -591,17 +614,12 @@ fn arrival(summers: [List<Edge>]) -> Text? {
   "{year}"
 }
 
-test "a mark's forecast follows the nearest pocket on each side" (drawn: [Summer; 5], missing: u8) {
+test "a mark's forecast follows the nearest pocket on each side, and each sensor's" (
+  drawn: [Summer; 5],
+  missing: u8,
+) {
   summers = drawn[Int(missing) % 5..]
-  marks = [
-    (950, 1_050),
-    (1_400, 1_400),
-    (2_600, 2_700),
-    (2_950, 3_050),
-    (5_000, 5_000),
-    (6_500, 7_000),
-  ]
-  for i, line in forecasts_after(summers, marks) {
+  for i, line in forecasts_after(summers) {
     words = line.words().list()
     if words[0] == "reached" {
       expect words.size == 2
@@ -610,16 +628,40 @@ test "a mark's forecast follows the nearest pocket on each side" (drawn: [Summer
 
     (top, bottom) = marks[i]
     found = summers.map(summer => edges(summer.probes(), top, bottom))
-    sides = [true, false].filter_map(is_below => {
-      arrival(found.map(all => all.filter(edge => edge.is_below == is_below)))
+    warnings = [true, false].flat_map(is_below => {
+      arrivals(found.map(all => all.filter(edge => edge.is_below == is_below)))
     })
 
-    soonest = sides.filter_map(side => side.to_int()).min().map(year => "{year}")
+    soonest = warnings.filter_map(it => it.to_int()).min().map(year => "{year}")
     (before, ending) = line.cut_text(" pocket-reaches ")
-    expect ending.map(it => "{it}") == (soonest else sides.first().map(it => "{it}"))
-    for side in sides {
-      comes_later = words[0] == "expected" and (side.to_int() else 0) > (words[1].to_int() else 0)
+    expect ending.map(it => "{it}") == (soonest else warnings.first().map(it => "{it}"))
+    for when in warnings {
+      comes_later = words[0] == "expected" and (when.to_int() else 0) > (words[1].to_int() else 0)
       expect before == "unknown" or before.ends_with("or-sooner") or comes_later
+    }
+  }
+}
+
+// This follows none of NOTES.md's rules for a forecast. It looks only for the harm.
+test "whatever else happens, a pocket that grows every summer gives each mark a year" (
+  drawn: [Summer; 5],
+  missing: u8,
+) {
+  var summers = copy drawn[Int(missing) % 3..]
+  for i, edit summer in summers {
+    // The pocket at 4 m warms, and it and the frost beside it have outages at worst.
+    summer.stay_frozen[1] = false
+    for sensor, degrees in [9, 1 + i, 9] { summer.from_freezing[3 + sensor] = degrees }
+    if edit summer.failure is some(failure) and 3 <= failure.sensor <= 5 { failure.is_dead = false }
+  }
+
+  for request in [
+    "FORECAST yana",
+    "FORECAST yana probes",
+    "FORECAST yana since {2018 + summers.size}",
+  ] {
+    for line in forecasts_after(summers, request) {
+      expect line.starts_with("reached") or line.contains("pocket-reaches 2")
     }
   }
 }
