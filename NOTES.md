@@ -2,7 +2,7 @@
 
 ## Open questions about the spec
 - **Should `since` forget that thaw has already reached a mark?** The ticket leaves the earlier years out, but that could give years to a mark that they reached, against rule 6. So the rule wins, and such a mark stays `reached`. Where the kept years say `reached` themselves, or have no trend and no pocket's year, the ticket is followed. So a mark reached in 2021 can read `reached 2023` or `unknown`. Should it always read `reached 2021`?
-- **Which years make rule 8's "measured trend" under `since`?** It's taken to be the kept ones, so a pocket that has stopped closing allows `not-approaching`. But if they never measured a pocket on that side, the earlier trend is the only one there is, and the mark is `unknown` while that closes.
+- **Does a sensor's line count a summer in which its pocket's bottom is only a minimum?** A side's line doesn't, as that edge isn't watched. A sensor's takes summers "watched or not", so it's taken to, with the distance to the deepest working sensor. The real one may be less, but a mark below that sensor is `unknown` or `or-sooner` anyway.
 
 ## Rules that must always hold
 1. A thawed pocket under frozen ground is always listed as a layer of its own, however thin it is.
@@ -12,7 +12,7 @@
 5. I'm never told that the ground froze through in a winter when a sensor stayed thawed.
 6. I'm never told that a marked layer has years left when thaw has already reached it, whether a sensor or a probe shows that, and in either forecast.
 7. Nobody adds readings without the loggers' key, or reads or changes anything without a researcher's token.
-8. A marked layer is never `not-approaching` while the measured trend of a pocket closes on it.
+8. A marked layer is never `not-approaching` while a pocket is measured closing on it, by a side's line or a sensor's. With `since`, the kept years decide, once a kept summer counts for that side.
 9. A thaw depth found across a sensor that didn't work always says so.
 10. No mark looks safer in plain `FORECAST` than it would with no probes.
 11. No depth from before the year that `since` names is in the trend.
@@ -52,13 +52,15 @@
 - A summer is *blind* if it has readings, the top sensor never worked in it, and the highest sensor that did, if any, never thawed. One reading is enough, even if it's all `-`. A blind summer after the last exact year of a forecast's own trend adds `or-sooner` to every mark with years, and turns `not-approaching` into `unknown`. So a later exact year ends that warning.
 - `not-approaching` also becomes `unknown` if the other forecast's trend deepens.
 - A mark is also `reached` if a pocket overlapped it at a season's warmest, or any probe got down to its top. The year is the first in which any of those happened, in both forecasts. A `reached` line has nothing after its year.
-- The nearest pocket above a mark and the nearest below it are followed separately, in both forecasts. A pocket that's behind another on the same side isn't followed.
+- The nearest pocket above a mark and the nearest below it are followed separately, in both forecasts. Each side has one line, whichever pocket was nearest.
 - A side's distance is taken from the layers at each summer's warmest. The summer counts if the working sensors on both sides of that pocket's nearer edge were watched, so never if that edge is a minimum.
-- With 3 or more such summers, a least-squares line through the distances that shrinks gives that side a year: the first, after the last of them, in which it's at or below zero. `pocket-reaches` gives the sooner side's year. If neither has one, it's `pocket-reaches unknown` when a side has only 1 or 2 summers.
-- Either ending turns `not-approaching` into `unknown`. A side adds `or-sooner` to a forecast with years if it has only 1 or 2 summers, or a year that's no later than `expected`. So `or-sooner` can come with a later `pocket-reaches` from the other side.
+- With 3 or more such summers, a least-squares line through the distances that shrinks gives that side a year: the first, after the last of them, in which it's at or below zero.
+- Each sensor has a line on each side too, through the distances to the pocket that held it at each summer's warmest, watched or not. It goes on through a lift. With 3 or more summers, one that shrinks gives a year as a side's does. Any other adds nothing.
+- `pocket-reaches` gives the soonest year of all those lines. If none has one, it's `pocket-reaches unknown` when a side has only 1 or 2 summers.
+- Either ending turns `not-approaching` into `unknown`. A forecast with years gets `or-sooner` if a side has only 1 or 2 summers, or any line has a year that's no later than `expected`. So `or-sooner` can come with a later `pocket-reaches` from another line.
 - With `since`, these rules for forecasts see only that year and the later ones, for both trends, `rough` and `heaved`, minimums, warnings, pockets and the year after `reached`. Each kept year is judged by the whole record, as in `THAW`, so earlier lifts, retirements, heave and remembered thaw still apply to it.
 - But a mark that was reached only before that year is `reached` too, with the first year in which it was, if the kept years have a trend or a pocket's year for it. Otherwise it's `unknown`, as any mark would be. So a probe in a kept year can move the year after `reached` later, but never ends `reached`. Thaw that only may have got to it back then is left out, like any other earlier warning.
-- And `not-approaching` becomes `unknown`, with no ending, if a side's distances shrink in the earlier years and no kept summer counts for that side, even if that's because its pocket froze.
+- And `not-approaching` becomes `unknown`, with no ending, if a side's line or a sensor's shrinks in the earlier years and no kept summer counts for that side, even if that's because its pocket froze. A kept summer that's only in a sensor's line doesn't count.
 - An `INSTALL` that describes a string differently drops its retirements, lifts and probes, and keeps its marks. One that repeats the description changes nothing.
 - Every researcher may do everything, and all loggers share one key.
 - There's room for 10,000 strings, each with 1,000 marks, 1,000 retirements and 1,000 probes. Readings are kept for good, and only the disk limits them.

@@ -70,7 +70,7 @@ To undo, send `RETIRE string sensor -`, `LIFT string year -`, `MARK string label
 | `WINTERS string` | `2024 frozen-through 0.000 5.000` or `2024 unsure 0.000 5.000`, with the depths that were measured. Or, for each pocket that lasted all winter, `2025 unfrozen 1.100 1.600 last-froze 2024`, which may end in `never-seen-frozen` instead. |
 | `PAUSES string year` | `0.500 2025-10-03 2025-11-20 49 thawed frozen`: a depth, the first and last days, their count, and the ground's state before and after. |
 | `HEAVE string` | Each year, with `baseline`, `steady within 0.050`, `unknown`, a rough `lifted 0.100` or `lifted >=0.200`. |
-| `FORECAST string` | `trend 0.0210 12`, in meters a year from that many years, with `rough` if any of them was, or else `trend unknown`. Then each mark's label and depths, with `reached 2024`, `expected 2061 earliest 2055`, `not-approaching` or `unknown`. If a pocket is closing on the mark from above or below, the line ends in the sooner side's year, as in `pocket-reaches 2040`. Failing that, if a side's was measured in only one or two summers, it ends in `pocket-reaches unknown`. |
+| `FORECAST string` | `trend 0.0210 12`, in meters a year from that many years, with `rough` if any of them was, or else `trend unknown`. Then each mark's label and depths, with `reached 2024`, `expected 2061 earliest 2055`, `not-approaching` or `unknown`. If a pocket is closing on the mark from above or below, the line ends in the soonest year, as in `pocket-reaches 2040`. Failing that, if a side's was measured in only one or two summers, it ends in `pocket-reaches unknown`. |
 | `FORECAST string probes` | The same, but the trend is fitted to the exact probed depths, and is never `rough` or `heaved`. |
 | `FORECAST string [probes] since year` | Either of those, from that year and the later ones only. The earlier years' thaw depths, probes, pockets and outages are left out, and each kept year is as `THAW` shows it. There are two exceptions, below. |
 
@@ -80,9 +80,11 @@ A probe is exact only from August 15 to September 30, and only if it's no shallo
 
 In both forecasts, a mark is `reached` once the sensors or any probe got down to it. **A shallower probe doesn't undo that,** even in the same year. If a probe or a sensor was wrong, remove the probe or `RETIRE` the sensor.
 
+Which pocket is which from one year to the next can be a guess. So on each side of a mark, one line follows the nearest pocket through the summers in which its edge was watched, and one for each sensor follows the pocket that held that sensor, watched or not. **A closing pocket can still be missed** if it's unwatched or behind a nearer one, and no sensor's line shows it: because it has held no one sensor for three summers, or because that sensor's earlier summers, in this pocket or another, outweigh the recent ones. `since` can leave those out.
+
 `since` leaves out the earlier years' warnings, but there are two things that it won't do:
 - **Give time to a mark that thaw has already reached.** If only an earlier year got there, the mark is still `reached` in that year. It's `unknown` instead if the kept years have no trend and no pocket's year for it. If a kept year got there too, `reached` names the first kept one, so ask without `since` for the very first.
-- **Dismiss a closing pocket without measuring it again.** If a pocket was closing on a mark in the earlier years, and no kept summer measured one on that side, `not-approaching` becomes `unknown`.
+- **Dismiss a closing pocket without measuring it again.** If a pocket was closing on a mark in the earlier years, by a side's line or a sensor's, and no kept summer watched the nearest one on that side, `not-approaching` becomes `unknown`.
 
 `HEAVE` compares the daily wave of temperature at the top working sensor with that at a lower one, so it has two limits that only measuring the string can settle:
 - **A small lift goes unseen.** `steady within` gives the largest that would: the soil above the upper sensor, plus a quarter of that between the two. With sensors at 0.25 and 0.5 m, that's 0.313 m.
@@ -126,15 +128,15 @@ These hold with or without `probes`. With `since`, they hold of the kept years a
 - A mark is in doubt if a minimum outran the trend, or if thaw was seen beyond a silent sensor or beside a gap in the string, from where it could have got to the mark. Then its years have `or-sooner`, and it's never `not-approaching`. It's in doubt too if a blind summer follows the trend's last exact year. Otherwise a gap with no thaw seen beside it raises no doubt.
 - So if the deepest working sensor thawed in any season, every mark below it is `reached`, `unknown` or `or-sooner`.
 - A mark is never `not-approaching` while the other forecast's trend deepens.
-- A mark that isn't reached gets `pocket-reaches` exactly when its distance to a pocket, above or below, was measured in only one or two summers, or the line through those distances shrinks. The year is the first that NOTES.md's rule allows, on the sooner side. Such a mark is never `not-approaching`, and its years have `or-sooner` unless each such side has a year later than `expected`.
-- Those distances are to whichever pocket was nearest in each summer, and finding them is only tested. So it isn't proved that every closing pocket is noticed: a nearer one can hide it, even after freezing (REVIEWS.md, bug 2).
+- A mark that isn't reached gets `pocket-reaches` exactly when a side has only one or two distances to a pocket, or a side's line or a sensor's shrinks. The year is the first that NOTES.md's rule allows, by the soonest line. Such a mark is never `not-approaching`, and its years have `or-sooner` unless each such line has a year later than `expected`.
+- Finding those distances, and the pocket that held each sensor, is only tested.
 - Nothing else adds `or-sooner`, or turns `not-approaching` into `unknown`.
 - Probes never make a mark look safer in plain `FORECAST`: none of its years gets later, and it loses no warning unless it becomes `reached`. For years that have a probe and no readings, that's only tested.
 
 **Forecasts with `since`**
 - The years from the chosen one on are kept unchanged, and no others. No depth from an earlier year is in the trend, as an exact one or as a minimum.
 - A mark that was reached in any year, kept or not, is `reached` or `unknown`, and never has a pocket's year.
-- A mark is never `not-approaching` if its distances to a pocket shrank in the earlier years, on a side that has none since. But a mark that gets years has no warning of that pocket.
+- A mark is never `not-approaching` if a side's line or a sensor's shrank in the earlier years, on a side for which no kept summer counts. But a mark that gets years has no warning of that pocket.
 - With no `since`, or one that's no later than the string's first year, each mark's forecast is the whole record's. That the whole reply is then the same is only tested.
 - The rule that probes never make a mark look safer still holds, except that `reached` may name a kept year's probe in place of an earlier year.
 
@@ -154,6 +156,8 @@ Every change is checked, so that a string with readings is never removed, and ke
 - **The code between the proved steps:** parsing, finding the stored days and years, carrying remembered thaw through them, and writing the replies. For `LAYERS`, `THAW` and `WINTERS` it's compared with a plain model on generated readings that come backward and twice (src/model.tests). So is `FORECAST`'s `pocket-reaches`, on generated summers, and so are `THAW` and both forecasts with generated probes, with and without `since` (src/probe_model.tests). The rest of `FORECAST`'s, such as that `heaved` years count, is tested on examples.
 - That a mark which a reading shows thawed is `reached`, `unknown` or `or-sooner`. This leaves out a reading that lacks a sensor only briefly, since the forecast believes that sensor's other readings. It's for a forecast of the whole record, as `since` drops the earlier years' doubts.
 - That so is a mark between a dead sensor's neighbors, if either of them thawed.
+- That a pocket which grows around one sensor every summer gives each mark a year, among any outages and other pockets.
+- That no mark looks safe once a `RETIRE` or a `LIFT` has taken away the sensors that could see the latest summer's thaw.
 - That a write is safe to repeat.
 - That probes survive a restart, are dropped by a different `INSTALL`, and change nothing in `LAYERS`, `WINTERS`, `PAUSES` or `HEAVE`.
 - That a valid batch is acknowledged, that it then survives crashes and disk faults, and that the order of batches doesn't matter.

@@ -223,6 +223,10 @@ pub fn outlook(years: [Year], source: Source, mark: Mark) -> Outlook {
   spec may_be_passed = may_have_been_passed(years, mark)
   spec from_above = pockets.arrival(years, mark, :above)
   spec from_below = pockets.arrival(years, mark, :below)
+  spec from_sensors = pockets.sooner(
+    pockets.sensors_arrival(years, mark, :above),
+    pockets.sensors_arrival(years, mark, :below),
+  )
   claim if result is not :reached(_) {
     match find_trend(years, source) {
       none => result is :unknown(_)
@@ -234,7 +238,8 @@ pub fn outlook(years: [Year], source: Source, mark: Mark) -> Outlook {
               or found.went_blind(years)
               or may_be_passed
               or is_no_later(from_above, exposure.expected)
-              or is_no_later(from_below, exposure.expected))
+              or is_no_later(from_below, exposure.expected)
+              or is_no_later(from_sensors, exposure.expected))
         :unknown(pocket) => found.line.slope <= 0
           and (found.is_outrun
             or found.went_blind(years)
@@ -253,8 +258,14 @@ pub fn outlook(years: [Year], source: Source, mark: Mark) -> Outlook {
   // A pocket that's on its way is always reported, and never leaves the layer looking safe.
   claim match result {
     :reached(_) => true
-    :approaching(_, pocket) | :unknown(pocket) => pocket == pockets.sooner(from_above, from_below)
-    :not_approaching => from_above is none and from_below is none
+    :approaching(_, pocket) | :unknown(pocket) =>
+      pocket == pockets.sooner(pockets.sooner(from_above, from_below), from_sensors)
+    :not_approaching => from_above is none and from_below is none and from_sensors is none
+  }
+
+  // So it's never safe while the pocket that holds any sensor is measured closing on it.
+  claim if result is :not_approaching {
+    every side: Side { not pockets.any_sensor_closes(years, mark, side) }
   }
 
   // Thaw at the deepest working sensor is only a minimum, so no mark below it ever looks safe.
@@ -268,7 +279,11 @@ pub fn outlook(years: [Year], source: Source, mark: Mark) -> Outlook {
   if years.first_where(year => reaches(year, mark)) is some(year) { return :reached(year.number) }
   above = pockets.arrival(years, mark, :above)
   below = pockets.arrival(years, mark, :below)
-  pocket = pockets.sooner(above, below)
+  by_sensors = pockets.sooner(
+    pockets.sensors_arrival(years, mark, :above),
+    pockets.sensors_arrival(years, mark, :below),
+  )
+  pocket = pockets.sooner(pockets.sooner(above, below), by_sensors)
   found = find_trend(years, source) else return :unknown(pocket)
   is_in_doubt = found.is_outrun or years.any(year => {
     (year.number > found.last_year() and year.is_blind())
@@ -280,7 +295,9 @@ pub fn outlook(years: [Year], source: Source, mark: Mark) -> Outlook {
   if found.line.is_deepening() {
     exposure = found.exposure(mark)
     or_sooner = is_in_doubt
-      or [above, below].any(side => side is some(arrival) and arrival.may_be_by(exposure.expected))
+      or [above, below, by_sensors].any(
+        it => it is some(arrival) and arrival.may_be_by(exposure.expected)
+      )
     return :approaching(Exposure { ..exposure, or_sooner }, pocket)
   }
 

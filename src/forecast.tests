@@ -7,12 +7,14 @@ fn year_with(number: time.Year, sensors: [(Depth, Warmth)], was_watched: Bool = 
     Record { sensor, depth, coldest: -9_000, warmest, was_watched, dropped_out: false }
   })
 
+  summer = Season { records, dead: [] }
   Year {
     number,
     depths: [],
     winter: none,
-    summer: Season { records, dead: [] },
+    summer,
     has_summer_readings: true,
+    pockets: pockets.by_sensor(summer, sensors.size),
     probed: none,
     wave: none,
     heave: :unknown,

@@ -3,7 +3,8 @@ import time
 import ./days { Day }
 import ./freezing
 import ./heave
-import ./layers { Reach }
+import ./layers { Layer, Reach }
+import ./pockets
 import ./probes
 import ./seasons { Half, Season }
 import ./strings { SensorString }
@@ -14,6 +15,7 @@ pub data Year {
   winter: Season?,
   summer: Season?,
   has_summer_readings: Bool,  // It may, even if no sensor worked.
+  pockets: List<Layer?>,      // The one that each sensor was in, at the summer's warmest.
   probed: Reach?,
   wave: heave.Measurement?,
   heave: heave.Finding,
@@ -82,6 +84,7 @@ pub fn Year.new(
   claim result.is_true_to(days, :winter) and result.is_true_to(days, :summer)
   claim probes.is_depth_of(result.probed, string.probes_in(number), result.summer)
   claim result.has_summer_readings == any day in days { day.date.month >= 7 }
+  claim result.pockets == pockets.by_sensor(result.summer, result.depths.size)
 
   depths = string.depths_in(number)
   survey = string.latest_survey(number)
@@ -102,6 +105,7 @@ pub fn Year.new(
     winter: seasons.summarize(number, :winter, depths, adjusted),
     summer,
     has_summer_readings: days.any(day => day.date.month >= Half.summer.first_month),
+    pockets: pockets.by_sensor(summer, depths.size),
     probed: probes.depth(string.probes_in(number), summer),
     wave,
     heave: finding,

@@ -8,6 +8,7 @@ pub spec fn is_unprobed(bare: [Year], years: [Year]) -> Bool {
       and bare[i].winter == year.winter
       and bare[i].summer == year.summer
       and bare[i].has_summer_readings == year.has_summer_readings
+      and bare[i].pockets == year.pockets
       and bare[i].probed is none
   }
 }

@@ -29,7 +29,9 @@ pub fn Period.outlook(self, source: Source, mark: Mark) -> Outlook {
   // It's never safe while the kept years' pocket closes on it, or one that they didn't measure.
   claim if result is :not_approaching {
     every side: Side {
-      pockets.arrival(@kept, mark, side) is none and not @was_last_seen_closing(mark, side)
+      pockets.arrival(@kept, mark, side) is none
+        and not pockets.any_sensor_closes(@kept, mark, side)
+        and not @was_last_seen_closing(mark, side)
     }
   }
 
@@ -69,14 +71,15 @@ pub fn Period.outlook(self, source: Source, mark: Mark) -> Outlook {
 
 spec fn Period.was_last_seen_closing(self, mark: Mark, side: Side) -> Bool {
   pockets.distances(@kept, mark, side).size == 0
-    and trend.fit(pockets.distances(@earlier, mark, side)) is some(fitted)
-    and fitted.slope < 0
+    and (pockets.are_closing(pockets.distances(@earlier, mark, side))
+      or pockets.any_sensor_closes(@earlier, mark, side))
 }
 
 // Says whether a pocket was closing on the mark in the earlier years, and no kept one measured that
 // side again.
 fn Period.lost_pocket(self, mark: Mark, side: Side) -> Bool {
-  pockets.arrival(@earlier, mark, side) is some(:in_year(_))
+  (pockets.arrival(@earlier, mark, side) is some(:in_year(_))
+      or pockets.sensors_arrival(@earlier, mark, side) is not none)
     and pockets.distances(@kept, mark, side).is_empty()
 }
 

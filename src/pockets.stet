@@ -27,36 +27,52 @@ pub fn arrival(years: [Year], mark: Mark, side: Side) -> Arrival? {
   // first after them in which the line is at or below zero.
   spec measured = distances(years, mark, side)
   claim (result is some(:unknown)) == (1 <= measured.size <= 2)
-  claim (result is some(:in_year(_))) == (trend.fit(measured) is some(fitted) and fitted.slope < 0)
-  claim if result is some(:in_year(year)) and trend.fit(measured) is some(fitted) {
-    next_year = measured[measured.size - 1].year + 1
-    next_year <= year
-      and fitted.intercept + fitted.slope * year <= 0
-      and (year == next_year or fitted.intercept + fitted.slope * (year - 1) > 0)
-  }
+  claim (result is some(:in_year(_))) == are_closing(measured)
+  claim if result is some(:in_year(year)) { closes_in(measured, year) }
 
   samples = distances(years, mark, side)
-  latest = try samples.last()
-  line = trend.fit(samples) else return :unknown
+  if 0 < samples.size < trend.min_years { return :unknown }
+  :in_year(try closing_year(samples))
+}
+
+pub spec fn are_closing(samples: [Sample]) -> Bool {
+  trend.fit(samples) is some(fitted) and fitted.slope < 0
+}
+
+// Says that `year` is the first after the samples in which their line is at or below zero.
+spec fn closes_in(samples: [Sample], year: Int) -> Bool {
+  fitted = trend.fit(samples) else return false
+  latest = samples.last() else return false
+  next_year = latest.year + 1
+  next_year <= year
+    and fitted.intercept + fitted.slope * year <= 0
+    and (year == next_year or fitted.intercept + fitted.slope * (year - 1) > 0)
+}
+
+fn closing_year(samples: [Sample]) -> i128? {
+  claim (result is not none) == are_closing(samples)
+  claim if result is some(year) { closes_in(samples, year) }
+
+  line = try trend.fit(samples)
   if not line.is_shrinking() { return none }
 
   // The line may be at zero already, in years when the pocket is known to have fallen short.
-  :in_year(max(line.year_reaching_zero(), i128(latest.year) + 1))
+  max(line.year_reaching_zero(), i128(samples[samples.size - 1].year) + 1)
 }
 
-// Returns the one of the two sides' arrivals that's reported.
-pub fn sooner(above: Arrival?, below: Arrival?) -> Arrival? {
+// Returns the one of two arrivals that's reported.
+pub fn sooner(one: Arrival?, other: Arrival?) -> Arrival? {
   // It's one of the two, and is none only if both are. If either has a year, it has the earliest.
-  claim result == above or result == below
-  claim (result is none) == (above is none and below is none)
-  claim every side in [above, below] {
-    if side is some(:in_year(year)) { result is some(:in_year(first)) and first <= year }
+  claim result == one or result == other
+  claim (result is none) == (one is none and other is none)
+  claim every given in [one, other] {
+    if given is some(:in_year(year)) { result is some(:in_year(first)) and first <= year }
   }
 
-  match (above, below) {
-    (some(:in_year(upper)), some(:in_year(lower))) => Arrival.in_year(min(upper, lower))
-    (_, some(:in_year(_))) | (none, _) => below
-    else => above
+  match (one, other) {
+    (some(:in_year(first)), some(:in_year(second))) => Arrival.in_year(min(first, second))
+    (_, some(:in_year(_))) | (none, _) => other
+    else => one
   }
 }
 
@@ -68,10 +84,13 @@ pub fn distances(years: [Year], mark: Mark, side: Side) -> List<Sample> {
 
 // Returns how far the nearest pocket was from the mark, if the edge that faces it was watched.
 fn distance(summer: Season, mark: Mark, side: Side) -> Depth? {
-  warmest = Profile { points: summer.records.map(record => record.at_warmest()) }
-  edges = layers.find(warmest).filter_map(layer => facing_edge(layer, mark, side))
+  edges = layers_at_warmest(summer).filter_map(layer => facing_edge(layer, mark, side))
   nearest = try edges.min_by(edge => mark.distance_to(edge))
   if was_watched(nearest, summer) { mark.distance_to(nearest) } else { none }
+}
+
+fn layers_at_warmest(summer: Season) -> List<Layer> {
+  layers.find(Profile { points: summer.records.map(record => record.at_warmest()) })
 }
 
 // Returns none unless the layer is a pocket on that side of the mark.
@@ -92,9 +111,61 @@ fn was_watched(edge: Depth, summer: Season) -> Bool {
   }
 }
 
+// ## The pocket that holds a sensor
+//
+// A side's line skips summers that weren't watched, and jumps from one pocket to another. Which
+// pocket is which can be a guess, so each sensor also has a line, for whichever pocket held it.
+
+// Returns the pocket that each of a string's sensors was in, at a summer's warmest. If there
+// was none, the list is empty, which saves a forecast from following every sensor.
+pub fn by_sensor(summer: Season?, sensors: Size) -> List<Layer?> {
+  known = summer else return []
+  found = layers_at_warmest(known).filter(layer => layer.ground is :pocket)
+  if found.is_empty() { return [] }
+  List.filled_by(sensors, sensor => {
+    record = try known.records.first_where(it => it.sensor == sensor)
+    found.first_where(pocket => pocket.spans(record.depth))
+  })
+}
+
+pub fn sensor_distances(years: [Year], mark: Mark, side: Side, sensor: Int) -> List<Sample> {
+  years.filter_map(year => {
+    pocket = try (try year.pockets.get(sensor))
+    Sample { year: year.number, depth: mark.distance_to(try facing_edge(pocket, mark, side)) }
+  })
+}
+
+pub spec fn any_sensor_closes(years: [Year], mark: Mark, side: Side) -> Bool {
+  any sensor: Int { are_closing(sensor_distances(years, mark, side, sensor)) }
+}
+
+// Returns the soonest year that any sensor's line gives, on that side.
+pub fn sensors_arrival(years: [Year], mark: Mark, side: Side) -> Arrival? {
+  // It's the year of a line that shrinks, and no line that shrinks has an earlier one.
+  claim (result is not none) == any_sensor_closes(years, mark, side)
+  claim result is not some(:unknown)
+  claim if result is some(:in_year(first)) {
+    any sensor: Int {
+      closing_year(sensor_distances(years, mark, side, sensor)) == first
+    }
+  }
+
+  claim every sensor: Int {
+    if closing_year(sensor_distances(years, mark, side, sensor)) is some(year) {
+      result is some(:in_year(first)) and first <= year
+    }
+  }
+
+  sensors = years.map(year => year.pockets.size).max() else 0
+  closing =
+    List.filled_by(sensors, sensor => closing_year(sensor_distances(years, mark, side, sensor)))
+  :in_year(try closing.filter_map(year => year).min())
+}
+
 // A rod can't see a pocket.
 pub proof fn ignore_probes(years: [Year], bare: [Year], mark: Mark, side: Side) {
   require forecast.is_unprobed(bare, years)
   claim distances(years, mark, side) == distances(bare, mark, side)
   claim arrival(years, mark, side) == arrival(bare, mark, side)
+  claim sensors_arrival(years, mark, side) == sensors_arrival(bare, mark, side)
 }

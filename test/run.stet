@@ -107,6 +107,20 @@ fn report_probed_millennium(port: net.Port) {
   _ = ask(port, List.filled_by(1_000, i => "PROBE kolyma {1021 + i}-09-01 1.{i.zero_pad(3)}"))
 }
 
+// Every sensor but the top two and the deepest is in a pocket for a thousand summers, so each of
+// them has the longest line that it can. The pocket's top rises a little halfway through.
+fn report_pocket_millennium(port: net.Port) {
+  :ok(socket) = Udp.connect("127.0.0.1", port) else panic("there's no UDP socket")
+  var lines = List<Text>()
+  for year in 1021..=2020 {
+    dates = time.Date { year, month: 7, day: 1 }.through(time.Date { year, month: 12, day: 31 })
+    pocket = (if year <= 1520 { " 1" } else { " 3" }).repeat(61)
+    lines.append(dates.chunks(11).map(chunk => "{chunk[0]}T00:00:00Z 1 -1{pocket} -1"))
+  }
+
+  for batch in lines.chunks(300) { report(socket, "BATCH omolon\n{batch.join("\n")}") }
+}
+
 fn check(port: net.Port, request: Str, size: Int, last_line: Str) {
   started = Clock.monotonic()
   lines = ask(port, [request])
@@ -131,10 +145,13 @@ fn main() {
   _ = ask(port, List.filled_by(1_000, i => "MARK lena bone-{i} 3.2 3.2"))
   _ = ask(port, ["INSTALL kolyma 1021-01-01 0 {depths}"])
   _ = ask(port, List.filled_by(1_000, i => "MARK kolyma bone-{i} 5 6"))
-  _ = ask(port, List.filled_by(9_997, i => "INSTALL spare-{i} 2020-01-01 0 {depths}"))
+  _ = ask(port, ["INSTALL omolon 1021-01-01 0 {depths}"])
+  _ = ask(port, List.filled_by(1_000, i => "MARK omolon bone-{i} 0.1 0.1"))
+  _ = ask(port, List.filled_by(9_996, i => "INSTALL spare-{i} 2020-01-01 0 {depths}"))
   report_every_year(port)
   report_stalled_century(port)
   report_probed_millennium(port)
+  report_pocket_millennium(port)
   _ = exec.stop(first_run, :kill, 10s)
 
   server = start_server(port)
@@ -153,6 +170,8 @@ fn main() {
   check(port, "THAW kolyma", 1_000, "2020 0.050 probed 1.999")
   check(port, "FORECAST kolyma", 1_001, "bone-999 5.000 6.000 unknown")
   check(port, "FORECAST kolyma probes", 1_001, "bone-999 5.000 6.000 expected 5021 earliest 5021")
+  check(port, "FORECAST omolon", 1_001, "bone-999 0.100 0.100 unknown pocket-reaches 2521")
+  check(port, "FORECAST omolon since 1521", 1_001, "bone-999 0.100 0.100 not-approaching")
   check(port, "FORECAST lena since 1990", 1_001, "bone-999 3.200 3.200 unknown")
   check(port, "FORECAST kolyma since 1521", 1_001, "bone-999 5.000 6.000 unknown")
   check(
