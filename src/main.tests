@@ -481,6 +481,50 @@ test "a pocket that was never seen to freeze isn't forgotten after an outage" {
   })
 }
 
+test "a pocket's sensor that dies thawed in mid-winter isn't forgotten" {
+  with_server(() => {
+    install_yana("0 1 2 3 4")
+    (last_year, last_winter) =
+      each((-1, "2023 unsure 0.000 4.000"), (1, "2023 unfrozen 0.909 3.167 last-froze 2020"))
+
+    for i, beside in [-1, 1, -1, last_year] {
+      report_daily(2020 + i, date => {
+        middle = if i == 0 { "-1" } else if i == 1 and date.month <= 5 { "2" } else { "-" }
+        "-10 {beside} {middle} {beside} -5"
+      })
+    }
+
+    expect listing("WINTERS yana") == [
+      "2020 frozen-through 0.000 4.000",
+      "2021 unfrozen 0.909 3.167 last-froze 2020",
+      "2022 unsure 0.000 4.000",
+      last_winter,
+    ]
+  })
+}
+
+test "a lone sensor that dies thawed in mid-winter leaves doubt until it freezes or is lifted out" {
+  with_server(() => {
+    install_yana("0 1 2")
+    for year in 2020..=2022 {
+      report_daily(
+        year,
+        date => "-10 {if year == 2020 and date.month <= 5 { "2" } else { "-" }} -2",
+      )
+    }
+
+    expect listing("WINTERS yana") == [2020, 2021, 2022].map(year => "{year} unsure 0.000 2.000")
+    if each(true, false) {
+      expect report("2021-10-01T12:00:00Z - -0.101 -") == "ACK 1"
+    } else {
+      expect ask("LIFT yana 2022 1.001") == "OK 0"
+    }
+
+    expect listing("WINTERS yana").map(line => line.contains("frozen-through"))
+      == [false, false, true]
+  })
+}
+
 test "thawed ground that stalls near freezing is in doubt for as long as it stays there" {
   with_server(() => {
     install_yana("0 1 2")
