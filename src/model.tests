@@ -212,7 +212,7 @@ fn Model.had_thawed(self, sensor: Int, year: Int) -> Bool {
     if values.any(value => value.warmth < -100) { is_thawed = false }
     if is_working and values.any(value => value.warmth > 100) { is_thawed = true }
     if date.month <= 6 and @probe(sensor, date.year, is_winter: true) is some(it) {
-      if it.was_watched and it.warmth > 0 { is_thawed = true }
+      if it.warmth > 0 { is_thawed = true }
     }
   }
 

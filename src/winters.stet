@@ -30,12 +30,12 @@ pub fn judge(winter: Season, depths: [Int], earlier: [Year]) -> Verdict {
       had_thawed(sensor, winter, depths, earlier) and not got_past_pause(sensor, winter)
     }
 
-  // A pocket never just vanishes. Each of its sensors has to be seen to freeze, or leave the
-  // ground.
+  // Thaw never just vanishes. A sensor that stayed thawed for as long as it worked in an earlier
+  // winter has to be seen to freeze, or leave the ground.
   claim if result is :frozen_through {
     every i, year in earlier {
       every sensor, depth in depths {
-        if depth >= 0 and was_in_pocket(sensor, year.winter) {
+        if depth >= 0 and never_froze(sensor, year.winter) {
           got_past_pause(sensor, year.summer)
             or refroze_after(i, sensor, earlier)
             or got_past_pause(sensor, winter)
@@ -70,9 +70,9 @@ spec fn got_past_pause(sensor: Int, season: Season?) -> Bool {
     and any record in known.records { record.sensor == sensor and record.coldest < -100 }
 }
 
-spec fn was_in_pocket(sensor: Int, winter: Season?) -> Bool {
+spec fn never_froze(sensor: Int, winter: Season?) -> Bool {
   winter is some(known)
-    and any record in known.records { record.sensor == sensor and stayed_thawed(record) }
+    and any record in known.records { record.sensor == sensor and record.coldest > 0 }
 }
 
 spec fn refroze_after(index: Int, sensor: Int, years: [Year]) -> Bool {
@@ -81,12 +81,12 @@ spec fn refroze_after(index: Int, sensor: Int, years: [Year]) -> Bool {
   }
 }
 
-// Says that a sensor was in a pocket in this year, or else is still working and clearly thawed in
-// it, and that it didn't get past the pause in a later season of the year.
+// Says that a sensor never froze in this year's winter, or else is still working and clearly thawed
+// in the year, and that it didn't get past the pause in a later season of it.
 spec fn ends_thawed(year: Year, sensor: Int, is_working: Bool) -> Bool {
   (is_working and got_above(100, sensor, year.summer))
     or (not got_past_pause(sensor, year.summer)
-      and (was_in_pocket(sensor, year.winter)
+      and (never_froze(sensor, year.winter)
         or (is_working and got_above(100, sensor, year.winter))))
 }
 
