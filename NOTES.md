@@ -9,7 +9,7 @@
 2. Thaw below the deepest working sensor is only ever given as a minimum.
 3. The listed layers cover the measured depth, with no gaps and no overlaps.
 4. A reading that was acknowledged is never lost or changed, and batches that come late or twice give the same answers.
-5. I'm never told that the ground froze through in a winter when a sensor stayed thawed.
+5. I'm never told that the ground froze through in a winter when a sensor stayed thawed, or while a buried sensor that stayed thawed in an earlier winter hasn't been seen to freeze.
 6. I'm never told that a marked layer has years left when thaw has already reached it, whether a sensor or a probe shows that, and in either forecast.
 7. Nobody adds readings without the loggers' key, or reads or changes anything without a researcher's token.
 8. A marked layer is never `not-approaching` while a pocket is measured closing on it, by a side's line or a sensor's. With `since`, the kept years decide, once a kept summer counts for that side.
@@ -33,7 +33,7 @@
 - A year's probed depth is its deepest probe, and an exact one wins a tie. A probe is a minimum if it has `>=`, is dated outside August 15 to September 30, is shallower than the last sensor that thaw reached from the top that summer, or is deeper than every sensor that worked that summer, or none worked. So one at the very depth of the deepest working sensor is exact even if that sensor thawed, since the rod met frost there.
 - That's judged by the whole summer as it's known now, with lifts and retirements. So later readings or corrections can turn an exact probe into a minimum, or back.
 - A year with a probe and no summer readings is never `heaved` in `THAW`. `LAYERS`, `WINTERS`, `PAUSES` and `HEAVE` take no notice of probes.
-- A sensor *had thawed* before a winter if it thawed in the summer before. So had one that was once in an `unfrozen` pocket, or that's still working and was once over 0.1 °C above freezing, until a later season has it over 0.1 °C below freezing.
+- A sensor *had thawed* before a winter if it thawed in the summer before. So had one that worked in an earlier winter and never froze in it, watched or not, or that's still working and was once over 0.1 °C above freezing, until a later season has it over 0.1 °C below freezing. None counts while it's out of the ground, but it does again if a later `LIFT` puts it back.
 - A winter is `unsure` if an unwatched sensor never froze, or if one that had thawed wasn't seen over 0.1 °C below freezing. So if a pocket's sensor dies, no later winter is `frozen-through`.
 - A pocket `last-froze` in the latest winter in which no other pocket overlapped it, and its sensors froze. Those are the ones inside it now and the ones that were at its depths then. One that had thawed has to have been seen over 0.1 °C below freezing. Any other that gave no reading that winter is left out.
 - A pause is 7 or more days with every reading within 0.1 °C of freezing. It may span silences of up to 2 days.

@@ -116,8 +116,8 @@ A *season* is a winter (January to June) or a summer (July to December). In a se
 **Winters**
 - A winter is `unfrozen` exactly when a watched sensor never froze. Every such sensor is in a pocket, every pocket has one, and no pocket takes in a sensor that froze. A pocket's bottom is a minimum exactly when no sensor below it froze.
 - A winter is `frozen-through` exactly when every sensor that worked in it froze, and each one that was known to have thawed reached clear frost.
-- After a pocket, no winter should be `frozen-through` until each of its sensors has reached clear frost or left the ground. That's proved only of the sensors that were watched in the pocket's winter. One that died partway through it can be forgotten (REVIEWS.md, bug 1).
-- A pocket never `last-froze` in a winter when another pocket overlapped it, or when a sensor that's in it now, or was at its depths then, was seen to stay thawed.
+- Once a sensor has worked in a winter and never frozen in it, watched or not, no later winter is `frozen-through` until that sensor has reached clear frost or is out of the ground.
+- A pocket never `last-froze` in a winter when another pocket overlapped it, or when a sensor that's in it now, or was at its depths then, was seen to stay thawed, or had thawed before and didn't reach clear frost.
 
 **Forecasts**
 

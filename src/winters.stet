@@ -114,8 +114,8 @@ fn is_in_doubt(sensor: Int, winter: Season, depths: [Int], earlier: [Year]) -> B
     or is_still_thawed(sensor, is_working, earlier)
 }
 
-// A sensor that has died counts only if it was in a pocket. Otherwise one that died in any summer
-// would leave every later winter unsure.
+// A sensor that has died counts only if it never froze in some winter. Otherwise one that died in
+// any summer would leave every later winter unsure.
 fn is_still_thawed(sensor: Int, is_working: Bool, years: [Year]) -> Bool {
   claim result == never_refroze(sensor, is_working, years)
 
@@ -123,10 +123,7 @@ fn is_still_thawed(sensor: Int, is_working: Bool, years: [Year]) -> Bool {
     if is_working and shows(year.summer, sensor, clearly_thawed) { return true }
     if shows(year.summer, sensor, froze_hard) { return false }
     if is_working and shows(year.winter, sensor, clearly_thawed) { return true }
-    if shows(year.winter, sensor, record => record.was_watched and not froze(record)) {
-      return true
-    }
-
+    if shows(year.winter, sensor, record => not froze(record)) { return true }
     if shows(year.winter, sensor, froze_hard) { return false }
   }
 
