@@ -1492,15 +1492,28 @@ test "a mark that was reached before the chosen year is never given time" {
     for year in 2021..=2023 { probe("{year}-09-01", "0.2") }
     for request in both_forecasts {
       expect listing("{request} since 2021")[1] == "tusk 1.500 1.600 reached 2020"
-
-      // With no trend there's no time to give, so the earlier years are left out.
-      expect listing("{request} since 2022")[1] == "tusk 1.500 1.600 unknown"
+      expect listing("{request} since 2022") == ["trend unknown", "tusk 1.500 1.600 reached 2020"]
     }
 
     probe("2023-09-01", "1.5")
     for request in both_forecasts {
-      expect listing("{request} since 2021")[1] == "tusk 1.500 1.600 reached 2023"
+      expect listing("{request} since 2021")[1] == "tusk 1.500 1.600 reached 2020"
     }
+  })
+}
+
+test "a reached mark names the first year of all, whichever year is chosen" {
+  with_server(() => {
+    install_usual()
+    report_late_warming()
+    probe("2021-09-01", "1.55")
+    tusk = "tusk 1.500 1.600 reached 2021"
+    for ending in ["since 2024", "since 2030", "probes since 2022"] {
+      expect listing("FORECAST yana {ending}") == ["trend unknown", tusk]
+    }
+
+    probe("2024-09-01", "1.55")
+    expect listing("FORECAST yana since 2022") == ["trend 0.1000 4", tusk]
   })
 }
 
