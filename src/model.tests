@@ -477,7 +477,7 @@ test "a probe below the deepest working sensor is only ever a minimum" (
 
 // ## Forecasts since a chosen year
 
-test "since never gives a reached mark time, and from the record's start it changes nothing" (
+test "since changes no reached mark's line, and from the record's start it changes nothing" (
   story: Story,
   drawn: List<Rod>,
   cut: u8,
@@ -494,7 +494,7 @@ test "since never gives a reached mark time, and from the record's start it chan
 
     for i, line in ask(edit state, "{request} since {2012 + Int(cut) % 12}") {
       if whole[i].contains(" reached ") {
-        expect line.contains(" reached ") or line.ends_with(" unknown")
+        expect line == whole[i]
       } else {
         expect not line.contains(" reached ")
       }

@@ -98,17 +98,21 @@ pub proof fn probes_never_reassure(years: [Year], bare: [Year], mark: Mark) {
   }
 }
 
-// Nor does one since a chosen year. A reached mark stays so, but may name a kept year's probe in
-// place of an earlier year's thaw.
+// Nor does one since a chosen year.
 pub proof fn probes_never_reassure_since(period: Period, bare: Period, mark: Mark) {
   require is_unprobed(bare.earlier, period.earlier) and is_unprobed(bare.kept, period.kept)
   require every i in 0..period.kept.size {
     every j in 0..i { period.kept[j].number < period.kept[i].number }
   }
 
+  require every i in 0..period.earlier.size {
+    every j in 0..i { period.earlier[j].number < period.earlier[i].number }
+      and every year in period.kept { period.earlier[i].number < year.number }
+  }
+
   claim if period.outlook(:sensors, mark) returns probed
       and bare.outlook(:sensors, mark) returns unprobed {
-    probed is :reached(_) or looks_no_safer(probed, unprobed)
+    looks_no_safer(probed, unprobed)
   }
 
   probes_never_reassure(period.kept, bare.kept, mark)

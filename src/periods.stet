@@ -20,11 +20,9 @@ pub fn Period.new(take years: List<Year>, since: time.Year?) -> Period {
 
 // Returns the kept years' outlook, unless the earlier ones show that it would falsely reassure.
 pub fn Period.outlook(self, source: Source, mark: Mark) -> Outlook {
-  // A mark that thaw got to in any year, kept or not, is never given time.
+  // A mark that thaw got to in any year, kept or not, is reached, and no other is.
   spec was_reached_earlier = any year in @earlier { got_to(year, mark) }
-  claim if was_reached_earlier or any year in @kept { got_to(year, mark) } {
-    result is :reached(_) | :unknown(none) | :unknown(some(:unknown))
-  }
+  claim (result is :reached(_)) == (was_reached_earlier or any year in @kept { got_to(year, mark) })
 
   // It's never safe while the kept years' pocket closes on it, or one that they didn't measure.
   claim if result is :not_approaching {
@@ -37,9 +35,7 @@ pub fn Period.outlook(self, source: Source, mark: Mark) -> Outlook {
 
   // It's the kept years' own outlook, but for NOTES.md's two exceptions.
   claim if outlook(@kept, source, mark) returns own {
-    if was_reached_earlier
-        and own is not :reached(_)
-        and (find_trend(@kept, source) is not none or own is :unknown(some(:in_year(_)))) {
+    if was_reached_earlier {
       result is :reached(number) and any i in 0..@earlier.size {
         @earlier[i].number == number
           and got_to(@earlier[i], mark)
@@ -88,6 +84,28 @@ pub proof fn trend_starts_at(years: List<Year>, since: time.Year, source: Source
   claim if find_trend(Period(years, since).kept, source) is some(found) {
     every sample in found.exact { sample.year >= since }
       and every sample in found.minimums { sample.year >= since }
+  }
+}
+
+// A mark that thaw has reached is `reached` in the first year of all, whichever forecast is asked
+// for.
+pub proof fn reached_is_never_hidden(
+  years: List<Year>,
+  since: time.Year?,
+  source: Source,
+  mark: Mark,
+) {
+  require every i in 0..years.size {
+    every j in 0..i { years[j].number < years[i].number }
+  }
+
+  claim if Period(years, since).outlook(source, mark) returns chosen {
+    every year in years {
+      if got_to(year, mark) { chosen is :reached(first) and first <= year.number }
+    }
+      and if chosen is :reached(first) {
+        any year in years { year.number == first and got_to(year, mark) }
+      }
   }
 }
 

@@ -177,10 +177,9 @@ fn beginning_in(records: [Record], since: Int) -> List<Record> {
 }
 
 fn outlook_since(records: [Record], by_probes: Bool, mark: Int, since: Int) -> Text {
-  kept = beginning_in(records, since)
-  (recent, whole) = (outlook(kept, by_probes, mark), outlook(records, by_probes, mark))
-  is_forgotten = whole.starts_with("reached") and not recent.starts_with("reached")
-  if is_forgotten and fit(kept, by_probes) is not none { whole } else { recent }
+  whole = outlook(records, by_probes, mark)
+  if whole.starts_with("reached") { return whole }
+  outlook(beginning_in(records, since), by_probes, mark)
 }
 
 fn trend_line(records: [Record], by_probes: Bool) -> Text {
