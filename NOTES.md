@@ -1,7 +1,6 @@
 # Notes
 
 ## Open questions about the spec
-- **Should `since` forget that thaw has already reached a mark?** The ticket leaves the earlier years out, but that could give years to a mark that they reached, against rule 6. So the rule wins, and such a mark stays `reached`. Where the kept years say `reached` themselves, or have no trend and no pocket's year, the ticket is followed. So a mark reached in 2021 can read `reached 2023` or `unknown`. Should it always read `reached 2021`?
 - **Does a sensor's line count a summer in which its pocket's bottom is only a minimum?** A side's line doesn't, as that edge isn't watched. A sensor's takes summers "watched or not", so it's taken to, with the distance to the deepest working sensor. The real one may be less, but a mark below that sensor is `unknown` or `or-sooner` anyway.
 
 ## Rules that must always hold
@@ -10,7 +9,7 @@
 3. The listed layers cover the measured depth, with no gaps and no overlaps.
 4. A reading that was acknowledged is never lost or changed, and batches that come late or twice give the same answers.
 5. I'm never told that the ground froze through in a winter when a sensor stayed thawed, or while a buried sensor that stayed thawed in an earlier winter hasn't been seen to freeze.
-6. I'm never told that a marked layer has years left when thaw has already reached it, whether a sensor or a probe shows that, and in either forecast.
+6. A marked layer that thaw has reached is `reached`, in the same year, in every forecast, whether a sensor or a probe shows that.
 7. Nobody adds readings without the loggers' key, or reads or changes anything without a researcher's token.
 8. A marked layer is never `not-approaching` while a pocket is measured closing on it, by a side's line or a sensor's. With `since`, the kept years decide, once a kept summer counts for that side.
 9. A thaw depth found across a sensor that didn't work always says so.
@@ -58,8 +57,8 @@
 - Each sensor has a line on each side too, through the distances to the pocket that held it at each summer's warmest, watched or not. It goes on through a lift. With 3 or more summers, one that shrinks gives a year as a side's does. Any other adds nothing.
 - `pocket-reaches` gives the soonest year of all those lines. If none has one, it's `pocket-reaches unknown` when a side has only 1 or 2 summers.
 - Either ending turns `not-approaching` into `unknown`. A forecast with years gets `or-sooner` if a side has only 1 or 2 summers, or any line has a year that's no later than `expected`. So `or-sooner` can come with a later `pocket-reaches` from another line.
-- With `since`, these rules for forecasts see only that year and the later ones, for both trends, `rough` and `heaved`, minimums, warnings, pockets and the year after `reached`. Each kept year is judged by the whole record, as in `THAW`, so earlier lifts, retirements, heave and remembered thaw still apply to it.
-- But a mark that was reached only before that year is `reached` too, with the first year in which it was, if the kept years have a trend or a pocket's year for it. Otherwise it's `unknown`, as any mark would be. So a probe in a kept year can move the year after `reached` later, but never ends `reached`. Thaw that only may have got to it back then is left out, like any other earlier warning.
+- With `since`, these rules for forecasts see only that year and the later ones, for both trends, `rough` and `heaved`, minimums, warnings and pockets. Each kept year is judged by the whole record, as in `THAW`, so earlier lifts, retirements, heave and remembered thaw still apply to it.
+- But a mark that was reached in any year is `reached`, with the first year of all. Thaw that only may have got to it before that year is left out, like any other earlier warning.
 - And `not-approaching` becomes `unknown`, with no ending, if a side's line or a sensor's shrinks in the earlier years and no kept summer counts for that side, even if that's because its pocket froze. A kept summer that's only in a sensor's line doesn't count.
 - An `INSTALL` that describes a string differently drops its retirements, lifts and probes, and keeps its marks. One that repeats the description changes nothing.
 - Every researcher may do everything, and all loggers share one key.

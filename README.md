@@ -83,7 +83,7 @@ In both forecasts, a mark is `reached` once the sensors or any probe got down to
 Which pocket is which from one year to the next can be a guess. So on each side of a mark, one line follows the nearest pocket through the summers in which its edge was watched, and one for each sensor follows the pocket that held that sensor, watched or not. **A closing pocket can still be missed** if it's unwatched or behind a nearer one, and no sensor's line shows it: because it has held no one sensor for three summers, or because that sensor's earlier summers, in this pocket or another, outweigh the recent ones. `since` can leave those out.
 
 `since` leaves out the earlier years' warnings, but there are two things that it won't do:
-- **Give time to a mark that thaw has already reached.** If only an earlier year got there, the mark is still `reached` in that year. It's `unknown` instead if the kept years have no trend and no pocket's year for it. If a kept year got there too, `reached` names the first kept one, so ask without `since` for the very first.
+- **Hide that thaw has reached a mark.** With any `since`, the mark is `reached`, with the first year of all.
 - **Dismiss a closing pocket without measuring it again.** If a pocket was closing on a mark in the earlier years, by a side's line or a sensor's, and no kept summer watched the nearest one on that side, `not-approaching` becomes `unknown`.
 
 `HEAVE` compares the daily wave of temperature at the top working sensor with that at a lower one, so it has two limits that only measuring the string can settle:
@@ -135,10 +135,10 @@ These hold with or without `probes`. With `since`, they hold of the kept years a
 
 **Forecasts with `since`**
 - The years from the chosen one on are kept unchanged, and no others. No depth from an earlier year is in the trend, as an exact one or as a minimum.
-- A mark that was reached in any year, kept or not, is `reached` or `unknown`, and never has a pocket's year.
+- A mark that was reached in any year, kept or not, is `reached` with the first year of all, with or without `probes`. No other mark is.
 - A mark is never `not-approaching` if a side's line or a sensor's shrank in the earlier years, on a side for which no kept summer counts. But a mark that gets years has no warning of that pocket.
 - With no `since`, or one that's no later than the string's first year, each mark's forecast is the whole record's. That the whole reply is then the same is only tested.
-- The rule that probes never make a mark look safer still holds, except that `reached` may name a kept year's probe in place of an earlier year.
+- The rule that probes never make a mark look safer still holds.
 
 **Storage and access**
 - A batch is acknowledged only after the store has confirmed a change. Adding a batch stores each of its readings as it was parsed.

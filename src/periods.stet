@@ -48,16 +48,11 @@ pub fn Period.outlook(self, source: Source, mark: Mark) -> Outlook {
     }
   }
 
-  recent = outlook(@kept, source, mark)
-  if recent is :reached(_) { return recent }
-
-  // Any trend counts here, even a flat one in doubt. Otherwise a probe that raised the doubt would
-  // turn `reached` into `unknown`.
-  if @earlier.first_where(year => reaches(year, mark)) is some(year)
-      and (recent is :unknown(some(:in_year(_))) or find_trend(@kept, source) is not none) {
+  if @earlier.first_where(year => reaches(year, mark)) is some(year) {
     return :reached(year.number)
   }
 
+  recent = outlook(@kept, source, mark)
   if recent is :not_approaching and [Side.above, Side.below].any(side => @lost_pocket(mark, side)) {
     return :unknown(none)
   }
