@@ -1442,8 +1442,10 @@ test "thaw that's remembered from before the chosen year still counts in it" {
     for year in 2021..=2023 { report_year(year, 2, "-8 -0.05 -12") }
     expect listing("FORECAST yana since 2021")
       == ["trend 0.0000 3", "tusk 1.500 1.600 not-approaching"]
+    expect listing("FORECAST yana since 2022")[1]
+      == "tusk 1.500 1.600 unknown pocket-reaches unknown"
     expect ask("MARK yana tusk 2 2") == "OK 0"
-    expect listing("FORECAST yana since 2021")[1] == "tusk 2.000 2.000 reached 2021"
+    expect listing("FORECAST yana since 2021")[1] == "tusk 2.000 2.000 reached 2020"
   })
 }
 
