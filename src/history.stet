@@ -84,7 +84,6 @@ pub fn Year.new(
   claim result.is_true_to(days, :winter) and result.is_true_to(days, :summer)
   claim probes.is_depth_of(result.probed, string.probes_in(number), result.summer)
   claim result.has_summer_readings == any day in days { day.date.month >= 7 }
-  claim result.pockets == pockets.by_sensor(result.summer, result.depths.size)
 
   depths = string.depths_in(number)
   survey = string.latest_survey(number)

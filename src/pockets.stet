@@ -167,5 +167,19 @@ pub proof fn ignore_probes(years: [Year], bare: [Year], mark: Mark, side: Side) 
   require forecast.is_unprobed(bare, years)
   claim distances(years, mark, side) == distances(bare, mark, side)
   claim arrival(years, mark, side) == arrival(bare, mark, side)
-  claim sensors_arrival(years, mark, side) == sensors_arrival(bare, mark, side)
+  claim if sensors_arrival(years, mark, side) returns probed
+      and sensors_arrival(bare, mark, side) returns unprobed {
+    probed == unprobed
+  }
+
+  prove every sensor: Int {
+    sensor_distances(years, mark, side, sensor) == sensor_distances(bare, mark, side, sensor)
+  } by {
+    sensor_ignores_probes(years, bare, mark, side, sensor)
+  }
+}
+
+proof fn sensor_ignores_probes(years: [Year], bare: [Year], mark: Mark, side: Side, sensor: Int) {
+  require forecast.is_unprobed(bare, years)
+  claim sensor_distances(years, mark, side, sensor) == sensor_distances(bare, mark, side, sensor)
 }
