@@ -87,7 +87,7 @@ Which pocket is which from one year to the next can be a guess. So on each side 
 - **Dismiss a closing pocket without measuring it again.** If a pocket was closing on a mark in the earlier years, by a side's line or a sensor's, and no kept summer watched the nearest one on that side, `not-approaching` becomes `unknown`.
 
 `HEAVE` compares the daily wave of temperature at the top working sensor with that at a lower one, so it has two limits that only measuring the string can settle:
-- **A small lift goes unseen.** `steady within` gives the largest that would: the soil above the upper sensor, plus a quarter of that between the two. With sensors at 0.25 and 0.5 m, that's 0.313 m.
+- **A small lift goes unseen.** `steady within` gives the largest that would: the soil above the upper sensor, plus a quarter of that between the two. With sensors at 0.25 and 0.5 m, that's 0.313 m. The limit supposes that the readings catch each day's peak and trough. With only four a day, a larger lift can be missed, or one made up (REVIEWS.md, bug 4).
 - **A large lift stops growing.** Once the lower sensor is out of the ground too, nothing more changes. So a lift that comes out as that sensor's whole depth is written `lifted >=0.200`, and the real one may be far larger.
 
 ## What's proved
@@ -153,7 +153,7 @@ These hold with or without `probes`. With `since`, they hold of the kept years a
 Every change is checked, so that a string with readings is never removed, and keeps its installation date, freezing point and depths.
 
 ## What's only tested
-- **The code between the proved steps:** parsing, finding the stored days and years, carrying remembered thaw through them, and writing the replies. For `LAYERS`, `THAW` and `WINTERS` it's compared with a plain model on generated readings that come backward and twice (src/model.tests). So is `FORECAST`'s `pocket-reaches`, on generated summers, and so are `THAW` and both forecasts with generated probes, with and without `since` (src/probe_model.tests). The rest of `FORECAST`'s, such as that `heaved` years count, is tested on examples.
+- **The code between the proved steps:** parsing, finding the stored days and years, carrying remembered thaw through them, and writing the replies. For `LAYERS`, `THAW` and `WINTERS` it's compared with a plain model on generated readings that come backward and twice (src/model.tests). So is `FORECAST`'s `pocket-reaches`, on generated summers, and so are `THAW` and both forecasts with generated probes and blind summers, with and without `since` (src/probe_model.tests). The rest of `FORECAST`'s, such as that `heaved` years count, is tested on examples.
 - That a mark which a reading shows thawed is `reached`, `unknown` or `or-sooner`. This leaves out a reading that lacks a sensor only briefly, since the forecast believes that sensor's other readings. It's for a forecast of the whole record, as `since` drops the earlier years' doubts.
 - That so is a mark between a dead sensor's neighbors, if either of them thawed.
 - That a pocket which grows around one sensor every summer gives each mark a year, among any outages and other pockets.
@@ -161,7 +161,7 @@ Every change is checked, so that a string with readings is never removed, and ke
 - That a write is safe to repeat.
 - That probes survive a restart, are dropped by a different `INSTALL`, and change nothing in `LAYERS`, `WINTERS`, `PAUSES` or `HEAVE`.
 - That a valid batch is acknowledged, that it then survives crashes and disk faults, and that the order of batches doesn't matter.
-- That `HEAVE`'s limits hold of the real lift, in ideal soil with generated depths and lifts.
+- That `HEAVE`'s limits hold of the real lift, in ideal soil with generated depths and lifts, read at the wave's very peak and trough.
 - Pauses, the rest of heave, the other quotas, and where between its sensors a winter's pocket ends.
 
 Thaw depths, winters and heave are also compared with simulated soil, but never yet with a real borehole.

@@ -1,4 +1,5 @@
 # Reviews
+Bugs 1, 2 and 3 below have since been fixed, and so have items 2, 4 and 10, and the first half of item 7.
 
 ## 2027-01-09, of commit 2930986
 I ran the built server, and found two bugs, both answers that wrongly reassure.
