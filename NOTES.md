@@ -1,8 +1,5 @@
 # Notes
 
-## Open questions about the spec
-- **Does a sensor's line count a summer in which its pocket's bottom is only a minimum?** A side's line doesn't, as that edge isn't watched. A sensor's takes summers "watched or not", so it's taken to, with the distance to the deepest working sensor. The real one may be less, but a mark below that sensor is `unknown` or `or-sooner` anyway.
-
 ## Rules that must always hold
 1. A thawed pocket under frozen ground is always listed as a layer of its own, however thin it is.
 2. Thaw below the deepest working sensor is only ever given as a minimum.
@@ -54,7 +51,7 @@
 - The nearest pocket above a mark and the nearest below it are followed separately, in both forecasts. Each side has one line, whichever pocket was nearest.
 - A side's distance is taken from the layers at each summer's warmest. The summer counts if the working sensors on both sides of that pocket's nearer edge were watched, so never if that edge is a minimum.
 - With 3 or more such summers, a least-squares line through the distances that shrinks gives that side a year: the first, after the last of them, in which it's at or below zero.
-- Each sensor has a line on each side too, through the distances to the pocket that held it at each summer's warmest, watched or not. It goes on through a lift. With 3 or more summers, one that shrinks gives a year as a side's does. Any other adds nothing.
+- Each sensor has a line on each side too, through the distances to the pocket that held it at each summer's warmest, watched or not. A summer counts even if that pocket's bottom is only a minimum, with the distance to the deepest working sensor. The line goes on through a lift. With 3 or more summers, one that shrinks gives a year as a side's does. Any other adds nothing.
 - `pocket-reaches` gives the soonest year of all those lines. If none has one, it's `pocket-reaches unknown` when a side has only 1 or 2 summers.
 - Either ending turns `not-approaching` into `unknown`. A forecast with years gets `or-sooner` if a side has only 1 or 2 summers, or any line has a year that's no later than `expected`. So `or-sooner` can come with a later `pocket-reaches` from another line.
 - With `since`, these rules for forecasts see only that year and the later ones, for both trends, `rough` and `heaved`, minimums, warnings and pockets. Each kept year is judged by the whole record, as in `THAW`, so earlier lifts, retirements, heave and remembered thaw still apply to it.
