@@ -60,7 +60,11 @@ fn report(lines: Str, logger: Str = "logger") -> Text {
   "{reply[65..68]}{reply[85..].trim_end()}"
 }
 
-fn install_yana(depths: Str) { expect ask("INSTALL yana 2010-01-01 0 {depths}") == "OK 0" }
+// Installs the string "yana", which freezes at 0 °C, and marks its layers.
+fn install(depths: Str, marks: [Str] = [], on: Str = "2010-01-01") {
+  expect ask("INSTALL yana {on} 0 {depths}") == "OK 0"
+  for mark in marks { expect ask("MARK yana {mark}") == "OK 0" }
+}
 
 // ## Researchers
 
@@ -98,7 +102,7 @@ test "a string that's described wrongly is rejected" {
 
 test "a malformed argument or a missing string is named, and changes nothing" {
   with_server(() => {
-    install_yana("0 1")
+    install("0 1")
     description = ask("DESCRIBE yana")
     malformed = [
       "INSTALL yana 2010-01-01 70.001 0 1",
@@ -138,7 +142,7 @@ test "a line that's too long, or isn't text, closes the connection" {
 
 test "a write that can't be saved isn't confirmed" {
   with_server(() => {
-    install_yana("0 1")
+    install("0 1")
     set_disk_fault(:full)
     expect ask("MARK yana calf 1 2") == "ERR down"
     expect ask("FORECAST yana") == "OK 1\ntrend unknown"
@@ -161,7 +165,7 @@ const all_readings = "READINGS yana 2010-01-01T00:00:00Z"
 
 test "a batch is acknowledged each time that it comes, and stored once" {
   with_server(() => {
-    install_yana("0 1")
+    install("0 1")
     expect report(two_readings) == "ACK 2"
     expect report(two_readings) == "ACK 0"
     expect ask(all_readings) == "OK 2\n{two_readings}"
@@ -173,7 +177,7 @@ test "a batch is acknowledged each time that it comes, and stored once" {
 test "a batch with one wrong line stores nothing" {
   with_server(() => {
     expect report(two_readings) == "ERR missing 1"
-    install_yana("0 1")
+    install("0 1")
     expect report("{two_readings}\n2011-07-01T00:00:00Z 1 1") == "ERR conflict 4"
     expect report("{two_readings}\n9999-01-01T00:00:00Z 1 1") == "ERR future 4"
     expect ask(all_readings) == "OK 0"
@@ -182,7 +186,7 @@ test "a batch with one wrong line stores nothing" {
 
 test "a datagram that isn't a signed batch is ignored" {
   with_server(() => {
-    install_yana("0 1")
+    install("0 1")
     body = "BATCH yana\n{two_readings}"
     forgeries: List<Text> = [
       body,
@@ -200,7 +204,7 @@ test "a datagram that isn't a signed batch is ignored" {
 test "a stranger is told the same whatever is stored, and however close a guess is" {
   with_server(() => {
     if each(true, false) {
-      install_yana("0 1")
+      install("0 1")
       expect report(two_readings) == "ACK 2"
     }
 
@@ -218,7 +222,7 @@ test "a stranger is told the same whatever is stored, and however close a guess 
 
 test "a batch that can't be saved isn't acknowledged" {
   with_server(() => {
-    install_yana("0 1")
+    install("0 1")
     set_disk_fault(:full)
     expect report(two_readings) == "ERR down"
     expect ask(all_readings) == "OK 0"
@@ -227,7 +231,7 @@ test "a batch that can't be saved isn't acknowledged" {
 
 test "when loggers disagree about one time at once, only one is acknowledged" {
   with_server(() => {
-    install_yana("0 1")
+    install("0 1")
     lines = List.filled_by(3, i => "2011-07-01T00:00:00Z {i}.000 -")
     replies = simulate(only: [], () => tasks.map_index(3, i => report(lines[i], "logger-{i}")))
     expect replies.sorted() == ["ACK 1", "ERR conflict 2", "ERR conflict 2"]
@@ -238,7 +242,7 @@ test "when loggers disagree about one time at once, only one is acknowledged" {
 
 test "a batch that races a new description is never stored under the wrong one" {
   with_server(() => {
-    install_yana("0 1")
+    install("0 1")
     replies = simulate(only: [], () => tasks.map_index(2, i => {
       if i == 0 { report(two_readings) } else { ask("INSTALL yana 2010-01-01 0 0 1 2") }
     }))
@@ -252,7 +256,7 @@ test "a batch that races a new description is never stored under the wrong one" 
 // This runs many times, each with a different crash, power loss or disk fault inside `simulate`.
 test "whatever fails, a batch is stored whole or not at all, and an acknowledged one is kept" {
   with_server(() => {
-    install_yana("0 1")
+    install("0 1")
     reply = simulate(() => report(two_readings))
 
     power_loss()
@@ -267,7 +271,7 @@ test "whatever fails, a batch is stored whole or not at all, and an acknowledged
 test "layers come from the latest reading, or the latest by a given time" {
   with_server(() => {
     expect ask("LAYERS yana") == "ERR missing"
-    install_yana("0 1 2")
+    install("0 1 2")
     expect ask("INSTALL yana-2 2010-01-01 0 0 1") == "OK 0"
     expect report("2011-11-01T00:00:00Z -3 1 -1\n2011-08-01T00:00:00Z 9 -1 -3") == "ACK 2"
 
@@ -282,7 +286,7 @@ test "layers come from the latest reading, or the latest by a given time" {
 
 test "a broken sensor is never taken for frozen or thawed ground" {
   with_server(() => {
-    install_yana("0 1 2")
+    install("0 1 2")
     broken = each("-", "85", "-127")
     expect report("2011-08-01T00:00:00Z 9 2 {broken}") == "ACK 1"
     expect ask("LAYERS yana") == "OK 2\nat 2011-08-01T00:00:00Z\nthawed 0.000 >=1.000"
@@ -303,7 +307,7 @@ test "salty ground is thawed below 0 °C" {
 
 test "a retired sensor is left out from that day on, until that's undone" {
   with_server(() => {
-    install_yana("0 1 2")
+    install("0 1 2")
     expect report("2011-07-31T23:59:59Z 9 1 -1\n2011-08-01T00:00:00Z 9 1 -1") == "ACK 2"
     expect ask("RETIRE yana {each(0, 4)} 2011-08-01") == "ERR bad"
     expect ask("RETIRE yana 3 2011-08-01") == "OK 0"
@@ -318,12 +322,12 @@ test "a retired sensor is left out from that day on, until that's undone" {
 
 test "sending INSTALL again doesn't bring back a retired sensor or forget a lift" {
   with_server(() => {
-    install_yana("0 1 2")
+    install("0 1 2")
     for correction in ["RETIRE yana 3 2010-01-01", "LIFT yana 2011 0.1"] {
       expect ask(correction) == "OK 0"
     }
 
-    install_yana("0 1 2")
+    install("0 1 2")
     expect report("2011-08-01T00:00:00Z 9 1 -1") == "ACK 1"
     expect ask("LAYERS yana").ends_with("Z\nthawed 0.900 >=0.900")
   })
@@ -331,7 +335,7 @@ test "sending INSTALL again doesn't bring back a retired sensor or forget a lift
 
 test "a measured lift corrects depths from its year on, and a sensor in the air is left out" {
   with_server(() => {
-    install_yana("0 1 2")
+    install("0 1 2")
     for year in 2011..=2014 { expect report("{year}-08-01T00:00:00Z 9 1 -1") == "ACK 1" }
     for lift in ["2014 0.3", "2012 0.1"] { expect ask("LIFT yana {lift}") == "OK 0" }
     expect ask("LIFT yana 2009 0.1") == "ERR bad"
@@ -358,7 +362,7 @@ fn report_days(first: Str, last: Str, values: Str, step: Size = 1) {
 
 test "a pause that runs over New Year is listed whole in both years" {
   with_server(() => {
-    install_yana("0 1 2")
+    install("0 1 2")
     expect ask("PAUSES yana 2011") == "OK 0"
     report_days("2012-01-11", "2012-01-20", "-20 -1 -1")
     report_days("2011-12-01", "2011-12-09", "-20 0.3 -1")
@@ -382,7 +386,7 @@ fn report_summer(year: Int, values: Str) { report_days("{year}-07-01", "{year}-1
 
 test "a year's thaw counts autumn's deepest thaw, but not a pocket inside the permafrost" {
   with_server(() => {
-    install_yana("0 1 2 3 4")
+    install("0 1 2 3 4")
     report_days("2011-07-01", "2011-09-30", "9 -1 -2 1 -1", 10)
     report_days("2011-10-01", "2011-12-31", "-9 1 -1 1 -1", 10)
     expect ask("THAW yana") == "OK 1\n2011 1.500"
@@ -391,7 +395,7 @@ test "a year's thaw counts autumn's deepest thaw, but not a pocket inside the pe
 
 test "a year's thaw is a minimum unless its bottom was watched all summer" {
   with_server(() => {
-    install_yana("0 1 2")
+    install("0 1 2")
     expect ask("THAW yana") == "OK 0"
     report_summer(2011, "9 3 1")
     report_summer(2012, "9 3 -")
@@ -414,7 +418,7 @@ fn report_winter(year: Int, values: Str) { report_days("{year}-01-01", "{year}-0
 
 test "ground that no longer freezes through is noticed, with the last winter in which it did" {
   with_server(() => {
-    install_yana("0 1 2 3")
+    install("0 1 2 3")
     report_winter(2011, "-20 -5 -1 1")
     report_winter(2012, "-20 -1 -1 -1")
     report_winter(2013, "-3 1 -1 -1")
@@ -432,7 +436,7 @@ test "ground that no longer freezes through is noticed, with the last winter in 
 
 test "thawed ground that sits near freezing all winter is a pocket, and hasn't frozen through" {
   with_server(() => {
-    install_yana("0 1 2 3 4")
+    install("0 1 2 3 4")
     report_summer(2011, "9 1 1 -0.05 -1")
     report_winter(2012, "-20 0 -0.1 -0.05 -1")
     expect ask("WINTERS yana") == "OK 1\n2012 unfrozen 0.999 2.020 never-seen-frozen"
@@ -447,7 +451,7 @@ test "thawed ground that sits near freezing all winter is a pocket, and hasn't f
 
 test "a winter is unsure if barely thawed ground stalls near freezing, or its sensor falls silent" {
   with_server(() => {
-    install_yana("0 1 2")
+    install("0 1 2")
     report_summer(2011, "9 0.1 -0.05")
     report_winter(2012, "-20 {each("-0.1", "-")} -0.05")
     expect ask("WINTERS yana") == "OK 1\n2012 unsure 0.000 2.000"
@@ -461,7 +465,7 @@ test "a winter is unsure if barely thawed ground stalls near freezing, or its se
 
 test "a pocket that was never seen to freeze isn't forgotten after an outage" {
   with_server(() => {
-    install_yana("0 1 2")
+    install("0 1 2")
     report_summer(2011, "9 1 -1")
     report_winter(2012, "-20 -0.02 -1")
 
@@ -483,7 +487,7 @@ test "a pocket that was never seen to freeze isn't forgotten after an outage" {
 
 test "a pocket's sensor that dies thawed in mid-winter isn't forgotten" {
   with_server(() => {
-    install_yana("0 1 2 3 4")
+    install("0 1 2 3 4")
     (last_year, last_winter) =
       each((-1, "2023 unsure 0.000 4.000"), (1, "2023 unfrozen 0.909 3.167 last-froze 2020"))
 
@@ -505,7 +509,7 @@ test "a pocket's sensor that dies thawed in mid-winter isn't forgotten" {
 
 test "a lone sensor that dies thawed in mid-winter leaves doubt until it freezes or is lifted out" {
   with_server(() => {
-    install_yana("0 1 2")
+    install("0 1 2")
     for year in 2020..=2022 {
       report_daily(
         year,
@@ -527,7 +531,7 @@ test "a lone sensor that dies thawed in mid-winter leaves doubt until it freezes
 
 test "thawed ground that stalls near freezing is in doubt for as long as it stays there" {
   with_server(() => {
-    install_yana("0 1 2")
+    install("0 1 2")
     report_days("2011-07-01", "2011-11-30", "9 1 -1", 10)  // The logger misses December.
     for year in 2012..=2013 { report_winter(year, "-20 -0.02 -1") }
     expect ask("WINTERS yana") == "OK 2\n2012 unsure 0.000 2.000\n2013 unsure 0.000 2.000"
@@ -536,7 +540,7 @@ test "thawed ground that stalls near freezing is in doubt for as long as it stay
 
 test "a flicker in warm permafrost, or a sensor that dies in summer, spoils only one winter" {
   with_server(() => {
-    install_yana("0 1 2")
+    install("0 1 2")
     (before, after) = each(("0.1", "-0.02"), ("1", "-"))
     report_summer(2011, "9 {before} -1")
     for year in 2012..=2013 { report_winter(year, "-20 {after} -1") }
@@ -546,7 +550,7 @@ test "a flicker in warm permafrost, or a sensor that dies in summer, spoils only
 
 test "a pocket didn't last freeze in a winter when one of its sensors stayed thawed" {
   with_server(() => {
-    install_yana("0 1 2 3 4")
+    install("0 1 2 3 4")
     report_winter(2011, "-20 -1 -1 -1 -1")
     report_winter(2012, "-20 -1 1 -1 -1")
     report_days("2013-01-01", "2013-03-31", "-3 1 1 1 -1", 10)
@@ -557,7 +561,7 @@ test "a pocket didn't last freeze in a winter when one of its sensors stayed tha
 
 test "a pocket's past takes in a sensor that has since been silent all winter" {
   with_server(() => {
-    install_yana("0 1 2 3 4")
+    install("0 1 2 3 4")
     report_winter(2011, "-20 -1 -1 -1 -1")
     report_winter(2012, "-20 -1 1 -1 -1")
     report_winter(2013, "-3 1 - 1 -1")
@@ -567,7 +571,7 @@ test "a pocket's past takes in a sensor that has since been silent all winter" {
 
 test "a pocket's past is that of its ground, even if another sensor has been lifted into it" {
   with_server(() => {
-    install_yana("0.2 0.4 0.6 0.8 1")
+    install("0.2 0.4 0.6 0.8 1")
     report_winter(2011, "-20 -1 -1 -1 -1")
     report_winter(2012, "-20 -1 1 -1 -1")
     report_winter(2013, "-20 -9 -1 1 -1")
@@ -580,7 +584,7 @@ test "a pocket's past is that of its ground, even if another sensor has been lif
 
 test "a pocket didn't last freeze in a winter when its thawed sensor gave no reading" {
   with_server(() => {
-    install_yana("0 1 2 3")
+    install("0 1 2 3")
     report_summer(2011, "9 1 1 -1")
     report_winter(2012, "-20 -1 - -1")
     report_winter(2013, "-3 1 1 -1")
@@ -591,7 +595,7 @@ test "a pocket didn't last freeze in a winter when its thawed sensor gave no rea
 
 test "a pocket didn't last freeze in a winter when it only stalled near freezing" {
   with_server(() => {
-    install_yana("0 1 2")
+    install("0 1 2")
     report_winter(2011, "-20 -0.05 -1")
     report_days("2011-07-01", "2011-11-30", "9 1 -1", 10)  // The logger misses December.
     report_winter(2012, "-20 -0.1 -1")
@@ -606,7 +610,7 @@ test "a pocket didn't last freeze in a winter when it only stalled near freezing
 
 test "ground that hasn't frozen yet raises no alarm until the winter is over" {
   with_server(() => {
-    install_yana("0 1 2")
+    install("0 1 2")
     report_days("2012-01-01", "2012-03-31", "-3 1 -1", 10)
     expect ask("WINTERS yana") == "OK 1\n2012 unsure 0.000 2.000"
     report_days("2012-04-01", "2012-06-30", "-3 1 -1", 10)
@@ -627,7 +631,7 @@ fn report_waves(year: Int, lower_wave: Int) {
 
 test "heave is detected, and taints the years that follow until the string is measured" {
   with_server(() => {
-    install_yana("0 0.3 1")
+    install("0 0.3 1")
     for (year, lower_wave) in [(2011, 1), (2012, 1), (2013, 2), (2015, 2)] {
       report_waves(year, lower_wave)
     }
@@ -653,7 +657,7 @@ test "heave is detected, and taints the years that follow until the string is me
 test "each marked layer gets a forecast" {
   with_server(() => {
     expect ask("MARK yana calf 2.5 3") == "ERR missing"
-    install_yana("0 1 2")
+    install("0 1 2")
     for mark in ["calf 2.5 3", "hair 1.25 1.25", "tusk 4 5", "tusk -"] {
       expect ask("MARK yana {mark}") == "OK 0"
     }
@@ -676,8 +680,7 @@ test "each marked layer gets a forecast" {
 
 test "a flat trend isn't approaching, until a late batch shows that thaw got there" {
   with_server(() => {
-    install_yana("0 1 2")
-    expect ask("MARK yana calf 1.6 1.7") == "OK 0"
+    install("0 1 2", ["calf 1.6 1.7"])
     for year in [2011, 2013, 2014] { report_summer(year, "9 1 -1") }
     expect ask("FORECAST yana") == "OK 2\ntrend 0.0000 3\ncalf 1.600 1.700 not-approaching"
 
@@ -689,8 +692,7 @@ test "a flat trend isn't approaching, until a late batch shows that thaw got the
 
 test "a sensor's one wild day can be set aside without losing the rest" {
   with_server(() => {
-    install_yana("0 1 2")
-    expect ask("MARK yana calf 1.9 2.1") == "OK 0"
+    install("0 1 2", ["calf 1.9 2.1"])
     report_summer(2011, "9 3 -1")
     expect report("2011-08-02T00:00:00Z 9 3 25") == "ACK 1"
     expect ask("FORECAST yana").ends_with("reached 2011")
@@ -705,8 +707,7 @@ test "a sensor's one wild day can be set aside without losing the rest" {
 
 test "a sensor that dies while it's frozen doesn't make a marked layer look safe" {
   with_server(() => {
-    install_yana("0 1 2 3")
-    for mark in ["calf 1 1.1", "tusk 2.9 3"] { expect ask("MARK yana {mark}") == "OK 0" }
+    install("0 1 2 3", ["calf 1 1.1", "tusk 2.9 3"])
     is_deepening = each(true, false)
     for i in 1..=3 {
       top = if is_deepening { i } else { 1 }
@@ -745,8 +746,7 @@ fn warnings() -> List<Bool> {
 
 test "a mark under a pocket whose bottom is only a minimum isn't made to look safe" {
   with_server(() => {
-    install_yana("0 1 2 3")
-    for mark in ["calf 1.5 1.6", "tusk 3.05 3.2"] { expect ask("MARK yana {mark}") == "OK 0" }
+    install("0 1 2 3", ["calf 1.5 1.6", "tusk 3.05 3.2"])
     report_calm_summers(each(true, false), deepest: "2")
     expect ask("LAYERS yana").ends_with("pocket 2.818 >=3.000")
     expect warnings() == [false, true]
@@ -755,8 +755,7 @@ test "a mark under a pocket whose bottom is only a minimum isn't made to look sa
 
 test "thaw that passed every sensor before the trend began isn't forgotten" {
   with_server(() => {
-    install_yana("0 1 2 3")
-    expect ask("MARK yana tusk 3.05 3.2") == "OK 0"
+    install("0 1 2 3", ["tusk 3.05 3.2"])
     report_calm_summers(each(true, false))
     expect warnings() == [false]
     report_summer(2010, "9 8 7 6")
@@ -766,8 +765,7 @@ test "thaw that passed every sensor before the trend began isn't forgotten" {
 
 test "a mark that's shown thawed once its sensor has died isn't made to look safe" {
   with_server(() => {
-    install_yana("0 1 2 3")
-    for mark in ["calf 1.1 1.2", "tusk 2.9 3"] { expect ask("MARK yana {mark}") == "OK 0" }
+    install("0 1 2 3", ["calf 1.1 1.2", "tusk 2.9 3"])
     report_calm_summers(each(true, false))
     (opens, dies, closes) = each(("01-01", "01-31", "06-30"), ("07-01", "07-31", "12-31"))
     report_days("2014-{opens}", "2014-{opens}", "1 -9 -9 -9")
@@ -781,8 +779,7 @@ test "a mark that's shown thawed once its sensor has died isn't made to look saf
 
 test "June's thaw under a mark isn't ignored because the sensors above it are dead" {
   with_server(() => {
-    install_yana("0 1 2 3")
-    expect ask("MARK yana calf 0.5 0.6") == "OK 0"
+    install("0 1 2 3", ["calf 0.5 0.6"])
     report_calm_summers(each(true, false))
     expect report("2014-06-30T00:00:00Z - 1 -9 -9") == "ACK 1"
     expect warnings() == [true]
@@ -790,12 +787,6 @@ test "June's thaw under a mark isn't ignored because the sensors above it are de
 }
 
 // ## Pockets that close on a mark
-
-// Installs the string at the start of 2020, and marks its layers.
-fn install_marked(depths: Str, marks: [Str]) {
-  expect ask("INSTALL yana 2020-01-01 0 {depths}") == "OK 0"
-  for mark in marks { expect ask("MARK yana {mark}") == "OK 0" }
-}
 
 // Reports every day of a year. The top sensor reads -10 outside July and August.
 fn report_year(year: Int, top: Int, others: Str) {
@@ -808,7 +799,7 @@ fn listing(request: Str) -> List<Text> { ask(request).lines()[1..].map(line => "
 
 test "a pocket that closes on a mark gets a year from three summers, and a warning from fewer" {
   with_server(() => {
-    install_marked("0 1 2 3 4", ["calf 3.7 3.8", "tusk 2.1 2.2"])
+    install("0 1 2 3 4", ["calf 3.7 3.8", "tusk 2.1 2.2"])
     for i in 0..2 {
       report_year(2020 + i, 4, "-4 {i - 8} {i + 2} -4")
       expect listing("FORECAST yana") == [
@@ -829,7 +820,7 @@ test "a pocket that closes on a mark gets a year from three summers, and a warni
 
 test "a pocket that shrinks isn't approaching" {
   with_server(() => {
-    install_marked("0 1 2 3 4", ["calf 3.7 3.8", "tusk 2.1 2.2"])
+    install("0 1 2 3 4", ["calf 3.7 3.8", "tusk 2.1 2.2"])
     for i in 0..3 { report_year(2020 + i, 4, "-4 {-6 - i} {4 - i} -4") }
     expect listing("FORECAST yana")
       == ["trend 0.0000 3", "calf 3.700 3.800 not-approaching", "tusk 2.100 2.200 not-approaching"]
@@ -838,7 +829,7 @@ test "a pocket that shrinks isn't approaching" {
 
 test "a pocket puts a forecast's years in doubt, unless it comes later than they do" {
   with_server(() => {
-    install_marked("0 1 2 3 4", ["hair 0.8 0.9", "tusk 2.1 2.2"])
+    install("0 1 2 3 4", ["hair 0.8 0.9", "tusk 2.1 2.2"])
     for i in 0..3 { report_year(2020 + i, i + 2, "{i - 8} {i - 8} {i + 2} -4") }
     expect listing("FORECAST yana") == [
       "trend 0.1000 3",
@@ -856,7 +847,7 @@ test "a pocket puts a forecast's years in doubt, unless it comes later than they
 
 test "a pocket that stays near a mark doesn't hide one that closes from the other side" {
   with_server(() => {
-    install_marked("0 1 2 3 4 5", ["tusk 2.9 3"])
+    install("0 1 2 3 4 5", ["tusk 2.9 3"])
     for i in 0..3 { report_year(2020 + i, 4, "-4 4 -1 {i - 8} {i + 2}") }
     expect listing("LAYERS yana")[2..]
       == ["pocket 1.500 2.800", "frozen 2.800 4.600", "pocket 4.600 >=5.000"]
@@ -867,7 +858,7 @@ test "a pocket that stays near a mark doesn't hide one that closes from the othe
 
 test "a pocket that closes from the farther side gets its own year" {
   with_server(() => {
-    install_marked("0 1 2 3 4 5", ["tusk 2.7 2.8"])
+    install("0 1 2 3 4 5", ["tusk 2.7 2.8"])
     for i, lower in [2, 4, 8] { report_year(2020 + i, i + 2, "{i - 8} 4 -4 {lower} -4") }
     expect listing("FORECAST yana")[1]
       == "tusk 2.700 2.800 expected 2045 earliest 2045 or-sooner pocket-reaches 2026"
@@ -876,7 +867,7 @@ test "a pocket that closes from the farther side gets its own year" {
 
 test "a new pocket on one side adds or-sooner, though the other side's year is later" {
   with_server(() => {
-    install_marked("0 1 2 3 4 5", ["tusk 2.7 2.8"])
+    install("0 1 2 3 4 5", ["tusk 2.7 2.8"])
     for i, lower in ["4", "4.1", "4.2"] { report_year(2020 + i, i + 2, "{i - 8} -4 -4 {lower} -4") }
     years = "tusk 2.700 2.800 expected 2045 earliest 2045"
     expect listing("FORECAST yana")[1] == "{years} pocket-reaches 2137"
@@ -890,7 +881,7 @@ test "a new pocket on one side adds or-sooner, though the other side's year is l
 
 test "a sensor that's dead or retired all summer makes a thaw depth rough, and leaves a gap" {
   with_server(() => {
-    install_marked("0 1 2 3", ["calf 2.5 2.6", "tusk 1.5 1.6"])
+    install("0 1 2 3", ["calf 2.5 2.6", "tusk 1.5 1.6"])
     second = each("-", "-6")
     for i, value in ["-8", "-7", second] { report_year(2020 + i, i + 2, "{value} -12 -12") }
     if second != "-" { expect ask("RETIRE yana 2 2022-01-01") == "OK 0" }
@@ -907,8 +898,7 @@ test "a sensor that's dead or retired all summer makes a thaw depth rough, and l
 
 test "a sensor that's dead all winter leaves a gap beside that winter's thaw" {
   with_server(() => {
-    install_yana("0 1 2 3")
-    for mark in ["calf 1.1 1.2", "tusk 2.9 3"] { expect ask("MARK yana {mark}") == "OK 0" }
+    install("0 1 2 3", ["calf 1.1 1.2", "tusk 2.9 3"])
     report_calm_summers(each(true, false))
     report_winter(2012, "-1 - -9 -9")
     expect warnings() == [false, false]
@@ -919,7 +909,7 @@ test "a sensor that's dead all winter leaves a gap beside that winter's thaw" {
 
 test "only a depth between a dead sensor's neighbors is rough, and only a trend that uses one" {
   with_server(() => {
-    install_yana("0 1 2 3 4")
+    install("0 1 2 3 4")
     report_summer(2011, "9 - 1 -1 -9")
     report_summer(2012, "1 -1 - -9 -9")
     report_summer(2013, "9 - - 1 -")
@@ -935,7 +925,7 @@ test "only a depth between a dead sensor's neighbors is rough, and only a trend 
 
 test "rough comes before heaved" {
   with_server(() => {
-    install_yana("0 0.3 1")
+    install("0 0.3 1")
     for (year, lower_wave) in [(2011, 1), (2012, 2)] { report_waves(year, lower_wave) }
     for year in 2013..=2014 { report_summer(year, "1 - -1") }
     expect listing("FORECAST yana") == ["trend unknown heaved"]
@@ -969,7 +959,7 @@ test "HEAVE says how large a lift could go unseen, and when one is only a minimu
       ("0.2 0.4", ["2021 steady within 0.250", "2022 lifted 0.300", "2023 lifted >=0.400"]),
     )
 
-    install_marked("{upper_two} 1 2", [])
+    install("{upper_two} 1 2")
     for i, at_noon in [4, 4, 6, 10] { report_noons(2020 + i, at_noon) }
     expect listing("HEAVE yana") == ["2020 baseline", expected[0], expected[1], expected[2]]
   })
@@ -977,7 +967,7 @@ test "HEAVE says how large a lift could go unseen, and when one is only a minimu
 
 test "a heaved year still reaches a mark and counts in the trend, which warns of it after a LIFT" {
   with_server(() => {
-    install_marked("0 0.2 1 2", ["tusk 1.2 1.3"])
+    install("0 0.2 1 2", ["tusk 1.2 1.3"])
     for year in 2020..=2022 { report_noons(year, 4) }
     report_noons(2023, 6, deeper: "4 -4")
     expect ask("LIFT yana 2024 0.1") == "OK 0"
@@ -996,7 +986,7 @@ fn probe_lines() -> List<Text> {
 
 test "probes are listed last and by date, can be replaced or removed, and survive a restart" {
   with_server(() => {
-    install_marked("0 1", [])
+    install("0 1")
     for date in ["2022-12-31", "2020-09-01", "2021-09-01", "2020-07-01"] { probe(date, "0.5") }
     probe("2021-09-01", ">=1.25")
     probe("2020-09-01", "-")
@@ -1014,7 +1004,7 @@ test "probes are listed last and by date, can be replaced or removed, and surviv
 
 test "a probe that's out of range is rejected, and removing one that isn't there does nothing" {
   with_server(() => {
-    install_marked("0 1 2 3", [])
+    install("0 1 2 3", on: "2020-01-01")
     for date in ["2021-06-30", "2021-01-01", "2019-09-01", "9999-09-01", "2021-09-31"] {
       for depth in ["0.5", "-"] { expect ask("PROBE yana {date} {depth}") == "ERR bad" }
     }
@@ -1036,7 +1026,7 @@ fn set_clock(at: Str) {
 
 test "a probe is dated from the installation through tomorrow, and can always be removed" {
   with_server(() => {
-    expect ask("INSTALL yana 2020-09-01 0 0 1") == "OK 0"
+    install("0 1", on: "2020-09-01")
     set_clock(each("2020-09-10T00:00:00Z", "2020-09-10T23:50:00Z"))
     for date in ["2020-08-31", "2020-09-12"] { expect ask("PROBE yana {date} 1") == "ERR bad" }
     for date in ["2020-09-01", "2020-09-11"] { probe(date, "1") }
@@ -1049,18 +1039,18 @@ test "a probe is dated from the installation through tomorrow, and can always be
 
 test "an INSTALL drops probes only if it describes the string differently" {
   with_server(() => {
-    install_yana("0 1")
+    install("0 1")
     probe("2021-09-01", "0.5")
-    install_yana("0 1")
+    install("0 1")
     expect probe_lines() == ["probe 2021-09-01 0.500"]
-    install_yana("0 2")
+    install("0 2")
     expect probe_lines().is_empty()
   })
 }
 
 test "researchers who enter probes at once lose none of them" {
   with_server(() => {
-    install_yana("0 1")
+    install("0 1")
     for i in 0..3 { expect send("researcher-{i}", "AUTH {token}\n") == "OK 0" }
     replies = simulate(only: [], () => {
       tasks.map_index(3, i => send("researcher-{i}", "PROBE yana {2020 + i}-09-01 {i + 1}\n"))
@@ -1078,8 +1068,6 @@ fn report_usual_years() {
   for i in 0..3 { report_year(2020 + i, i + 2, "{i - 8} -12 -12") }
 }
 
-fn install_usual() { install_marked("0 1 2 3", ["tusk 1.5 1.6"]) }
-
 const both_forecasts = ["FORECAST yana", "FORECAST yana probes"]
 
 // Enters one for September 1 of each year from 2020 on.
@@ -1089,7 +1077,7 @@ fn probe_yearly(depths: [Str]) {
 
 test "probes settle the years in which the logger missed the end of December" {
   with_server(() => {
-    install_usual()
+    install("0 1 2 3", ["tusk 1.5 1.6"])
     for i in 0..3 {
       others = "{i - 8} -12 -12"
       report_days("{2020 + i}-01-01", "{2020 + i}-06-30", "-10 {others}")
@@ -1113,7 +1101,7 @@ test "probes settle the years in which the logger missed the end of December" {
 
 test "a probe is a minimum if it's out of season, below the sensors or without them, or ran out" {
   with_server(() => {
-    install_usual()
+    install("0 1 2 3", ["tusk 1.5 1.6"])
     report_usual_years()
     probe("2020-08-14", "0.15")
     for date in ["2021-08-15", "2021-10-01"] { probe(date, "0.25") }
@@ -1150,7 +1138,7 @@ fn report_deep_year(year: Int) {
 
 test "a probe that stops short of a thawed sensor is a minimum, by the sensor's lifted depth" {
   with_server(() => {
-    install_usual()
+    install("0 1 2 3", ["tusk 1.5 1.6"])
     for i in 0..2 { report_year(2020 + i, i + 2, "{i - 8} -12 -12") }
     report_deep_year(2022)
     probe("2022-09-01", "0.95")
@@ -1162,7 +1150,7 @@ test "a probe that stops short of a thawed sensor is a minimum, by the sensor's 
 
 test "a probe that meets frost at the deepest working sensor is exact, even if that sensor thawed" {
   with_server(() => {
-    install_yana("0 1 2 3")
+    install("0 1 2 3")
     report_summer(2011, "9 3 2 1")
     probe("2011-09-01", "3")
     expect listing("THAW yana") == ["2011 >=3.000 probed 3.000"]
@@ -1171,7 +1159,7 @@ test "a probe that meets frost at the deepest working sensor is exact, even if t
 
 test "a probe is judged without retired sensors or pockets" {
   with_server(() => {
-    install_yana("0 1 2 3")
+    install("0 1 2 3")
     report_summer(2011, "9 1 -1 1")
     probe("2011-09-01", "1")
     expect listing("THAW yana") == ["2011 1.500 probed 1.000"]
@@ -1186,7 +1174,7 @@ test "a probe is judged without retired sensors or pockets" {
 
 test "probed comes before heaved, and the other reports take no notice of probes" {
   with_server(() => {
-    install_yana("0 0.3 1")
+    install("0 0.3 1")
     for (year, lower_wave) in [(2011, 1), (2012, 2)] { report_waves(year, lower_wave) }
     report_winter(2013, "-9 -9 -9")
     report_summer(2014, "1 - -1")
@@ -1210,7 +1198,7 @@ test "probed comes before heaved, and the other reports take no notice of probes
 
 test "a probe reaches a mark, and is a minimum for the sensors' trend until it's taken back" {
   with_server(() => {
-    install_marked("0 1 2 3", ["hair 0.8 0.9", "tusk 1.5 1.6"])
+    install("0 1 2 3", ["hair 0.8 0.9", "tusk 1.5 1.6"])
     report_usual_years()
     probe("2022-09-01", "0.8")
     expect listing("FORECAST yana") == [
@@ -1231,8 +1219,7 @@ test "a probe reaches a mark, and is a minimum for the sensors' trend until it's
 
 test "a probe is a minimum from the trend's first year on, and reaches a mark in any year" {
   with_server(() => {
-    install_yana("0 1 2 3")
-    for mark in ["hair 0.8 0.9", "tusk 1.5 1.6"] { expect ask("MARK yana {mark}") == "OK 0" }
+    install("0 1 2 3", ["hair 0.8 0.9", "tusk 1.5 1.6"])
     report_usual_years()
     probe("2019-09-01", "0.8")
     probe("2021-09-01", "0.1")
@@ -1247,7 +1234,7 @@ test "a probe is a minimum from the trend's first year on, and reaches a mark in
 
 test "a probe that's no deeper than the sensors' depth adds no doubt, even if it's beyond the line" {
   with_server(() => {
-    install_usual()
+    install("0 1 2 3", ["tusk 1.5 1.6"])
     for i, top in [2, 3, 2] { report_year(2020 + i, top, "{top - 10} -12 -12") }
     probe("2021-09-01", "0.3")
     expect listing("FORECAST yana")[1] == "tusk 1.500 1.600 not-approaching"
@@ -1258,7 +1245,7 @@ test "a probe that's no deeper than the sensors' depth adds no doubt, even if it
 
 test "FORECAST takes no last word but probes" {
   with_server(() => {
-    install_usual()
+    install("0 1 2 3", ["tusk 1.5 1.6"])
     for word in ["rod", "sensors", "PROBES"] { expect ask("FORECAST yana {word}") == "ERR bad" }
     expect ask("FORECAST yana probes probes") == "ERR args"
     expect ask("FORECAST lena probes") == "ERR missing"
@@ -1267,7 +1254,7 @@ test "FORECAST takes no last word but probes" {
 
 test "a flat trend isn't safe while the probes' deepens" {
   with_server(() => {
-    install_marked("0 1 2 3", ["hair 0.35 0.36", "tusk 1.5 1.6"])
+    install("0 1 2 3", ["hair 0.35 0.36", "tusk 1.5 1.6"])
     for year in 2020..=2022 { report_year(year, 4, "-6 -12 -12") }
     probe_yearly(["0.2", "0.25", "0.3"])
     hair = "hair 0.350 0.360 reached 2020"
@@ -1284,7 +1271,7 @@ test "a flat trend isn't safe while the probes' deepens" {
 
 test "the probes' flat trend isn't safe while the sensors' deepens" {
   with_server(() => {
-    install_usual()
+    install("0 1 2 3", ["tusk 1.5 1.6"])
     report_usual_years()
     probe_yearly(["0.2", "0.2", "0.2"])
     expect listing("FORECAST yana probes") == ["trend 0.0000 3", "tusk 1.500 1.600 unknown"]
@@ -1293,7 +1280,7 @@ test "the probes' flat trend isn't safe while the sensors' deepens" {
 
 test "in a year with no exact probe, the last thawed sensor is a minimum for the probes' trend" {
   with_server(() => {
-    install_usual()
+    install("0 1 2 3", ["tusk 1.5 1.6"])
     report_usual_years()
     report_deep_year(2023)
     probe_yearly(["0.15", "0.25", "0.35"])
@@ -1309,8 +1296,7 @@ test "in a year with no exact probe, the last thawed sensor is a minimum for the
 
 test "the probes' trend is never rough or heaved, but a dead sensor's gap still warns" {
   with_server(() => {
-    install_yana("0 0.3 1")
-    for mark in ["calf 0.9 0.95", "tusk 1.5 1.6"] { expect ask("MARK yana {mark}") == "OK 0" }
+    install("0 0.3 1", ["calf 0.9 0.95", "tusk 1.5 1.6"])
     for (year, lower_wave) in [(2011, 1), (2012, 2)] { report_waves(year, lower_wave) }
     for i in 0..3 {
       report_summer(2013 + i, "1 - -1")
@@ -1328,7 +1314,7 @@ test "the probes' trend is never rough or heaved, but a dead sensor's gap still 
 
 test "a pocket warns in the probes' forecast too, against that forecast's own year" {
   with_server(() => {
-    install_marked("0 1 2 3 4", ["hair 0.8 0.9"])
+    install("0 1 2 3 4", ["hair 0.8 0.9"])
     for i in 0..3 { report_year(2020 + i, i + 2, "{i - 8} {i - 8} {i + 2} -4") }
     probe_yearly(["0.2", "0.22", "0.24"])
     expect both_forecasts.map(request => listing(request)[1]) == [
@@ -1352,7 +1338,7 @@ const tusk_in_2035 = "tusk 1.500 1.600 expected 2035 earliest 2035"
 
 test "a forecast starts from the chosen year, which may be before the record or after it" {
   with_server(() => {
-    install_usual()
+    install("0 1 2 3", ["tusk 1.5 1.6"])
     report_late_warming()
     expect listing("FORECAST yana since 2022") == ["trend 0.1000 4", tusk_in_2035]
     expect listing("FORECAST yana since 2023") == ["trend 0.1000 3", tusk_in_2035]
@@ -1369,7 +1355,7 @@ test "a forecast starts from the chosen year, which may be before the record or 
 
 test "the probes' forecast starts from the chosen year too" {
   with_server(() => {
-    install_usual()
+    install("0 1 2 3", ["tusk 1.5 1.6"])
     report_late_warming()
     probe_yearly(["0.15", "0.15", "0.15", "0.25", "0.35", "0.45"])
     expect listing("FORECAST yana probes")
@@ -1381,7 +1367,7 @@ test "the probes' forecast starts from the chosen year too" {
 
 test "a probe from before the chosen year isn't a minimum" {
   with_server(() => {
-    install_usual()
+    install("0 1 2 3", ["tusk 1.5 1.6"])
     report_late_warming()
     probe("2021-09-01", "0.9")
     expect listing("FORECAST yana since 2021")
@@ -1392,7 +1378,7 @@ test "a probe from before the chosen year isn't a minimum" {
 
 test "an outage from before the chosen year adds no doubt" {
   with_server(() => {
-    install_usual()
+    install("0 1 2 3", ["tusk 1.5 1.6"])
     for i, top in late_warming {
       if i != 1 { report_year(2020 + i, top, "{top - 10} -12 -12") }
     }
@@ -1409,7 +1395,7 @@ test "an outage from before the chosen year adds no doubt" {
 
 test "an earlier retirement or lift still applies to the years that are kept" {
   with_server(() => {
-    install_usual()
+    install("0 1 2 3", ["tusk 1.5 1.6"])
     report_late_warming()
     expect ask("RETIRE yana 2 2020-01-01 2022-12-31") == "OK 0"
     expect listing("FORECAST yana since 2022")
@@ -1424,7 +1410,7 @@ test "an earlier retirement or lift still applies to the years that are kept" {
 
 test "a trend is heaved just when a year that's kept is, however early the heave was found" {
   with_server(() => {
-    install_yana("0 0.3 1")
+    install("0 0.3 1")
     for (year, lower_wave) in [(2011, 1), (2012, 2)] { report_waves(year, lower_wave) }
     for year in 2013..=2015 { report_summer(year, "2 1 -1") }
     expect listing("FORECAST yana since 2013") == ["trend 0.0000 3 heaved"]
@@ -1437,7 +1423,7 @@ test "a trend is heaved just when a year that's kept is, however early the heave
 
 test "thaw that's remembered from before the chosen year still counts in it" {
   with_server(() => {
-    install_usual()
+    install("0 1 2 3", ["tusk 1.5 1.6"])
     report_year(2020, 2, "-8 1 -12")
     for year in 2021..=2023 { report_year(year, 2, "-8 -0.05 -12") }
     expect listing("FORECAST yana since 2021")
@@ -1451,7 +1437,7 @@ test "thaw that's remembered from before the chosen year still counts in it" {
 
 test "a pocket is followed from the chosen year" {
   with_server(() => {
-    install_marked("0 1 2 3 4 5", ["tusk 2.7 2.8"])
+    install("0 1 2 3 4 5", ["tusk 2.7 2.8"])
     for i, top in late_warming {
       report_year(2020 + i, top, "{top - 10} -12 {top - 10} {top} -4")
     }
@@ -1465,7 +1451,7 @@ test "a pocket is followed from the chosen year" {
 
 test "since comes last, with one year" {
   with_server(() => {
-    install_usual()
+    install("0 1 2 3", ["tusk 1.5 1.6"])
     for ending in ["since soon", "since 10000", "since -1", "since", "probes since soon"] {
       expect ask("FORECAST yana {ending}") == "ERR bad"
     }
@@ -1482,7 +1468,7 @@ test "since comes last, with one year" {
 
 test "a mark that was reached before the chosen year is never given time" {
   with_server(() => {
-    install_usual()
+    install("0 1 2 3", ["tusk 1.5 1.6"])
     way = each("sensors", "probe", "pocket")
     match way {
       "sensors" => report_year(2020, 9, "6 -2 -12")
@@ -1506,7 +1492,7 @@ test "a mark that was reached before the chosen year is never given time" {
 
 test "a reached mark names the first year of all, whichever year is chosen" {
   with_server(() => {
-    install_usual()
+    install("0 1 2 3", ["tusk 1.5 1.6"])
     report_late_warming()
     probe("2021-09-01", "1.55")
     tusk = "tusk 1.500 1.600 reached 2021"
@@ -1521,7 +1507,7 @@ test "a reached mark names the first year of all, whichever year is chosen" {
 
 test "a probe that casts doubt on the kept years doesn't hide that a mark was reached before" {
   with_server(() => {
-    install_usual()
+    install("0 1 2 3", ["tusk 1.5 1.6"])
     report_year(2020, 9, "6 -2 -12")
     for year in 2021..=2023 { report_year(year, 2, "-8 -12 -12") }
     probe("2022-09-01", "0.9")
@@ -1532,7 +1518,7 @@ test "a probe that casts doubt on the kept years doesn't hide that a mark was re
 
 test "a mark that was reached before the chosen year isn't given a pocket's year" {
   with_server(() => {
-    install_marked("0 1 2 3 4", ["tusk 2.1 2.2"])
+    install("0 1 2 3 4", ["tusk 2.1 2.2"])
     for i in 0..3 { report_year(2021 + i, -1, "-4 {i - 8} {i + 2} -4") }
     expect listing("FORECAST yana since 2021")
       == ["trend unknown", "tusk 2.100 2.200 unknown pocket-reaches 2027"]
@@ -1543,7 +1529,7 @@ test "a mark that was reached before the chosen year isn't given a pocket's year
 
 test "a pocket that closed before the chosen year is only dismissed by measuring it again" {
   with_server(() => {
-    install_marked("0 1 2 3 4 5", ["calf 4.9 5", "tusk 2.1 2.2"])
+    install("0 1 2 3 4 5", ["calf 4.9 5", "tusk 2.1 2.2"])
     for i, top in [2, 3, 4, 4, 4, 4] { report_year(2020 + i, 4, "-4 -9 {top - 10} {top} -4") }
     expect listing("FORECAST yana")[1..].all(line => line.contains(" unknown pocket-reaches 20"))
     expect listing("FORECAST yana since 2023")
@@ -1557,7 +1543,7 @@ test "a pocket that closed before the chosen year is only dismissed by measuring
 
 test "a pocket that's gone by the chosen year is left out, unless it was closing on a safe mark" {
   with_server(() => {
-    install_marked("0 1 2 3 4", ["tusk 2.1 2.2"])
+    install("0 1 2 3 4", ["tusk 2.1 2.2"])
     (pocket, tops, expected) = each(
       ([2, 3, 4], [2, 3, 4], "expected 2042 earliest 2042"),
       ([4, 3, 2], [2, 2, 2], "not-approaching"),
@@ -1592,7 +1578,7 @@ fn report_warming_without_top(silent: [Int]) {
 
 test "a mark isn't made safe by lifting the top sensor out of the ground, or by its death" {
   with_server(() => {
-    install_usual()
+    install("0 1 2 3", ["tusk 1.5 1.6"])
     lift = each("0.01", "10", "-")
     report_warming_without_top(if lift == "-" { [2023, 2024, 2025] } else { [] })
     expect ask("LIFT yana 2023 {lift}") == "OK 0"
@@ -1602,7 +1588,7 @@ test "a mark isn't made safe by lifting the top sensor out of the ground, or by 
 
 test "a blind summer after the trend's last exact year adds or-sooner" {
   with_server(() => {
-    install_usual()
+    install("0 1 2 3", ["tusk 1.5 1.6"])
     report_late_warming()
     expect ask("LIFT yana 2025 0.01") == "OK 0"
     expect listing("FORECAST yana")
@@ -1612,7 +1598,7 @@ test "a blind summer after the trend's last exact year adds or-sooner" {
 
 test "a blind summer adds nothing once a later one is exact" {
   with_server(() => {
-    install_usual()
+    install("0 1 2 3", ["tusk 1.5 1.6"])
     report_warming_without_top([2021])
     expect listing("FORECAST yana")
       == ["trend 0.0622 5", "tusk 1.500 1.600 expected 2042 earliest 2041"]
@@ -1621,7 +1607,7 @@ test "a blind summer adds nothing once a later one is exact" {
 
 test "a blind summer with an exact probe adds nothing to the probes' forecast" {
   with_server(() => {
-    install_usual()
+    install("0 1 2 3", ["tusk 1.5 1.6"])
     report_late_warming()
     expect ask("LIFT yana 2023 0.01") == "OK 0"
     probe_yearly(["0.15", "0.15", "0.15", "0.25", "0.35", "0.45"])
@@ -1632,7 +1618,7 @@ test "a blind summer with an exact probe adds nothing to the probes' forecast" {
 
 test "a summer is blind only if it has a reading, and none from the top sensor" {
   with_server(() => {
-    install_usual()
+    install("0 1 2 3", ["tusk 1.5 1.6"])
     for year in 2020..=2022 { report_year(year, 2, "-8 -12 -12") }
     safe = "tusk 1.500 1.600 not-approaching"
     expect report("2023-06-30T23:59:59Z - - - -") == "ACK 1"
@@ -1649,7 +1635,7 @@ test "a summer is blind only if it has a reading, and none from the top sensor" 
 // Sensors go down to 5 m. The one at 4 m is in a pocket, and from the year `first_outage` on it's
 // silent on November 1 to 11.
 fn report_outages(tops: [Str], at_3_m: [Int], at_4_m: [Int], first_outage: Int) {
-  install_marked("0 1 2 3 4 5", ["tusk 2.5 2.6"])
+  install("0 1 2 3 4 5", ["tusk 2.5 2.6"])
   for i, top in tops {
     report_daily(2020 + i, date => {
       is_out = date.year >= first_outage and date.month == 11 and date.day <= 11
@@ -1694,7 +1680,7 @@ test "a pocket that was never watched all summer still gets its year" {
 
 test "a nearer pocket doesn't hide a closing one, whether it freezes or stays" {
   with_server(() => {
-    install_marked("0 1 2 3 4 5 6", ["tusk 2.1 2.2"])
+    install("0 1 2 3 4 5 6", ["tusk 2.1 2.2"])
     later = each(-4, 2)
     for i, at_5_m in [1, 1, 2, 3, 4, 5] {
       report_year(2020 + i, 2, "-8 -8 {if i == 0 { 2 } else { later }} {at_5_m - 10} {at_5_m} -4")
@@ -1708,7 +1694,7 @@ test "a nearer pocket doesn't hide a closing one, whether it freezes or stays" {
 
 test "a sensor's line goes on through a lift" {
   with_server(() => {
-    install_marked("0.5 1 2 3 4 5", ["tusk 2.5 2.6"])
+    install("0.5 1 2 3 4 5", ["tusk 2.5 2.6"])
     for year in 2020..=2022 {
       report_days("{year}-07-01", "{year}-11-30", "2 -8 -8 -9 1 -4")
     }
