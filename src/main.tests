@@ -39,6 +39,9 @@ fn ask(request: Str) -> Text {
   reply
 }
 
+// Returns the lines of a reply after its first.
+fn listing(request: Str) -> List<Text> { ask(request).lines()[1..].map(line => "{line}") }
+
 fn signed(body: Str, key: Str = logger_key) -> Text {
   "{codec.hex(sha256.hmac(key, body).to_send())} {body}"
 }
@@ -64,6 +67,58 @@ fn report(lines: Str, logger: Str = "logger") -> Text {
 fn install(depths: Str, marks: [Str] = [], on: Str = "2010-01-01") {
   expect ask("INSTALL yana {on} 0 {depths}") == "OK 0"
   for mark in marks { expect ask("MARK yana {mark}") == "OK 0" }
+}
+
+// ## Runs of readings
+
+fn days(first: Str, last: Str) -> List<time.Date> {
+  from = time.Date.parse(first) else panic("that's a date")
+  from.through(time.Date.parse(last) else panic("that's a date"))
+}
+
+fn days_of(year: Int) -> List<time.Date> { days("{year}-01-01", "{year}-12-31") }
+
+// Reports one reading on each date, in one batch.
+fn report_on(dates: [time.Date], values_on: fn(time.Date) -> Text, hour: Int = 0) {
+  lines = dates.map(date => "{date}T{hour.zero_pad(2)}:00:00Z {values_on(date)}")
+  expect report(lines.join("\n")) == "ACK {lines.size}"
+}
+
+// Reports the same values on every `step`th day from `first` through `last`.
+fn report_days(first: Str, last: Str, values: Str, step: Size = 1) {
+  report_on(days(first, last).chunks(step).map(chunk => chunk[0]), _ => values)
+}
+
+fn report_winter(year: Int, values: Str) { report_days("{year}-01-01", "{year}-06-30", values, 10) }
+
+fn report_summer(year: Int, values: Str) { report_days("{year}-07-01", "{year}-12-31", values, 10) }
+
+// Returns `warm` in July and August, and `cold` in the other months.
+fn seasonal(date: time.Date, warm: Str, cold: Str = "-10") -> Text {
+  if date.month is 7 | 8 { warm } else { cold }
+}
+
+// Reports every day of a year. The top sensor reads `top` in July and August, and otherwise -10.
+fn report_year(year: Int, top: Int, others: Str) {
+  report_on(days_of(year), date => "{seasonal(date, "{top}")} {others}")
+}
+
+// Reports four readings on each date, which in July and August make a wave that peaks at noon. In
+// the other months every sensor reads -10.
+fn report_waves(dates: [time.Date], off_peak: Str, at_noon: Str) {
+  frozen = off_peak.words().map(_ => "-10").join(" ")
+  for hour in [0, 6, 12, 18] {
+    warm = if hour == 12 { at_noon } else { off_peak }
+    report_on(dates, date => seasonal(date, warm, frozen), hour)
+  }
+}
+
+// Installs a string with sensors at 0, 0.3 and 1 m, and reports Julys that show it to have risen
+// 0.1 m between 2011 and 2012.
+fn install_heaved(marks: [Str] = []) {
+  install("0 0.3 1", marks)
+  report_waves(days("2011-07-10", "2011-07-30"), "2 1 -1", "10 2 -1")
+  report_waves(days("2012-07-10", "2012-07-30"), "2 1 -1", "10 3 -1")
 }
 
 // ## Researchers
@@ -352,14 +407,6 @@ test "a measured lift corrects depths from its year on, and a sensor in the air 
 
 // ## Seasons and years
 
-// Reports the same values on every `step`th day from `first` through `last`.
-fn report_days(first: Str, last: Str, values: Str, step: Size = 1) {
-  from = time.Date.parse(first) else panic("that's a date")
-  dates = from.through(time.Date.parse(last) else panic("that's a date"))
-  lines = dates.chunks(step).map(chunk => "{chunk[0]}T12:00:00Z {values}")
-  expect report(lines.join("\n")) == "ACK {lines.size}"
-}
-
 test "a pause that runs over New Year is listed whole in both years" {
   with_server(() => {
     install("0 1 2")
@@ -381,8 +428,6 @@ test "a pause that runs over New Year is listed whole in both years" {
     expect ask("PAUSES yana 2011") == "OK 0"
   })
 }
-
-fn report_summer(year: Int, values: Str) { report_days("{year}-07-01", "{year}-12-31", values, 10) }
 
 test "a year's thaw counts autumn's deepest thaw, but not a pocket inside the permafrost" {
   with_server(() => {
@@ -413,8 +458,6 @@ test "a year's thaw is a minimum unless its bottom was watched all summer" {
     expect ask("THAW yana").ends_with("2016 1.750\n2017 1.700")
   })
 }
-
-fn report_winter(year: Int, values: Str) { report_days("{year}-01-01", "{year}-06-30", values, 10) }
 
 test "ground that no longer freezes through is noticed, with the last winter in which it did" {
   with_server(() => {
@@ -475,7 +518,7 @@ test "a pocket that was never seen to freeze isn't forgotten after an outage" {
     for year in 2013..=2014 { report_winter(year, "-20 {middle} -1") }
     report_winter(2015, "-20 -0.101 -1")
     report_winter(2016, "-20 {middle} -1")
-    expect ask("WINTERS yana").lines()[1..] == [
+    expect listing("WINTERS yana") == [
       "2012 unfrozen 0.999 1.001 never-seen-frozen",
       "2013 unsure 0.000 2.000",
       "2014 unsure 0.000 2.000",
@@ -492,7 +535,7 @@ test "a pocket's sensor that dies thawed in mid-winter isn't forgotten" {
       each((-1, "2023 unsure 0.000 4.000"), (1, "2023 unfrozen 0.909 3.167 last-froze 2020"))
 
     for i, beside in [-1, 1, -1, last_year] {
-      report_daily(2020 + i, date => {
+      report_on(days_of(2020 + i), date => {
         middle = if i == 0 { "-1" } else if i == 1 and date.month <= 5 { "2" } else { "-" }
         "-10 {beside} {middle} {beside} -5"
       })
@@ -511,10 +554,9 @@ test "a lone sensor that dies thawed in mid-winter leaves doubt until it freezes
   with_server(() => {
     install("0 1 2")
     for year in 2020..=2022 {
-      report_daily(
-        year,
-        date => "-10 {if year == 2020 and date.month <= 5 { "2" } else { "-" }} -2",
-      )
+      report_on(days_of(year), date => {
+        "-10 {if year == 2020 and date.month <= 5 { "2" } else { "-" }} -2"
+      })
     }
 
     expect listing("WINTERS yana") == [2020, 2021, 2022].map(year => "{year} unsure 0.000 2.000")
@@ -588,7 +630,7 @@ test "a pocket didn't last freeze in a winter when its thawed sensor gave no rea
     report_summer(2011, "9 1 1 -1")
     report_winter(2012, "-20 -1 - -1")
     report_winter(2013, "-3 1 1 -1")
-    expect ask("WINTERS yana").lines()[1..]
+    expect listing("WINTERS yana")
       == ["2012 unsure 0.000 3.000", "2013 unfrozen 0.750 2.500 never-seen-frozen"]
   })
 }
@@ -600,7 +642,7 @@ test "a pocket didn't last freeze in a winter when it only stalled near freezing
     report_days("2011-07-01", "2011-11-30", "9 1 -1", 10)  // The logger misses December.
     report_winter(2012, "-20 -0.1 -1")
     report_winter(2013, "-3 1 -1")
-    expect ask("WINTERS yana").lines()[1..] == [
+    expect listing("WINTERS yana") == [
       "2011 frozen-through 0.000 2.000",
       "2012 unsure 0.000 2.000",
       "2013 unfrozen 0.750 1.500 last-froze 2011",
@@ -618,26 +660,15 @@ test "ground that hasn't frozen yet raises no alarm until the winter is over" {
   })
 }
 
-// Reports July's days and nights. The top sensor's wave is 8 °C, and the next one's is given.
-fn report_waves(year: Int, lower_wave: Int) {
-  var lines = List<Text>()
-  for day in 10..=30 {
-    for hour in ["00", "12", "18"] { lines.push("{year}-07-{day}T{hour}:00:00Z 2 1 -1") }
-    lines.push("{year}-07-{day}T06:00:00Z 10 {1 + lower_wave} -1")
-  }
-
-  expect report(lines.join("\n")) == "ACK {lines.size}"
-}
-
 test "heave is detected, and taints the years that follow until the string is measured" {
   with_server(() => {
     install("0 0.3 1")
     for (year, lower_wave) in [(2011, 1), (2012, 1), (2013, 2), (2015, 2)] {
-      report_waves(year, lower_wave)
+      report_waves(days("{year}-07-10", "{year}-07-30"), "2 1 -1", "10 {1 + lower_wave} -1")
     }
 
     report_summer(2014, "9 3 -1")
-    expect ask("HEAVE yana").lines()[1..] == [
+    expect listing("HEAVE yana") == [
       "2011 baseline",
       "2012 steady within 0.075",
       "2013 lifted 0.100",
@@ -667,7 +698,7 @@ test "each marked layer gets a forecast" {
       == "OK 3\ntrend unknown\ncalf 2.500 3.000 unknown\nhair 1.250 1.250 unknown"
 
     for i in 1..=3 { report_summer(2010 + i, "9 {i} {i - 10}") }
-    expect ask("FORECAST yana").lines()[1..] == [
+    expect listing("FORECAST yana") == [
       "trend 0.1000 3",
       "calf 2.500 3.000 expected 2025 earliest 2025",
       "hair 1.250 1.250 reached 2013",
@@ -788,15 +819,6 @@ test "June's thaw under a mark isn't ignored because the sensors above it are de
 
 // ## Pockets that close on a mark
 
-// Reports every day of a year. The top sensor reads -10 outside July and August.
-fn report_year(year: Int, top: Int, others: Str) {
-  report_days("{year}-01-01", "{year}-06-30", "-10 {others}")
-  report_days("{year}-07-01", "{year}-08-31", "{top} {others}")
-  report_days("{year}-09-01", "{year}-12-31", "-10 {others}")
-}
-
-fn listing(request: Str) -> List<Text> { ask(request).lines()[1..].map(line => "{line}") }
-
 test "a pocket that closes on a mark gets a year from three summers, and a warning from fewer" {
   with_server(() => {
     install("0 1 2 3 4", ["calf 3.7 3.8", "tusk 2.1 2.2"])
@@ -872,7 +894,7 @@ test "a new pocket on one side adds or-sooner, though the other side's year is l
     years = "tusk 2.700 2.800 expected 2045 earliest 2045"
     expect listing("FORECAST yana")[1] == "{years} pocket-reaches 2137"
 
-    expect report("2022-08-01T00:00:00Z - - 1 - - -") == "ACK 1"
+    expect report("2022-08-01T12:00:00Z - - 1 - - -") == "ACK 1"
     expect listing("FORECAST yana")[1] == "{years} or-sooner pocket-reaches 2137"
   })
 }
@@ -925,8 +947,7 @@ test "only a depth between a dead sensor's neighbors is rough, and only a trend 
 
 test "rough comes before heaved" {
   with_server(() => {
-    install("0 0.3 1")
-    for (year, lower_wave) in [(2011, 1), (2012, 2)] { report_waves(year, lower_wave) }
+    install_heaved()
     for year in 2013..=2014 { report_summer(year, "1 - -1") }
     expect listing("FORECAST yana") == ["trend unknown heaved"]
 
@@ -938,20 +959,6 @@ test "rough comes before heaved" {
 
 // ## The limits of heave
 
-// Reports four readings on every day of a year. Every sensor reads -10 outside July and August. In
-// them the upper two read 2, except at noon, when the top one reads 10.
-fn report_noons(year: time.Year, second_at_noon: Int, deeper: Str = "-4 -8") {
-  dates = time.Date { year, month: 1, day: 1 }.through(time.Date { year, month: 12, day: 31 })
-  for hour in ["00", "06", "12", "18"] {
-    warm = if hour == "12" { "10 {second_at_noon} {deeper}" } else { "2 2 {deeper}" }
-    lines = dates.map(date => {
-      "{date}T{hour}:00:00Z {if date.month is 7 | 8 { warm } else { "-10 -10 -10 -10" }}"
-    })
-
-    expect report(lines.join("\n")) == "ACK {lines.size}"
-  }
-}
-
 test "HEAVE says how large a lift could go unseen, and when one is only a minimum" {
   with_server(() => {
     (upper_two, expected) = each(
@@ -960,7 +967,10 @@ test "HEAVE says how large a lift could go unseen, and when one is only a minimu
     )
 
     install("{upper_two} 1 2")
-    for i, at_noon in [4, 4, 6, 10] { report_noons(2020 + i, at_noon) }
+    for i, at_noon in [4, 4, 6, 10] {
+      report_waves(days_of(2020 + i), "2 2 -4 -8", "10 {at_noon} -4 -8")
+    }
+
     expect listing("HEAVE yana") == ["2020 baseline", expected[0], expected[1], expected[2]]
   })
 }
@@ -968,8 +978,8 @@ test "HEAVE says how large a lift could go unseen, and when one is only a minimu
 test "a heaved year still reaches a mark and counts in the trend, which warns of it after a LIFT" {
   with_server(() => {
     install("0 0.2 1 2", ["tusk 1.2 1.3"])
-    for year in 2020..=2022 { report_noons(year, 4) }
-    report_noons(2023, 6, deeper: "4 -4")
+    for year in 2020..=2022 { report_waves(days_of(year), "2 2 -4 -8", "10 4 -4 -8") }
+    report_waves(days_of(2023), "2 2 4 -4", "10 6 4 -4")
     expect ask("LIFT yana 2024 0.1") == "OK 0"
     expect report("2024-01-01T00:00:00Z -10 -10 -10 -10") == "ACK 1"
     expect listing("FORECAST yana") == ["trend 0.2700 4 heaved", "tusk 1.200 1.300 reached 2023"]
@@ -1079,10 +1089,8 @@ test "probes settle the years in which the logger missed the end of December" {
   with_server(() => {
     install("0 1 2 3", ["tusk 1.5 1.6"])
     for i in 0..3 {
-      others = "{i - 8} -12 -12"
-      report_days("{2020 + i}-01-01", "{2020 + i}-06-30", "-10 {others}")
-      report_days("{2020 + i}-07-01", "{2020 + i}-08-31", "{i + 2} {others}")
-      report_days("{2020 + i}-09-01", "{2020 + i}-12-15", "-10 {others}")
+      dates = days("{2020 + i}-01-01", "{2020 + i}-12-15")
+      report_on(dates, date => "{seasonal(date, "{i + 2}")} {i - 8} -12 -12")
     }
 
     probe_yearly(["0.15", "0.31", "0.35"])
@@ -1129,18 +1137,11 @@ test "a probe is a minimum if it's out of season, below the sensors or without t
   })
 }
 
-// Reports a year like 2022, except that the sensor at 1 m thaws in July and August.
-fn report_deep_year(year: Int) {
-  report_days("{year}-01-01", "{year}-06-30", "-10 -6 -12 -12")
-  report_days("{year}-07-01", "{year}-08-31", "4 4 -12 -12")
-  report_days("{year}-09-01", "{year}-12-31", "-10 -6 -12 -12")
-}
-
 test "a probe that stops short of a thawed sensor is a minimum, by the sensor's lifted depth" {
   with_server(() => {
     install("0 1 2 3", ["tusk 1.5 1.6"])
     for i in 0..2 { report_year(2020 + i, i + 2, "{i - 8} -12 -12") }
-    report_deep_year(2022)
+    report_on(days_of(2022), date => "{seasonal(date, "4 4", "-10 -6")} -12 -12")
     probe("2022-09-01", "0.95")
     expect listing("THAW yana")[2..] == ["2022 1.250 probed >=0.950"]
     expect ask("LIFT yana 2022 0.1") == "OK 0"
@@ -1174,8 +1175,7 @@ test "a probe is judged without retired sensors or pockets" {
 
 test "probed comes before heaved, and the other reports take no notice of probes" {
   with_server(() => {
-    install("0 0.3 1")
-    for (year, lower_wave) in [(2011, 1), (2012, 2)] { report_waves(year, lower_wave) }
+    install_heaved()
     report_winter(2013, "-9 -9 -9")
     report_summer(2014, "1 - -1")
     others = ["LAYERS yana", "WINTERS yana", "PAUSES yana 2014", "HEAVE yana"]
@@ -1282,7 +1282,7 @@ test "in a year with no exact probe, the last thawed sensor is a minimum for the
   with_server(() => {
     install("0 1 2 3", ["tusk 1.5 1.6"])
     report_usual_years()
-    report_deep_year(2023)
+    report_on(days_of(2023), date => "{seasonal(date, "4 4", "-10 -6")} -12 -12")
     probe_yearly(["0.15", "0.25", "0.35"])
     probe("2023-09-01", each("-", "0.45"))  // The rod wasn't used, or it hit a stone.
     expect listing("FORECAST yana probes")
@@ -1296,8 +1296,7 @@ test "in a year with no exact probe, the last thawed sensor is a minimum for the
 
 test "the probes' trend is never rough or heaved, but a dead sensor's gap still warns" {
   with_server(() => {
-    install("0 0.3 1", ["calf 0.9 0.95", "tusk 1.5 1.6"])
-    for (year, lower_wave) in [(2011, 1), (2012, 2)] { report_waves(year, lower_wave) }
+    install_heaved(["calf 0.9 0.95", "tusk 1.5 1.6"])
     for i in 0..3 {
       report_summer(2013 + i, "1 - -1")
       probe("{2013 + i}-09-01", "0.{i + 2}")
@@ -1383,11 +1382,11 @@ test "an outage from before the chosen year adds no doubt" {
       if i != 1 { report_year(2020 + i, top, "{top - 10} -12 -12") }
     }
 
-    report_days("2021-01-01", "2021-06-30", "-10 -8 -12 -12")
-    report_days("2021-07-01", "2021-07-31", "2 -8 -12 -12")
-    report_days("2021-08-01", "2021-08-12", "2 - -12 -12")
-    report_days("2021-08-13", "2021-08-31", "2 -8 -12 -12")
-    report_days("2021-09-01", "2021-12-31", "-10 -8 -12 -12")
+    report_on(days_of(2021), date => {
+      second = if date.month == 8 and date.day <= 12 { "-" } else { "-8" }
+      "{seasonal(date, "2")} {second} -12 -12"
+    })
+
     expect listing("FORECAST yana since 2021") == ["trend 0.1000 4", "{tusk_in_2035} or-sooner"]
     expect listing("FORECAST yana since 2022") == ["trend 0.1000 4", tusk_in_2035]
   })
@@ -1410,8 +1409,7 @@ test "an earlier retirement or lift still applies to the years that are kept" {
 
 test "a trend is heaved just when a year that's kept is, however early the heave was found" {
   with_server(() => {
-    install("0 0.3 1")
-    for (year, lower_wave) in [(2011, 1), (2012, 2)] { report_waves(year, lower_wave) }
+    install_heaved()
     for year in 2013..=2015 { report_summer(year, "2 1 -1") }
     expect listing("FORECAST yana since 2013") == ["trend 0.0000 3 heaved"]
 
@@ -1558,18 +1556,12 @@ test "a pocket that's gone by the chosen year is left out, unless it was closing
 
 // ## Summers that nothing measured
 
-fn report_daily(year: time.Year, values_on: fn(time.Date) -> Text) {
-  dates = time.Date { year, month: 1, day: 1 }.through(time.Date { year, month: 12, day: 31 })
-  lines = dates.map(date => "{date}T00:00:00Z {values_on(date)}")
-  expect report(lines.join("\n")) == "ACK {lines.size}"
-}
-
 // As `report_late_warming`, but the top sensor gives nothing in the `silent` years.
 fn report_warming_without_top(silent: [Int]) {
   for i, top in late_warming {
     others = "{top - 10} -12 -12"
     if silent.has(2020 + i) {
-      report_daily(2020 + i, _ => "- {others}")
+      report_on(days_of(2020 + i), _ => "- {others}")
     } else {
       report_year(2020 + i, top, others)
     }
@@ -1637,10 +1629,10 @@ test "a summer is blind only if it has a reading, and none from the top sensor" 
 fn report_outages(tops: [Str], at_3_m: [Int], at_4_m: [Int], first_outage: Int) {
   install("0 1 2 3 4 5", ["tusk 2.5 2.6"])
   for i, top in tops {
-    report_daily(2020 + i, date => {
+    report_on(days_of(2020 + i), date => {
       is_out = date.year >= first_outage and date.month == 11 and date.day <= 11
       pocket = if is_out { "-" } else { "{at_4_m[i]}" }
-      "{if 7 <= date.month <= 8 { top } else { "-10" }} -8 -8 {at_3_m[i]} {pocket} -4"
+      "{seasonal(date, top)} -8 -8 {at_3_m[i]} {pocket} -4"
     })
   }
 }
@@ -1710,7 +1702,7 @@ test "a sensor's line that closed before the chosen year stands until a kept sum
     expect listing("FORECAST yana since 2023") == ["trend 0.0000 3", "tusk 2.500 2.600 unknown"]
 
     for year in 2023..=2025 {
-      report_days("{year}-11-05", "{year}-11-05", "-10 -8 -8 -7 3 -4")
+      expect report("{year}-11-05T12:00:00Z -10 -8 -8 -7 3 -4") == "ACK 1"
     }
 
     expect listing("FORECAST yana since 2023")[1] == "tusk 2.500 2.600 not-approaching"
