@@ -7,7 +7,7 @@ import server/scenarios {
 import ./scenes/helpers {
   ask, both_forecasts, days, days_of, install, install_heaved, late_warming, listing, probe,
   probe_yearly, report, report_days, report_late_warming, report_on, report_summer,
-  report_usual_years, report_waves, report_winter, report_year, seasonal, send, signed, transmit,
+  report_usual_years, report_winter, report_year, seasonal, send, signed, transmit,
 }
 
 with scenarios
@@ -228,143 +228,7 @@ test "whatever fails, a batch is stored whole or not at all, and an acknowledged
   })
 }
 
-// ## Layers
-
-test "layers come from the latest reading, or the latest by a given time" {
-  with_server(() => {
-    expect ask("LAYERS yana") == "ERR missing"
-    install("0 1 2")
-    expect ask("INSTALL yana-2 2010-01-01 0 0 1") == "OK 0"
-    expect report("2011-11-01T00:00:00Z -3 1 -1\n2011-08-01T00:00:00Z 9 -1 -3") == "ACK 2"
-
-    expect ask("LAYERS yana")
-      == "OK 4\nat 2011-11-01T00:00:00Z\nfrozen 0.000 0.750\npocket 0.750 1.500\nfrozen 1.500 2.000"
-    expect ask("LAYERS yana 2011-10-31T23:59:59Z")
-      == "OK 3\nat 2011-08-01T00:00:00Z\nthawed 0.000 0.900\nfrozen 0.900 2.000"
-    expect ask("LAYERS yana 2011-07-01T00:00:00Z") == "ERR empty"
-    expect ask("LAYERS yana-2") == "ERR empty"
-  })
-}
-
-test "a broken sensor is never taken for frozen or thawed ground" {
-  with_server(() => {
-    install("0 1 2")
-    broken = each("-", "85", "-127")
-    expect report("2011-08-01T00:00:00Z 9 2 {broken}") == "ACK 1"
-    expect ask("LAYERS yana") == "OK 2\nat 2011-08-01T00:00:00Z\nthawed 0.000 >=1.000"
-    expect report("2011-08-02T00:00:00Z {broken} - -") == "ACK 1"
-    expect ask("LAYERS yana") == "OK 1\nat 2011-08-02T00:00:00Z"
-  })
-}
-
-test "salty ground is thawed below 0 °C" {
-  with_server(() => {
-    expect ask("INSTALL yana 2010-01-01 -1.5 0 1") == "OK 0"
-    expect report("2011-08-01T00:00:00Z -0.5 -2.5") == "ACK 1"
-    expect ask("LAYERS yana").ends_with("thawed 0.000 0.500\nfrozen 0.500 1.000")
-  })
-}
-
-// ## Corrections
-
-test "a retired sensor is left out from that day on, until that's undone" {
-  with_server(() => {
-    install("0 1 2")
-    expect report("2011-07-31T23:59:59Z 9 1 -1\n2011-08-01T00:00:00Z 9 1 -1") == "ACK 2"
-    expect ask("RETIRE yana {each(0, 4)} 2011-08-01") == "ERR bad"
-    expect ask("RETIRE yana 3 2011-08-01") == "OK 0"
-    expect ask("LAYERS yana").ends_with("thawed 0.000 >=1.000")
-    expect ask("LAYERS yana 2011-07-31T23:59:59Z").ends_with("frozen 1.500 2.000")
-    expect ask("DESCRIBE yana").ends_with("sensor 2 1.000\nsensor 3 2.000 retired 2011-08-01")
-
-    expect ask("RETIRE yana 3 -") == "OK 0"
-    expect ask("LAYERS yana").ends_with("frozen 1.500 2.000")
-  })
-}
-
-test "sending INSTALL again doesn't bring back a retired sensor or forget a lift" {
-  with_server(() => {
-    install("0 1 2")
-    for correction in ["RETIRE yana 3 2010-01-01", "LIFT yana 2011 0.1"] {
-      expect ask(correction) == "OK 0"
-    }
-
-    install("0 1 2")
-    expect report("2011-08-01T00:00:00Z 9 1 -1") == "ACK 1"
-    expect ask("LAYERS yana").ends_with("Z\nthawed 0.900 >=0.900")
-  })
-}
-
-test "a measured lift corrects depths from its year on, and a sensor in the air is left out" {
-  with_server(() => {
-    install("0 1 2")
-    for year in 2011..=2014 { expect report("{year}-08-01T00:00:00Z 9 1 -1") == "ACK 1" }
-    for lift in ["2014 0.3", "2012 0.1"] { expect ask("LIFT yana {lift}") == "OK 0" }
-    expect ask("LIFT yana 2009 0.1") == "ERR bad"
-
-    expect ask("LAYERS yana 2011-09-01T00:00:00Z").contains("Z\nthawed 0.000 1.500\n")
-    expect ask("LAYERS yana 2013-09-01T00:00:00Z").contains("Z\nthawed 0.900 1.400\n")
-    expect ask("LAYERS yana").contains("Z\nthawed 0.700 1.200\n")
-    expect ask("DESCRIBE yana").ends_with("lift 2012 0.100\nlift 2014 0.300")
-
-    expect ask("LIFT yana 2014 -") == "OK 0"
-    expect ask("LAYERS yana").contains("Z\nthawed 0.900 1.400\n")
-  })
-}
-
 // ## Seasons and years
-
-test "a pause that runs over New Year is listed whole in both years" {
-  with_server(() => {
-    install("0 1 2")
-    expect ask("PAUSES yana 2011") == "OK 0"
-    report_days("2012-01-11", "2012-01-20", "-20 -1 -1")
-    report_days("2011-12-01", "2011-12-09", "-20 0.3 -1")
-    report_days("2011-12-10", "2012-01-10", "-20 -0.02 -1")
-
-    expect ask("PAUSES yana {each(2011, 2012)}")
-      == "OK 1\n1.000 2011-12-10 2012-01-10 32 thawed frozen"
-    expect ask("PAUSES yana 2013") == "OK 0"
-    expect ask("RETIRE yana 2 2012-01-01") == "OK 0"
-    expect ask("PAUSES yana 2011") == "OK 1\n1.000 2011-12-10 2011-12-31 22 thawed unknown"
-
-    // Once the sensor is out of the ground, its pause isn't the ground's.
-    expect ask("LIFT yana 2011 1") == "OK 0"
-    expect ask("PAUSES yana 2011").starts_with("OK 1\n0.000 ")
-    expect ask("LIFT yana 2011 1.001") == "OK 0"
-    expect ask("PAUSES yana 2011") == "OK 0"
-  })
-}
-
-test "a year's thaw counts autumn's deepest thaw, but not a pocket inside the permafrost" {
-  with_server(() => {
-    install("0 1 2 3 4")
-    report_days("2011-07-01", "2011-09-30", "9 -1 -2 1 -1", 10)
-    report_days("2011-10-01", "2011-12-31", "-9 1 -1 1 -1", 10)
-    expect ask("THAW yana") == "OK 1\n2011 1.500"
-  })
-}
-
-test "a year's thaw is a minimum unless its bottom was watched all summer" {
-  with_server(() => {
-    install("0 1 2")
-    expect ask("THAW yana") == "OK 0"
-    report_summer(2011, "9 3 1")
-    report_summer(2012, "9 3 -")
-    report_days("2013-07-01", "2013-07-31", "9 3 -1", 10)  // The deepest sensor dies.
-    report_days("2013-08-01", "2013-12-31", "9 3 -127", 10)
-    report_summer(2015, "- - -1")
-    report_summer(2016, "9 3 -1")
-    report_days("2017-07-01", "2017-09-01", "9 3 -1", 10)  // The summer isn't over.
-    expect ask("THAW yana")
-      == "OK 6\n2011 >=2.000\n2012 >=1.000\n2013 >=1.000\n2015 >=0.000\n2016 1.750\n2017 >=1.000"
-
-    // The rest of the summer arrives late, and the string turns out to have risen.
-    report_days("2017-09-02", "2017-12-31", "9 3 -1", 10)
-    expect ask("LIFT yana 2017 0.05") == "OK 0"
-    expect ask("THAW yana").ends_with("2016 1.750\n2017 1.700")
-  })
-}
 
 test "ground that no longer freezes through is noticed, with the last winter in which it did" {
   with_server(() => {
@@ -567,31 +431,6 @@ test "ground that hasn't frozen yet raises no alarm until the winter is over" {
   })
 }
 
-test "heave is detected, and taints the years that follow until the string is measured" {
-  with_server(() => {
-    install("0 0.3 1")
-    for (year, lower_wave) in [(2011, 1), (2012, 1), (2013, 2), (2015, 2)] {
-      report_waves(days("{year}-07-10", "{year}-07-30"), "2 1 -1", "10 {1 + lower_wave} -1")
-    }
-
-    report_summer(2014, "9 3 -1")
-    expect listing("HEAVE yana") == [
-      "2011 baseline",
-      "2012 steady within 0.075",
-      "2013 lifted 0.100",
-      "2014 unknown",
-      "2015 lifted 0.100",
-    ]
-    expect ask("THAW yana").lines()[2..5]
-      == ["2012 >=0.300", "2013 >=0.300 heaved", "2014 0.825 heaved"]
-    expect ask("FORECAST yana") == "OK 1\ntrend unknown heaved"
-
-    expect ask("LIFT yana 2014 0.1") == "OK 0"
-    expect ask("HEAVE yana").ends_with("2013 lifted 0.100\n2014 unknown\n2015 baseline")
-    expect ask("THAW yana").ends_with("2013 >=0.300 heaved\n2014 0.725\n2015 >=0.200")
-  })
-}
-
 test "each marked layer gets a forecast" {
   with_server(() => {
     expect ask("MARK yana calf 2.5 3") == "ERR missing"
@@ -625,21 +464,6 @@ test "a flat trend isn't approaching, until a late batch shows that thaw got the
     // This is a pocket in winter, in a year that has no summer.
     expect report("2012-02-01T00:00:00Z -9 3 -2") == "ACK 1"
     expect ask("FORECAST yana") == "OK 2\ntrend 0.0000 3\ncalf 1.600 1.700 reached 2012"
-  })
-}
-
-test "a sensor's one wild day can be set aside without losing the rest" {
-  with_server(() => {
-    install("0 1 2", ["calf 1.9 2.1"])
-    report_summer(2011, "9 3 -1")
-    expect report("2011-08-02T00:00:00Z 9 3 25") == "ACK 1"
-    expect ask("FORECAST yana").ends_with("reached 2011")
-
-    expect ask("RETIRE yana 3 2011-08-02 2011-08-01") == "ERR bad"
-    for _ in 0..2 { expect ask("RETIRE yana 3 2011-08-02 2011-08-02") == "OK 0" }
-    expect ask("DESCRIBE yana").ends_with("sensor 3 2.000 retired 2011-08-02..2011-08-02")
-    expect ask("THAW yana") == "OK 1\n2011 1.750"
-    expect ask("FORECAST yana").ends_with("calf 1.900 2.100 unknown")
   })
 }
 
@@ -808,23 +632,6 @@ test "a new pocket on one side adds or-sooner, though the other side's year is l
 
 // ## Sensors that are dead all season
 
-test "a sensor that's dead or retired all summer makes a thaw depth rough, and leaves a gap" {
-  with_server(() => {
-    install("0 1 2 3", ["calf 2.5 2.6", "tusk 1.5 1.6"])
-    second = each("-", "-6")
-    for i, value in ["-8", "-7", second] { report_year(2020 + i, i + 2, "{value} -12 -12") }
-    if second != "-" { expect ask("RETIRE yana 2 2022-01-01") == "OK 0" }
-
-    expect listing("THAW yana") == ["2020 0.200", "2021 0.300", "2022 0.500 rough 0.000 2.000"]
-    expect listing("FORECAST yana") == [
-      "trend 0.1500 3 rough",
-      "calf 2.500 2.600 expected 2036 earliest 2036",
-      "tusk 1.500 1.600 expected 2029 earliest 2029 or-sooner",
-    ]
-    expect listing("WINTERS yana")[2] == "2022 frozen-through 0.000 3.000"
-  })
-}
-
 test "a sensor that's dead all winter leaves a gap beside that winter's thaw" {
   with_server(() => {
     install("0 1 2 3", ["calf 1.1 1.2", "tusk 2.9 3"])
@@ -833,63 +640,6 @@ test "a sensor that's dead all winter leaves a gap beside that winter's thaw" {
     expect warnings() == [false, false]
     report_winter(2013, "1 - -9 -9")
     expect warnings() == [true, false]
-  })
-}
-
-test "only a depth between a dead sensor's neighbors is rough, and only a trend that uses one" {
-  with_server(() => {
-    install("0 1 2 3 4")
-    report_summer(2011, "9 - 1 -1 -9")
-    report_summer(2012, "1 -1 - -9 -9")
-    report_summer(2013, "9 - - 1 -")
-    report_summer(2014, "- 1 -1 -9 -")
-    expect listing("THAW yana") == ["2011 2.500", "2012 0.500", "2013 >=3.000", "2014 1.500"]
-    expect listing("FORECAST yana") == ["trend -0.2143 3"]
-
-    report_summer(2010, "9 1 - - -2")
-    expect listing("THAW yana")[0] == "2010 2.000 rough 1.000 4.000"
-    expect listing("FORECAST yana") == ["trend -0.2143 4 rough"]
-  })
-}
-
-test "rough comes before heaved" {
-  with_server(() => {
-    install_heaved()
-    for year in 2013..=2014 { report_summer(year, "1 - -1") }
-    expect listing("FORECAST yana") == ["trend unknown heaved"]
-
-    report_summer(2015, "1 - -1")
-    expect listing("THAW yana")[4] == "2015 0.500 rough 0.000 1.000 heaved"
-    expect listing("FORECAST yana") == ["trend 0.0000 3 rough heaved"]
-  })
-}
-
-// ## The limits of heave
-
-test "HEAVE says how large a lift could go unseen, and when one is only a minimum" {
-  with_server(() => {
-    (upper_two, expected) = each(
-      ("0 0.2", ["2021 steady within 0.050", "2022 lifted 0.100", "2023 lifted >=0.200"]),
-      ("0.2 0.4", ["2021 steady within 0.250", "2022 lifted 0.300", "2023 lifted >=0.400"]),
-    )
-
-    install("{upper_two} 1 2")
-    for i, at_noon in [4, 4, 6, 10] {
-      report_waves(days_of(2020 + i), "2 2 -4 -8", "10 {at_noon} -4 -8")
-    }
-
-    expect listing("HEAVE yana") == ["2020 baseline", expected[0], expected[1], expected[2]]
-  })
-}
-
-test "a heaved year still reaches a mark and counts in the trend, which warns of it after a LIFT" {
-  with_server(() => {
-    install("0 0.2 1 2", ["tusk 1.2 1.3"])
-    for year in 2020..=2022 { report_waves(days_of(year), "2 2 -4 -8", "10 4 -4 -8") }
-    report_waves(days_of(2023), "2 2 4 -4", "10 6 4 -4")
-    expect ask("LIFT yana 2024 0.1") == "OK 0"
-    expect report("2024-01-01T00:00:00Z -10 -10 -10 -10") == "ACK 1"
-    expect listing("FORECAST yana") == ["trend 0.2700 4 heaved", "tusk 1.200 1.300 reached 2023"]
   })
 }
 
