@@ -131,6 +131,17 @@ test "a batch is acknowledged each time that it comes, and stored once" {
   })
 }
 
+test "a batch's id is in lower case whatever its signature's is, and a batch may be empty" {
+  with_server(() => {
+    install("0 1", on: "2020-01-01")
+    for (body, added) in [("BATCH yana\n2020-07-01T00:00:00Z 1 -1", 1), ("BATCH yana", 0)] {
+      signature = signed(body)[..64]
+      expect transmit("logger", "{signature.upper_ascii()} {body}")
+        == signed("ACK {signature[..16].lower_ascii()} {added}\n")
+    }
+  })
+}
+
 test "a batch with one wrong line stores nothing" {
   with_server(() => {
     expect report(two_readings) == "ERR missing 1"

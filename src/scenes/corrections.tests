@@ -1,7 +1,7 @@
 // RETIRE and LIFT: how a researcher corrects a string.
 import server/scenarios
 import ../main { with_server }
-import ./helpers { ask, install, report, report_summer }
+import ./helpers { ask, install, listing, report, report_summer }
 
 with scenarios
 
@@ -62,5 +62,36 @@ test "a measured lift corrects depths from its year on, and a sensor in the air 
 
     expect ask("LIFT yana 2014 -") == "OK 0"
     expect ask("LAYERS yana").contains("Z\nthawed 0.900 1.400\n")
+  })
+}
+
+fn install_with_retirements() {
+  install("0 1", on: "2020-01-01")
+  for retirement in ["1 2020-02-01 2020-02-02", "1 2020-03-01", "2 2020-04-01"] {
+    expect ask("RETIRE yana {retirement}") == "OK 0"
+  }
+}
+
+test "undoing a sensor's retirements undoes all of them, and no other sensor's" {
+  with_server(() => {
+    install_with_retirements()
+    expect listing("DESCRIBE yana")[2]
+      == "sensor 1 0.000 retired 2020-02-01..2020-02-02 retired 2020-03-01"
+    expect ask("RETIRE yana 1 -") == "OK 0"
+    expect listing("DESCRIBE yana")[2..] == ["sensor 1 0.000", "sensor 2 1.000 retired 2020-04-01"]
+  })
+}
+
+test "an INSTALL that describes a string differently drops its corrections, and keeps its marks" {
+  with_server(() => {
+    install_with_retirements()
+    for request in ["RETIRE yana 1 -", "LIFT yana 2021 0.1", "MARK yana tusk 1.5 1.6"] {
+      expect ask(request) == "OK 0"
+    }
+
+    install("0 2", on: "2020-01-01")
+    expect listing("DESCRIBE yana")
+      == ["installed 2020-01-01", "freezes 0.000", "sensor 1 0.000", "sensor 2 2.000"]
+    expect listing("FORECAST yana") == ["trend unknown", "tusk 1.500 1.600 unknown"]
   })
 }

@@ -164,6 +164,15 @@ test "a nearer pocket doesn't hide a closing one, whether it freezes or stays" {
   })
 }
 
+test "a sensor's line counts a summer in which its pocket's bottom is only a minimum" {
+  with_server(() => {
+    install("0 1 2 3 4", ["tusk 6.5 6.6"], on: "2020-01-01")
+    for i, deepest in ["- -", "1 -", "1 1"] { report_year(2020 + i, 2, "-8 1 {deepest}") }
+    expect listing("FORECAST yana")
+      == ["trend 0.0000 3", "tusk 6.500 6.600 unknown pocket-reaches 2025"]
+  })
+}
+
 test "a sensor's line goes on through a lift" {
   with_server(() => {
     install("0.5 1 2 3 4 5", ["tusk 2.5 2.6"])

@@ -30,6 +30,23 @@ test "heave is detected, and taints the years that follow until the string is me
   })
 }
 
+test "repeating the last lift clears a false alarm" {
+  with_server(() => {
+    install("0 0.2 1", on: "2020-01-01")
+    for i, at_noon in [4, 6] {
+      report_waves(days_of(2020 + i), "2 2 -4", "10 {at_noon} -4", cold: "-10 -10 -4")
+    }
+
+    expect ask("LIFT yana 2020 0") == "OK 0"
+    expect listing("HEAVE yana") == ["2020 baseline", "2021 lifted 0.100"]
+    expect listing("THAW yana") == ["2020 0.600", "2021 0.680 heaved"]
+
+    expect ask("LIFT yana 2021 0") == "OK 0"
+    expect listing("HEAVE yana") == ["2020 baseline", "2021 baseline"]
+    expect listing("THAW yana") == ["2020 0.600", "2021 0.680"]
+  })
+}
+
 test "HEAVE says how large a lift could go unseen, and when one is only a minimum" {
   with_server(() => {
     (upper_two, expected) = each(

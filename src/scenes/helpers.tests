@@ -100,12 +100,12 @@ pub fn report_year(year: Int, top: Int, others: Str) {
 }
 
 // Reports four readings on each date, which in July and August make a wave that peaks at noon. In
-// the other months every sensor reads -10.
-pub fn report_waves(dates: [time.Date], off_peak: Str, at_noon: Str) {
+// the other months the sensors read `cold`, or else all read -10.
+pub fn report_waves(dates: [time.Date], off_peak: Str, at_noon: Str, cold: Str? = none) {
   frozen = off_peak.words().map(_ => "-10").join(" ")
   for hour in [0, 6, 12, 18] {
     warm = if hour == 12 { at_noon } else { off_peak }
-    report_on(dates, date => seasonal(date, warm, frozen), hour)
+    report_on(dates, date => seasonal(date, warm, cold else frozen), hour)
   }
 }
 

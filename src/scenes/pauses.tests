@@ -26,3 +26,13 @@ test "a pause that runs over New Year is listed whole in both years" {
     expect ask("PAUSES yana 2011") == "OK 0"
   })
 }
+
+test "salty ground pauses near its own freezing point" {
+  with_server(() => {
+    expect ask("INSTALL yana 2020-01-01 -1.5 0 1") == "OK 0"
+    report_days("2020-10-01", "2020-10-01", "0 -1")
+    report_days("2020-10-02", "2020-10-08", "0 -1.45")
+    report_days("2020-10-09", "2020-10-09", "0 -2")
+    expect ask("PAUSES yana 2020") == "OK 1\n1.000 2020-10-02 2020-10-08 7 thawed frozen"
+  })
+}

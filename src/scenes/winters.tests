@@ -150,6 +150,17 @@ test "a lone sensor that dies thawed in mid-winter leaves doubt until it freezes
   })
 }
 
+test "a thawed sensor that's lifted out counts as thawed again once it's put back" {
+  with_server(() => {
+    install("0 1 2", on: "2020-01-01")
+    report_days("2020-01-01", "2020-05-31", "-10 2 -2")
+    report_days("2020-06-01", "2022-12-31", "-10 - -2")
+    for lift in ["2021 1.5", "2022 0"] { expect ask("LIFT yana {lift}") == "OK 0" }
+    expect listing("WINTERS yana")
+      == ["2020 unsure 0.000 2.000", "2021 frozen-through 0.500 0.500", "2022 unsure 0.000 2.000"]
+  })
+}
+
 // ## When a pocket last froze
 
 test "a pocket didn't last freeze in a winter when one of its sensors stayed thawed" {
