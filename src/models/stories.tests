@@ -2,11 +2,8 @@
 // readings, so it checks the code between the proved functions: parsing, finding the stored days,
 // carrying the memory from year to year, and writing the lines.
 import time
-import ./batches
-import ./commands
-import ./protocol
-import ./queries
-import ./state { State }
+import ../state { State }
+import ./helpers { ask, decimal, looks_no_safer, looks_safe, outlooks_in, send_batch, summer_dates }
 
 // ## What happens
 
@@ -63,8 +60,6 @@ fn Story.readings(self) -> List<(Moment, [Level; 4])> {
 }
 
 // ## The model
-
-pub fn decimal(thousandths: Int) -> Text { (F64(thousandths) / 1_000.0).to_fixed(3) }
 
 fn Story.depth(self, sensor: Int, year: Int) -> Int {
   latest = @lifts.filter(lift => lift.year <= year).sorted_by(lift => lift.year).last()?.height
@@ -274,16 +269,6 @@ fn by_year(lines_of: fn(Int) -> List<Text>) -> List<Text> {
 
 // ## The server
 
-pub fn ask(edit state: State, request: Str) -> List<Text> {
-  match protocol.parse(request) {
-    :query(query) => queries.run(state, query)
-    :command(command) => {
-      commands.run(edit state, command, day(9_000).start_of_day())
-      []
-    }
-  }
-}
-
 // The readings arrive newest first, and then all over again. A neighbor's mustn't get mixed in.
 fn Story.play(self) -> State {
   var state = State()
@@ -301,7 +286,7 @@ fn Story.play(self) -> State {
       ["2012-01-01T00:00:00Z 9 9 9 9"]
     }
 
-    _ = state.add_batch(batches.parse("BATCH {name}\n{sent.join("\n")}"), day(9_000).start_of_day())
+    send_batch(edit state, sent, name)
   }
 
   for lift in @lifts {
@@ -329,12 +314,6 @@ test "layers, thaw depths and winters are those of a plain model" (story: Story)
   }
 }
 
-// Returns just enough days for a sensor to be watched all summer.
-pub fn summer_dates(year: time.Year) -> List<time.Date> {
-  summer = time.Date { year, month: 7, day: 1 }.through(time.Date { year, month: 12, day: 31 })
-  summer.chunks(11).map(dates => dates[0])
-}
-
 // Says whether a reading lacks a sensor that the rest of its day or its season speaks for.
 fn Model.has_brief_gap(self, at: Moment) -> Bool {
   date = time.date(at)
@@ -351,7 +330,7 @@ fn Story.play_with_marks(self) -> State {
   var state = @play()
   for year in 2021..=2023 {
     lines = summer_dates(year).map(date => "{date}T00:00:00Z 1 -9 -9 -9")
-    _ = state.add_batch(batches.parse("BATCH yana\n{lines.join("\n")}"), day(9_000).start_of_day())
+    send_batch(edit state, lines)
   }
 
   for i, depth in mark_depths {
@@ -359,10 +338,6 @@ fn Story.play_with_marks(self) -> State {
   }
 
   state
-}
-
-pub fn looks_safe(outlook: Str) -> Bool {
-  not ["reached", "or-sooner", "unknown"].any(word => outlook.contains(word))
 }
 
 // This follows none of NOTES.md's rules for a forecast. It looks only for the harm.
@@ -408,7 +383,7 @@ test "a sensor that's dead all season never goes unnoticed beside thaw" (story: 
 
 // ## Rods
 //
-// These look only for harm. probe_model.tests follows the rules.
+// These look only for harm. probes.tests follows the rules.
 
 data Rod {
   year: Int where 2011 <= it <= 2024,
@@ -426,20 +401,6 @@ fn enter(edit state: State, rods: [Rod]) -> List<Rod> {
   }
 
   by_date.values()
-}
-
-// Says whether a mark's line gives it no more time than an earlier line did, and drops no warning.
-pub fn looks_no_safer(line: Str, earlier: Str) -> Bool {
-  (now, was) = (line.words().list()[3..], earlier.words().list()[3..])
-  if now[0] == "reached" {
-    return was[0] != "reached" or now[1].to_int() is some(year) and year <= (was[1].to_int() else 0)
-  }
-
-  if line.cut_text("pocket-reaches").1 != earlier.cut_text("pocket-reaches").1 { return false }
-  if was[0] == "not-approaching" { return true }
-  if now[0] != was[0] or was[0] == "unknown" { return now[0] == was[0] }
-  [1, 3].all(at => now[at].to_int() is some(year) and year <= (was[at].to_int() else 0))
-    and (line.contains("or-sooner") or not earlier.contains("or-sooner"))
 }
 
 test "probes never make a mark look safer, and one that they got to has no years" (
@@ -552,14 +513,14 @@ fn forecasts_after(summers: [Summer], request: Str = "FORECAST yana") -> List<Te
       "{date}T00:00:00Z {values.join(" ")}"
     })
 
-    _ = state.add_batch(batches.parse("BATCH yana\n{lines.join("\n")}"), day(9_000).start_of_day())
+    send_batch(edit state, lines)
   }
 
   for i, (top, bottom) in marks {
     _ = ask(edit state, "MARK yana {i} {decimal(top)} {decimal(bottom)}")
   }
 
-  ask(edit state, request)[1..].map(line => line.words().list()[3..].join(" "))
+  outlooks_in(ask(edit state, request))
 }
 
 data Edge { distance: Int, is_below: Bool, was_watched: Bool, sensors: List<Int> }

@@ -1,9 +1,7 @@
 // Compares THAW and both forecasts with a slow model of NOTES.md's rules for probes. The ground has
-// no pockets or gaps between sensors, which model.tests covers.
-import time
-import ./batches
-import ./model { ask, decimal, looks_no_safer, looks_safe, summer_dates }
-import ./state { State }
+// no pockets or gaps between sensors, which stories.tests covers.
+import ../state { State }
+import ./helpers { ask, decimal, looks_no_safer, looks_safe, outlooks_in, send_batch, summer_dates }
 
 // ## What happens
 
@@ -212,9 +210,7 @@ fn play(records: [Record]) -> State {
     })
 
     dates = summer_dates(year).filter(date => summer.is_watched or date.month < 12)
-    lines = dates.map(date => "{date}T00:00:00Z {values.join(" ")}")
-    now = time.Date { year, month: 12, day: 31 }.start_of_day()
-    _ = state.add_batch(batches.parse("BATCH yana\n{lines.join("\n")}"), now)
+    send_batch(edit state, dates.map(date => "{date}T00:00:00Z {values.join(" ")}"))
   }
 
   state
@@ -228,8 +224,7 @@ test "probed depths and both forecasts are those of a plain model" (records: [Re
   for (request, by_probes) in [("FORECAST yana", false), ("FORECAST yana probes", true)] {
     reply = ask(edit state, request)
     expect reply[0] == trend_line(records, by_probes)
-    expect reply[1..].map(line => line.words().list()[3..].join(" "))
-      == marks.map(mark => outlook(records, by_probes, mark))
+    expect outlooks_in(reply) == marks.map(mark => outlook(records, by_probes, mark))
   }
 }
 
@@ -239,8 +234,7 @@ test "both forecasts since any year are those of a plain model" (records: [Recor
     for (request, by_probes) in [("FORECAST yana", false), ("FORECAST yana probes", true)] {
       reply = ask(edit state, "{request} since {since}")
       expect reply[0] == trend_line(beginning_in(records, since), by_probes)
-      expect reply[1..].map(line => line.words().list()[3..].join(" "))
-        == marks.map(mark => outlook_since(records, by_probes, mark, since))
+      expect outlooks_in(reply) == marks.map(mark => outlook_since(records, by_probes, mark, since))
     }
   }
 }
