@@ -8,20 +8,20 @@ import ./helpers { ask, decimal, looks_no_safer, looks_safe, outlooks_in, send_b
 // There are sensors at 0.2, 0.7, 1.2 and 1.7 m, of which the upper `working` work and the upper
 // `thawed` thaw, but the top one gives `-` if it `lost_top`. Shallow thaw has several cases, so
 // that three exact years are common.
-table Summer | working: Int | thawed: Int | is_watched: Bool | lost_top: Bool {
-  shallow    | 4            | 1           | true             | false
-  usual      | 4            | 1           | true             | false
-  ordinary   | 4            | 1           | true             | false
-  short      | 3            | 1           | true             | false
-  deep       | 4            | 2           | true             | false
-  cut_short  | 4            | 1           | false            | false
-  cut_deep   | 3            | 2           | false            | false
-  frozen     | 4            | 0           | true             | false
-  outgrown   | 2            | 2           | true             | false
-  silent     | 0            | 0           | false            | false
-  topless    | 4            | 2           | true             | true
-  blind      | 4            | 0           | true             | true
-  all_dead   | 0            | 0           | false            | true
+table SummerKind | working: Int | thawed: Int | is_watched: Bool | lost_top: Bool {
+  shallow        | 4            | 1           | true             | false
+  usual          | 4            | 1           | true             | false
+  ordinary       | 4            | 1           | true             | false
+  short          | 3            | 1           | true             | false
+  deep           | 4            | 2           | true             | false
+  cut_short      | 4            | 1           | false            | false
+  cut_deep       | 3            | 2           | false            | false
+  frozen         | 4            | 0           | true             | false
+  outgrown       | 2            | 2           | true             | false
+  silent         | 0            | 0           | false            | false
+  topless        | 4            | 2           | true             | true
+  blind          | 4            | 0           | true             | true
+  all_dead       | 0            | 0           | false            | true
 }
 
 // The dates are on either side of each limit.
@@ -34,16 +34,16 @@ table Visit | date: Str | is_in_season: Bool {
 }
 
 // Depths are in steps of 10 cm, so that they often tie with a sensor, a mark or each other.
-data Rod { visit: Visit, steps: Int where 1 <= it <= 13, ran_out: Bool }
+data Probe { visit: Visit, steps: Int where 1 <= it <= 13, ran_out: Bool }
 
-fn Rod.depth(self) -> Int { 100 * @steps }
+fn Probe.depth(self) -> Int { 100 * @steps }
 
 // Most years have a probe on September 1, and some have another.
 data Record {
-  summer: Summer,
+  summer: SummerKind,
   warmth: Int where 1 <= it <= 4,
   usual_steps: Int where 0 <= it <= 8,
-  extra: Rod?,
+  extra: Probe?,
 }
 
 const first_year = 2020
@@ -51,15 +51,15 @@ const marks = [300, 700, 900, 1_200, 1_600, 2_500]
 
 fn sensor_depth(sensor: Int) -> Int { 200 + 500 * sensor }
 
-fn Record.rods(self) -> List<Rod> {
-  var found = List<Rod>()
+fn Record.probes(self) -> List<Probe> {
+  var found = List<Probe>()
   if @usual_steps > 0 {
-    found.push(Rod { visit: :usual, steps: @usual_steps, ran_out: false })
+    found.push(Probe { visit: :usual, steps: @usual_steps, ran_out: false })
   }
 
-  if @extra is some(rod) {
-    found.retain(it => it.visit != rod.visit)
-    found.push(rod)
+  if @extra is some(probe) {
+    found.retain(it => it.visit != probe.visit)
+    found.push(probe)
   }
 
   found
@@ -87,10 +87,11 @@ fn Record.sensed(self) -> Depth? {
 }
 
 fn Record.probed(self) -> Depth? {
-  deepest = try @rods().map(rod => rod.depth()).max()
+  deepest = try @probes().map(probe => probe.depth()).max()
   fits = @summer.working > 0 and @last_thawed() <= deepest <= sensor_depth(@summer.working - 1)
   is_exact = fits
-    and @rods().any(rod => rod.depth() == deepest and rod.visit.is_in_season and not rod.ran_out)
+    and @probes()
+      .any(probe => probe.depth() == deepest and probe.visit.is_in_season and not probe.ran_out)
   Depth { millimeters: deepest, is_exact }
 }
 
@@ -138,7 +139,7 @@ fn Fit.falls_short(self, year: Int, depth: Int) -> Bool {
 
 fn outlook(records: [Record], by_probes: Bool, mark: Int) -> Text {
   for i, record in records {
-    if record.seen() >= mark or record.rods().any(rod => rod.depth() >= mark) {
+    if record.seen() >= mark or record.probes().any(probe => probe.depth() >= mark) {
       return "reached {first_year + i}"
     }
   }
@@ -196,9 +197,9 @@ fn play(records: [Record]) -> State {
 
   for i, record in records {
     year = first_year + i
-    for rod in record.rods() {
-      sent = Depth { millimeters: rod.depth(), is_exact: not rod.ran_out }
-      _ = ask(edit state, "PROBE yana {year}-{rod.visit.date} {sent.shown()}")
+    for probe in record.probes() {
+      sent = Depth { millimeters: probe.depth(), is_exact: not probe.ran_out }
+      _ = ask(edit state, "PROBE yana {year}-{probe.visit.date} {sent.shown()}")
     }
 
     summer = record.summer

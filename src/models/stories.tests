@@ -101,17 +101,18 @@ fn Story.values(self, sensor: Int) -> List<Value> {
   found
 }
 
-data Probe { sensor: Int, depth: Int, warmth: Int, was_watched: Bool = true }
+// What one working sensor shows, in a reading or over a season.
+data Point { sensor: Int, depth: Int, warmth: Int, was_watched: Bool = true }
 
-fn crossing(upper: Probe, lower: Probe) -> Int {
+fn crossing(upper: Point, lower: Point) -> Int {
   share = F64(upper.warmth * (lower.depth - upper.depth)) / F64(upper.warmth - lower.warmth)
   upper.depth + share.round().to_int_clamped(1, lower.depth - upper.depth - 1)
 }
 
 data Band { is_thawed: Bool, top: Int, bottom: Int, extent: Text }
 
-fn bands(probes: [Probe]) -> List<Band> {
-  runs = probes.chunks_by(probe => probe.warmth > 0)
+fn bands(points: [Point]) -> List<Band> {
+  runs = points.chunks_by(point => point.warmth > 0)
   List.filled_by(runs.size, i => {
     (first, last) = (runs[i][0], runs[i][runs[i].size - 1])
     top = if i == 0 { first.depth } else { crossing(runs[i - 1][runs[i - 1].size - 1], first) }
@@ -132,20 +133,20 @@ fn Model.new(story: Story) -> Model {
   Model { story, values: List.filled_by(depths.size, sensor => story.values(sensor)) }
 }
 
-fn Model.probes_at(self, at: Moment) -> List<Probe> {
-  var probes = List<Probe>()
+fn Model.points_at(self, at: Moment) -> List<Point> {
+  var points = List<Point>()
   for sensor, values in @values {
     value = values.first_where(it => it.at == at) else continue
     depth = @story.depth(sensor, value.date.year)
-    if depth >= 0 { probes.push(Probe { sensor, depth, warmth: value.warmth }) }
+    if depth >= 0 { points.push(Point { sensor, depth, warmth: value.warmth }) }
   }
 
-  probes
+  points
 }
 
 fn Model.layers(self, at: Moment) -> List<Text> {
   var lines = List<Text>()
-  for i, band in bands(@probes_at(at)) {
+  for i, band in bands(@points_at(at)) {
     kind = if not band.is_thawed { "frozen" } else if i == 0 { "thawed" } else { "pocket" }
     lines.push("{kind} {band.extent}")
   }
@@ -154,13 +155,13 @@ fn Model.layers(self, at: Moment) -> List<Text> {
 }
 
 // Returns the sensors at their coldest in a winter, or at their warmest in a summer.
-fn Model.season(self, year: Int, is_winter: Bool) -> List<Probe> {
+fn Model.season(self, year: Int, is_winter: Bool) -> List<Point> {
   day_before = time.Date.parse(if is_winter { "{year - 1}-12-31" } else { "{year}-06-30" })
     else panic("that's a date")
   day_after = time.Date.parse(if is_winter { "{year}-07-01" } else { "{year + 1}-01-01" })
     else panic("that's a date")
 
-  var probes = List<Probe>()
+  var points = List<Point>()
   for sensor, values in @values {
     inside = values.filter(value => day_before < value.date < day_after)
     warmths = inside.map(value => value.warmth)
@@ -168,18 +169,18 @@ fn Model.season(self, year: Int, is_winter: Bool) -> List<Probe> {
     dates = [day_before] + inside.map(value => value.date) + [day_after]
     was_watched = every i in 1..dates.size { time.days_between(dates[i - 1], dates[i]) <= 11 }
     depth = @story.depth(sensor, year)
-    if depth >= 0 { probes.push(Probe { sensor, depth, warmth, was_watched }) }
+    if depth >= 0 { points.push(Point { sensor, depth, warmth, was_watched }) }
   }
 
-  probes
+  points
 }
 
 fn Model.thaw(self, year: Int) -> List<Text> {
-  probes = @season(year, is_winter: false)
-  if probes.is_empty() { return [] }
-  if probes[0].warmth <= 0 { return [">=0.000"] }
-  for i in 1..probes.size {
-    (above, below) = (probes[i - 1], probes[i])
+  points = @season(year, is_winter: false)
+  if points.is_empty() { return [] }
+  if points[0].warmth <= 0 { return [">=0.000"] }
+  for i in 1..points.size {
+    (above, below) = (points[i - 1], points[i])
     if below.warmth > 0 { continue }
     if not (above.was_watched and below.was_watched) { return [">={decimal(above.depth)}"] }
     exact = decimal(crossing(above, below))
@@ -187,18 +188,18 @@ fn Model.thaw(self, year: Int) -> List<Text> {
     return ["{exact} rough {decimal(above.depth)} {decimal(below.depth)}"]
   }
 
-  [">={decimal(probes[probes.size - 1].depth)}"]
+  [">={decimal(points[points.size - 1].depth)}"]
 }
 
-fn Model.probe(self, sensor: Int, year: Int, is_winter: Bool) -> Probe? {
-  @season(year, is_winter).first_where(probe => probe.sensor == sensor)
+fn Model.point(self, sensor: Int, year: Int, is_winter: Bool) -> Point? {
+  @season(year, is_winter).first_where(point => point.sensor == sensor)
 }
 
 fn Model.had_thawed(self, sensor: Int, year: Int) -> Bool {
-  if @probe(sensor, year - 1, is_winter: false) is some(it) and it.warmth > 0 { return true }
+  if @point(sensor, year - 1, is_winter: false) is some(it) and it.warmth > 0 { return true }
 
   // Older thaw lasts until a later half of a year has clear frost.
-  is_working = @probe(sensor, year, is_winter: true) is not none
+  is_working = @point(sensor, year, is_winter: true) is not none
   seen =
     @values[sensor].filter(it => it.date.year < year and @story.depth(sensor, it.date.year) >= 0)
   var is_thawed = false
@@ -206,7 +207,7 @@ fn Model.had_thawed(self, sensor: Int, year: Int) -> Bool {
     date = values[0].date
     if values.any(value => value.warmth < -100) { is_thawed = false }
     if is_working and values.any(value => value.warmth > 100) { is_thawed = true }
-    if date.month <= 6 and @probe(sensor, date.year, is_winter: true) is some(it) {
+    if date.month <= 6 and @point(sensor, date.year, is_winter: true) is some(it) {
       if it.warmth > 0 { is_thawed = true }
     }
   }
@@ -214,12 +215,12 @@ fn Model.had_thawed(self, sensor: Int, year: Int) -> Bool {
   is_thawed
 }
 
-fn Model.froze(self, probe: Probe, year: Int) -> Bool {
-  probe.warmth < -100 or (probe.warmth <= 0 and not @had_thawed(probe.sensor, year))
+fn Model.froze(self, point: Point, year: Int) -> Bool {
+  point.warmth < -100 or (point.warmth <= 0 and not @had_thawed(point.sensor, year))
 }
 
 fn Model.pockets(self, year: Int) -> List<Band> {
-  known = @season(year, is_winter: true).filter(probe => probe.was_watched or probe.warmth <= 0)
+  known = @season(year, is_winter: true).filter(point => point.was_watched or point.warmth <= 0)
   bands(known).filter(band => band.is_thawed)
 }
 
@@ -227,12 +228,12 @@ fn Model.past(self, pocket: Band, year: Int) -> Text {
   for earlier in reverse installed.year..year {
     var was_seen = false, has_doubt = false
     for sensor in 0..depths.size {
-      now = @probe(sensor, year, is_winter: true)?.depth else -1
+      now = @point(sensor, year, is_winter: true)?.depth else -1
       then = @story.depth(sensor, earlier)
       if then < 0 or not [now, then].any(depth => pocket.top <= depth <= pocket.bottom) { continue }
-      if @probe(sensor, earlier, is_winter: true) is some(probe) {
+      if @point(sensor, earlier, is_winter: true) is some(point) {
         was_seen = true
-        if not @froze(probe, earlier) { has_doubt = true }
+        if not @froze(point, earlier) { has_doubt = true }
       } else if @had_thawed(sensor, earlier) {
         has_doubt = true
       }
@@ -246,19 +247,19 @@ fn Model.past(self, pocket: Band, year: Int) -> Text {
 }
 
 fn Model.winter(self, year: Int) -> List<Text> {
-  probes = @season(year, is_winter: true)
-  if probes.is_empty() { return [] }
+  points = @season(year, is_winter: true)
+  if points.is_empty() { return [] }
   pockets = @pockets(year).map(band => "unfrozen {band.extent} {@past(band, year)}")
   if not pockets.is_empty() { return pockets }
   lost_sight = any sensor in 0..depths.size {
     @had_thawed(sensor, year)
       and @story.depth(sensor, year) >= 0
-      and not probes.any(probe => probe.sensor == sensor)
+      and not points.any(point => point.sensor == sensor)
   }
 
-  is_sure = not lost_sight and probes.all(probe => @froze(probe, year))
+  is_sure = not lost_sight and points.all(point => @froze(point, year))
   verdict = if is_sure { "frozen-through" } else { "unsure" }
-  ["{verdict} {decimal(probes[0].depth)} {decimal(probes[probes.size - 1].depth)}"]
+  ["{verdict} {decimal(points[0].depth)} {decimal(points[points.size - 1].depth)}"]
 }
 
 fn by_year(lines_of: fn(Int) -> List<Text>) -> List<Text> {
@@ -317,9 +318,9 @@ test "layers, thaw depths and winters are those of a plain model" (story: Story)
 // Says whether a reading lacks a sensor that the rest of its day or its season speaks for.
 fn Model.has_brief_gap(self, at: Moment) -> Bool {
   date = time.date(at)
-  @season(date.year, is_winter: date.month <= 6).any(probe => {
-    values = @values[probe.sensor]
-    not values.any(it => it.at == at) and (probe.was_watched or values.any(it => it.date == date))
+  @season(date.year, is_winter: date.month <= 6).any(point => {
+    values = @values[point.sensor]
+    not values.any(it => it.at == at) and (point.was_watched or values.any(it => it.date == date))
   })
 }
 
@@ -347,7 +348,7 @@ test "a mark that a reading shows thawed, or under a minimum, never looks safe" 
   outlooks = ask(edit state, "FORECAST yana")[1..]
   for (at, _) in story.readings() {
     if model.has_brief_gap(at) { continue }
-    for band in bands(model.probes_at(at)).filter(band => band.is_thawed) {
+    for band in bands(model.points_at(at)).filter(band => band.is_thawed) {
       for i, depth in mark_depths {
         if depth < band.top or (depth > band.bottom and not band.extent.contains(">=")) { continue }
         expect not looks_safe(outlooks[i])
@@ -365,9 +366,9 @@ test "a sensor that's dead all season never goes unnoticed beside thaw" (story: 
 
   for year in 2011..=2020 {
     for is_winter in [true, false] {
-      probes = model.season(year, is_winter)
-      for i in 1..probes.size {
-        (above, below) = (probes[i - 1], probes[i])
+      points = model.season(year, is_winter)
+      for i in 1..points.size {
+        (above, below) = (points[i - 1], points[i])
         if below.sensor == above.sensor + 1 { continue }
         had_thaw = (model.values[above.sensor] + model.values[below.sensor]).any(value => {
           value.date.year == year and (value.date.month <= 6) == is_winter and value.warmth > 0
@@ -381,23 +382,23 @@ test "a sensor that's dead all season never goes unnoticed beside thaw" (story: 
   }
 }
 
-// ## Rods
+// ## Probes
 //
 // These look only for harm. probes.tests follows the rules.
 
-data Rod {
+data DatedProbe {
   year: Int where 2011 <= it <= 2024,
   month: Int where 8 <= it <= 10,
   centimeters: Int where 1 <= it <= 250,
   ran_out: Bool,
 }
 
-// Returns the rods that were entered, since a date can have only one.
-fn enter(edit state: State, rods: [Rod]) -> List<Rod> {
-  by_date = Map.of(rods, rod => ("{rod.year}-{rod.month.zero_pad(2)}-20", rod))
-  for date, rod in by_date {
-    sign = if rod.ran_out { ">=" } else { "" }
-    _ = ask(edit state, "PROBE yana {date} {sign}{decimal(10 * rod.centimeters)}")
+// Returns the probes that were entered, since a date can have only one.
+fn enter(edit state: State, probes: [DatedProbe]) -> List<DatedProbe> {
+  by_date = Map.of(probes, probe => ("{probe.year}-{probe.month.zero_pad(2)}-20", probe))
+  for date, probe in by_date {
+    sign = if probe.ran_out { ">=" } else { "" }
+    _ = ask(edit state, "PROBE yana {date} {sign}{decimal(10 * probe.centimeters)}")
   }
 
   by_date.values()
@@ -405,17 +406,17 @@ fn enter(edit state: State, rods: [Rod]) -> List<Rod> {
 
 test "probes never make a mark look safer, and one that they got to has no years" (
   story: Story,
-  drawn: List<Rod>,
+  drawn: List<DatedProbe>,
 ) {
   var state = story.play_with_marks()
   before = ask(edit state, "FORECAST yana")
-  rods = enter(edit state, drawn)
+  probes = enter(edit state, drawn)
   plain = ask(edit state, "FORECAST yana")
   by_probes = ask(edit state, "FORECAST yana probes")
   expect plain[0] == before[0]
   for i, depth in mark_depths {
     expect looks_no_safer(plain[i + 1], before[i + 1])
-    if before[i + 1].contains("reached") or rods.any(rod => 10 * rod.centimeters >= depth) {
+    if before[i + 1].contains("reached") or probes.any(probe => 10 * probe.centimeters >= depth) {
       expect plain[i + 1].contains("reached") and by_probes[i + 1] == plain[i + 1]
     }
   }
@@ -423,15 +424,15 @@ test "probes never make a mark look safer, and one that they got to has no years
 
 test "a probe below the deepest working sensor is only ever a minimum" (
   story: Story,
-  drawn: List<Rod>,
+  drawn: List<DatedProbe>,
 ) {
   var state = story.play()
   model = Model(story)
-  rods = enter(edit state, drawn)
+  probes = enter(edit state, drawn)
   lines = ask(edit state, "THAW yana")
-  for rod in rods {
-    if model.season(rod.year, is_winter: false).all(it => it.depth < 10 * rod.centimeters) {
-      expect lines.any(line => line.starts_with("{rod.year}") and line.contains("probed >="))
+  for probe in probes {
+    if model.season(probe.year, is_winter: false).all(it => it.depth < 10 * probe.centimeters) {
+      expect lines.any(line => line.starts_with("{probe.year}") and line.contains("probed >="))
     }
   }
 }
@@ -440,13 +441,13 @@ test "a probe below the deepest working sensor is only ever a minimum" (
 
 test "since changes no reached mark's line, and from the record's start it changes nothing" (
   story: Story,
-  drawn: List<Rod>,
+  drawn: List<DatedProbe>,
   cut: u8,
 ) {
   var state = story.play_with_marks()
-  rods = enter(edit state, drawn)
+  probes = enter(edit state, drawn)
   first_reading = story.readings().first().map(((at, _)) => Int(time.date(at).year)) else 2021
-  start = min(first_reading, rods.map(rod => Int(rod.year)).min() else first_reading)
+  start = min(first_reading, probes.map(probe => Int(probe.year)).min() else first_reading)
   for request in ["FORECAST yana", "FORECAST yana probes"] {
     whole = ask(edit state, request)
     for since in [start, start - Int(cut)] {
@@ -473,19 +474,19 @@ type Degrees = Int where 1 <= it <= 9
 data Failure { sensor: Int where 0 <= it < 7, is_dead: Bool }
 
 // There are sensors at 0 to 6 m. The top one thaws, and those at 2, 4 and 6 m may.
-data Summer { from_freezing: [Degrees; 7], stay_frozen: [Bool; 3], failure: Failure? }
+data PocketSummer { from_freezing: [Degrees; 7], stay_frozen: [Bool; 3], failure: Failure? }
 
-fn Summer.probes(self) -> List<Probe> {
-  var probes = List<Probe>()
+fn PocketSummer.points(self) -> List<Point> {
+  var points = List<Point>()
   for sensor, degrees in @from_freezing {
     is_thawed = sensor == 0 or (sensor % 2 == 0 and not @stay_frozen[sensor / 2 - 1])
     warmth = if is_thawed { 1_000 * degrees } else { -1_000 * degrees }
     if @failure == Failure { sensor, is_dead: true } { continue }
     was_watched = @failure?.sensor != sensor
-    probes.push(Probe { sensor, depth: 1_000 * sensor, warmth, was_watched })
+    points.push(Point { sensor, depth: 1_000 * sensor, warmth, was_watched })
   }
 
-  probes
+  points
 }
 
 const marks = [
@@ -498,16 +499,16 @@ const marks = [
 ]
 
 // The summers are those from 2021 on. Returns the words after each mark's depths.
-fn forecasts_after(summers: [Summer], request: Str = "FORECAST yana") -> List<Text> {
+fn forecasts_after(summers: [PocketSummer], request: Str = "FORECAST yana") -> List<Text> {
   var state = State()
   _ = ask(edit state, "INSTALL yana {installed} 0 0 1 2 3 4 5 6")
   for i, summer in summers {
-    probes = summer.probes()
+    points = summer.points()
     lines = summer_dates(2021 + i).map(date => {
       values = List.filled_by(7, sensor => {
-        probe =
-          probes.first_where(it => it.sensor == sensor and (it.was_watched or date.month < 10))
-        probe.map(it => decimal(it.warmth)) else "-"
+        point =
+          points.first_where(it => it.sensor == sensor and (it.was_watched or date.month < 10))
+        point.map(it => decimal(it.warmth)) else "-"
       })
 
       "{date}T00:00:00Z {values.join(" ")}"
@@ -526,16 +527,16 @@ fn forecasts_after(summers: [Summer], request: Str = "FORECAST yana") -> List<Te
 data Edge { distance: Int, is_below: Bool, was_watched: Bool, sensors: List<Int> }
 
 // Returns the nearer edge of each pocket, for a mark that none of them touches.
-fn edges(probes: [Probe], top: Int, bottom: Int) -> List<Edge> {
-  bands(probes)[1..].filter(band => band.is_thawed).map(pocket => {
+fn edges(points: [Point], top: Int, bottom: Int) -> List<Edge> {
+  bands(points)[1..].filter(band => band.is_thawed).map(pocket => {
     depth = if pocket.top > bottom { pocket.top } else { pocket.bottom }
-    upper = probes.last_where(probe => probe.depth <= depth)
-    lower = probes.first_where(probe => probe.depth > depth)
+    upper = points.last_where(point => point.depth <= depth)
+    lower = points.first_where(point => point.depth > depth)
     Edge {
       distance: max(depth - bottom, top - depth),
       is_below: depth > bottom,
       was_watched: upper?.was_watched == true and lower?.was_watched == true,
-      sensors: probes.filter(it => pocket.top <= it.depth <= pocket.bottom).map(it => it.sensor),
+      sensors: points.filter(it => pocket.top <= it.depth <= pocket.bottom).map(it => it.sensor),
     }
   })
 }
@@ -556,27 +557,27 @@ fn arrivals(summers: [List<Edge>]) -> List<Text> {
 
 // Returns a year or "unknown", given the edge that a line follows in each summer.
 fn arrival(summers: [Edge?]) -> Text? {
-  var points = List<(Int, Int)>()
+  var distances = List<(Int, Int)>()
   for i, edge in summers {
-    if edge is some(it) { points.push((2021 + i, it.distance)) }
+    if edge is some(it) { distances.push((2021 + i, it.distance)) }
   }
 
-  (last, _) = try points.last()
-  if points.size < 3 { return "unknown" }
+  (last, _) = try distances.last()
+  if distances.size < 3 { return "unknown" }
 
   // The line goes through the mean, and its slope is rise / run.
-  year_sum = points.sum(it => it.0)
-  rise = points.sum(((year, distance)) => (points.size * year - year_sum) * distance)
-  run = points.sum(((year, _)) => (points.size * year - year_sum) * year)
+  year_sum = distances.sum(it => it.0)
+  rise = distances.sum(((year, distance)) => (distances.size * year - year_sum) * distance)
+  run = distances.sum(((year, _)) => (distances.size * year - year_sum) * year)
   if rise >= 0 { return none }
-  total = points.sum(it => it.1)
+  total = distances.sum(it => it.1)
   var year = last + 1
-  while total * run + rise * (points.size * year - year_sum) > 0 { year += 1 }
+  while total * run + rise * (distances.size * year - year_sum) > 0 { year += 1 }
   "{year}"
 }
 
 test "a mark's forecast follows the nearest pocket on each side, and each sensor's" (
-  drawn: [Summer; 5],
+  drawn: [PocketSummer; 5],
   missing: u8,
 ) {
   summers = drawn[Int(missing) % 5..]
@@ -588,7 +589,7 @@ test "a mark's forecast follows the nearest pocket on each side, and each sensor
     }
 
     (top, bottom) = marks[i]
-    found = summers.map(summer => edges(summer.probes(), top, bottom))
+    found = summers.map(summer => edges(summer.points(), top, bottom))
     warnings = [true, false].flat_map(is_below => {
       arrivals(found.map(all => all.filter(edge => edge.is_below == is_below)))
     })
@@ -605,7 +606,7 @@ test "a mark's forecast follows the nearest pocket on each side, and each sensor
 
 // This follows none of NOTES.md's rules for a forecast. It looks only for the harm.
 test "whatever else happens, a pocket that grows every summer gives each mark a year" (
-  drawn: [Summer; 5],
+  drawn: [PocketSummer; 5],
   missing: u8,
 ) {
   var summers = copy drawn[Int(missing) % 3..]
