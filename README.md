@@ -153,7 +153,7 @@ These hold with or without `probes`. With `since`, they hold of the kept years a
 Every change is checked, so that a string with readings is never removed, and keeps its installation date, freezing point and depths.
 
 ## What's only tested
-- **The code between the proved steps:** parsing, finding the stored days and years, carrying remembered thaw through them, and writing the replies. For `LAYERS`, `THAW` and `WINTERS` it's compared with a plain model on generated readings that come backward and twice (src/models/stories.tests). So is `FORECAST`'s `pocket-reaches`, on generated summers, and so are `THAW` and both forecasts with generated probes and blind summers, with and without `since` (src/models/probes.tests). The rest of `FORECAST`'s, such as that `heaved` years count, is tested on examples.
+- **The code between the proved steps:** parsing, finding the stored days and years, carrying remembered thaw through them, and writing the replies. For `LAYERS`, `THAW` and `WINTERS` it's compared with a plain model on generated readings that come backward and twice (src/models/stories.tests). So is `FORECAST`'s `pocket-reaches`, on generated summers (src/models/pockets.tests), and so are `THAW` and both forecasts with generated probes and blind summers, with and without `since` (src/models/probes.tests). The rest of `FORECAST`'s, such as that `heaved` years count, is tested on examples.
 - That a mark which a reading shows thawed is `reached`, `unknown` or `or-sooner`. This leaves out a reading that lacks a sensor only briefly, since the forecast believes that sensor's other readings. It's for a forecast of the whole record, as `since` drops the earlier years' doubts.
 - That so is a mark between a dead sensor's neighbors, if either of them thawed.
 - That a pocket which grows around one sensor every summer gives a year to each mark that isn't reached, among any outages and other pockets.
