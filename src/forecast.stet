@@ -5,16 +5,12 @@ import time
 import ./gaps
 import ./history { Year }
 import ./layers { Profile, Reach }
+import ./marks { Mark }
 import ./pockets { Arrival, Side }
 import ./seasons { Season }
 import ./thaw
 import ./trend { Line, Sample }
 import ./units { Depth }
-
-// A buried layer that matters, such as one with remains in it.
-pub data Mark { top: Depth, bottom: Depth } where 0 < top <= bottom
-
-pub fn Mark.distance_to(self, depth: Depth) -> Depth { max(max(@top - depth, depth - @bottom), 0) }
 
 // The thaw depths that a trend is fitted to. Sensors can read deeper than a rod does, so a mix of
 // the two could make deepening thaw look like retreat.

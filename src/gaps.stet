@@ -1,6 +1,6 @@
 // Finds marks that thaw could have reached unseen, through ground that no sensor was measuring.
-import ./forecast { Mark }
 import ./layers
+import ./marks { Mark }
 import ./seasons { Season }
 import ./units
 

@@ -1,7 +1,8 @@
 // How soon a pocket could reach a marked layer, from above or below.
-import ./forecast { Mark }
+import ./forecast
 import ./history { Year }
 import ./layers { Layer, Profile }
+import ./marks { Mark }
 import ./seasons { Season }
 import ./trend { Sample }
 import ./units { Depth }

@@ -1,7 +1,8 @@
 // Parses a researcher's line into a request. README.md lists the commands.
 import time
-import ./forecast { Mark, Source }
+import ./forecast { Source }
 import ./layers { Reach }
+import ./marks { Mark }
 import ./rejection { Rejection }
 import ./strings { Retirement, SensorString }
 import ./units { Depth, Name, Temperature }

@@ -4,9 +4,9 @@ import server/saved_state
 import server/store
 import ./batches { Batch, Fault, Reading, Refusal }
 import ./days { Day, Summary }
-import ./forecast { Mark }
 import ./freezing
 import ./history { Year }
+import ./marks { Mark }
 import ./rejection { Rejection }
 import ./strings { SensorString }
 import ./units { Name }
