@@ -1,5 +1,6 @@
 import ./layers { Warmth }
 import ./seasons { Record }
+import ./units { Depth }
 
 fn year_with(number: time.Year, sensors: [(Depth, Warmth)], was_watched: Bool = true) -> Year {
   records = List.filled_by(sensors.size, sensor => {

@@ -1,6 +1,8 @@
 // Proves that no mark looks safer in plain FORECAST than it would with no probes.
 part of forecast
 
+import ./thaw_trend { are_late_minimums, exact_sample, late_minimum, went_out_of_sight }
+
 // Says that `bare` is `years` with every probe taken away.
 pub spec fn is_unprobed(bare: [Year], years: [Year]) -> Bool {
   bare.size == years.size and every i, year in years {
@@ -28,9 +30,9 @@ spec fn looks_no_safer(now: Outlook, was: Outlook) -> Bool {
 }
 
 // Says that a trend has the same line as another, and minimums that are at least as deep.
-spec fn Trend.is_ahead_of(self, other: Trend) -> Bool {
-  @line == other.line and @exact == other.exact and every known in other.minimums {
-    any sample in @minimums { sample.year == known.year and sample.depth >= known.depth }
+spec fn is_ahead_of(one: Trend, other: Trend) -> Bool {
+  one.line == other.line and one.exact == other.exact and every known in other.minimums {
+    any sample in one.minimums { sample.year == known.year and sample.depth >= known.depth }
   }
 }
 
@@ -45,7 +47,7 @@ proof fn probes_only_add_minimums(years: [Year], bare: [Year], now: Trend, was: 
   require is_unprobed(bare, years) and now.line == was.line and now.exact == was.exact
   require are_late_minimums(now.minimums, years, :sensors, years.size)
   require are_late_minimums(was.minimums, bare, :sensors, bare.size)
-  claim now.is_ahead_of(was)
+  claim is_ahead_of(now, was)
   claim every i in 0..years.size {
     if went_out_of_sight(bare, :sensors, i) { went_out_of_sight(years, :sensors, i) }
   }
@@ -60,7 +62,7 @@ proof fn probes_only_add_minimums(years: [Year], bare: [Year], now: Trend, was: 
 }
 
 proof fn deeper_minimums_come_sooner(now: Trend, was: Trend, mark: Mark) {
-  require now.is_ahead_of(was) and now.line.slope > 0
+  require is_ahead_of(now, was) and now.line.slope > 0
   claim every first: Exposure {
     every second: Exposure {
       if now.predicts(first, mark) and was.predicts(second, mark) {

@@ -1,10 +1,10 @@
 // Parses a researcher's line into a request. README.md lists the commands.
 import time
-import ./forecast { Source }
 import ./layers { Reach }
 import ./marks { Mark }
 import ./rejection { Rejection }
 import ./strings { Retirement, SensorString }
+import ./thaw_trend { Source }
 import ./units { Depth, Name, Temperature }
 
 pub type Request = query(Query) | command(Command)

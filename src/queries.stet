@@ -1,6 +1,6 @@
 // The commands that only read.
 import time
-import ./forecast { Outlook, Period, Source }
+import ./forecast { Outlook, Period }
 import ./freezing
 import ./history { Year }
 import ./layers
@@ -11,6 +11,7 @@ import ./rejection { Rejection }
 import ./state { State }
 import ./strings { SensorString }
 import ./thaw
+import ./thaw_trend { Source }
 import ./units { format_thousandths, Name }
 import ./winters
 
@@ -162,7 +163,7 @@ fn heave_line(year: Year) -> Text {
 
 fn forecast_lines(state: State, name: Name, source: Source, since: time.Year?) -> List<Text> {
   period = Period(state.history_with_probes(name), since)
-  summary = forecast.find_trend(period.kept, source).map(found => {
+  summary = thaw_trend.find_trend(period.kept, source).map(found => {
     rough = if found.is_rough { " rough" } else { "" }
     "{(found.line.millimeters_per_year() / 1_000.0).to_fixed(4)} {found.exact.size}{rough}"
   })
