@@ -4,11 +4,11 @@ part no_safer, periods
 import time
 import ./gaps
 import ./history { Year }
-import ./layers { Profile }
+import ./layers
 import ./marks { Mark }
 import ./pockets { Arrival, Side }
+import ./reached { first_got_to, got_to }
 import ./seasons { Season }
-import ./thaw
 import ./thaw_trend { deepens, Exposure, find_trend, Source, Trend }
 
 // A layer that a pocket is on its way to can't be `not_approaching`.
@@ -19,41 +19,9 @@ pub type Outlook =
   | unknown(Arrival?)
 
 pub fn outlook(years: [Year], source: Source, mark: Mark) -> Outlook {
-  // A layer is never given time when a summer's thaw or a probe got down to it, or a sensor in it
-  // thawed.
-  claim every year in years {
-    if was_probed(year, mark) { result is :reached(_) }
-  }
-
-  claim every year in years {
-    if year.summer is some(summer) and thaw.depth(summer).depth >= mark.top {
-      result is :reached(_)
-    }
-  }
-
-  claim every year in years {
-    if thawed_inside(year.winter, mark) or thawed_inside(year.summer, mark) {
-      result is :reached(_)
-    }
-  }
-
-  // Nor is it called reached while a frozen sensor above it kept all thaw out, in every season,
-  // and no probe got to it.
-  claim if every year in years {
-    is_shielded(year.winter, mark) and is_shielded(year.summer, mark) and not was_probed(year, mark)
-  } {
-    result is not :reached(_)
-  }
-
   // It's reached exactly when some year's thaw got to it, and the year is the first of those.
   claim (result is :reached(_)) == any year in years { got_to(year, mark) }
-  claim if result is :reached(number) {
-    any i in 0..years.size {
-      years[i].number == number
-        and got_to(years[i], mark)
-        and every j in 0..i { not got_to(years[j], mark) }
-    }
-  }
+  claim if result is :reached(number) { first_got_to(number, years, mark) }
 
   // Otherwise it gets a date just when the trend deepens. It's only called safe, or given a date
   // with no warning, if nothing outran the trend, no blind summer followed it, thaw can't have
@@ -115,7 +83,7 @@ pub fn outlook(years: [Year], source: Source, mark: Mark) -> Outlook {
     }
   }
 
-  if years.first_where(year => reaches(year, mark)) is some(year) { return :reached(year.number) }
+  if reached.first_year(years, mark) is some(number) { return :reached(number) }
   above = pockets.arrival(years, mark, :above)
   below = pockets.arrival(years, mark, :below)
   by_sensors = pockets.sooner(
@@ -194,70 +162,4 @@ fn may_have_passed(summer: Season?, mark: Mark) -> Bool {
   }
 
   false
-}
-
-spec fn thawed_inside(season: Season?, mark: Mark) -> Bool {
-  season is some(known) and any sensor in known.records {
-    sensor.warmest > 0 and mark.top <= sensor.depth <= mark.bottom
-  }
-}
-
-// Says that a sensor above the mark never thawed, and nor did any below that one.
-spec fn is_shielded(season: Season?, mark: Mark) -> Bool {
-  known = season else return true
-  any shield in known.records {
-    shield.depth < mark.top
-      and every sensor in known.records { sensor.depth < shield.depth or sensor.warmest <= 0 }
-  }
-}
-
-// Says that the sensors, each at its warmest, show thaw at some depth of the mark.
-spec fn overlapped(season: Season?, mark: Mark) -> Bool {
-  season is some(known) and any depth in mark.top..=mark.bottom {
-    layers.is_thawed_at(known.records.map(record => record.warmest_point()), depth)
-  }
-}
-
-spec fn was_probed(year: Year, mark: Mark) -> Bool {
-  year.probed is some(probed) and probed.depth >= mark.top
-}
-
-spec fn got_to(year: Year, mark: Mark) -> Bool {
-  (year.summer is some(summer) and thaw.depth(summer).depth >= mark.top)
-    or was_probed(year, mark)
-    or overlapped(year.winter, mark)
-    or overlapped(year.summer, mark)
-}
-
-fn reaches(year: Year, mark: Mark) -> Bool {
-  claim result == got_to(year, mark)
-  claim if is_shielded(year.winter, mark) and is_shielded(year.summer, mark) {
-    result == was_probed(year, mark)
-  }
-
-  if year.probed is some(probed) and probed.depth >= mark.top { return true }
-  if year.summer is some(summer) and thaw.depth(summer).depth >= mark.top { return true }
-  touches(year.winter, mark) or touches(year.summer, mark)
-}
-
-// Says whether any thaw overlapped the mark, even that of a pocket which came at it from below.
-fn touches(season: Season?, mark: Mark) -> Bool {
-  claim if thawed_inside(season, mark) { result }
-  claim if is_shielded(season, mark) { not result }
-  claim result == overlapped(season, mark)
-
-  known = season else return false
-  warmest = Profile { points: known.records.map(record => record.at_warmest()) }
-  prove warmest.points == known.records.map(record => record.warmest_point())
-  found = layers.find(warmest)
-  prove every layer in found {
-    if layer.ground is not :frozen and layer.top <= mark.bottom and mark.top <= layer.bottom.depth {
-      layer.has_thaw_at(max(layer.top, mark.top))
-        and layers.is_thawed_at(warmest.points, max(layer.top, mark.top))
-    }
-  }
-
-  found.any(layer => {
-    layer.ground is not :frozen and layer.top <= mark.bottom and mark.top <= layer.bottom.depth
-  })
 }

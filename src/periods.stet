@@ -36,11 +36,7 @@ pub fn Period.outlook(self, source: Source, mark: Mark) -> Outlook {
   // It's the kept years' own outlook, but for NOTES.md's two exceptions.
   claim if outlook(@kept, source, mark) returns own {
     if was_reached_earlier {
-      result is :reached(number) and any i in 0..@earlier.size {
-        @earlier[i].number == number
-          and got_to(@earlier[i], mark)
-          and every j in 0..i { not got_to(@earlier[j], mark) }
-      }
+      result is :reached(number) and first_got_to(number, @earlier, mark)
     } else if own is :not_approaching and any side: Side { @was_last_seen_closing(mark, side) } {
       result is :unknown(none)
     } else {
@@ -48,10 +44,7 @@ pub fn Period.outlook(self, source: Source, mark: Mark) -> Outlook {
     }
   }
 
-  if @earlier.first_where(year => reaches(year, mark)) is some(year) {
-    return :reached(year.number)
-  }
-
+  if reached.first_year(@earlier, mark) is some(number) { return :reached(number) }
   recent = outlook(@kept, source, mark)
   if recent is :not_approaching and [Side.above, Side.below].any(side => @lost_pocket(mark, side)) {
     return :unknown(none)

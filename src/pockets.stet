@@ -1,7 +1,7 @@
 // How soon a pocket could reach a marked layer, from above or below.
 import ./forecast
 import ./history { Year }
-import ./layers { Layer, Profile }
+import ./layers { Layer }
 import ./marks { Mark }
 import ./seasons { Season }
 import ./trend { Sample }
@@ -85,13 +85,9 @@ pub fn distances(years: [Year], mark: Mark, side: Side) -> List<Sample> {
 
 // Returns how far the nearest pocket was from the mark, if the edge that faces it was watched.
 fn distance(summer: Season, mark: Mark, side: Side) -> Depth? {
-  edges = layers_at_warmest(summer).filter_map(layer => facing_edge(layer, mark, side))
+  edges = summer.layers_at_warmest().filter_map(layer => facing_edge(layer, mark, side))
   nearest = try edges.min_by(edge => mark.distance_to(edge))
   if was_watched(nearest, summer) { mark.distance_to(nearest) } else { none }
-}
-
-fn layers_at_warmest(summer: Season) -> List<Layer> {
-  layers.find(Profile { points: summer.records.map(record => record.at_warmest()) })
 }
 
 // Returns none unless the layer is a pocket on that side of the mark.
@@ -121,7 +117,7 @@ fn was_watched(edge: Depth, summer: Season) -> Bool {
 // was none, the list is empty, which saves a forecast from following every sensor.
 pub fn by_sensor(summer: Season?, sensors: Size) -> List<Layer?> {
   known = summer else return []
-  found = layers_at_warmest(known).filter(layer => layer.ground is :pocket)
+  found = known.layers_at_warmest().filter(layer => layer.ground is :pocket)
   if found.is_empty() { return [] }
   List.filled_by(sensors, sensor => {
     record = try known.records.first_where(it => it.sensor == sensor)

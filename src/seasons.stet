@@ -1,7 +1,7 @@
 // The coldest and the warmest that each sensor got in half a year.
 import time
 import ./days { Day, Span }
-import ./layers { Point, Warmth }
+import ./layers { Layer, Point, Profile, Warmth }
 import ./units { Depth }
 
 // Both cold and warmth take months to sink in, so winter is January to June, and summer the rest.
@@ -34,6 +34,11 @@ pub fn Record.at_warmest(self) -> Point { Point { depth: @depth, warmth: @warmes
 pub data Season { records: List<Record>, dead: List<Depth> }
   where records.size > 0
     and every i in 1..records.size { records[i - 1].depth + layers.min_gap <= records[i].depth }
+
+// Returns the layers that the sensors show, with each at its own warmest.
+pub fn Season.layers_at_warmest(self) -> List<Layer> {
+  layers.find(Profile { points: @records.map(record => record.at_warmest()) })
+}
 
 // ## What a record means
 
