@@ -2,13 +2,12 @@
 part no_safer, periods
 
 import time
+import ./doubts { is_in_doubt_spec }
 import ./gaps
 import ./history { Year }
-import ./layers
 import ./marks { Mark }
 import ./pockets { Arrival, Side }
 import ./reached { first_got_to, got_to }
-import ./seasons { Season }
 import ./thaw_trend { deepens, Exposure, find_trend, Source, Trend }
 
 // A layer that a pocket is on its way to can't be `not_approaching`.
@@ -24,10 +23,8 @@ pub fn outlook(years: [Year], source: Source, mark: Mark) -> Outlook {
   claim if result is :reached(number) { first_got_to(number, years, mark) }
 
   // Otherwise it gets a date just when the trend deepens. It's only called safe, or given a date
-  // with no warning, if nothing outran the trend, no blind summer followed it, thaw can't have
-  // passed the layer unseen, and no pocket may come first. Nor is it called safe if the other
-  // source's trend deepens.
-  spec may_be_passed = may_have_been_passed(years, mark)
+  // with no warning, if the trend isn't in doubt and no pocket may come first. Nor is it called
+  // safe if the other source's trend deepens.
   spec from_above = pockets.arrival(years, mark, :above)
   spec from_below = pockets.arrival(years, mark, :below)
   spec from_sensors = pockets.sooner(
@@ -41,22 +38,16 @@ pub fn outlook(years: [Year], source: Source, mark: Mark) -> Outlook {
         :approaching(exposure, _) => found.line.slope > 0
           and found.predicts(exposure, mark)
           and exposure.or_sooner
-            == (found.is_outrun
-              or went_blind(found, years)
-              or may_be_passed
+            == (is_in_doubt_spec(found, years, mark)
               or is_no_later(from_above, exposure.expected)
               or is_no_later(from_below, exposure.expected)
               or is_no_later(from_sensors, exposure.expected))
         :unknown(pocket) => found.line.slope <= 0
-          and (found.is_outrun
-            or went_blind(found, years)
-            or may_be_passed
+          and (is_in_doubt_spec(found, years, mark)
             or pocket is not none
             or deepens(years, source.other()))
         else => found.line.slope <= 0
-          and not found.is_outrun
-          and not went_blind(found, years)
-          and not may_be_passed
+          and not is_in_doubt_spec(found, years, mark)
           and not deepens(years, source.other())
       }
     }
@@ -92,13 +83,7 @@ pub fn outlook(years: [Year], source: Source, mark: Mark) -> Outlook {
   )
   pocket = pockets.sooner(pockets.sooner(above, below), by_sensors)
   found = find_trend(years, source) else return :unknown(pocket)
-  is_in_doubt = found.is_outrun or years.any(year => {
-    (year.number > found.last_year() and year.is_blind())
-      or may_have_passed(year.summer, mark)
-      or gaps.may_be_hidden(year.winter, mark)
-      or gaps.may_be_hidden(year.summer, mark)
-  })
-
+  is_in_doubt = doubts.is_in_doubt(found, years, mark)
   if found.line.is_deepening() {
     exposure = found.exposure(mark)
     or_sooner = is_in_doubt
@@ -115,51 +100,6 @@ pub fn outlook(years: [Year], source: Source, mark: Mark) -> Outlook {
   }
 }
 
-// Says that a summer after the last exact one had readings, and no sign of thaw in its highest
-// working sensor, if any, which wasn't the top one.
-spec fn went_blind(found: Trend, years: [Year]) -> Bool {
-  any year in years {
-    year.number > found.exact[found.exact.size - 1].year
-      and year.has_summer_readings
-      and if year.summer is some(summer) {
-        summer.records[0].sensor != 0 and summer.records[0].warmest <= 0
-      }
-  }
-}
-
-spec fn may_have_been_passed(years: [Year], mark: Mark) -> Bool {
-  any year in years {
-    was_unguarded(year.summer, mark)
-      or gaps.was_unseen(year.winter, mark)
-      or gaps.was_unseen(year.summer, mark)
-  }
-}
-
 spec fn is_no_later(pocket: Arrival?, expected: Int) -> Bool {
   pocket is some(arrival) and not (arrival is :in_year(year) and year > expected)
-}
-
-// Says that thaw was seen as deep as the mark, and no sensor above it was seen to stay frozen.
-spec fn was_unguarded(summer: Season?, mark: Mark) -> Bool {
-  summer is some(known) and any i, sensor in known.records {
-    sensor.warmest > 0
-      and sensor.depth >= mark.top
-      and every above in known.records[..i] { above.warmest > 0 or not above.was_watched }
-  }
-}
-
-// A frozen sensor that wasn't watched may have thawed while it was silent.
-fn may_have_passed(summer: Season?, mark: Mark) -> Bool {
-  claim result == was_unguarded(summer, mark)
-
-  known = summer else return false
-  for record in known.records {
-    if layers.is_thawed(record.warmest) {
-      if record.depth >= mark.top { return true }
-    } else if record.was_watched {
-      return false
-    }
-  }
-
-  false
 }

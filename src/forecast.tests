@@ -1,5 +1,5 @@
 import ./layers { Warmth }
-import ./seasons { Record }
+import ./seasons { Record, Season }
 import ./units { Depth }
 
 fn year_with(number: time.Year, sensors: [(Depth, Warmth)], was_watched: Bool = true) -> Year {

@@ -25,13 +25,6 @@ pub data Year {
   is_heaved: Bool,
 }
 
-// Says whether the logger ran in the summer, but its thaw could only have been above the sensors.
-pub fn Year.is_blind(self) -> Bool {
-  if not @has_summer_readings { return false }
-  highest = (@summer else return true).records[0]
-  highest.sensor != 0 and not layers.is_thawed(highest.warmest)
-}
-
 // Says that a season is true to the days as they were measured, whatever the memory held.
 spec fn Year.is_true_to(self, days: [Day], half: Half) -> Bool {
   season = if half is :winter { @winter } else { @summer }

@@ -95,7 +95,7 @@ pub proof fn probes_never_reassure(years: [Year], bare: [Year], mark: Mark) {
     probes_only_add_minimums(years, bare, now, was)
     prove now.is_outrun or not was.is_outrun
     prove not deepens(bare, :probes)
-    prove may_have_been_passed(years, mark) == may_have_been_passed(bare, mark)
+    prove is_in_doubt_spec(now, years, mark) or not is_in_doubt_spec(was, bare, mark)
     if now.line.slope > 0 { deeper_minimums_come_sooner(now, was, mark) }
   }
 }
