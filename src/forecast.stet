@@ -25,12 +25,7 @@ pub fn outlook(years: [Year], source: Source, mark: Mark) -> Outlook {
   // Otherwise it gets a date just when the trend deepens. It's only called safe, or given a date
   // with no warning, if the trend isn't in doubt and no pocket may come first. Nor is it called
   // safe if the other source's trend deepens.
-  spec from_above = pockets.arrival(years, mark, :above)
-  spec from_below = pockets.arrival(years, mark, :below)
-  spec from_sensors = pockets.sooner(
-    pockets.sensors_arrival(years, mark, :above),
-    pockets.sensors_arrival(years, mark, :below),
-  )
+  spec lines = pockets.approach(years, mark)
   claim if result is not :reached(_) {
     match find_trend(years, source) {
       none => result is :unknown(_)
@@ -39,31 +34,21 @@ pub fn outlook(years: [Year], source: Source, mark: Mark) -> Outlook {
           and found.predicts(exposure, mark)
           and exposure.or_sooner
             == (is_in_doubt_spec(found, years, mark)
-              or is_no_later(from_above, exposure.expected)
-              or is_no_later(from_below, exposure.expected)
-              or is_no_later(from_sensors, exposure.expected))
-        :unknown(pocket) => found.line.slope <= 0
-          and (is_in_doubt_spec(found, years, mark)
-            or pocket is not none
-            or deepens(years, source.other()))
+              or lines.is_barely_measured
+              or (lines.year is some(year) and year <= exposure.expected))
         else => found.line.slope <= 0
-          and not is_in_doubt_spec(found, years, mark)
-          and not deepens(years, source.other())
+          and (result is :unknown(_))
+            == (is_in_doubt_spec(found, years, mark)
+              or lines.arrival() is not none
+              or deepens(years, source.other()))
       }
     }
   }
 
   // A pocket that's on its way is always reported, and never leaves the layer looking safe.
-  claim match result {
-    :reached(_) => true
-    :approaching(_, pocket) | :unknown(pocket) =>
-      pocket == pockets.sooner(pockets.sooner(from_above, from_below), from_sensors)
-    :not_approaching => from_above is none and from_below is none and from_sensors is none
-  }
-
-  // So it's never safe while the pocket that holds any sensor is measured closing on it.
+  claim if result is :approaching(_, pocket) | :unknown(pocket) { pocket == lines.arrival() }
   claim if result is :not_approaching {
-    every side: Side { not pockets.any_sensor_closes(years, mark, side) }
+    every side: Side { not pockets.has_closing_line(years, mark, side) }
   }
 
   // Thaw at the deepest working sensor is only a minimum, so no mark below it ever looks safe.
@@ -75,21 +60,13 @@ pub fn outlook(years: [Year], source: Source, mark: Mark) -> Outlook {
   }
 
   if reached.first_year(years, mark) is some(number) { return :reached(number) }
-  above = pockets.arrival(years, mark, :above)
-  below = pockets.arrival(years, mark, :below)
-  by_sensors = pockets.sooner(
-    pockets.sensors_arrival(years, mark, :above),
-    pockets.sensors_arrival(years, mark, :below),
-  )
-  pocket = pockets.sooner(pockets.sooner(above, below), by_sensors)
+  approach = pockets.approach(years, mark)
+  pocket = approach.arrival()
   found = find_trend(years, source) else return :unknown(pocket)
   is_in_doubt = doubts.is_in_doubt(found, years, mark)
   if found.line.is_deepening() {
     exposure = found.exposure(mark)
-    or_sooner = is_in_doubt
-      or [above, below, by_sensors].any(
-        it => it is some(arrival) and arrival.may_be_by(exposure.expected)
-      )
+    or_sooner = is_in_doubt or approach.may_be_by(exposure.expected)
     return :approaching(Exposure { ..exposure, or_sooner }, pocket)
   }
 
@@ -98,8 +75,4 @@ pub fn outlook(years: [Year], source: Source, mark: Mark) -> Outlook {
   } else {
     :not_approaching
   }
-}
-
-spec fn is_no_later(pocket: Arrival?, expected: Int) -> Bool {
-  pocket is some(arrival) and not (arrival is :in_year(year) and year > expected)
 }

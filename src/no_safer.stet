@@ -85,8 +85,7 @@ pub proof fn probes_never_reassure(years: [Year], bare: [Year], mark: Mark) {
   }
 
   probes_keep_exact_depths(years, bare)
-  pockets.ignore_probes(years, bare, mark, :above)
-  pockets.ignore_probes(years, bare, mark, :below)
+  pockets.ignore_probes(years, bare, mark)
   prove every i in 0..years.size {
     if got_to(bare[i], mark) { got_to(years[i], mark) }
   }
@@ -119,11 +118,25 @@ pub proof fn probes_never_reassure_since(period: Period, bare: Period, mark: Mar
 
   probes_never_reassure(period.kept, bare.kept, mark)
   probes_keep_exact_depths(period.kept, bare.kept)
-  pockets.ignore_probes(period.kept, bare.kept, mark, :above)
-  pockets.ignore_probes(period.kept, bare.kept, mark, :below)
-  pockets.ignore_probes(period.earlier, bare.earlier, mark, :above)
-  pockets.ignore_probes(period.earlier, bare.earlier, mark, :below)
+  pockets.ignore_probes(period.kept, bare.kept, mark)
+  pockets.ignore_probes(period.earlier, bare.earlier, mark)
   prove every i in 0..period.earlier.size {
     if got_to(bare.earlier[i], mark) { got_to(period.earlier[i], mark) }
+  }
+
+  prove every side: Side {
+    period.was_last_seen_closing(mark, side) == bare.was_last_seen_closing(mark, side)
+  }
+
+  prove every i in 0..period.kept.size {
+    if got_to(bare.kept[i], mark) { got_to(period.kept[i], mark) }
+  }
+
+  prove every number: time.Year {
+    if first_got_to(number, period.earlier, mark) {
+      every year in period.kept { number < year.number } and every i in 0..bare.earlier.size {
+        if got_to(bare.earlier[i], mark) { number <= bare.earlier[i].number }
+      }
+    }
   }
 }

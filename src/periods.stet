@@ -26,10 +26,8 @@ pub fn Period.outlook(self, source: Source, mark: Mark) -> Outlook {
 
   // It's never safe while the kept years' pocket closes on it, or one that they didn't measure.
   claim if result is :not_approaching {
-    every side: Side {
-      pockets.arrival(@kept, mark, side) is none
-        and not pockets.any_sensor_closes(@kept, mark, side)
-        and not @was_last_seen_closing(mark, side)
+    pockets.approach(@kept, mark).arrival() is none and every side: Side {
+      not pockets.has_closing_line(@kept, mark, side) and not @was_last_seen_closing(mark, side)
     }
   }
 
@@ -54,17 +52,17 @@ pub fn Period.outlook(self, source: Source, mark: Mark) -> Outlook {
 }
 
 spec fn Period.was_last_seen_closing(self, mark: Mark, side: Side) -> Bool {
-  pockets.distances(@kept, mark, side).size == 0
-    and (pockets.are_closing(pockets.distances(@earlier, mark, side))
-      or pockets.any_sensor_closes(@earlier, mark, side))
+  pockets.distances(@kept, mark, side, :nearest).size == 0
+    and pockets.has_closing_line(@earlier, mark, side)
 }
 
 // Says whether a pocket was closing on the mark in the earlier years, and no kept one measured that
 // side again.
 fn Period.lost_pocket(self, mark: Mark, side: Side) -> Bool {
-  (pockets.arrival(@earlier, mark, side) is some(:in_year(_))
-      or pockets.sensors_arrival(@earlier, mark, side) is not none)
-    and pockets.distances(@kept, mark, side).is_empty()
+  claim result == @was_last_seen_closing(mark, side)
+
+  pockets.is_closing(@earlier, mark, side)
+    and pockets.distances(@kept, mark, side, :nearest).is_empty()
 }
 
 // No depth from before the chosen year is in the trend, either as an exact one or as a minimum.
@@ -94,6 +92,16 @@ pub proof fn reached_is_never_hidden(
       and if chosen is :reached(first) {
         any year in years { year.number == first and got_to(year, mark) }
       }
+  }
+
+  period = Period(years, since)
+  reached.first_is_earliest(period.earlier, mark)
+  reached.first_is_earliest(period.kept, mark)
+  prove every year in years {
+    if got_to(year, mark) {
+      any known in period.earlier { known.number == year.number and got_to(known, mark) }
+        or any known in period.kept { known.number == year.number and got_to(known, mark) }
+    }
   }
 }
 

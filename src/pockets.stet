@@ -1,4 +1,5 @@
-// How soon a pocket could reach a marked layer, from above or below.
+// How soon a pocket could reach a marked layer, from above or below. That's found by fitting lines
+// to the distances between the two, summer by summer.
 import ./forecast
 import ./history { Year }
 import ./layers { Layer }
@@ -7,36 +8,135 @@ import ./seasons { Season }
 import ./trend { Sample }
 import ./units { Depth }
 
-// It's `unknown` if the pocket was measured in too few summers to show a trend.
-pub type Arrival = in_year(i128) | unknown
-
-pub fn Arrival.may_be_by(self, deadline: i128) -> Bool {
-  match self {
-    :in_year(year) => year <= deadline
-    :unknown => true
-  }
-}
-
 // Where to look for a pocket, from the mark. Each side is followed by itself, or a pocket that
 // keeps its distance would hide one that's closing from farther off on the other.
 pub type Side = above | below
 
-// `years` is in order. Returns none if no pocket was measured on that side, or the nearest isn't
-// getting closer.
-pub fn arrival(years: [Year], mark: Mark, side: Side) -> Arrival? {
-  // One or two summers give a warning. More give a year just when their line shrinks, and it's the
-  // first after them in which the line is at or below zero.
-  spec measured = distances(years, mark, side)
-  claim (result is some(:unknown)) == (1 <= measured.size <= 2)
-  claim (result is some(:in_year(_))) == are_closing(measured)
-  claim if result is some(:in_year(year)) { closes_in(measured, year) }
+// Which pocket a line follows on its side. The side's own line follows the `nearest`, so it jumps
+// from one pocket to another, and it skips summers that weren't watched. So each sensor has a line
+// too, for whichever pocket was `holding` it.
+pub type Track = nearest | holding(sensor: Int)
 
-  samples = distances(years, mark, side)
-  if 0 < samples.size < trend.min_years { return :unknown }
-  :in_year(try closing_year(samples))
+// ## What the lines say
+
+// `year` is the soonest that any line gives. `is_barely_measured` says that a side's own line has
+// too few summers to show a trend.
+pub data Approach { year: i128?, is_barely_measured: Bool }
+
+// What a reply says of it.
+pub type Arrival = in_year(i128) | unknown
+
+pub fn Approach.arrival(self) -> Arrival? {
+  claim if @year is some(year) { result == Arrival.in_year(year) }
+  claim (result is some(:unknown)) == (@year is none and @is_barely_measured)
+  claim (result is none) == (@year is none and not @is_barely_measured)
+
+  if @year is some(year) { return :in_year(year) }
+  if @is_barely_measured { :unknown } else { none }
 }
 
-pub spec fn are_closing(samples: [Sample]) -> Bool {
+pub fn Approach.may_be_by(self, deadline: i128) -> Bool {
+  @is_barely_measured or (@year is some(year) and year <= deadline)
+}
+
+// `years` is in order.
+pub fn approach(years: [Year], mark: Mark) -> Approach {
+  claim result.is_barely_measured
+    == any side: Side { 1 <= distances(years, mark, side, :nearest).size <= 2 }
+
+  // It has a year just when a line shrinks. That's some line's year, and no line has an earlier
+  // one.
+  claim (result.year is not none) == any side: Side { has_closing_line(years, mark, side) }
+  claim if result.year is some(first) {
+    any side: Side {
+      any track: Track { closing_year(distances(years, mark, side, track)) == first }
+    }
+  }
+
+  claim every side: Side {
+    every track: Track {
+      if closing_year(distances(years, mark, side, track)) is some(year) {
+        result.year is some(first) and first <= year
+      }
+    }
+  }
+
+  lines = follow_all(years, mark, :above) + follow_all(years, mark, :below)
+  Approach {
+    year: lines.filter_map(line => line.year).min(),
+    is_barely_measured: lines.any(line => line.is_barely_measured),
+  }
+}
+
+// Returns what each line on a side says.
+fn follow_all(years: [Year], mark: Mark, side: Side) -> List<Approach> {
+  claim result.any(line => line.is_barely_measured)
+    == (1 <= distances(years, mark, side, :nearest).size <= 2)
+  claim result.any(line => line.year is not none) == has_closing_line(years, mark, side)
+  claim every line in result {
+    any track: Track {
+      line.year == closing_year(distances(years, mark, side, track))
+    }
+  }
+
+  claim every track: Track {
+    if closing_year(distances(years, mark, side, track)) is some(year) {
+      any line in result { line.year == year }
+    }
+  }
+
+  proof tracks_are_enough(years, mark, side)
+  tracks(years).map(track => follow(years, mark, side, track))
+}
+
+pub spec fn has_closing_line(years: [Year], mark: Mark, side: Side) -> Bool {
+  any track: Track { are_closing(distances(years, mark, side, track)) }
+}
+
+pub fn is_closing(years: [Year], mark: Mark, side: Side) -> Bool {
+  claim result == has_closing_line(years, mark, side)
+
+  proof tracks_are_enough(years, mark, side)
+  tracks(years).any(track => follow(years, mark, side, track).year is not none)
+}
+
+// Returns every track that may have a distance in these years.
+fn tracks(years: [Year]) -> List<Track> {
+  claim result.has(:nearest)
+  claim every year in years {
+    every sensor in 0..year.pockets.size { result.has(:holding(sensor)) }
+  }
+
+  sensors = years.map(year => year.pockets.size).max() else 0
+  [Track.nearest] + List.filled_by(sensors, sensor => Track.holding(sensor))
+}
+
+proof fn tracks_are_enough(years: [Year], mark: Mark, side: Side) {
+  claim every track: Track {
+    tracks(years).has(track) or distances(years, mark, side, track).size == 0
+  } by {
+    needs_a_pocket(years, mark, side, track)
+  }
+}
+
+proof fn needs_a_pocket(years: [Year], mark: Mark, side: Side, track: Track) {
+  claim if track is :holding(sensor) and distances(years, mark, side, track).size > 0 {
+    any year in years { 0 <= sensor < year.pockets.size }
+  }
+}
+
+// ## One line
+
+// Returns what a line says by itself. A sensor's gives no warning from too few summers.
+fn follow(years: [Year], mark: Mark, side: Side, track: Track) -> Approach {
+  samples = distances(years, mark, side, track)
+  Approach {
+    year: closing_year(samples),
+    is_barely_measured: track is :nearest and 0 < samples.size < trend.min_years,
+  }
+}
+
+spec fn are_closing(samples: [Sample]) -> Bool {
   trend.fit(samples) is some(fitted) and fitted.slope < 0
 }
 
@@ -61,40 +161,50 @@ fn closing_year(samples: [Sample]) -> i128? {
   max(line.year_reaching_zero(), i128(samples[samples.size - 1].year) + 1)
 }
 
-// Returns the one of two arrivals that's reported.
-pub fn sooner(one: Arrival?, other: Arrival?) -> Arrival? {
-  // It's one of the two, and is none only if both are. If either has a year, it has the earliest.
-  claim result == one or result == other
-  claim (result is none) == (one is none and other is none)
-  claim every given in [one, other] {
-    if given is some(:in_year(year)) { result is some(:in_year(first)) and first <= year }
-  }
-
-  match (one, other) {
-    (some(:in_year(first)), some(:in_year(second))) => Arrival.in_year(min(first, second))
-    (_, some(:in_year(_))) | (none, _) => other
-    else => one
-  }
-}
-
-pub fn distances(years: [Year], mark: Mark, side: Side) -> List<Sample> {
+// Returns the distance in each summer that counts for a line.
+pub fn distances(years: [Year], mark: Mark, side: Side, track: Track) -> List<Sample> {
   years.filter_map(year => {
-    Sample { year: year.number, depth: try distance(try year.summer, mark, side) }
+    edge = match track {
+      :nearest => try nearest_edge(year, mark, side)
+      :holding(sensor) => try facing_edge(try year.pockets.get(sensor), mark, side)
+    }
+
+    Sample { year: year.number, depth: mark.distance_to(edge) }
   })
 }
 
-// Returns how far the nearest pocket was from the mark, if the edge that faces it was watched.
-fn distance(summer: Season, mark: Mark, side: Side) -> Depth? {
-  edges = summer.layers_at_warmest().filter_map(layer => facing_edge(layer, mark, side))
-  nearest = try edges.min_by(edge => mark.distance_to(edge))
-  if was_watched(nearest, summer) { mark.distance_to(nearest) } else { none }
+// ## One summer
+
+// Returns the pocket that each of a string's sensors was in, at a summer's warmest. If there
+// was none, the list is empty, which saves a forecast from following every sensor. Every pocket has
+// a sensor in it, so none is left out.
+pub fn by_sensor(summer: Season?, sensors: Size) -> List<Layer?> {
+  known = summer else return []
+  found = known.layers_at_warmest().filter(layer => layer.ground is :pocket)
+  if found.is_empty() { return [] }
+  List.filled_by(sensors, sensor => {
+    record = try known.records.first_where(it => it.sensor == sensor)
+    found.first_where(pocket => pocket.spans(record.depth))
+  })
 }
 
-// Returns none unless the layer is a pocket on that side of the mark.
-fn facing_edge(layer: Layer, mark: Mark, side: Side) -> Depth? {
-  if layer.ground is not :pocket { return none }
-  if layer.bottom.depth < mark.top and side is :above { return layer.bottom.depth }
-  if mark.bottom < layer.top and side is :below { return layer.top }
+// Returns the edge of the nearest pocket on that side, if it was watched. A year's pockets run from
+// the top down.
+fn nearest_edge(year: Year, mark: Mark, side: Side) -> Depth? {
+  nearest = try match side {
+    :above => year.pockets.last_where(pocket => facing_edge(pocket, mark, side) is not none)
+    :below => year.pockets.first_where(pocket => facing_edge(pocket, mark, side) is not none)
+  }
+
+  edge = try facing_edge(nearest, mark, side)
+  if was_watched(edge, try year.summer) { edge } else { none }
+}
+
+// Returns none unless there's a pocket, and it's on that side of the mark.
+fn facing_edge(found: Layer?, mark: Mark, side: Side) -> Depth? {
+  pocket = try found
+  if pocket.bottom.depth < mark.top and side is :above { return pocket.bottom.depth }
+  if mark.bottom < pocket.top and side is :below { return pocket.top }
   none
 }
 
@@ -108,75 +218,25 @@ fn was_watched(edge: Depth, summer: Season) -> Bool {
   }
 }
 
-// ## The pocket that holds a sensor
-//
-// A side's line skips summers that weren't watched, and jumps from one pocket to another. Which
-// pocket is which can be a guess, so each sensor also has a line, for whichever pocket held it.
-
-// Returns the pocket that each of a string's sensors was in, at a summer's warmest. If there
-// was none, the list is empty, which saves a forecast from following every sensor.
-pub fn by_sensor(summer: Season?, sensors: Size) -> List<Layer?> {
-  known = summer else return []
-  found = known.layers_at_warmest().filter(layer => layer.ground is :pocket)
-  if found.is_empty() { return [] }
-  List.filled_by(sensors, sensor => {
-    record = try known.records.first_where(it => it.sensor == sensor)
-    found.first_where(pocket => pocket.spans(record.depth))
-  })
-}
-
-pub fn sensor_distances(years: [Year], mark: Mark, side: Side, sensor: Int) -> List<Sample> {
-  years.filter_map(year => {
-    pocket = try (try year.pockets.get(sensor))
-    Sample { year: year.number, depth: mark.distance_to(try facing_edge(pocket, mark, side)) }
-  })
-}
-
-pub spec fn any_sensor_closes(years: [Year], mark: Mark, side: Side) -> Bool {
-  any sensor: Int { are_closing(sensor_distances(years, mark, side, sensor)) }
-}
-
-// Returns the soonest year that any sensor's line gives, on that side.
-pub fn sensors_arrival(years: [Year], mark: Mark, side: Side) -> Arrival? {
-  // It's the year of a line that shrinks, and no line that shrinks has an earlier one.
-  claim (result is not none) == any_sensor_closes(years, mark, side)
-  claim result is not some(:unknown)
-  claim if result is some(:in_year(first)) {
-    any sensor: Int {
-      closing_year(sensor_distances(years, mark, side, sensor)) == first
-    }
-  }
-
-  claim every sensor: Int {
-    if closing_year(sensor_distances(years, mark, side, sensor)) is some(year) {
-      result is some(:in_year(first)) and first <= year
-    }
-  }
-
-  sensors = years.map(year => year.pockets.size).max() else 0
-  closing =
-    List.filled_by(sensors, sensor => closing_year(sensor_distances(years, mark, side, sensor)))
-  :in_year(try closing.filter_map(year => year).min())
-}
+// ## Probes
 
 // A rod can't see a pocket.
-pub proof fn ignore_probes(years: [Year], bare: [Year], mark: Mark, side: Side) {
+pub proof fn ignore_probes(years: [Year], bare: [Year], mark: Mark) {
   require forecast.is_unprobed(bare, years)
-  claim distances(years, mark, side) == distances(bare, mark, side)
-  claim arrival(years, mark, side) == arrival(bare, mark, side)
-  claim if sensors_arrival(years, mark, side) returns probed
-      and sensors_arrival(bare, mark, side) returns unprobed {
-    probed == unprobed
+  claim every side: Side {
+    every track: Track {
+      distances(years, mark, side, track) == distances(bare, mark, side, track)
+    }
+  } by {
+    line_ignores_probes(years, bare, mark, side, track)
   }
 
-  prove every sensor: Int {
-    sensor_distances(years, mark, side, sensor) == sensor_distances(bare, mark, side, sensor)
-  } by {
-    sensor_ignores_probes(years, bare, mark, side, sensor)
+  claim if approach(years, mark) returns probed and approach(bare, mark) returns unprobed {
+    probed == unprobed
   }
 }
 
-proof fn sensor_ignores_probes(years: [Year], bare: [Year], mark: Mark, side: Side, sensor: Int) {
+proof fn line_ignores_probes(years: [Year], bare: [Year], mark: Mark, side: Side, track: Track) {
   require forecast.is_unprobed(bare, years)
-  claim sensor_distances(years, mark, side, sensor) == sensor_distances(bare, mark, side, sensor)
+  claim distances(years, mark, side, track) == distances(bare, mark, side, track)
 }

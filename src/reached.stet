@@ -69,11 +69,25 @@ pub spec fn got_to(year: Year, mark: Mark) -> Bool {
 }
 
 // Says that the year with that number is the first of these whose thaw got to the mark.
-pub spec fn first_got_to(number: Int, years: [Year], mark: Mark) -> Bool {
+pub spec fn first_got_to(number: time.Year, years: [Year], mark: Mark) -> Bool {
   any i in 0..years.size {
     years[i].number == number
       and got_to(years[i], mark)
       and every j in 0..i { not got_to(years[j], mark) }
+  }
+}
+
+pub proof fn first_is_earliest(years: [Year], mark: Mark) {
+  require every i in 0..years.size {
+    every j in 0..i { years[j].number < years[i].number }
+  }
+
+  claim every number: time.Year {
+    if first_got_to(number, years, mark) {
+      every year in years {
+        if got_to(year, mark) { number <= year.number }
+      }
+    }
   }
 }
 
