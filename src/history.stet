@@ -104,3 +104,13 @@ pub fn Year.new(
     is_heaved: finding is :lifted(_) or (was_heaved and survey != number),
   }
 }
+
+// Returns a year from before a string's first reading or after its latest, which has only probes.
+//
+// It needs nothing from the other years. The memory only adjusts days, and there are none. Earlier
+// years only tell of heave, which spoils the sensors' depths and not a rod's, so this year isn't
+// heaved even if they were.
+pub fn Year.unlogged(string: SensorString, number: time.Year) -> Year {
+  var blank = freezing.Memory(string.depths.size)
+  Year(string, number, [], [], edit blank)
+}

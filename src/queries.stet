@@ -29,9 +29,9 @@ pub fn run(state: State, query: Query) -> List<Text> {
     }
     :layers(name, as_of) => layer_lines(state, name, as_of)
     :pauses(name, year) => pause_lines(state, name, year)
-    :thaw(name) => state.history_with_probes(name).filter_map(year => thaw_line(year))
-    :winters(name) => winter_lines(state.history(name))
-    :heave(name) => state.history(name).map(year => heave_line(year))
+    :thaw(name) => state.logged_or_probed_years(name).filter_map(year => thaw_line(year))
+    :winters(name) => winter_lines(state.logged_years(name))
+    :heave(name) => state.logged_years(name).map(year => heave_line(year))
     :forecast(name, source, since) => forecast_lines(state, name, source, since)
   }
 }
@@ -162,7 +162,7 @@ fn heave_line(year: Year) -> Text {
 }
 
 fn forecast_lines(state: State, name: Name, source: Source, since: time.Year?) -> List<Text> {
-  period = Period(state.history_with_probes(name), since)
+  period = Period(state.logged_or_probed_years(name), since)
   summary = thaw_trend.find_trend(period.kept, source).map(found => {
     rough = if found.is_rough { " rough" } else { "" }
     "{(found.line.millimeters_per_year() / 1_000.0).to_fixed(4)} {found.exact.size}{rough}"

@@ -180,8 +180,8 @@ pub fn State.readings_from(self, name: Name, from: Moment, limit: Int) -> List<(
 
 // ## Days
 
-// Returns the years from a string's first reading to its latest.
-fn State.years(self, name: Name) -> List<time.Year> {
+// Returns the numbers of the years from a string's first reading to its latest.
+fn State.year_numbers(self, name: Name) -> List<time.Year> {
   first = @summaries.all().under(name).first() else return []
   last = @summaries.all().under(name).reversed().first() else panic("there's a first row")
   var years = List<time.Year>()
@@ -200,16 +200,16 @@ fn State.days_in(self, name: Name, year: time.Year) -> List<Day> {
 
 // Calls `visit` with each day that has readings, in order. It holds only a year of them at a time.
 pub fn State.each_day(self, name: Name, visit: fn(Day)) {
-  for year in @years(name) {
+  for year in @year_numbers(name) {
     for day in @days_in(name, year) { visit(day) }
   }
 }
 
 // Returns every year from a string's first reading to its latest, in order.
-pub fn State.history(self, name: Name) -> List<Year> {
+pub fn State.logged_years(self, name: Name) -> List<Year> {
   string = @string(name)
   var years = List<Year>(), memory = freezing.Memory(string.depths.size)
-  for number in @years(name) {
+  for number in @year_numbers(name) {
     year = Year(string, number, @days_in(name, number), years, edit memory)
     years.push(year)
   }
@@ -217,14 +217,13 @@ pub fn State.history(self, name: Name) -> List<Year> {
   years
 }
 
-// Returns those years and any others that have a probe, in order. It's only for the reports that
-// take notice of probes.
-pub fn State.history_with_probes(self, name: Name) -> List<Year> {
+// Returns those years, and any before or after them that have a probe, in order.
+pub fn State.logged_or_probed_years(self, name: Name) -> List<Year> {
   string = @string(name)
-  var years = @history(name), memory = freezing.Memory(string.depths.size)
+  var years = @logged_years(name)
   var numbers = Set.of(years.map(year => year.number))
   for date, _ in string.probes {
-    if numbers.add(date.year) { years.push(Year(string, date.year, [], [], edit memory)) }
+    if numbers.add(date.year) { years.push(Year.unlogged(string, date.year)) }
   }
 
   years.sort_by(year => year.number)

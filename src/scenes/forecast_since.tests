@@ -98,6 +98,15 @@ test "a trend is heaved just when a year that's kept is, however early the heave
   })
 }
 
+test "a year after the latest reading isn't heaved, though it has a probe" {
+  with_server(() => {
+    install_heaved()
+    probe("2013-09-01", "0.4")
+    expect listing("FORECAST yana since 2012") == ["trend unknown heaved"]
+    expect listing("FORECAST yana since 2013") == ["trend unknown"]
+  })
+}
+
 test "thaw that's remembered from before the chosen year still counts in it" {
   with_server(() => {
     install("0 1 2 3", ["tusk 1.5 1.6"])
