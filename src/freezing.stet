@@ -6,8 +6,10 @@
 import time
 import ./days { Day, Span }
 import ./layers { Warmth }
-import ./pauses { near_freezing }
 import ./seasons { max_missing_days }
+
+// A sensor within this many thousandths of a degree of the freezing point is near it.
+pub const near_freezing = 100
 
 // For each sensor that's held to be thawed, the latest day on which it worked.
 pub type Memory { held: List<time.Date?> }

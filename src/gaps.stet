@@ -29,8 +29,12 @@ spec fn links_thaw_to(mark: Mark, gap: Int, season: Season) -> Bool {
 // The gaps in a string are above it, below it, and at each sensor that dropped out or was dead.
 pub spec fn was_unseen(season: Season?, mark: Mark) -> Bool {
   known = season else return false
-  links_thaw_to(mark, -1, known)
-    or links_thaw_to(mark, 1_000_001, known)
+
+  // Any depth in a gap stands for it. Sensors and marks lie from 0 to 1,000 m, so these two are
+  // beyond them all. They're spelled out so that they don't move with the code's constants.
+  (above_string, below_string) = (-1, 1_000_001)
+  links_thaw_to(mark, above_string, known)
+    or links_thaw_to(mark, below_string, known)
     or any record in known.records {
       record.dropped_out and links_thaw_to(mark, record.depth, known)
     }

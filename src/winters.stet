@@ -1,8 +1,8 @@
 // Whether the ground froze through in a winter. Ground that didn't is a talik.
 import time
+import ./freezing { near_freezing }
 import ./history { Year }
 import ./layers { Layer, Profile }
-import ./pauses { near_freezing }
 import ./seasons { Record, Season }
 
 pub type Verdict = frozen_through | unfrozen | unsure
