@@ -15,6 +15,11 @@ pub spec fn is_in_doubt_spec(found: Trend, years: [Year], mark: Mark) -> Bool {
 // `found` is the trend of `years`.
 pub fn is_in_doubt(found: Trend, years: [Year], mark: Mark) -> Bool {
   claim result == is_in_doubt_spec(found, years, mark)
+  claim every year in years {
+    if gaps.is_under_minimum(year.winter, mark) or gaps.is_under_minimum(year.summer, mark) {
+      result
+    }
+  }
 
   found.is_outrun or years.any(year => {
     went_blind(year, found) or passed_unguarded(year, mark) or hid_in_gap(year, mark)
@@ -77,6 +82,9 @@ spec fn hid_in_gap_spec(year: Year, mark: Mark) -> Bool {
 
 fn hid_in_gap(year: Year, mark: Mark) -> Bool {
   claim result == hid_in_gap_spec(year, mark)
+  claim if gaps.is_under_minimum(year.winter, mark) or gaps.is_under_minimum(year.summer, mark) {
+    result
+  }
 
   gaps.may_be_hidden(year.winter, mark) or gaps.may_be_hidden(year.summer, mark)
 }

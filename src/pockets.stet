@@ -111,20 +111,6 @@ fn tracks(years: [Year]) -> List<Track> {
   [Track.nearest] + List.filled_by(sensors, sensor => Track.holding(sensor))
 }
 
-proof fn tracks_are_enough(years: [Year], mark: Mark, side: Side) {
-  claim every track: Track {
-    tracks(years).has(track) or distances(years, mark, side, track).size == 0
-  } by {
-    needs_a_pocket(years, mark, side, track)
-  }
-}
-
-proof fn needs_a_pocket(years: [Year], mark: Mark, side: Side, track: Track) {
-  claim if track is :holding(sensor) and distances(years, mark, side, track).size > 0 {
-    any year in years { 0 <= sensor < year.pockets.size }
-  }
-}
-
 // ## One line
 
 // Returns what a line says by itself. A sensor's gives no warning from too few summers.
@@ -218,7 +204,22 @@ fn was_watched(edge: Depth, summer: Season) -> Bool {
   }
 }
 
-// ## Probes
+// ## Lemmas
+
+// No line is missed by following only those tracks.
+proof fn tracks_are_enough(years: [Year], mark: Mark, side: Side) {
+  claim every track: Track {
+    tracks(years).has(track) or distances(years, mark, side, track).size == 0
+  } by {
+    needs_a_pocket(years, mark, side, track)
+  }
+}
+
+proof fn needs_a_pocket(years: [Year], mark: Mark, side: Side, track: Track) {
+  claim if track is :holding(sensor) and distances(years, mark, side, track).size > 0 {
+    any year in years { 0 <= sensor < year.pockets.size }
+  }
+}
 
 // A rod can't see a pocket.
 pub proof fn ignore_probes(years: [Year], bare: [Year], mark: Mark) {
