@@ -1,40 +1,93 @@
 # How Deep the Thaw Went
-A server for strings of buried thermometers. Loggers send it batches of readings over UDP. Researchers add depths that they found with a probe rod, and ask it over TCP for the frozen and thawed layers, yearly thaw depths, ground that no longer freezes through, pauses near freezing, frost heave, and how soon thaw could reach a marked layer.
+This server tells a permafrost station how soon thaw could reach a buried layer, such as one that holds mammoth remains.
 
-## Running it
-Build it with `stet build`. Then, in bash, with secrets of your own:
+Its readings come from *strings* of thermometers in boreholes, whose loggers send them in batches over UDP. Researchers connect over TCP to describe each string, mark the layers that matter, and add depths that they found with a probe rod. They can then ask for the frozen and thawed layers, each year's thaw depth, ground that no longer freezes through in winter, pauses near freezing, frost heave, and a forecast for each mark.
 
-    export TOKENS=ann:a-long-random-token LOGGER_KEY=another-long-random-secret
-    tmp/main --listen 127.0.0.1:7400 --collect 127.0.0.1:7401 --data data &
-    sleep 1
+## A first forecast
+Build the server with `stet build`. Then run these steps in one bash session, from the project's folder. They need `openssl`.
 
-    # A researcher installs a string with sensors at 0, 1 and 2 m.
-    exec 3<>/dev/tcp/127.0.0.1/7400
-    printf 'AUTH a-long-random-token\nINSTALL yana 2025-06-01 0 0 1 2\n' >&3
-    head -n 2 <&3
+First start the server on an empty folder. `ask` sends a researcher's request, and `report` sends a logger's batch.
 
-    # Its logger sends a reading.
-    batch=$'BATCH yana\n2025-11-01T00:00:00Z -3 1 -1'
-    signature=$(printf %s "$batch" | openssl dgst -sha256 -hmac "$LOGGER_KEY" -r | cut -c 1-64)
-    exec 4<>/dev/udp/127.0.0.1/7401
-    printf %s "$signature $batch" | cat >&4
-    head -n 1 <&4
+```bash
+export TOKENS=ann:a-long-random-token LOGGER_KEY=another-long-random-secret
+tmp/main --listen 127.0.0.1:7400 --collect 127.0.0.1:7401 --data "$(mktemp -d)" &
+sleep 1
+exec 3<>/dev/tcp/127.0.0.1/7400 4<>/dev/udp/127.0.0.1/7401
 
-    echo 'LAYERS yana' >&3
-    head -n 5 <&3
-    kill %%
+ask() {
+  echo "$1" >&3
+  read -r status rest <&3
+  echo "$status $rest"
+  if [ "$status" = OK ]; then head -n "$rest" <&3; fi
+}
 
-The last reply is:
+report() {
+  body="BATCH yana"$'\n'"$1"
+  signature=$(printf %s "$body" | openssl dgst -sha256 -hmac "$LOGGER_KEY" -r | cut -c 1-64)
+  env printf %s "$signature $body" >&4  # bash's own printf would send each line separately.
+  head -n 1 <&4 | cut -c 66-
+}
+```
 
-    OK 4
-    at 2025-11-01T00:00:00Z
-    frozen 0.000 0.750
-    pocket 0.750 1.500
-    frozen 1.500 2.000
+Sign in, and install a string that freezes at 0 °C and has sensors at 0, 1 and 2 m. Then send one winter reading, and ask for its layers.
 
-Both secrets should have at least 16 random bytes. Nothing is encrypted, so reach the TCP port only through a trusted network or a tunnel.
+```bash
+ask 'AUTH a-long-random-token'
+ask 'INSTALL yana 2023-01-01 0 0 1 2'
+report '2023-01-15T00:00:00Z -3 1 -1'
+ask 'LAYERS yana'
+```
 
-Depths are in meters and temperatures in °C, with up to three decimals. Times are RFC 3339 in whole seconds, and dates are in UTC. A name has 1 to 32 of `a-z`, `0-9` and `-`.
+The last reply shows a *pocket*, which is thawed ground under frozen ground.
+
+```
+OK 4
+at 2023-01-15T00:00:00Z
+frozen 0.000 0.750
+pocket 0.750 1.500
+frozen 1.500 2.000
+```
+
+A forecast needs three whole summers. Send three readings a month from July to December, a degree warmer below the surface in each year, and ask how deep the thaw went.
+
+```bash
+for i in 0 1 2; do
+  report "$(printf "$((2023 + i))-%sT00:00:00Z 9 $((1 + i)) $((i - 9))\n" {07..12}-{01,11,21})"
+done
+ask 'THAW yana'
+```
+
+```
+OK 3
+2023 1.100
+2024 1.200
+2025 1.300
+```
+
+Mark a tusk that lies between 1.8 and 1.9 m, ask for its forecast, and stop the server.
+
+```bash
+ask 'MARK yana tusk 1.8 1.9'
+ask 'FORECAST yana'
+kill %%
+```
+
+The thaw is deepening by 0.1 m a year, going by three years, so it's expected at the tusk in 2030.
+
+```
+OK 2
+trend 0.1000 3
+tusk 1.800 1.900 expected 2030 earliest 2030
+```
+
+For real use, give `--data` a folder that you'll keep, and choose secrets of your own with at least 16 random bytes each. `TOKENS` takes several researchers, as in `ann:token,bo:token`. Nothing is encrypted, so reach the TCP port only through a trusted network or a tunnel.
+
+## Units and words
+Depths are in meters and temperatures in °C, with up to three decimals. Times are RFC 3339 in whole seconds, and dates are in UTC. A name has 1 to 32 of `a-z`, `0-9` and `-`. A depth that begins with `>=` is always a minimum.
+
+A *season* is a winter, from January to June, or a summer, from July to December. A sensor is *watched* in a season if it was never silent for over 10 days, counting both ends. It's *dead* if it's in the ground and never worked while another did, even if that's because it was retired.
+
+This page says what each answer means, and NOTES.md has the finer rules by which it's worked out.
 
 ## For loggers (UDP)
 A datagram in either direction is 64 hex digits, a space and a body. The digits are the body's HMAC-SHA-256 under LOGGER_KEY. Anything else gets no reply. A batch's body is `BATCH string`, and then a line for each reading: its time, and a temperature or `-` for each sensor from the top down.
@@ -92,8 +145,6 @@ Which pocket is which from one year to the next can be a guess. So on each side 
 
 ## What's proved
 Each rule below is proved of one step, for every input on which that step returns. The code that joins the steps is only tested, and so are pauses, heave, and that nothing panics. The proofs trust the libraries for storage, signatures and tokens.
-
-A *season* is a winter (January to June) or a summer (July to December). In a season, a sensor is *watched* if it was never silent for over 10 days, and *dead* if it's in the ground and never worked. *Clear* thaw or frost is over 0.1 °C above or below freezing.
 
 **Sensors**
 - A reading's layers come from every working sensor and no other, each at the depth that its latest lift gives.

@@ -1,9 +1,28 @@
 // FORECAST: its requests, its trend, and the marks that thaw has reached.
 import server/scenarios
 import ../main { with_server }
-import ./helpers { ask, install, listing, report, report_summer }
+import ./helpers { ask, days_of, install, listing, report, report_on, report_summer }
 
 with scenarios
+
+test "README.md's first forecast is as it's shown" {
+  with_server(() => {
+    install("0 1 2", on: "2023-01-01")
+    expect report("2023-01-15T00:00:00Z -3 1 -1") == "ACK 1"
+    expect listing("LAYERS yana")[1..]
+      == ["frozen 0.000 0.750", "pocket 0.750 1.500", "frozen 1.500 2.000"]
+
+    for i in 0..3 {
+      dates = days_of(2023 + i).filter(date => date.month >= 7 and date.day is 1 | 11 | 21)
+      report_on(dates, _ => "9 {1 + i} {i - 9}")
+    }
+
+    expect listing("THAW yana") == ["2023 1.100", "2024 1.200", "2025 1.300"]
+    expect ask("MARK yana tusk 1.8 1.9") == "OK 0"
+    expect listing("FORECAST yana")
+      == ["trend 0.1000 3", "tusk 1.800 1.900 expected 2030 earliest 2030"]
+  })
+}
 
 test "each marked layer gets a forecast" {
   with_server(() => {
