@@ -90,20 +90,28 @@ A *season* is a winter, from January to June, or a summer, from July to December
 This page says what each answer means, and NOTES.md has the finer rules by which it's worked out.
 
 ## For loggers (UDP)
-A datagram in either direction is 64 hex digits, a space and a body. The digits are the body's HMAC-SHA-256 under LOGGER_KEY. Anything else gets no reply. A batch's body is `BATCH string`, and then a line for each reading: its time, and a temperature or `-` for each sensor from the top down.
-
-| Reply | Meaning |
-|-|-|
-| `ACK id n` | The whole batch is on disk, and n of its readings were new. `id` is the first 16 digits of the batch's signature, in lower case. |
-| `ERR id fault line` | Nothing was stored, because of that line. The fault is `bad` (malformed), `missing` (no such string), `sensors` (wrong count), `early` (before the installation), `future` (over a day ahead) or `conflict` (that time has another reading). |
-| `ERR id down`, or none | Send it again later. |
+A datagram in either direction is 64 hex digits, a space and a body. The digits, in either case, are the body's HMAC-SHA-256 under LOGGER_KEY. Anything else gets no reply. A batch's body is `BATCH string`, and then a line for each reading, if it has any. A reading is its time, and a temperature or `-` for each sensor from the top down.
 
 Batches may come late, twice or in any order. One may fill a datagram, but under 1,200 bytes is safer on a poor link.
 
-## For researchers (TCP)
-Send `AUTH token`, and then a request on each line. The reply is `OK n` and n lines, or `ERR word`. src/rejection.stet explains most of the words. The server hangs up after `unknown`, `denied`, `busy`, `long` and `down`, and after `down` a write may or may not have been saved. Every write is safe to repeat.
+The reply `ACK id n` means that the whole batch is on disk, and that n of its readings were new. `id` is the first 16 digits of the batch's signature, in lower case. After `ERR id down`, or no reply, send the batch again later. After `ERR id word line`, nothing was stored, because of that line of the body, counting from 1.
 
-| Write | What it does |
+| Word | What's wrong with the line |
+|-|-|
+| `bad` | It's malformed. |
+| `missing` | There's no such string. |
+| `sensors` | The reading doesn't have one value for each sensor. |
+| `early` | It's from before the string was installed, as when a logger's clock was reset. |
+| `future` | It's over a day ahead of the server's clock. |
+| `conflict` | There's already a different reading for that time. |
+
+## For researchers (TCP)
+Send `AUTH token`, and then a request on each line. The reply is `OK n` and n lines, or `ERR` and one of the words under [Errors](#errors).
+
+### Writing
+Every write is safe to repeat.
+
+| Request | What it does |
 |-|-|
 | `INSTALL string date freezing-point depth…` | Describes a string of 2 to 64 sensors, at least 1 cm apart. It can be replaced until it has a reading. |
 | `RETIRE string sensor first-date [last-date]` | Disbelieves a sensor on those days, or from then on. The top sensor is 1. |
@@ -113,31 +121,100 @@ Send `AUTH token`, and then a request on each line. The reply is `OK n` and n li
 
 To undo, send `RETIRE string sensor -`, `LIFT string year -`, `MARK string label -` or `PROBE string date -`.
 
-| Read | Its lines |
+### Reading
+| Request | What it lists |
 |-|-|
 | `STRINGS` | Each string, and the time of its latest reading. |
 | `DESCRIBE string` | Its installation, sensors, retirements, lifts and probes. |
 | `READINGS string time` | Up to 1,000 readings from that time on, as they were sent. |
-| `LAYERS string [time]` | The time of the latest reading by then, and its layers: `frozen`, `thawed` or `pocket`, with a top and a bottom. |
-| `THAW string` | `2025 1.240` for each year, or `2025 >=1.000` for a minimum. `2025 0.500 rough 0.000 2.000` was found between the sensors at those two depths, across one that didn't work all summer. A year with probes also gets `probed 0.950` or `probed >=0.950`, or is just `2023 unknown probed >=0.950` if no sensor worked that summer. |
-| `WINTERS string` | `2024 frozen-through 0.000 5.000` or `2024 unsure 0.000 5.000`, with the depths that were measured. Or, for each pocket that lasted all winter, `2025 unfrozen 1.100 1.600 last-froze 2024`, which may end in `never-seen-frozen` instead. |
-| `PAUSES string year` | `0.500 2025-10-03 2025-11-20 49 thawed frozen`: a depth, the first and last days, their count, and the ground's state before and after. |
-| `HEAVE string` | Each year, with `baseline`, `steady within 0.050`, `unknown`, a rough `lifted 0.100` or `lifted >=0.200`. |
-| `FORECAST string` | `trend 0.0210 12`, in meters a year from that many years, with `rough` if any of them was, or else `trend unknown`. Then each mark's label and depths, with `reached 2024`, `expected 2061 earliest 2055`, `not-approaching` or `unknown`. If a pocket is closing on the mark from above or below, the line ends in the soonest year, as in `pocket-reaches 2040`. Failing that, if a side's was measured in only one or two summers, it ends in `pocket-reaches unknown`. |
-| `FORECAST string probes` | The same, but the trend is fitted to the exact probed depths, and is never `rough` or `heaved`. |
-| `FORECAST string [probes] since year` | Either of those, from that year and the later ones only. The earlier years' thaw depths, probes, pockets and outages are left out, and each kept year is as `THAW` shows it. There are two exceptions, below. |
+| `LAYERS string [time]` | The time of the latest reading by then, and its layers. Each is `frozen`, `thawed` or a `pocket`, with a top and a bottom. |
+| `PAUSES string year` | Each pause near freezing that touches the year. `0.500 2025-10-03 2025-11-20 49 thawed frozen` gives its depth, its first and last days, their count, and the ground's state before and after. |
+| `THAW string` | How deep each summer's thaw went. |
+| `WINTERS string` | Whether the ground froze through in each winter. |
+| `HEAVE string` | Whether frost seems to have pushed the string up, year by year. |
+| `FORECAST string [probes] [since year]` | The trend of the thaw depths, and how soon thaw could reach each mark. |
 
-`>=` always means a minimum. `or-sooner` after a forecast means that thaw has outrun the measurements, or may have got to the mark where no sensor could see it, or that a pocket may get there first. It also comes when a *blind* summer follows the trend's last exact year: one with readings, in which the top sensor never worked and the highest that did, if any, never thawed. A `LIFT` that takes the top sensor out of the ground can do that. `heaved` at the end of a line means that the string seems to have risen, so its depths are probably too large: measure it, and send `LIFT`. NOTES.md says how each answer is worked out.
+### Thaw depths
+| A line of `THAW` | What it means |
+|-|-|
+| `2025 1.240` | The depth is *exact*, because the sensors on both sides of it were watched. |
+| `2025 >=1.000` | Thaw went at least this deep. It's the depth of the last sensor that thaw reached from the top, or zero if there's none. |
+| `2025 0.500 rough 0.000 2.000` | The depth is exact, but was found across a dead sensor, between the working ones at those two depths. |
+| `2025 1.240 probed 0.950` | The year has probes, and this is the deepest. It's written `>=0.950` if it isn't exact. |
+| `2023 unknown probed >=0.950` | The year has probes, but no sensor worked that summer. |
 
-A probe is exact only from August 15 to September 30, and only if it's no shallower than the last sensor that thaw reached from the top, and no deeper than the deepest that worked that summer. Any other is a minimum. Probes have a trend of their own, since sensors can read deeper than a rod, and a mix of the two could make deepening thaw look like retreat. In plain `FORECAST`, a probe can only make a mark look less safe.
+A probe is exact only if the rod met frost from August 15 to September 30, no shallower than the last sensor that thaw reached from the top, and no deeper than the deepest that worked that summer. Any other is a minimum. Probes count only in `THAW` and `FORECAST`.
 
-In both forecasts, a mark is `reached` once the sensors or any probe got down to it. **A shallower probe doesn't undo that,** even in the same year. If a probe or a sensor was wrong, remove the probe or `RETIRE` the sensor.
+### Winters
+| A line of `WINTERS` | What it means |
+|-|-|
+| `2024 frozen-through 0.000 5.000` | Every working sensor froze, and so did every sensor that had thawed. The depths are those that were measured. |
+| `2025 unfrozen 1.100 1.600 last-froze 2024` | A watched sensor never froze. There's a line for each pocket that lasted all winter, which ends in the last winter in which it froze, or in `never-seen-frozen`. |
+| `2024 unsure 0.000 5.000` | The readings show neither. |
 
+### Heave
+`HEAVE` compares the daily wave of temperature at the top working sensor with that at a lower one.
+
+| A line of `HEAVE` | What it means |
+|-|-|
+| `2020 baseline` | Later years are compared with this one. |
+| `2021 steady within 0.050` | No lift was seen, but one of up to this height would go unseen. |
+| `2022 lifted 0.100` | The string seems to have risen about this far since the baseline. It may be a minimum, as in `lifted >=0.200`. |
+| `2023 unknown` | The year had no clear wave. |
+
+From a `lifted` year on, the lines of `THAW` and `WINTERS` and the sensors' trend end in `heaved`. Their depths are then probably too large, so measure the string and send `LIFT`.
+
+### Forecasts
+The first line is the trend. `trend 0.0210 12` says that thaw is deepening by 0.021 m a year, going by 12 exact depths. It adds `rough` if any of them was, and is `trend unknown` if there are fewer than three.
+
+Each other line has a mark's label and depths, and then one of these outlooks.
+
+| Outlook | What it means |
+|-|-|
+| `reached 2024` | A summer's thaw, a pocket or a probe first got to the mark in that year. |
+| `expected 2061 earliest 2055` | The trend gets to the mark in 2061. A summer as far beyond the trend as the worst so far would get there in 2055. |
+| `not-approaching` | The trend isn't deepening, and nothing casts doubt on that. |
+| `unknown` | There's no trend, or it isn't deepening but something casts doubt on that. |
+
+An outlook with years may end in any of these warnings, and `unknown` in either of the last two.
+
+| Warning | What it means |
+|-|-|
+| `or-sooner` | Even the earliest year may be too late. Thaw has outrun the measurements, or may have gone where no sensor could see it, or a pocket may get there first. |
+| `pocket-reaches 2040` | A pocket is closing on the mark from above or below, and this is the soonest year in which one would arrive. |
+| `pocket-reaches unknown` | No pocket has a year, but one on some side was measured in only one or two summers. |
+
+**A shallower probe doesn't undo `reached`,** even in the same year. If a probe or a sensor was wrong, remove the probe or `RETIRE` the sensor.
+
+Plain `FORECAST` fits its trend to the sensors' depths, and a probe can only make a mark look less safe there. With `probes`, the trend is fitted to the exact probed depths instead, and is never `rough` or `heaved`. The two are kept apart because sensors can read deeper than a rod, so a mix could make deepening thaw look like retreat.
+
+With `since`, the forecast is made from that year and the later ones, each as `THAW` shows it. The earlier years' depths, probes, pockets and warnings are left out, with two exceptions:
+- A mark that was reached in any year is still `reached`, with the first year of all.
+- If a pocket was closing on a mark in the earlier years, and no kept summer watched the nearest one on that side, `not-approaching` becomes `unknown`. Any other outlook loses that pocket's warning.
+
+### Errors
+| Word | What it means |
+|-|-|
+| `args` | The request has too few or too many words, or a form that its command doesn't take. |
+| `bad` | An argument is malformed or out of range. |
+| `spacing` | The sensors are too few, too many, too close together or out of order. |
+| `missing` | There's no such string. |
+| `exists` | The string has readings, so it can't be installed again. |
+| `empty` | The string has no reading, or none by the time that was given. |
+| `full` | There's no room for another string, mark, retirement or probe. |
+
+After any of these others, the server hangs up.
+
+| Word | What it means |
+|-|-|
+| `unknown` | The line isn't a command. |
+| `denied` | The first line wasn't `AUTH` and a researcher's token. |
+| `busy` | The server has too many connections, or too many wrong tokens have come from your address. Try again later. |
+| `long` | The line was over 4,096 bytes. |
+| `down` | The store failed, and a write may or may not have been saved. Send it again later. |
+
+## Known limits
 Which pocket is which from one year to the next can be a guess. So on each side of a mark, one line follows the nearest pocket through the summers in which its edge was watched, and one for each sensor follows the pocket that held that sensor, watched or not. **A closing pocket can still be missed** if it's unwatched or behind a nearer one, and no sensor's line shows it: because it has held no one sensor for three summers, or because that sensor's earlier summers, in this pocket or another, outweigh the recent ones. `since` can leave those out.
-
-`since` leaves out the earlier years' warnings, but there are two things that it won't do:
-- **Hide that thaw has reached a mark.** With any `since`, the mark is `reached`, with the first year of all.
-- **Dismiss a closing pocket without measuring it again.** If a pocket was closing on a mark in the earlier years, by a side's line or a sensor's, and no kept summer watched the nearest one on that side, `not-approaching` becomes `unknown`.
 
 `HEAVE` compares the daily wave of temperature at the top working sensor with that at a lower one, so it has two limits that only measuring the string can settle:
 - **A small lift goes unseen.** `steady within` gives the largest that would: the soil above the upper sensor, plus a quarter of that between the two. With sensors at 0.25 and 0.5 m, that's 0.313 m. The limit supposes that the readings catch each day's peak and trough. With only four a day, a larger lift can be missed, or one made up (REVIEWS.md, bug 4).

@@ -9,13 +9,8 @@ pub data Reading { values: List<Int?> }
 pub data Entry { line: Int, at: Moment, reading: Reading }
 pub data Batch { string: Name, entries: List<Entry> }
 
-pub type Fault =
-  | bad       // The line is malformed.
-  | missing   // There's no such string.
-  | sensors   // The reading doesn't have one value for each sensor.
-  | early     // It's from before the string was installed, as when a logger's clock was reset.
-  | future    // It's from over a day ahead of the server's clock.
-  | conflict  // A different reading is already stored for that time.
+// The logger is told the case's name, which README.md explains.
+pub type Fault = bad | missing | sensors | early | future | conflict
 
 // Why a batch was refused, and its first line at fault, counting from 1.
 pub data Refusal { fault: Fault, line: Int }
