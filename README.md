@@ -1,7 +1,7 @@
 # How Deep the Thaw Went
 This server tells a permafrost station how soon thaw could reach a buried layer, such as one that holds mammoth remains.
 
-Its readings come from *strings* of thermometers in boreholes, whose loggers send them in batches over UDP. Researchers connect over TCP to describe each string, mark the layers that matter, and add depths that they found with a probe rod. They can then ask for the frozen and thawed layers, each year's thaw depth, ground that no longer freezes through in winter, pauses near freezing, frost heave, and a forecast for each mark.
+Its readings come from *strings* of thermometers in boreholes, whose loggers send them in batches over UDP. Researchers connect over TCP to describe each string, mark the layers that matter, and add depths that they found with a probe rod. They can then ask for the frozen and thawed layers, each year's thaw depth, ground that no longer freezes through in winter, pauses near freezing, frost heave, and a forecast for each mark. Read [Known limits](#known-limits) before you rely on one.
 
 ## A first forecast
 Build the server with `stet build`. Then run these steps in one bash session, from the project's folder. They need `openssl`.
@@ -214,11 +214,31 @@ After any of these others, the server hangs up.
 | `down` | The store failed, and a write may or may not have been saved. Send it again later. |
 
 ## Known limits
-Which pocket is which from one year to the next can be a guess. So on each side of a mark, one line follows the nearest pocket through the summers in which its edge was watched, and one for each sensor follows the pocket that held that sensor, watched or not. **A closing pocket can still be missed** if it's unwatched or behind a nearer one, and no sensor's line shows it: because it has held no one sensor for three summers, or because that sensor's earlier summers, in this pocket or another, outweigh the recent ones. `since` can leave those out.
+**These can make a forecast look safer than the ground is.**
+- A dead sensor between the summer's thaw and a pocket joins the two. That year's depth is then too large, with no `rough`, and an early one can flatten or reverse the trend.
+- `since` drops the warning of a pocket that was closing in the earlier years whenever the mark gets years, even if nothing has measured that pocket again.
+- Once its own trend deepens, `FORECAST string probes` ignores the sensors' exact depths. It can give a far later year than plain `FORECAST`, with no `or-sooner`, so read both.
+- A forecast doesn't show that it's stale. A string whose readings stopped long ago can still be `not-approaching`, or `expected` in a year that has passed. `STRINGS` gives the latest reading's time.
+- A `LIFT` that's dated later than the string really rose can reverse the trend, with no warning.
+- A closing pocket can be missed if it's unwatched or behind a nearer one, unless it has held one sensor for three summers. Even then, that sensor's earlier summers can outweigh the recent ones, though `since` can leave those out.
 
-`HEAVE` compares the daily wave of temperature at the top working sensor with that at a lower one, so it has two limits that only measuring the string can settle:
-- **A small lift goes unseen.** `steady within` gives the largest that would: the soil above the upper sensor, plus a quarter of that between the two. With sensors at 0.25 and 0.5 m, that's 0.313 m. The limit supposes that the readings catch each day's peak and trough. With only four a day, a larger lift can be missed, or one made up (REVIEWS.md, bug 4).
-- **A large lift stops growing.** Once the lower sensor is out of the ground too, nothing more changes. So a lift that comes out as that sensor's whole depth is written `lifted >=0.200`, and the real one may be far larger.
+**Heave can be missed or misjudged, and only measuring the string settles it.**
+- A lift of up to `steady within` goes unseen. That's the soil above the upper sensor, plus a quarter of that between the two, so it's 0.313 m for sensors at 0.25 and 0.5 m.
+- That limit supposes that the readings catch each day's peak and trough. With only four a day, a larger lift can be missed, or one made up.
+- Retiring a heaved top sensor can clear `heaved`, though the depths are as wrong as before.
+- A lift stops growing once the lower sensor is out of the ground too, so the real one may be far larger. It's then written with `>=`, but loses even that if the two sensors' waves differ by 1%.
+- A lift is missed for good if either sensor of the pair dies in the same year, because that starts a new baseline.
+
+**A winter can look more frozen than it was.**
+- One stray cold reading can make a winter `frozen-through`, and nothing points to that reading.
+- A winter is `frozen-through` if each sensor froze at some time, even if there was a pocket on every day.
+- A winter that lists one pocket is never also `unsure`. So a second pocket whose sensor wasn't watched drops out, as if it had frozen.
+- A sensor that thaws every summer, and then sits just under freezing all winter, counts as frozen if the logger missed the summer before.
+
+**There are three smaller limits.**
+- A pause that runs over New Year counts the days on which a `LIFT` has its sensor out of the ground.
+- `RETIRE string sensor -` undoes all of that sensor's retirements, and not just the last.
+- `LAYERS` doesn't say when it found a boundary across a silent sensor. So it can show a mark thawed on a day of a short outage, while `FORECAST` believes that sensor's other readings and says `not-approaching`.
 
 ## What's proved
 Each rule below is proved of one step, for every input on which that step returns. The code that joins the steps is only tested, and so are pauses, heave, and that nothing panics. The proofs trust the libraries for storage, signatures and tokens.
