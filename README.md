@@ -241,75 +241,40 @@ After any of these others, the server hangs up.
 - `LAYERS` doesn't say when it found a boundary across a silent sensor. So it can show a mark thawed on a day of a short outage, while `FORECAST` believes that sensor's other readings and says `not-approaching`.
 
 ## What's proved
-Each rule below is proved of one step, for every input on which that step returns. The code that joins the steps is only tested, and so are pauses, heave, and that nothing panics. The proofs trust the libraries for storage, signatures and tokens.
-
-**Sensors**
-- A reading's layers come from every working sensor and no other, each at the depth that its latest lift gives.
-- A day's summary keeps each sensor's lowest and highest plausible value. A retired sensor is left out on just the days that it's retired.
-- Ground above freezing always counts as thawed, and clear frost never does. Ground in between counts as thawed exactly when its thaw is remembered. That's from the day after a clear thaw through the next day with clear frost, or until a silence of over 10 days.
-- A season keeps the coldest and warmest of every sensor that worked in the ground, and knows which were watched and which were dead. Remembering thaw never makes a season colder than was measured.
+Each rule below is proved of one step, for every input on which that step returns. The code that joins the steps is only tested. The proofs trust the libraries for storage, signatures and tokens. This is a summary, and `stet prove --list-claims` prints every claim.
 
 **Layers and thaw depths**
-- The layers run from the top working sensor to the deepest with no gap or overlap. Each has a sensor in it, and none takes in a sensor of the other kind. A thawed layer under a frozen one is always a separate pocket.
-- A boundary is within a millimeter of where the straight line between its two sensors crosses freezing.
-- Thaw that reaches the deepest working sensor is a minimum, in a reading's layers and in a year's thaw depth.
-- A year's depth is exact just when the sensors on both sides of it were watched. Otherwise it's a minimum: the depth of the last sensor that thaw reached from the top, or zero if there's none.
-- A year's depth is `rough` exactly when the working sensors on either side of it have a dead one between them, and it names those two. A dead sensor higher up isn't flagged, though it can make a pocket look like the summer's thaw.
-- The sensors' trend is `rough` exactly when one of its years is, and the probes' never is.
-
-**Probes**
-- A probe is accepted exactly when its depth is above zero, its date is in July to December and from the installation through tomorrow, and there's room. It's stored as it was parsed, and changes nothing else about its string.
-- A year's probed depth is the deepest of its probes, and is exact just when a probe of that depth meets NOTES.md's rule. So it's never exact below the deepest working sensor, or when none worked.
+- A reading's layers come from every working sensor and no other, and run from the top one to the deepest with no gap or overlap. A thawed layer under a frozen one is always a separate pocket.
+- Thaw that reaches the deepest working sensor is only ever a minimum, and so is a probe below that sensor.
+- A year's depth is exact, a minimum or `rough`, and its probed depth exact or a minimum, just when [Thaw depths](#thaw-depths) says so.
 
 **Winters**
-- A winter is `unfrozen` exactly when a watched sensor never froze. Every such sensor is in a pocket, every pocket has one, and no pocket takes in a sensor that froze. A pocket's bottom is a minimum exactly when no sensor below it froze.
-- A winter is `frozen-through` exactly when every sensor that worked in it froze, and each one that was known to have thawed reached clear frost.
-- Once a sensor has worked in a winter and never frozen in it, watched or not, no later winter is `frozen-through` until that sensor has reached clear frost or is out of the ground.
-- A pocket never `last-froze` in a winter when another pocket overlapped it, or when a sensor that's in it now, or was at its depths then, was seen to stay thawed, or had thawed before and didn't reach clear frost.
+- A winter is `unfrozen` exactly when a watched sensor never froze, and every such sensor is in a listed pocket.
+- A winter is never `frozen-through` while a sensor stayed thawed in it. Nor is it while a buried sensor that stayed thawed in an earlier winter hasn't been seen to freeze.
 
 **Forecasts**
-
-These hold with or without `probes`. With `since`, they hold of the kept years alone, but for its two exceptions above.
-- A mark is `reached` exactly when a year's thaw depth or probed depth got down to it, or thaw overlapped it at a season's warmest. The year is the first of those.
-- The trend is the least-squares line through all the exact depths of its own kind, and no others. From its first year on, it also keeps each year's deepest minimum, as NOTES.md defines them.
-- A mark that isn't reached gets years just when that line deepens. They're the first years that NOTES.md's rules allow.
-- A mark is in doubt if a minimum outran the trend, or if thaw was seen beyond a silent sensor or beside a gap in the string, from where it could have got to the mark. Then its years have `or-sooner`, and it's never `not-approaching`. It's in doubt too if a blind summer follows the trend's last exact year. Otherwise a gap with no thaw seen beside it raises no doubt.
-- So if the deepest working sensor thawed in any season, every mark below it is `reached`, `unknown` or `or-sooner`.
-- A mark is never `not-approaching` while the other forecast's trend deepens.
-- A mark that isn't reached gets `pocket-reaches` exactly when a side has only one or two distances to a pocket, or a side's line or a sensor's shrinks. The year is the first that NOTES.md's rule allows, by the soonest line. Such a mark is never `not-approaching`, and its years have `or-sooner` unless each such line has a year later than `expected`.
-- Finding those distances, and the pocket that held each sensor, is only tested.
-- Nothing else adds `or-sooner`, or turns `not-approaching` into `unknown`.
-- Probes never make a mark look safer in plain `FORECAST`: none of its years gets later, and it loses no warning unless it becomes `reached`. For years that have a probe and no readings, that's only tested.
-
-**Forecasts with `since`**
-- The years from the chosen one on are kept unchanged, and no others. No depth from an earlier year is in the trend, as an exact one or as a minimum.
-- A mark that was reached in any year, kept or not, is `reached` with the first year of all, with or without `probes`. No other mark is.
-- A mark is never `not-approaching` if a side's line or a sensor's shrank in the earlier years, on a side for which no kept summer counts. But a mark that gets years has no warning of that pocket.
-- With no `since`, or one that's no later than the string's first year, each mark's forecast is the whole record's. That the whole reply is then the same is only tested.
-- The rule that probes never make a mark look safer still holds.
+- A mark is `reached` exactly when a year's thaw, a pocket or a probe got to it. It has the first such year, with any `probes` or `since`.
+- The trend is the least-squares line through all the exact depths of its own kind, and has no depth from before `since`. A mark that isn't reached gets years just when that line deepens, and they're the first that NOTES.md's rules allow.
+- A mark that's in doubt by NOTES.md's rules is never `not-approaching`, and any years that it gets have `or-sooner`. That includes every mark below the deepest working sensor, if that sensor thawed in a season that the forecast keeps.
+- A mark is never `not-approaching` while a line of distances to a pocket shrinks in the kept years, and `pocket-reaches` gives the soonest line's year. Finding the pockets and those distances is only tested.
+- Probes never make a mark look safer in plain `FORECAST`, with or without `since`. For years that have a probe and no readings, that's only tested.
 
 **Storage and access**
-- A batch is acknowledged only after the store has confirmed a change. Adding a batch stores each of its readings as it was parsed.
-- A new reading goes into its day's summary, and one that comes again changes nothing.
-- A reading is at fault only if it doesn't fit its string or the calendar, or conflicts with another. One such reading has its whole batch refused.
-- No request or batch alters or removes a stored reading.
+- A batch is acknowledged only after the store has confirmed a change. Adding a batch stores each of its readings as it was parsed, and no request or batch alters or removes a stored reading.
 - A batch is stored or answered only after its signature is verified. Whoever has the loggers' key can learn from refusals which strings and readings exist.
 - A request is run only after its connection's token is accepted. Until then the client gets only fixed refusals, though nothing is proved of their timing.
 - No other code reads or changes the tables through the database. A direct call of the library's `Store` port isn't ruled out.
 
-## What's checked as it runs
-Every change is checked, so that a string with readings is never removed, and keeps its installation date, freezing point and depths.
+One more rule is checked on every change as the server runs: a string with readings is never removed, and keeps its installation date, freezing point and depths.
 
 ## What's only tested
-- **The code between the proved steps:** parsing, finding the stored days and years, carrying remembered thaw through them, and writing the replies. For `LAYERS`, `THAW` and `WINTERS` it's compared with a plain model on generated readings that come backward and twice (src/models/stories.tests). So is `FORECAST`'s `pocket-reaches`, on generated summers (src/models/pockets.tests), and so are `THAW` and both forecasts with generated probes and blind summers, with and without `since` (src/models/probes.tests). The rest of `FORECAST`'s, such as that `heaved` years count, is tested on examples.
-- That a mark which a reading shows thawed is `reached`, `unknown` or `or-sooner`. This leaves out a reading that lacks a sensor only briefly, since the forecast believes that sensor's other readings. It's for a forecast of the whole record, as `since` drops the earlier years' doubts.
-- That so is a mark between a dead sensor's neighbors, if either of them thawed.
-- That a pocket which grows around one sensor every summer gives a year to each mark that isn't reached, among any outages and other pockets.
-- That no mark looks safe in plain `FORECAST` once a `RETIRE` or a `LIFT` has taken away the sensors that could see the latest summer's thaw.
-- That a write is safe to repeat.
-- That probes survive a restart, are dropped by a different `INSTALL`, and change nothing in `LAYERS`, `WINTERS`, `PAUSES` or `HEAVE`.
-- That a valid batch is acknowledged, that it then survives crashes and disk faults, and that the order of batches doesn't matter.
-- That `HEAVE`'s limits hold of the real lift, in ideal soil with generated depths and lifts, read at the wave's very peak and trough.
-- Pauses, the rest of heave, the other quotas, and where between its sensors a winter's pocket ends.
+- **The code between the proved steps** parses requests, finds the stored days and years, carries remembered thaw through them, and writes the replies. On generated ground, `LAYERS`, `THAW`, `WINTERS` and both forecasts are compared with slow, plain models in src/models/. Some of a forecast, such as that `heaved` years count, is tested only on examples.
+- **False comfort** is searched for on generated ground too. No mark may look safe if it's beside thaw across a dead sensor, if a pocket grows toward it every summer, or if the sensors that could see the thaw are lost. Nor may one that a reading shows thawed, except after a short outage or with `since`.
+- **Storage** is tested with simulated crashes, disk faults and races. A valid batch is acknowledged and then kept, the order of batches doesn't matter, and a write is safe to repeat.
+- **Pauses and heave** have no proofs. Heave's limits are tested in ideal soil, read at the wave's very peak and trough.
+- **Everything else** is only tested too, such as most of the quotas, where between its sensors a winter's pocket ends, and that nothing panics.
 
 Thaw depths, winters and heave are also compared with simulated soil, but never yet with a real borehole.
+
+## Changing it
+AGENTS.md says where the code and the tests are. A change has to pass `stet prove --thorough` and `stet test --thorough --scripts`.
