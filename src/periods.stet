@@ -31,7 +31,7 @@ pub fn Period.outlook(self, source: Source, mark: Mark) -> Outlook {
     }
   }
 
-  // It's the kept years' own outlook, but for NOTES.md's two exceptions.
+  // It's the kept years' own outlook, but for README.md's two exceptions.
   claim if outlook(@kept, source, mark) returns own {
     if was_reached_earlier {
       result is :reached(number) and first_got_to(number, @earlier, mark)

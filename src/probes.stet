@@ -6,7 +6,7 @@ import ./thaw
 
 pub data Probe { date: time.Date, reach: Reach }
 
-// NOTES.md's definition of an exact probe.
+// README.md's definition of an exact probe.
 pub spec fn Probe.is_exact_in(self, summer: Season?) -> Bool {
   known = summer else return false
   sensors = known.records

@@ -44,7 +44,8 @@ pub fn Season.layers_at_warmest(self) -> List<Layer> {
 
 pub spec fn Record.warmest_point(self) -> Point { Point { depth: @depth, warmth: @warmest } }
 
-// These spell out NOTES.md's dates and silences, so that they don't move with the code's constants.
+// These spell out README.md's dates and silences, so that they don't move with the code's
+// constants.
 pub spec fn Half.opens(self, year: time.Year) -> time.Date {
   time.Date { year, month: if self is :winter { 1 } else { 7 }, day: 1 }
 }

@@ -1,5 +1,6 @@
-// Compares THAW and both forecasts with a slow model of NOTES.md's rules for probes. The ground has
-// no pockets or gaps between sensors, which pockets.tests and stories.tests cover.
+// Compares THAW and both forecasts with a slow model of README.md's and NOTES.md's rules for
+// probes. The ground has no pockets or gaps between sensors, which pockets.tests and stories.tests
+// cover.
 import ../state { State }
 import ./helpers { ask, decimal, looks_no_safer, looks_safe, outlooks_in, send_batch, summer_dates }
 
