@@ -269,7 +269,7 @@ One more rule is checked on every change as the server runs: a string with readi
 
 ## What's only tested
 - **The code between the proved steps** parses requests, finds the stored days and years, carries remembered thaw through them, and writes the replies. On generated ground, `LAYERS`, `THAW`, `WINTERS` and both forecasts are compared with slow, plain models in src/models/. Some of a forecast, such as that `heaved` years count, is tested only on examples.
-- **False comfort** is searched for on generated ground too. No mark may look safe if it's beside thaw across a dead sensor, if a pocket grows toward it every summer, or if the sensors that could see the thaw are lost. Nor may one that a reading shows thawed, except after a short outage or with `since`.
+- **False comfort** is searched for on generated ground too. No mark may look safe in plain `FORECAST` if it's between a dead sensor's neighbors and either of them thawed, if a pocket grows around one sensor every summer, or if the sensors that could see the thaw are lost. Nor may one that a reading shows thawed, unless that reading lacks a sensor only briefly, or `since` leaves it out.
 - **Storage** is tested with simulated crashes, disk faults and races. A valid batch is acknowledged and then kept, the order of batches doesn't matter, and a write is safe to repeat.
 - **Pauses and heave** have no proofs. Heave's limits are tested in ideal soil, read at the wave's very peak and trough.
 - **Everything else** is only tested too, such as most of the quotas, where between its sensors a winter's pocket ends, and that nothing panics.
